@@ -1,0 +1,3 @@
+// Levels, flows and rates: quantities that are tied to a moment or a stretch of time.
+
+pub module
