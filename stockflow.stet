@@ -1,3 +1,7 @@
 // Levels, flows and rates: quantities that are tied to a moment or a stretch of time.
 
 pub module
+
+import ./src/amount
+
+pub type Amount = amount.Amount

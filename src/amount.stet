@@ -1,0 +1,124 @@
+// Exact numbers. They're fractions of any size, so that no sum overflows, and a flow that's cut in
+// three adds up to what it was.
+import big { Integer }
+
+// It's kept in lowest terms, so that == compares values.
+pub type Amount { numerator: Integer, denominator: Integer }
+  claim @denominator.value() > 0
+
+Amount is Equal
+
+// A fraction as it's taught at school, which the claims use to say what an Amount is worth.
+internal spec data Fraction { top: Int, bottom: Int }
+
+internal spec fn Amount.value(self) -> Fraction {
+  Fraction { top: @numerator.value(), bottom: @denominator.value() }
+}
+
+internal spec fn are_equal(a: Fraction, b: Fraction) -> Bool {
+  a.top * b.bottom == b.top * a.bottom
+}
+
+internal spec fn added(a: Fraction, b: Fraction) -> Fraction {
+  Fraction { top: a.top * b.bottom + b.top * a.bottom, bottom: a.bottom * b.bottom }
+}
+
+internal spec fn exact_sum(amounts: [Amount]) -> Fraction {
+  claim result.bottom > 0
+
+  last = amounts.last() else return Fraction { top: 0, bottom: 1 }
+  added(exact_sum(amounts[..amounts.size - 1]), last.value())
+}
+
+// Whether a + b is exactly the total.
+internal spec fn add_up_to(a: Amount, b: Amount, total: Amount) -> Bool {
+  are_equal(added(a.value(), b.value()), total.value())
+}
+
+pub fn Amount.new(whole: Int) -> Amount {
+  claim result.value() == Fraction { top: whole, bottom: 1 }
+
+  Amount { numerator: Integer.from_int(whole), denominator: Integer.from_int(1) }
+}
+
+pub fn Amount.is_zero(self) -> Bool {
+  claim result == (@value().top == 0)
+
+  @numerator.is_zero()
+}
+
+// Returns -1, 0 or 1, as this amount is less than, equal to or greater than the other.
+pub fn Amount.compare(self, other: Amount) -> Int {
+  @numerator.mul(other.denominator).compare(other.numerator.mul(@denominator))
+}
+
+pub fn Amount.negated(self) -> Amount {
+  claim result.value() == Fraction { top: -@value().top, bottom: @value().bottom }
+
+  Amount { numerator: @numerator.neg(), denominator: @denominator }
+}
+
+pub fn Amount.plus(self, other: Amount) -> Amount {
+  claim add_up_to(self, other, result)
+
+  // Only a factor that the denominators share can cancel (Knuth, 4.5.1). Looking for it there, and
+  // not in the whole product, keeps a long sum of unlike fractions fast.
+  (mine, theirs, shared) = cancel(@denominator, other.denominator)
+  (numerator, rest, _) = cancel(@numerator.mul(theirs).add(other.numerator.mul(mine)), shared)
+  Amount { numerator, denominator: mine.mul(theirs).mul(rest) }
+}
+
+pub fn Amount.minus(self, other: Amount) -> Amount {
+  claim add_up_to(other, result, self)
+
+  @plus(other.negated())
+}
+
+pub fn Amount.sum(amounts: [Amount]) -> Amount {
+  claim are_equal(result.value(), exact_sum(amounts))
+
+  var total = Amount(0)
+  for at, amount in amounts {
+    invariant are_equal(total.value(), exact_sum(amounts[..at]))
+
+    total = total.plus(amount)
+  }
+
+  total
+}
+
+// Returns this amount times part / whole.
+pub fn Amount.scaled(self, part: Int, whole: Int) -> Amount {
+  require whole > 0
+  spec product = Fraction { top: @value().top * part, bottom: @value().bottom * whole }
+  claim are_equal(result.value(), product)
+
+  reduced(@numerator.mul_int(part), @denominator.mul_int(whole))
+}
+
+fn reduced(top: Integer, bottom: Integer) -> Amount {
+  proved require bottom.value() > 0
+  claim are_equal(result.value(), Fraction { top: top.value(), bottom: bottom.value() })
+
+  (numerator, denominator, _) = cancel(top, bottom)
+  Amount { numerator, denominator }
+}
+
+// Divides two numbers by their greatest common divisor, and returns both quotients and the divisor.
+fn cancel(a: Integer, b: Integer) -> (Integer, Integer, Integer) {
+  proved require b.value() > 0
+  claim result.0.value() * result.2.value() == a.value()
+  claim result.1.value() * result.2.value() == b.value()
+  claim result.1.value() > 0 and result.2.value() > 0
+
+  divisor = a.magnitude.gcd(b.magnitude).to_integer()
+  (exact_quotient(a, divisor), exact_quotient(b, divisor), divisor)
+}
+
+fn exact_quotient(number: Integer, divisor: Integer) -> Integer {
+  claim result.value() * divisor.value() == number.value()
+
+  division = number.div_rem_floor(divisor) else panic("a denominator's divisor isn't zero")
+  if not division.remainder.is_zero() { panic("a common divisor leaves no remainder") }
+  division.quotient
+}
