@@ -122,3 +122,70 @@ fn exact_quotient(number: Integer, divisor: Integer) -> Integer {
   if not division.remainder.is_zero() { panic("a common divisor leaves no remainder") }
   division.quotient
 }
+
+pub fn Amount.from_decimal<D: Decimal>(number: D) -> Amount {
+  reduced(Integer.from_int(number.units), power_of_ten(D.places))
+}
+
+// Returns none if the amount is too large for the type.
+pub fn Amount.to_decimal<D: Decimal>(self, rounding: Round) -> D? {
+  D.units(try @rounded_units(D.places, rounding).to_int())
+}
+
+// Returns the nearest float, or none if the amount is too large for one.
+pub fn Amount.to_float(self) -> F64? { @numerator.divide_to_float(@denominator) }
+
+// Writes the amount for people to read, rounded to a number of decimal places.
+pub fn Amount.to_fixed(self, places: Size, rounding: Round = :half_even) -> Text {
+  units = @rounded_units(places, rounding)
+  var text = units.magnitude.decimal().pad_start(places + 1, '0')
+  if places > 0 { text.insert(text.size - places, ".") }
+  if units.negative { "-{text}" } else { text }
+}
+
+// The text is exact: "12", "-0.25", or "100/3" if no decimal will do.
+pub Amount is Shown, FromText {
+  fn text(self) -> Text {
+    // If the decimal ends at all, it has fewer places than the denominator has bits.
+    places = @denominator.magnitude.bit_length()
+    if power_of_ten(places).div_rem_floor(@denominator)?.remainder.is_zero() == true {
+      @to_fixed(places).without_trailing_zeros()
+    } else {
+      "{@numerator}/{@denominator}"
+    }
+  }
+
+  fn read(text: Str) -> Amount? {
+    if text.cut('/') is (top, some(bottom)) {
+      read_fraction(top, bottom)
+    } else {
+      read_decimal(text)
+    }
+  }
+}
+
+fn read_fraction(top: Str, bottom: Str) -> Amount? {
+  denominator = try read_integer(bottom)
+  if denominator.sign() <= 0 { return none }
+  reduced(try read_integer(top), denominator)
+}
+
+fn read_decimal(text: Str) -> Amount? {
+  (whole, after_point) = text.cut('.')
+  decimals = after_point else ""
+  if not decimals.bytes.all(byte => byte.is_digit()) { return none }
+  reduced(try read_integer(whole + decimals), power_of_ten(decimals.size))
+}
+
+fn read_integer(text: Str) -> Integer? { Integer.parse_decimal(text, max_digits: text.size) }
+
+fn Amount.rounded_units(self, places: Size, rounding: Round) -> Integer {
+  @numerator.mul(power_of_ten(places)).div_rounded(@denominator, rounding)
+    else panic("a denominator isn't zero")
+}
+
+fn power_of_ten(exponent: Size) -> Integer {
+  claim result.value() > 0
+
+  Integer.from_int(10).pow(exponent)
+}
