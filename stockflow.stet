@@ -3,5 +3,7 @@
 pub module
 
 import ./src/amount
+import ./src/span
 
 pub type Amount = amount.Amount
+pub type Span = span.Span

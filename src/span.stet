@@ -1,0 +1,60 @@
+// Stretches of time.
+import time { Date }
+
+// A span includes its start and not its end, so one month ends exactly where the next one starts.
+pub data Span { start: Moment, end: Moment } where start < end
+
+// Returns none unless the start is before the end.
+pub fn Span.between(start: Moment, end: Moment) -> Span? {
+  if start < end { Span { start, end } } else { none }
+}
+
+// A day in UTC. For another zone, work out the two moments and call `between`.
+pub fn Span.day(date: Date) -> Span { Span { start: date.start_of_day(), end: end_of(date) } }
+
+// The days from the first to the last, including both. Returns none if they're out of order.
+pub fn Span.days(first: Date, last: Date) -> Span? {
+  Span.between(first.start_of_day(), end_of(last))
+}
+
+pub fn Span.month(year: time.Year, month: time.Month) -> Span { months(year, month, month) }
+
+pub fn Span.year(year: time.Year) -> Span { months(year, 1, 12) }
+
+pub fn Span.length(self) -> Duration {
+  claim result.micros() == @end.micros() - @start.micros() and result > 0s
+
+  @end - @start
+}
+
+pub fn Span.has(self, moment: Moment) -> Bool { @start <= moment < @end }
+
+pub fn Span.contains(self, other: Span) -> Bool { @start <= other.start and other.end <= @end }
+
+// Returns the time that's in both spans, or none if they only touch or are apart.
+pub fn Span.overlap(self, other: Span) -> Span? {
+  claim every moment: Moment {
+    (result is some(both) and both.has(moment)) == (@has(moment) and other.has(moment))
+  }
+
+  Span.between(max(@start, other.start), min(@end, other.end))
+}
+
+// Returns the shortest span that contains both.
+pub fn Span.extended_to(self, other: Span) -> Span {
+  Span { start: min(@start, other.start), end: max(@end, other.end) }
+}
+
+Span is Shown {
+  fn text(self) -> Text { "{moment_text(@start)}..{moment_text(@end)}" }
+}
+
+// Writes midnight in UTC as just its date.
+internal fn moment_text(moment: Moment) -> Text { "{moment}".trim_suffix("T00:00:00.000Z") }
+
+fn end_of(date: Date) -> Moment { date.start_of_day() + 24h }
+
+fn months(year: time.Year, first: time.Month, last: time.Month) -> Span {
+  Span.days(Date { year, month: first, day: 1 }, time.YearMonth { year, month: last }.last_day())
+    else panic("the months are in order")
+}
