@@ -3,7 +3,11 @@
 pub module
 
 import ./src/amount
+import ./src/flow
+import ./src/refusal
 import ./src/span
 
 pub type Amount = amount.Amount
 pub type Span = span.Span
+pub type Flow<Unit> = flow.Flow<Unit>
+pub type Refusal = refusal.Refusal

@@ -1,6 +1,14 @@
 // Short ways to write the values that tests need. Time is in days since 1970.
+import ./amount { Amount }
+import ./flow { Flow }
 import ./span { Span }
+
+pub data People {}
 
 pub fn day(number: Int) -> Moment { Moment.epoch() + 24h * number }
 
 pub fn days(start: Int, end: Int) -> Span { Span { start: day(start), end: day(end) } }
+
+pub fn flow_of(amount: Int, start: Int, end: Int, source: Str) -> Flow<People> {
+  Flow(Amount(amount), days(start, end), source)
+}

@@ -1,0 +1,89 @@
+// The figures that flows are made of. A sum keeps its figures apart, so that it still knows which
+// source reported what, and when.
+import ./amount { Amount }
+import ./refusal { Refusal }
+import ./span { Span }
+
+// What's known about a figure's amount.
+internal type Basis =
+  | total      // It's right for the whole span, and nothing is known of the pace.
+  | estimated  // It rests on an assumption.
+
+internal data Figure { amount: Amount, span: Span, sources: List<Text>, basis: Basis }
+
+internal spec fn Figure.counts(self, source: Text, moment: Moment) -> Bool {
+  @sources.has(source) and @span.start <= moment < @span.end
+}
+
+internal spec fn times_counted(figures: [Figure], source: Text, moment: Moment) -> Int {
+  figures.count(figure => figure.counts(source, moment))
+}
+
+internal spec fn counts_nothing_twice(figures: [Figure]) -> Bool {
+  every source: Text {
+    every moment: Moment { times_counted(figures, source, moment) <= 1 }
+  }
+}
+
+internal spec fn is_in_time_order(figures: [Figure]) -> Bool {
+  every later in 0..figures.size {
+    every earlier in 0..later { figures[earlier].span.start <= figures[later].span.start }
+  }
+}
+
+// Puts figures in time order, and refuses them if any two count the same source at the same time.
+internal fn arranged(take figures: List<Figure>) -> List<Figure> fails Refusal {
+  claim succeeds == counts_nothing_twice(old figures)
+  claim if succeeds { is_permutation(result, old figures) }
+  claim if succeeds { is_in_time_order(result) and counts_nothing_twice(result) }
+
+  figures.sort_by_int(figure => figure.span.start.micros())
+  if first_counted_twice(figures) is some((source, span)) { fail :counted_twice(source, span) }
+  figures
+}
+
+fn first_counted_twice(figures: [Figure]) -> (Text, Span)? {
+  proved require is_in_time_order(figures)
+  claim if result is some((source, span)) { times_counted(figures, source, span.start) >= 2 }
+  claim if result is none { counts_nothing_twice(figures) }
+
+  var ends = Map<Text, Moment>()
+  for at, figure in figures {
+    invariant counts_nothing_twice(figures[..at])
+    invariant if at < figures.size { are_ends_of(ends, figures[..at], figures[at].span.start) }
+
+    for source in figure.sources {
+      if ends.get(source) is some(end) and figure.span.start < end {
+        prove times_counted(figures[..at], source, figure.span.start) >= 1
+        prove times_counted(figures[at..], source, figure.span.start) >= 1
+        return (source, Span { start: figure.span.start, end: min(end, figure.span.end) })
+      }
+    }
+
+    record_end(edit ends, figure)
+  }
+
+  none
+}
+
+// Whether `ends` says where each source's figures stop, given that none starts after `now`.
+spec fn are_ends_of(ends: Map<Text, Moment>, figures: [Figure], now: Moment) -> Bool {
+  every source: Text {
+    every moment: Moment {
+      if ends.get(source) is some(end) and moment < end {
+        if now <= moment { times_counted(figures, source, moment) >= 1 }
+      } else {
+        times_counted(figures, source, moment) == 0
+      }
+    }
+  }
+}
+
+fn record_end(edit ends: Map<Text, Moment>, figure: Figure) {
+  claim every source: Text {
+    ends.get(source)
+      == if figure.sources.has(source) { some(figure.span.end) } else { (old ends).get(source) }
+  }
+
+  for source in figure.sources { ends[source] = figure.span.end }
+}
