@@ -4,10 +4,12 @@ pub module
 
 import ./src/amount
 import ./src/flow
+import ./src/gap
 import ./src/refusal
 import ./src/span
 
 pub type Amount = amount.Amount
 pub type Span = span.Span
 pub type Flow<Unit> = flow.Flow<Unit>
+pub type Gap = gap.Gap
 pub type Refusal = refusal.Refusal

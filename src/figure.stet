@@ -20,9 +20,7 @@ internal spec fn times_counted(figures: [Figure], source: Text, moment: Moment) 
 }
 
 internal spec fn counts_nothing_twice(figures: [Figure]) -> Bool {
-  every source: Text {
-    every moment: Moment { times_counted(figures, source, moment) <= 1 }
-  }
+  every source: Text, moment: Moment { times_counted(figures, source, moment) <= 1 }
 }
 
 internal spec fn is_in_time_order(figures: [Figure]) -> Bool {
@@ -68,13 +66,11 @@ fn first_counted_twice(figures: [Figure]) -> (Text, Span)? {
 
 // Whether `ends` says where each source's figures stop, given that none starts after `now`.
 spec fn are_ends_of(ends: Map<Text, Moment>, figures: [Figure], now: Moment) -> Bool {
-  every source: Text {
-    every moment: Moment {
-      if ends.get(source) is some(end) and moment < end {
-        if now <= moment { times_counted(figures, source, moment) >= 1 }
-      } else {
-        times_counted(figures, source, moment) == 0
-      }
+  every source: Text, moment: Moment {
+    if ends.get(source) is some(end) and moment < end {
+      if now <= moment { times_counted(figures, source, moment) >= 1 }
+    } else {
+      times_counted(figures, source, moment) == 0
     }
   }
 }

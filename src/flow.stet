@@ -1,6 +1,7 @@
 // Amounts that accumulate over a span, such as hires, sales or rainfall.
-import ./amount { Amount }
+import ./amount { Amount, are_equal, exact_sum }
 import ./figure { Figure, arranged, counts_nothing_twice, is_in_time_order }
+import ./gap { Gap, gaps_in, is_counted, is_reported }
 import ./refusal { Refusal }
 import ./sources { distinct_sources }
 import ./span { Span }
@@ -34,7 +35,49 @@ pub fn Flow.new(
   Flow { span, sources: [source], figures: [figure] }
 }
 
-pub fn Flow.amount(self) -> Amount { Amount.sum(@figures.map(figure => figure.amount)) }
+// The total for the whole span and all of the sources. It's refused if there are gaps, since it
+// would count them as zeros.
+pub fn Flow.amount(self) -> Amount fails Refusal {
+  claim succeeds == @is_complete()
+  claim if succeeds { result == @known_amount() }
+
+  @refuse_gaps()
+  @known_amount()
+}
+
+// The total of the figures that there are, whether or not any are missing.
+pub fn Flow.known_amount(self) -> Amount {
+  claim are_equal(result.value(), exact_sum(@figures.map(figure => figure.amount)))
+
+  Amount.sum(@figures.map(figure => figure.amount))
+}
+
+// Lists the stretches of the span for which one of the sources has no figure, by source and then by
+// time.
+pub fn Flow.gaps(self) -> List<Gap> {
+  claim every source: Text, moment: Moment {
+    is_reported(result, source, moment) == @lacks(source, moment)
+  }
+
+  gaps_in(@figures, @span, @sources)
+}
+
+// States that nothing flowed in these sources' gaps, as when an office hadn't opened yet. It's
+// taken as a fact, like any other figure.
+pub fn Flow.with_zeros_for(self, sources: [Str]) -> Flow<Unit> {
+  claim result.is_estimated() == @is_estimated()
+
+  idle = Set.of(sources)
+  zeros = @gaps().filter(gap => idle.has(gap.source)).map(gap => {
+    Figure { amount: Amount(0), span: gap.span, sources: [gap.source], basis: :total }
+  })
+
+  figures = arranged(@figures + zeros) catch _ {
+    panic("a gap overlaps none of its source's figures")
+  }
+
+  Flow { span: @span, sources: @sources, figures }
+}
 
 pub fn Flow.is_estimated(self) -> Bool { @figures.any(figure => figure.basis == :estimated) }
 
@@ -69,4 +112,22 @@ pub fn Flow.negated(self) -> Flow<Unit> {
 
   figures = @figures.map(figure => Figure { ..figure, amount: figure.amount.negated() })
   Flow { ..self, figures }
+}
+
+internal fn Flow.refuse_gaps(self) fails Refusal {
+  claim succeeds == @is_complete()
+
+  gaps = @gaps()
+  if not gaps.is_empty() {
+    prove is_reported(gaps, gaps[0].source, gaps[0].span.start)
+    fail :gaps(gaps)
+  }
+}
+
+internal spec fn Flow.lacks(self, source: Text, moment: Moment) -> Bool {
+  @sources.has(source) and @span.has(moment) and not is_counted(@figures, source, moment)
+}
+
+internal spec fn Flow.is_complete(self) -> Bool {
+  every source: Text, moment: Moment { not @lacks(source, moment) }
 }

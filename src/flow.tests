@@ -25,3 +25,23 @@ test "one estimate marks a whole sum" {
 
 expect flow_of(9, 0, 3, "hires").minus(flow_of(2, 0, 3, "departures")).amount() == Amount(7)
 expect Flow<People>.sum([]) fails :nothing_to_combine
+
+test "a sum with gaps names them, and only gives its known amount" {
+  total = Flow.sum([flow_of(1, 0, 9, "a"), flow_of(2, 1, 3, "b"), flow_of(4, 5, 8, "b")])
+  missing = [days(0, 1), days(3, 5), days(8, 9)].map(span => Gap { source: "b", span })
+  expect total.gaps() == missing
+  expect total.amount() fails :gaps(gaps) and gaps == missing
+  expect total.known_amount() == Amount(7)
+}
+
+test "a late figure closes its gap" {
+  total = flow_of(1, 0, 3, "a").plus(flow_of(4, 6, 9, "a"))
+  expect total.plus(flow_of(2, 3, 6, "a")).amount() == Amount(7)
+}
+
+test "zeros fill only the gaps of the sources that are named" {
+  total = flow_of(1, 0, 3, "old meter").plus(flow_of(4, 3, 9, "new meter"))
+  expect total.with_zeros_for(["new meter"]).gaps()
+    == [Gap { source: "old meter", span: days(3, 9) }]
+  expect total.with_zeros_for(["old meter", "new meter"]).amount() == Amount(5)
+}
