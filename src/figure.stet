@@ -7,9 +7,35 @@ import ./span { Span }
 // What's known about a figure's amount.
 internal type Basis =
   | total      // It's right for the whole span, and nothing is known of the pace.
+  | steady     // It's known to have built up at an even pace, so any part of it is known too.
   | estimated  // It rests on an assumption.
 
 internal data Figure { amount: Amount, span: Span, sources: List<Text>, basis: Basis }
+
+// Returns the part of a figure that falls in a span, at an even pace, or none if no part does.
+internal fn Figure.during(self, span: Span) -> Figure? {
+  claim result?.span == @span.overlap(span)
+  claim if span.contains(@span) { result == self }
+  claim if result is some(part) {
+    part.sources == @sources and (part.basis == :estimated) == @is_guessed_in(span)
+  }
+
+  part = try @span.overlap(span)
+  if part == @span { return self }
+  Figure {
+    amount: @amount.scaled(part.length().micros(), @span.length().micros()),
+    span: part,
+    sources: @sources,
+    basis: if @basis == :steady { :steady } else { :estimated },
+  }
+}
+
+// Whether the figure has a share in a span that can't be known without an assumption.
+internal spec fn Figure.is_guessed_in(self, span: Span) -> Bool {
+  reaches_in = @span.start < span.end and span.start < @span.end
+  reaches_out = @span.start < span.start or span.end < @span.end
+  reaches_in and (@basis == :estimated or (@basis == :total and reaches_out))
+}
 
 internal spec fn Figure.counts(self, source: Text, moment: Moment) -> Bool {
   @sources.has(source) and @span.start <= moment < @span.end
@@ -26,6 +52,35 @@ internal spec fn counts_nothing_twice(figures: [Figure]) -> Bool {
 internal spec fn is_in_time_order(figures: [Figure]) -> Bool {
   every later in 0..figures.size {
     every earlier in 0..later { figures[earlier].span.start <= figures[later].span.start }
+  }
+}
+
+// Returns the parts of the figures that fall in a span.
+internal fn figures_during(figures: [Figure], span: Span) -> List<Figure> {
+  proved require is_in_time_order(figures) and counts_nothing_twice(figures)
+  claim is_in_time_order(result) and counts_nothing_twice(result)
+  claim result.any(part => part.basis == :estimated)
+    == figures.any(figure => figure.is_guessed_in(span))
+
+  var parts = List<Figure>()
+  for at, figure in figures {
+    invariant is_in_time_order(parts) and counts_no_more(parts, figures[..at])
+    invariant if at < figures.size {
+      every part in parts { part.span.start <= max(figures[at].span.start, span.start) }
+    }
+
+    invariant parts.any(part => part.basis == :estimated)
+      == figures[..at].any(done => done.is_guessed_in(span))
+
+    if figure.during(span) is some(part) { parts.push(part) }
+  }
+
+  parts
+}
+
+internal spec fn counts_no_more(fewer: [Figure], more: [Figure]) -> Bool {
+  every source: Text, moment: Moment {
+    times_counted(fewer, source, moment) <= times_counted(more, source, moment)
   }
 }
 

@@ -1,6 +1,8 @@
 // Amounts that accumulate over a span, such as hires, sales or rainfall.
 import ./amount { Amount, are_equal, exact_sum }
-import ./figure { Figure, arranged, counts_nothing_twice, is_in_time_order }
+import ./figure {
+  Figure, arranged, counts_no_more, counts_nothing_twice, figures_during, is_in_time_order,
+}
 import ./gap { Gap, gaps_in, is_counted, is_reported }
 import ./refusal { Refusal }
 import ./sources { distinct_sources }
@@ -69,7 +71,7 @@ pub fn Flow.with_zeros_for(self, sources: [Str]) -> Flow<Unit> {
 
   idle = Set.of(sources)
   zeros = @gaps().filter(gap => idle.has(gap.source)).map(gap => {
-    Figure { amount: Amount(0), span: gap.span, sources: [gap.source], basis: :total }
+    Figure { amount: Amount(0), span: gap.span, sources: [gap.source], basis: :steady }
   })
 
   figures = arranged(@figures + zeros) catch _ {
@@ -112,6 +114,50 @@ pub fn Flow.negated(self) -> Flow<Unit> {
 
   figures = @figures.map(figure => Figure { ..figure, amount: figure.amount.negated() })
   Flow { ..self, figures }
+}
+
+// The flow during another span. A figure that crosses either end is divided by assuming an even
+// pace, which makes the result an estimate. Any time that the flow doesn't cover becomes a gap.
+pub fn Flow.during(self, span: Span) -> Flow<Unit> {
+  claim result.span == span and result.sources == @sources
+  claim result.is_estimated() == @figures.any(figure => figure.is_guessed_in(span))
+
+  Flow { span, sources: @sources, figures: figures_during(@figures, span) }
+}
+
+// Returns what `during` would for each span, such as the weeks of a year. If the spans are in time
+// order, it goes through the figures only once.
+pub fn Flow.split(self, spans: [Span]) -> List<Flow<Unit>> {
+  tested claim result == spans.map(span => @during(span))
+
+  // `open` holds the figures before `next` that may still reach into a span.
+  var pieces = List<Flow<Unit>>(), open = List<Figure>(), next = 0
+  for at, span in spans {
+    invariant 0 <= next <= @figures.size and are_chosen_from(open, @figures[..next])
+
+    if at > 0 and span.start < spans[at - 1].start {
+      open.clear()
+      next = 0
+    }
+
+    open.retain(figure => figure.span.end > span.start)
+    while next < @figures.size and @figures[next].span.start < span.end {
+      invariant 0 <= next <= @figures.size and are_chosen_from(open, @figures[..next])
+
+      if @figures[next].span.end > span.start { open.push(@figures[next]) }
+      next += 1
+    }
+
+    pieces.push(Flow { span, sources: @sources, figures: figures_during(open, span) })
+  }
+
+  pieces
+}
+
+spec fn are_chosen_from(chosen: [Figure], figures: [Figure]) -> Bool {
+  is_in_time_order(chosen)
+    and counts_no_more(chosen, figures)
+    and every figure in chosen { figures.has(figure) }
 }
 
 internal fn Flow.refuse_gaps(self) fails Refusal {

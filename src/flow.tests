@@ -45,3 +45,42 @@ test "zeros fill only the gaps of the sources that are named" {
     == [Gap { source: "old meter", span: days(3, 9) }]
   expect total.with_zeros_for(["old meter", "new meter"]).amount() == Amount(5)
 }
+
+test "whole figures are taken out of a sum without estimating" {
+  part = flow_of(1, 0, 3, "a").plus(flow_of(50, 3, 6, "a")).during(days(0, 3))
+  expect part.amount() == Amount(1) and not part.is_estimated()
+}
+
+test "only the figure that's cut is divided" {
+  part = flow_of(1, 0, 3, "a").plus(flow_of(60, 3, 6, "a")).during(days(0, 4))
+  expect part.amount() == Amount(21) and part.is_estimated()
+}
+
+test "thirds add up to the whole, which stays an estimate" {
+  thirds = flow_of(100, 0, 3, "a").split([days(0, 1), days(1, 2), days(2, 3)])
+  expect "{thirds[1].amount()}" == "100/3"
+  whole = Flow.sum(thirds)
+  expect whole.amount() == Amount(100) and whole.is_estimated()
+  expect whole.during(days(0, 1)).negated().is_estimated()
+}
+
+test "a piece can't be added to the flow that it came from" {
+  whole = flow_of(100, 0, 3, "a")
+  expect whole.plus(whole.during(days(1, 2))) fails :counted_twice("a", _)
+}
+
+test "a source that's missing from all of a piece is still a gap there" {
+  total = flow_of(6, 0, 6, "a").plus(flow_of(2, 0, 3, "b"))
+  expect total.during(days(3, 6)).gaps() == [Gap { source: "b", span: days(3, 6) }]
+}
+
+test "a flow is never stretched beyond its figures" {
+  wider = flow_of(6, 0, 3, "a").during(days(0, 5))
+  expect wider.gaps() == [Gap { source: "a", span: days(3, 5) }]
+  expect wider.with_zeros_for(wider.sources).amount() == Amount(6)
+}
+
+test "part of a time in which nothing flowed isn't an estimate" {
+  filled = flow_of(6, 0, 3, "a").during(days(0, 9)).with_zeros_for(["a"])
+  expect not filled.during(days(0, 5)).is_estimated()
+}
