@@ -5,11 +5,13 @@ pub module
 import ./src/amount
 import ./src/flow
 import ./src/gap
+import ./src/level
 import ./src/refusal
 import ./src/span
 
 pub type Amount = amount.Amount
 pub type Span = span.Span
+pub type Level<Unit> = level.Level<Unit>
 pub type Flow<Unit> = flow.Flow<Unit>
 pub type Gap = gap.Gap
 pub type Refusal = refusal.Refusal

@@ -27,14 +27,16 @@ pub fn Flow.new(
 ) -> Flow<Unit> {
   claim result.is_estimated() == is_estimated
 
-  figure = Figure {
+  Flow.of_figure(Figure {
     amount,
     span,
     sources: [source],
     basis: if is_estimated { :estimated } else { :total },
-  }
+  })
+}
 
-  Flow { span, sources: [source], figures: [figure] }
+internal fn Flow.of_figure(take figure: Figure) -> Flow<Unit> {
+  Flow { span: figure.span, sources: figure.sources, figures: [figure] }
 }
 
 // The total for the whole span and all of the sources. It's refused if there are gaps, since it

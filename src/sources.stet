@@ -1,8 +1,39 @@
-// Lists of the names of sources.
+// Lists of the names of sources. A value keeps its list sorted, with no repeats.
+import ./refusal { Refusal }
 
 // Returns the names in order, with no repeats.
 internal fn distinct_sources(names: [Text]) -> List<Text> {
   claim every name: Text { result.has(name) == names.has(name) }
 
   Set.of(names).keys().sorted()
+}
+
+internal fn first_repeated(names: [Text]) -> Text? {
+  claim if result is some(name) { names.count_of(name) > 1 }
+  claim if result is none {
+    every name: Text { names.count_of(name) <= 1 }
+  }
+
+  var seen = Set<Text>()
+  for at, name in names {
+    invariant every other: Text {
+      names[..at].count_of(other) == if seen.has(other) { 1 } else { 0 }
+    }
+
+    if seen.has(name) { return name }
+    seen.add(name)
+  }
+
+  none
+}
+
+// Returns the names that are in one list and not in the other.
+internal fn unmatched(a: [Text], b: [Text]) -> List<Text> {
+  in_both = Set.of(a).intersection(Set.of(b))
+  (a + b).filter(name => not in_both.has(name)).sorted()
+}
+
+// If a source were on only one side, all of its amount would look like a change over time.
+internal fn refuse_different_sources(a: [Text], b: [Text]) fails Refusal {
+  if a != b { fail :different_sources(unmatched(a, b)) }
 }

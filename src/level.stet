@@ -1,0 +1,126 @@
+// Amounts that are measured at a moment, such as a headcount, a balance or the water in a tank.
+import ./amount { Amount, add_up_to, are_equal, exact_sum }
+import ./figure { Figure }
+import ./flow { Flow }
+import ./refusal { Refusal }
+import ./sources { distinct_sources, first_repeated, refuse_different_sources }
+import ./span { Span }
+
+pub type Level<Unit> {
+  pub readonly at: Moment,
+  pub readonly sources: List<Text>,  // These include the sources of any flows that led to it.
+  pub readonly stocks: List<Text>,   // These are the sources that it's the level of.
+  quantity: Amount,
+  is_estimate: Bool,
+}
+
+// A source names the stock that was measured, such as "Berlin staff". Set `is_estimated` if the
+// amount is your own guess.
+pub fn Level.new(
+  take amount: Amount,
+  at: Moment,
+  source: Str,
+  is_estimated: Bool = false,
+) -> Level<Unit> {
+  Level { at, sources: [source], stocks: [source], quantity: amount, is_estimate: is_estimated }
+}
+
+pub fn Level.amount(self) -> Amount { @quantity }
+
+pub fn Level.is_estimated(self) -> Bool { @is_estimate }
+
+// Returns -1, 0 or 1, as this level is lower than, equal to or higher than the other.
+pub fn Level.compare(self, other: Level<Unit>) -> Int { @quantity.compare(other.quantity) }
+
+// Adds levels across sources. It's refused unless they're all at one moment and share no source.
+pub fn Level.sum(levels: [Level<Unit>]) -> Level<Unit> fails Refusal {
+  spec names = levels.flat_map(level => level.sources)
+  spec are_simultaneous = levels.size > 0 and every level in levels { level.at == levels[0].at }
+  claim succeeds == (are_simultaneous and every name: Text { names.count_of(name) <= 1 })
+  claim if succeeds {
+    result.at == levels[0].at and is_permutation(result.sources, names)
+  }
+
+  claim if succeeds {
+    every source: Text { levels.count(level => level.sources.has(source)) <= 1 }
+  }
+
+  claim if succeeds {
+    are_equal(result.amount().value(), exact_sum(levels.map(level => level.quantity)))
+  }
+
+  claim if succeeds {
+    result.is_estimated() == levels.any(level => level.is_estimated())
+  }
+
+  proof shared_sources_repeat(levels)
+  at = levels.first()?.at else fail :nothing_to_combine
+  if levels.first_where(level => level.at != at) is some(other) {
+    fail :different_moments(at, other.at)
+  }
+
+  sources = levels.flat_map(level => level.sources)
+  if first_repeated(sources) is some(source) { fail :counted_twice_at(source, at) }
+  Level {
+    at,
+    sources: sources.sorted(),
+    stocks: levels.flat_map(level => level.stocks).sorted(),
+    quantity: Amount.sum(levels.map(level => level.quantity)),
+    is_estimate: levels.any(level => level.is_estimate),
+  }
+}
+
+pub fn Level.plus(self, other: Level<Unit>) -> Level<Unit> fails Refusal {
+  Level.sum([self, other])
+}
+
+// The closing level that a net flow leads to. It's refused unless the flow starts at this level's
+// moment and has no gaps.
+pub fn Level.after(self, flow: Flow<Unit>) -> Level<Unit> fails Refusal {
+  claim succeeds == (flow.span.start == @at and flow.is_complete())
+  claim if succeeds { result.at == flow.span.end }
+  claim if succeeds { add_up_to(@amount(), flow.known_amount(), result.amount()) }
+  claim if succeeds {
+    result.is_estimated() == (@is_estimated() or flow.is_estimated())
+  }
+
+  if flow.span.start != @at { fail :different_moments(@at, flow.span.start) }
+  Level {
+    at: flow.span.end,
+    sources: distinct_sources(@sources + flow.sources),
+    stocks: @stocks,
+    quantity: @quantity.plus(flow.amount()),
+    is_estimate: @is_estimate or flow.is_estimated(),
+  }
+}
+
+// The net flow from this level to a later one of the same stocks. It counts every source of both
+// levels for the time between them.
+pub fn Level.change_to(self, closing: Level<Unit>) -> Flow<Unit> fails Refusal {
+  claim succeeds == (@at < closing.at and @stocks == closing.stocks)
+  claim if succeeds {
+    result.is_estimated() == (@is_estimated() or closing.is_estimated())
+  }
+
+  span = @span_to(closing)
+  refuse_different_sources(@stocks, closing.stocks)
+  Flow.of_figure(Figure {
+    amount: closing.quantity.minus(@quantity),
+    span,
+    sources: distinct_sources(@sources + closing.sources),
+    basis: if @is_estimate or closing.is_estimate { :estimated } else { :total },
+  })
+}
+
+internal fn Level.span_to(self, closing: Level<Unit>) -> Span fails Refusal {
+  Span.between(@at, closing.at) else fail :out_of_order(@at, closing.at)
+}
+
+proof fn shared_sources_repeat<Unit>(levels: [Level<Unit>]) {
+  claim every source: Text {
+    levels.count(level => level.sources.has(source))
+      <= levels.flat_map(level => level.sources).count_of(source)
+  }
+
+  if levels.size > 0 { shared_sources_repeat(levels[..levels.size - 1]) }
+}
