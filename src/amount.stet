@@ -49,6 +49,8 @@ pub fn Amount.is_zero(self) -> Bool {
 
 // Returns -1, 0 or 1, as this amount is less than, equal to or greater than the other.
 pub fn Amount.compare(self, other: Amount) -> Int {
+  claim (result == 0) == are_equal(@value(), other.value())
+
   @numerator.mul(other.denominator).compare(other.numerator.mul(@denominator))
 }
 

@@ -12,7 +12,7 @@ import ./span { Span }
 pub type Flow<Unit> {
   pub readonly span: Span,
   pub readonly sources: List<Text>,  // These are sorted, with no repeats.
-  figures: List<Figure>,
+  internal readonly figures: List<Figure>,
 }
   claim counts_nothing_twice(@figures)
   claim is_in_time_order(@figures)
@@ -39,6 +39,8 @@ internal fn Flow.of_figure(take figure: Figure) -> Flow<Unit> {
   Flow { span: figure.span, sources: figure.sources, figures: [figure] }
 }
 
+internal fn Flow.empty(span: Span) -> Flow<Unit> { Flow { span, sources: [], figures: [] } }
+
 // The total for the whole span and all of the sources. It's refused if there are gaps, since it
 // would count them as zeros.
 pub fn Flow.amount(self) -> Amount fails Refusal {
@@ -64,6 +66,14 @@ pub fn Flow.gaps(self) -> List<Gap> {
   }
 
   gaps_in(@figures, @span, @sources)
+}
+
+pub fn Flow.has_gaps(self) -> Bool {
+  claim result == not @is_complete()
+
+  gaps = @gaps()
+  prove if gaps.first() is some(gap) { is_reported(gaps, gap.source, gap.span.start) }
+  not gaps.is_empty()
 }
 
 // States that nothing flowed in these sources' gaps, as when an office hadn't opened yet. It's
@@ -130,12 +140,22 @@ pub fn Flow.during(self, span: Span) -> Flow<Unit> {
 // Returns what `during` would for each span, such as the weeks of a year. If the spans are in time
 // order, it goes through the figures only once.
 pub fn Flow.split(self, spans: [Span]) -> List<Flow<Unit>> {
+  claim result.size == spans.size
+  claim every at, span in spans { @is_marked_piece(result[at], span) }
   tested claim result == spans.map(span => @during(span))
 
   // `open` holds the figures before `next` that may still reach into a span.
   var pieces = List<Flow<Unit>>(), open = List<Figure>(), next = 0
   for at, span in spans {
     invariant 0 <= next <= @figures.size and are_chosen_from(open, @figures[..next])
+    invariant if at > 0 {
+      has_all_open(open, @figures[..next], spans[at - 1].start)
+    } else {
+      next == 0
+    }
+
+    invariant pieces.size == at
+      and every done in 0..at { @is_marked_piece(pieces[done], spans[done]) }
 
     if at > 0 and span.start < spans[at - 1].start {
       open.clear()
@@ -145,6 +165,7 @@ pub fn Flow.split(self, spans: [Span]) -> List<Flow<Unit>> {
     open.retain(figure => figure.span.end > span.start)
     while next < @figures.size and @figures[next].span.start < span.end {
       invariant 0 <= next <= @figures.size and are_chosen_from(open, @figures[..next])
+      invariant has_all_open(open, @figures[..next], span.start)
 
       if @figures[next].span.end > span.start { open.push(@figures[next]) }
       next += 1
@@ -156,6 +177,18 @@ pub fn Flow.split(self, spans: [Span]) -> List<Flow<Unit>> {
   pieces
 }
 
+// Whether a piece is for this span and all of the sources, and is an estimate just when it should
+// be.
+internal spec fn Flow.is_marked_piece(self, piece: Flow<Unit>, span: Span) -> Bool {
+  piece.span == span
+    and piece.sources == @sources
+    and piece.is_estimated() == @figures.any(figure => figure.is_guessed_in(span))
+}
+
+spec fn has_all_open(open: [Figure], figures: [Figure], now: Moment) -> Bool {
+  every figure in figures { figure.span.end <= now or open.has(figure) }
+}
+
 spec fn are_chosen_from(chosen: [Figure], figures: [Figure]) -> Bool {
   is_in_time_order(chosen)
     and counts_no_more(chosen, figures)
@@ -165,11 +198,7 @@ spec fn are_chosen_from(chosen: [Figure], figures: [Figure]) -> Bool {
 internal fn Flow.refuse_gaps(self) fails Refusal {
   claim succeeds == @is_complete()
 
-  gaps = @gaps()
-  if not gaps.is_empty() {
-    prove is_reported(gaps, gaps[0].source, gaps[0].span.start)
-    fail :gaps(gaps)
-  }
+  if @has_gaps() { fail :gaps(@gaps()) }
 }
 
 internal spec fn Flow.lacks(self, source: Text, moment: Moment) -> Bool {

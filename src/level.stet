@@ -116,6 +116,19 @@ internal fn Level.span_to(self, closing: Level<Unit>) -> Span fails Refusal {
   Span.between(@at, closing.at) else fail :out_of_order(@at, closing.at)
 }
 
+internal fn Level.spans_between(levels: [Level<Unit>]) -> List<Span> fails Refusal {
+  claim if succeeds {
+    result.size == levels.size - 1 and every at, span in result {
+      span.start == levels[at].at and span.end == levels[at + 1].at
+    }
+  }
+
+  if levels.size < 2 { fail :nothing_to_combine }
+  var spans = List<Span>()
+  for next in 1..levels.size { spans.push(levels[next - 1].span_to(levels[next])) }
+  spans
+}
+
 proof fn shared_sources_repeat<Unit>(levels: [Level<Unit>]) {
   claim every source: Text {
     levels.count(level => level.sources.has(source))
