@@ -6,6 +6,7 @@ import ./src/amount
 import ./src/flow
 import ./src/gap
 import ./src/level
+import ./src/rate
 import ./src/reconciliation
 import ./src/refusal
 import ./src/span
@@ -14,6 +15,7 @@ pub type Amount = amount.Amount
 pub type Span = span.Span
 pub type Level<Unit> = level.Level<Unit>
 pub type Flow<Unit> = flow.Flow<Unit>
+pub type Rate<Unit> = rate.Rate<Unit>
 pub type Gap = gap.Gap
 pub type Reconciliation<Unit> = reconciliation.Reconciliation<Unit>
 pub type Verdict = reconciliation.Verdict

@@ -10,6 +10,11 @@ internal type Basis =
   | steady     // It's known to have built up at an even pace, so any part of it is known too.
   | estimated  // It rests on an assumption.
 
+// What's known once an even pace has been assumed.
+internal fn Basis.at_even_pace(self) -> Basis {
+  if self == :steady { :steady } else { :estimated }
+}
+
 internal data Figure { amount: Amount, span: Span, sources: List<Text>, basis: Basis }
 
 // Returns the part of a figure that falls in a span, at an even pace, or none if no part does.
@@ -26,7 +31,7 @@ internal fn Figure.during(self, span: Span) -> Figure? {
     amount: @amount.scaled(part.length().micros(), @span.length().micros()),
     span: part,
     sources: @sources,
-    basis: if @basis == :steady { :steady } else { :estimated },
+    basis: @basis.at_even_pace(),
   }
 }
 

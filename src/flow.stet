@@ -195,6 +195,15 @@ spec fn are_chosen_from(chosen: [Figure], figures: [Figure]) -> Bool {
     and every figure in chosen { figures.has(figure) }
 }
 
+// Assumes an even pace within each figure, and marks those for which it isn't known.
+internal fn Flow.at_even_pace(self) -> Flow<Unit> {
+  claim result.is_estimated() == @figures.any(figure => figure.basis != :steady)
+
+  figures = @figures.map(figure => { Figure { ..figure, basis: figure.basis.at_even_pace() } })
+
+  Flow { ..self, figures }
+}
+
 internal fn Flow.refuse_gaps(self) fails Refusal {
   claim succeeds == @is_complete()
 

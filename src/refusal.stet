@@ -8,6 +8,7 @@ pub type Refusal =
   | counted_twice_at(Text, Moment)  // The same, for levels.
   | gaps(List<Gap>)
   | different_moments(Moment, Moment)
+  | different_spans(Span, Span)
   | different_sources(List<Text>)  // These are in one value and not in another.
   | out_of_order(Moment, Moment)   // The opening moment, and a closing one that isn't after it.
 
@@ -21,6 +22,7 @@ Refusal is Shown {
       :different_moments(level, other) => {
         "a level at {moment_text(level)} can't be added to a value from {moment_text(other)}"
       }
+      :different_spans(first, other) => "a rate for {first} can't be added to one for {other}"
       :different_sources(sources) => "only some of the values include {sources.join(", ")}"
       :out_of_order(opening, closing) => {
         "the level at {moment_text(closing)} isn't later than the one at {moment_text(opening)}"
