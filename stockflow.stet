@@ -3,6 +3,7 @@
 pub module
 
 import ./src/amount
+import ./src/average_level
 import ./src/flow
 import ./src/gap
 import ./src/level
@@ -16,6 +17,7 @@ pub type Span = span.Span
 pub type Level<Unit> = level.Level<Unit>
 pub type Flow<Unit> = flow.Flow<Unit>
 pub type Rate<Unit> = rate.Rate<Unit>
+pub type AverageLevel<Unit> = average_level.AverageLevel<Unit>
 pub type Gap = gap.Gap
 pub type Reconciliation<Unit> = reconciliation.Reconciliation<Unit>
 pub type Verdict = reconciliation.Verdict

@@ -1,0 +1,34 @@
+// The average of a level over time, such as a year's average headcount.
+import ./amount { Amount }
+import ./level { Level }
+import ./refusal { Refusal }
+import ./sources { distinct_sources, refuse_different_sources }
+import ./span { Span }
+
+// It isn't a Level, since it belongs to no moment, and so it can't open or close a span.
+pub type AverageLevel<Unit> {
+  pub readonly span: Span,
+  pub readonly sources: List<Text>,
+  mean: Amount,
+}
+
+// Averages levels of the same stocks over the time from the first to the last, by assuming an even
+// pace from each to the next. They have to be in time order, and there have to be at least two.
+pub fn AverageLevel.of(levels: [Level<Unit>]) -> AverageLevel<Unit> fails Refusal {
+  steps = Level.spans_between(levels)
+  for level in levels { refuse_different_sources(levels[0].stocks, level.stocks) }
+
+  span = steps[0].extended_to(steps[steps.size - 1])
+  shares = List.filled_by(steps.size, at => {
+    midpoint = levels[at].amount().plus(levels[at + 1].amount()).scaled(1, 2)
+    midpoint.scaled(steps[at].length().micros(), span.length().micros())
+  })
+
+  sources = distinct_sources(levels.flat_map(level => level.sources))
+  AverageLevel { span, sources, mean: Amount.sum(shares) }
+}
+
+pub fn AverageLevel.amount(self) -> Amount { @mean }
+
+// It always is, since nobody measured the level between the readings.
+pub fn AverageLevel.is_estimated(self) -> Bool { true }
