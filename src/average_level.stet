@@ -4,6 +4,7 @@ import ./level { Level }
 import ./refusal { Refusal }
 import ./sources { distinct_sources, refuse_different_sources }
 import ./span { Span }
+import ./wording { origin_text }
 
 // It isn't a Level, since it belongs to no moment, and so it can't open or close a span.
 pub type AverageLevel<Unit> {
@@ -32,3 +33,9 @@ pub fn AverageLevel.amount(self) -> Amount { @mean }
 
 // It always is, since nobody measured the level between the readings.
 pub fn AverageLevel.is_estimated(self) -> Bool { true }
+
+pub AverageLevel<Unit> is Shown {
+  fn text(self) -> Text {
+    "{@mean} on average during {@span} {origin_text(@sources, @is_estimated())}"
+  }
+}

@@ -7,6 +7,7 @@ import ./gap { Gap, gaps_in, is_counted, is_reported }
 import ./refusal { Refusal }
 import ./sources { distinct_sources }
 import ./span { Span }
+import ./wording { origin_text }
 
 // Unit is any type of the caller's. It only keeps people from being added to dollars.
 pub type Flow<Unit> {
@@ -193,6 +194,12 @@ spec fn are_chosen_from(chosen: [Figure], figures: [Figure]) -> Bool {
   is_in_time_order(chosen)
     and counts_no_more(chosen, figures)
     and every figure in chosen { figures.has(figure) }
+}
+
+pub Flow<Unit> is Shown {
+  fn text(self) -> Text {
+    "{@known_amount()} during {@span} {origin_text(@sources, @is_estimated(), @has_gaps())}"
+  }
 }
 
 // Assumes an even pace within each figure, and marks those for which it isn't known.

@@ -4,7 +4,8 @@ import ./figure { Figure }
 import ./flow { Flow }
 import ./refusal { Refusal }
 import ./sources { distinct_sources, first_repeated, refuse_different_sources }
-import ./span { Span }
+import ./span { Span, moment_text }
+import ./wording { origin_text }
 
 pub type Level<Unit> {
   pub readonly at: Moment,
@@ -110,6 +111,12 @@ pub fn Level.change_to(self, closing: Level<Unit>) -> Flow<Unit> fails Refusal {
     sources: distinct_sources(@sources + closing.sources),
     basis: if @is_estimate or closing.is_estimate { :estimated } else { :total },
   })
+}
+
+pub Level<Unit> is Shown {
+  fn text(self) -> Text {
+    "{@quantity} at {moment_text(@at)} {origin_text(@sources, @is_estimate)}"
+  }
 }
 
 internal fn Level.span_to(self, closing: Level<Unit>) -> Span fails Refusal {

@@ -5,6 +5,7 @@ import ./flow { Flow }
 import ./refusal { Refusal }
 import ./sources { refuse_different_sources }
 import ./span { Span }
+import ./wording { origin_text }
 
 // A rate is kept as the flow that it adds up to, so that both go by one set of rules for double
 // counting and estimates, and an average is weighted by time. That flow has no gaps.
@@ -99,6 +100,12 @@ pub fn Rate.during(self, span: Span) -> Rate<Unit> fails Refusal {
   part = @total.during(span)
   part.refuse_gaps()
   Rate.adding_up_to(part)
+}
+
+pub Rate<Unit> is Shown {
+  fn text(self) -> Text {
+    "{@per(24h)} a day during {@span} {origin_text(@sources, @is_estimated())}"
+  }
 }
 
 fn Rate.combined(rates: [Rate<Unit>]) -> Rate<Unit> fails Refusal {

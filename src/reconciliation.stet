@@ -81,6 +81,26 @@ pub fn Reconciliation.unmatched_stocks(self) -> List<Text> {
   unmatched(@opening.stocks, @closing.stocks)
 }
 
+Verdict is Shown {
+  fn text(self) -> Text {
+    match self {
+      :balanced => "balanced"
+      :unconfirmed => "unconfirmed"
+      :unexplained(difference) => "{difference} unexplained"
+    }
+  }
+}
+
+pub Reconciliation<Unit> is Shown {
+  fn text(self) -> Text {
+    var text = "{@flow.span}: expected {@expected}, found {@closing.amount()}, {@verdict()}"
+    if @is_estimated() { text.add(" (estimated)") }
+    for gap in @flow.gaps() { text.add("; missing {gap}") }
+    for stock in @unmatched_stocks() { text.add("; only one level includes {stock}") }
+    text
+  }
+}
+
 // With no flows, any change is unexplained.
 fn net_flow<Unit>(flows: [Flow<Unit>], span: Span) -> Flow<Unit> fails Refusal {
   if flows.is_empty() { Flow.empty(span) } else { Flow.sum(flows) }
