@@ -1,0 +1,44 @@
+// Runs a year of hourly readings from many meters through each calculation. Any that took quadratic
+// time would keep this from finishing.
+import stockflow { Amount, AverageLevel, Flow, Level, Rate, Reconciliation, Span }
+
+const meters = 25
+const hours = 365 * 24
+
+data Liters {}
+data WrongAnswer { what: Text }
+
+fn hour(number: Int) -> Span {
+  Span { start: Moment.epoch() + 1h * number, end: Moment.epoch() + 1h * (number + 1) }
+}
+
+fn confirm(what: Str, holds: Bool) {
+  if not holds { fail WrongAnswer { what } }
+}
+
+fn main() {
+  flows = List.filled_by(
+    meters * hours,
+    n => Flow<Liters>(Amount(2), hour(n % hours), "meter {n / hours}"),
+  )
+  levels =
+    List.filled_by(hours + 1, n => Level<Liters>(Amount(2 * meters * n), hour(n).start, "tank"))
+  total = Flow.sum(flows)
+  confirm("sum", total.amount() == Amount(2 * meters * hours))
+  confirm("rate", Rate.from_flow(total).per(1h) == Amount(2 * meters))
+  confirm("average level", AverageLevel.of(levels).amount() == Amount(meters * hours))
+  checks = Reconciliation.of_each(levels, flows)
+  confirm("reconciliation", checks.count(check => check.verdict() == :balanced) == hours)
+
+  tanks = List.filled_by(meters * hours, n => Level<Liters>(Amount(1), Moment.epoch(), "tank {n}"))
+  confirm("many sources", Level.sum(tanks).amount() == Amount(tanks.size))
+
+  // Each of these has a different length, so the pieces have a thousand unlike denominators.
+  uneven = Flow.sum(List.filled_by(1000, n => {
+    Flow<Liters>(Amount(1), Span { start: hour(0).start - 1us * n, end: hour(23).end }, "meter {n}")
+  }))
+
+  pieces = uneven.split(List.filled_by(25, n => hour(n - 1)))
+  confirm("uneven pieces", Amount.sum(pieces.map(piece => piece.known_amount())) == Amount(1000))
+  confirm("rejoined pieces", Flow.sum(pieces).known_amount() == Amount(1000))
+}
