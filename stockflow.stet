@@ -1,4 +1,9 @@
 // Levels, flows and rates: quantities that are tied to a moment or a stretch of time.
+//
+// A Level is measured at a moment, a Flow accumulates over a Span, and a Rate holds during one.
+// Each knows its time, its sources and whether it's an estimate. A calculation that would count
+// something twice, or read a gap as zero, fails with a Refusal. A Reconciliation says whether the
+// flows between two levels explain the change.
 
 pub module
 

@@ -106,6 +106,13 @@ pub fn Flow.sum(flows: [Flow<Unit>]) -> Flow<Unit> fails Refusal {
     result.is_estimated() == flows.any(flow => flow.is_estimated())
   }
 
+  // No source or time is dropped, since that would hide its gaps.
+  claim if succeeds {
+    every flow in flows {
+      result.span.contains(flow.span) and every name in flow.sources { result.sources.has(name) }
+    }
+  }
+
   var span = flows.first()?.span else fail :nothing_to_combine
   for flow in flows { span = span.extended_to(flow.span) }
   Flow {
@@ -206,8 +213,7 @@ pub Flow<Unit> is Shown {
 internal fn Flow.at_even_pace(self) -> Flow<Unit> {
   claim result.is_estimated() == @figures.any(figure => figure.basis != :steady)
 
-  figures = @figures.map(figure => { Figure { ..figure, basis: figure.basis.at_even_pace() } })
-
+  figures = @figures.map(figure => Figure { ..figure, basis: figure.basis.at_even_pace() })
   Flow { ..self, figures }
 }
 

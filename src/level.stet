@@ -23,6 +23,8 @@ pub fn Level.new(
   source: Str,
   is_estimated: Bool = false,
 ) -> Level<Unit> {
+  claim result.amount() == old amount and result.is_estimated() == is_estimated
+
   Level { at, sources: [source], stocks: [source], quantity: amount, is_estimate: is_estimated }
 }
 
@@ -80,6 +82,10 @@ pub fn Level.plus(self, other: Level<Unit>) -> Level<Unit> fails Refusal {
 pub fn Level.after(self, flow: Flow<Unit>) -> Level<Unit> fails Refusal {
   claim succeeds == (flow.span.start == @at and flow.is_complete())
   claim if succeeds { result.at == flow.span.end }
+  claim if succeeds {
+    every name in @sources + flow.sources { result.sources.has(name) }
+  }
+
   claim if succeeds { add_up_to(@amount(), flow.known_amount(), result.amount()) }
   claim if succeeds {
     result.is_estimated() == (@is_estimated() or flow.is_estimated())
@@ -125,7 +131,7 @@ internal fn Level.span_to(self, closing: Level<Unit>) -> Span fails Refusal {
 
 internal fn Level.spans_between(levels: [Level<Unit>]) -> List<Span> fails Refusal {
   claim if succeeds {
-    result.size == levels.size - 1 and every at, span in result {
+    result.size > 0 and result.size == levels.size - 1 and every at, span in result {
       span.start == levels[at].at and span.end == levels[at + 1].at
     }
   }

@@ -19,10 +19,12 @@ pub type Reconciliation<Unit> {
   // The net flow between the levels. Its gaps are the first place to look for a difference.
   pub readonly flow: Flow<Unit>,
   pub readonly closing: Level<Unit>,
-  // The opening level plus the flow's known amount.
+  // The flow's known amount, and the opening level plus that.
+  pub readonly explained: Amount,
   pub readonly expected: Amount,
 }
   claim @flow.span.start == @opening.at and @flow.span.end == @closing.at
+  claim add_up_to(@opening.amount(), @explained, @expected)
 
 // Takes the flows' sum during the time between the levels, so outflows have to be negative. It's
 // refused only if the levels are out of order, or the flows count something twice.
@@ -34,9 +36,6 @@ pub fn Reconciliation.of(
   spec given = flows.flat_map(flow => flow.figures)
   claim succeeds == (opening.at < closing.at and counts_nothing_twice(given))
   claim if succeeds { result.opening == opening and result.closing == closing }
-  claim if succeeds {
-    add_up_to(opening.amount(), result.flow.known_amount(), result.expected)
-  }
 
   span = opening.span_to(closing)
   compared(opening, net_flow(flows, span).during(span), closing)
@@ -112,8 +111,9 @@ fn compared<Unit>(
   take closing: Level<Unit>,
 ) -> Reconciliation<Unit> {
   proved require flow.span.start == opening.at and flow.span.end == closing.at
-  claim add_up_to(result.opening.amount(), result.flow.known_amount(), result.expected)
+  claim result.explained == result.flow.known_amount()
 
-  expected = opening.amount().plus(flow.known_amount())
-  Reconciliation { opening, flow, closing, expected }
+  explained = flow.known_amount()
+  expected = opening.amount().plus(explained)
+  Reconciliation { opening, flow, closing, explained, expected }
 }
