@@ -13,3 +13,13 @@
 4. A missing figure is never passed off as a zero. I'm told which source is missing, and when.
 5. Nothing is lost to rounding or overflow. The pieces of a flow add up to the whole.
 6. I can't add levels from different moments, rates from different spans, or values of different kinds.
+
+## Other rules
+- A sum or an average of no values is refused, since it would have no time.
+- A value that's derived through a level counts all of its sources for just the time that it covers. So two levels that were carried forward by the same source can't be added, even if by different months of it, and a change that starts from such a level can't be added to that source's flow for the same time.
+- A level's stocks are the sources that were measured, without those of the flows that carried it forward.
+- A reconciliation leaves out flows from other times, and divides one that crosses either end, as an estimate. With no flows, all of the change is unexplained.
+- Pieces of a divided flow are still estimates after they've been put back together.
+- Zeros from `with_zeros_for` are facts and not estimates, so a later figure for that source and time is refused.
+- Amounts may be negative, and a piece of a flow may be a fraction of a person or a cent. Pieces that the caller rounds one by one may not add up.
+- `Amount.read` takes a whole number, a decimal or a fraction such as 100/3, with no spaces, separators or exponent.
