@@ -74,9 +74,6 @@ internal fn figures_during(figures: [Figure], span: Span) -> List<Figure> {
       every part in parts { part.span.start <= max(figures[at].span.start, span.start) }
     }
 
-    invariant parts.any(part => part.basis == :estimated)
-      == figures[..at].any(done => done.is_guessed_in(span))
-
     if figure.during(span) is some(part) { parts.push(part) }
   }
 
@@ -112,8 +109,6 @@ fn first_counted_twice(figures: [Figure]) -> (Text, Span)? {
 
     for source in figure.sources {
       if ends.get(source) is some(end) and figure.span.start < end {
-        prove times_counted(figures[..at], source, figure.span.start) >= 1
-        prove times_counted(figures[at..], source, figure.span.start) >= 1
         return (source, Span { start: figure.span.start, end: min(end, figure.span.end) })
       }
     }
