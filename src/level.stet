@@ -129,7 +129,12 @@ internal fn Level.span_to(self, closing: Level<Unit>) -> Span fails Refusal {
   Span.between(@at, closing.at) else fail :out_of_order(@at, closing.at)
 }
 
+internal spec fn are_a_series<Unit>(levels: [Level<Unit>]) -> Bool {
+  levels.size >= 2 and every next in 1..levels.size { levels[next - 1].at < levels[next].at }
+}
+
 internal fn Level.spans_between(levels: [Level<Unit>]) -> List<Span> fails Refusal {
+  claim succeeds == are_a_series(levels)
   claim if succeeds {
     result.size > 0 and result.size == levels.size - 1 and every at, span in result {
       span.start == levels[at].at and span.end == levels[at + 1].at

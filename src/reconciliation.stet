@@ -1,8 +1,8 @@
 // Checks whether the flows between two levels account for the change.
-import ./amount { Amount, add_up_to, are_equal }
+import ./amount { Amount, add_up_to }
 import ./figure { counts_nothing_twice }
 import ./flow { Flow }
-import ./level { Level }
+import ./level { Level, are_a_series }
 import ./refusal { Refusal }
 import ./sources { unmatched }
 import ./span { Span }
@@ -24,6 +24,7 @@ pub type Reconciliation<Unit> {
   pub readonly expected: Amount,
 }
   claim @flow.span.start == @opening.at and @flow.span.end == @closing.at
+  claim @explained == @flow.known_amount()
   claim add_up_to(@opening.amount(), @explained, @expected)
 
 // Takes the flows' sum during the time between the levels, so outflows have to be negative. It's
@@ -36,6 +37,7 @@ pub fn Reconciliation.of(
   spec given = flows.flat_map(flow => flow.figures)
   claim succeeds == (opening.at < closing.at and counts_nothing_twice(given))
   claim if succeeds { result.opening == opening and result.closing == closing }
+  claim if succeeds { result.is_drawn_from(flows) }
 
   span = opening.span_to(closing)
   compared(opening, net_flow(flows, span).during(span), closing)
@@ -47,13 +49,21 @@ pub fn Reconciliation.of_each(
   levels: [Level<Unit>],
   flows: [Flow<Unit>],
 ) -> List<Reconciliation<Unit>> fails Refusal {
+  spec given = flows.flat_map(flow => flow.figures)
+  claim succeeds == (are_a_series(levels) and counts_nothing_twice(given))
+  claim if succeeds {
+    result.size == levels.size - 1 and every at, check in result {
+      check.opening == levels[at] and check.closing == levels[at + 1] and check.is_drawn_from(flows)
+    }
+  }
+
   spans = Level.spans_between(levels)
   pieces = net_flow(flows, spans[0]).split(spans)
   List.filled_by(spans.size, at => compared(levels[at], pieces[at], levels[at + 1]))
 }
 
 pub fn Reconciliation.verdict(self) -> Verdict {
-  spec agree = are_equal(@expected.value(), @closing.amount().value())
+  spec agree = add_up_to(@opening.amount(), @flow.known_amount(), @closing.amount())
   claim (result is :unexplained(_)) == not agree
   claim if result is :unexplained(difference) {
     add_up_to(@expected, difference, @closing.amount())
@@ -61,7 +71,7 @@ pub fn Reconciliation.verdict(self) -> Verdict {
 
   claim (result is :balanced)
     == (agree
-      and not @is_estimated()
+      and not (@opening.is_estimated() or @flow.is_estimated() or @closing.is_estimated())
       and @flow.is_complete()
       and @opening.stocks == @closing.stocks)
 
@@ -72,11 +82,17 @@ pub fn Reconciliation.verdict(self) -> Verdict {
 }
 
 pub fn Reconciliation.is_estimated(self) -> Bool {
+  claim result == (@opening.is_estimated() or @flow.is_estimated() or @closing.is_estimated())
+
   @opening.is_estimated() or @flow.is_estimated() or @closing.is_estimated()
 }
 
 // The stocks that are in only one of the two levels.
 pub fn Reconciliation.unmatched_stocks(self) -> List<Text> {
+  claim every name: Text {
+    result.has(name) == (@opening.stocks.has(name) != @closing.stocks.has(name))
+  }
+
   unmatched(@opening.stocks, @closing.stocks)
 }
 
@@ -100,8 +116,26 @@ pub Reconciliation<Unit> is Shown {
   }
 }
 
+// Whether its flow has all of these flows' sources, so that none can go missing without a gap, and
+// is an estimate just when their share between the levels is one.
+internal spec fn Reconciliation.is_drawn_from(self, flows: [Flow<Unit>]) -> Bool {
+  given = flows.flat_map(flow => flow.figures)
+  @flow.is_estimated() == given.any(figure => figure.is_guessed_in(@flow.span))
+    and every flow in flows {
+      every name in flow.sources { @flow.sources.has(name) }
+    }
+}
+
 // With no flows, any change is unexplained.
 fn net_flow<Unit>(flows: [Flow<Unit>], span: Span) -> Flow<Unit> fails Refusal {
+  spec given = flows.flat_map(flow => flow.figures)
+  claim if succeeds {
+    every part: Span {
+      result.figures.any(figure => figure.is_guessed_in(part))
+        == given.any(figure => figure.is_guessed_in(part))
+    }
+  }
+
   if flows.is_empty() { Flow.empty(span) } else { Flow.sum(flows) }
 }
 
@@ -111,7 +145,7 @@ fn compared<Unit>(
   take closing: Level<Unit>,
 ) -> Reconciliation<Unit> {
   proved require flow.span.start == opening.at and flow.span.end == closing.at
-  claim result.explained == result.flow.known_amount()
+  claim result.opening == old opening and result.flow == old flow and result.closing == old closing
 
   explained = flow.known_amount()
   expected = opening.amount().plus(explained)

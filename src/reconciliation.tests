@@ -1,5 +1,5 @@
 import ./gap { Gap }
-import ./helpers { People, days, flow_of, level_of }
+import ./helpers { People, day, days, flow_of, level_of }
 
 fn from_ten_to(closing: Int, flows: [Flow<People>]) -> Reconciliation<People> {
   Reconciliation.of(level_of(10, 0, "staff"), flows, level_of(closing, 6, "staff"))
@@ -33,6 +33,14 @@ test "amounts that agree despite a gap aren't called balanced" {
 
 test "amounts that agree by an estimate aren't called balanced" {
   check = from_ten_to(12, [flow_of(4, 0, 12, "hires")])
+  expect check.verdict() == :unconfirmed and check.is_estimated()
+}
+
+test "a guessed level at either end isn't called balanced" {
+  (is_opening_guessed, is_closing_guessed) = each((true, false), (false, true))
+  opening = Level<People>(Amount(10), day(0), "staff", is_opening_guessed)
+  closing = Level<People>(Amount(12), day(6), "staff", is_closing_guessed)
+  check = Reconciliation.of(opening, [flow_of(2, 0, 6, "hires")], closing)
   expect check.verdict() == :unconfirmed and check.is_estimated()
 }
 
