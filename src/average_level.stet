@@ -1,8 +1,8 @@
 // The average of a level over time, such as a year's average headcount.
 import ./amount { Amount }
-import ./level { Level }
+import ./level { Level, are_a_series }
 import ./refusal { Refusal }
-import ./sources { distinct_sources, refuse_different_sources }
+import ./sources { distinct_sources, have_same_names, refuse_different_sources }
 import ./span { Span }
 import ./wording { origin_text }
 
@@ -16,6 +16,14 @@ pub type AverageLevel<Unit> {
 // Averages levels of the same stocks over the time from the first to the last, by assuming an even
 // pace from each to the next. They have to be in time order, and there have to be at least two.
 pub fn AverageLevel.of(levels: [Level<Unit>]) -> AverageLevel<Unit> fails Refusal {
+  spec names = levels.flat_map(level => level.sources)
+  claim succeeds
+    == (are_a_series(levels) and every level in levels { level.stocks == levels[0].stocks })
+  claim if succeeds { have_same_names(result.sources, names) }
+  claim if succeeds {
+    result.span.start == levels[0].at and result.span.end == levels[levels.size - 1].at
+  }
+
   steps = Level.spans_between(levels)
   for level in levels { refuse_different_sources(levels[0].stocks, level.stocks) }
 

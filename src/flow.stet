@@ -27,6 +27,8 @@ pub fn Flow.new(
   is_estimated: Bool = false,
 ) -> Flow<Unit> {
   claim result.is_estimated() == is_estimated
+  claim result.span == span and result.sources == [source] and result.is_complete()
+  claim result.figures is [figure] and figure.amount == old amount
 
   Flow.of_figure(Figure {
     amount,

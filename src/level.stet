@@ -3,7 +3,7 @@ import ./amount { Amount, add_up_to, are_equal, exact_sum }
 import ./figure { Figure }
 import ./flow { Flow }
 import ./refusal { Refusal }
-import ./sources { distinct_sources, first_repeated, refuse_different_sources }
+import ./sources { distinct_sources, first_repeated, have_same_names, refuse_different_sources }
 import ./span { Span, moment_text }
 import ./wording { origin_text }
 
@@ -24,6 +24,7 @@ pub fn Level.new(
   is_estimated: Bool = false,
 ) -> Level<Unit> {
   claim result.amount() == old amount and result.is_estimated() == is_estimated
+  claim result.at == at and result.sources == [source] and result.stocks == [source]
 
   Level { at, sources: [source], stocks: [source], quantity: amount, is_estimate: is_estimated }
 }
@@ -42,6 +43,10 @@ pub fn Level.sum(levels: [Level<Unit>]) -> Level<Unit> fails Refusal {
   claim succeeds == (are_simultaneous and every name: Text { names.count_of(name) <= 1 })
   claim if succeeds {
     result.at == levels[0].at and is_permutation(result.sources, names)
+  }
+
+  claim if succeeds {
+    is_permutation(result.stocks, levels.flat_map(level => level.stocks))
   }
 
   claim if succeeds {
@@ -81,11 +86,8 @@ pub fn Level.plus(self, other: Level<Unit>) -> Level<Unit> fails Refusal {
 // moment and has no gaps.
 pub fn Level.after(self, flow: Flow<Unit>) -> Level<Unit> fails Refusal {
   claim succeeds == (flow.span.start == @at and flow.is_complete())
-  claim if succeeds { result.at == flow.span.end }
-  claim if succeeds {
-    every name in @sources + flow.sources { result.sources.has(name) }
-  }
-
+  claim if succeeds { result.at == flow.span.end and result.stocks == @stocks }
+  claim if succeeds { have_same_names(result.sources, @sources + flow.sources) }
   claim if succeeds { add_up_to(@amount(), flow.known_amount(), result.amount()) }
   claim if succeeds {
     result.is_estimated() == (@is_estimated() or flow.is_estimated())
@@ -105,6 +107,15 @@ pub fn Level.after(self, flow: Flow<Unit>) -> Level<Unit> fails Refusal {
 // levels for the time between them.
 pub fn Level.change_to(self, closing: Level<Unit>) -> Flow<Unit> fails Refusal {
   claim succeeds == (@at < closing.at and @stocks == closing.stocks)
+  claim if succeeds {
+    result.span.start == @at and result.span.end == closing.at and result.is_complete()
+  }
+
+  claim if succeeds { have_same_names(result.sources, @sources + closing.sources) }
+  claim if succeeds {
+    result.figures is [figure] and add_up_to(@amount(), figure.amount, closing.amount())
+  }
+
   claim if succeeds {
     result.is_estimated() == (@is_estimated() or closing.is_estimated())
   }

@@ -21,6 +21,11 @@ test "a level and the flow that follows it give the closing level" {
   expect closing.sources == ["hires", "staff"] and closing.stocks == ["staff"]
 }
 
+test "a sum's stocks leave out the flows that carried its levels" {
+  total = level_of(10, 0, "b").after(flow_of(3, 0, 5, "hires")).plus(level_of(4, 5, "a"))
+  expect total.sources == ["a", "b", "hires"] and total.stocks == ["a", "b"]
+}
+
 test "a flow can't be applied twice, late or with gaps" {
   opening = level_of(10, 0, "staff")
   hires = flow_of(3, 0, 5, "hires")

@@ -1,9 +1,13 @@
 // Lists of the names of sources. A value keeps its list sorted, with no repeats.
 import ./refusal { Refusal }
 
+internal spec fn have_same_names(a: [Text], b: [Text]) -> Bool {
+  every name: Text { a.has(name) == b.has(name) }
+}
+
 // Returns the names in order, with no repeats.
 internal fn distinct_sources(names: [Text]) -> List<Text> {
-  claim every name: Text { result.has(name) == names.has(name) }
+  claim have_same_names(result, names)
 
   Set.of(names).keys().sorted()
 }
