@@ -47,6 +47,11 @@ pub fn Amount.is_zero(self) -> Bool {
   @numerator.is_zero()
 }
 
+// Whether it's greater than 1, or less than -1.
+internal fn Amount.is_beyond_one(self) -> Bool {
+  @numerator.magnitude.compare(@denominator.magnitude) > 0
+}
+
 // Returns -1, 0 or 1, as this amount is less than, equal to or greater than the other.
 pub fn Amount.compare(self, other: Amount) -> Int {
   claim (result == 0) == are_equal(@value(), other.value())
