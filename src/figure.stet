@@ -2,7 +2,9 @@
 // source reported what, and when.
 import ./amount { Amount }
 import ./refusal { Refusal }
+import ./shares { Shares }
 import ./span { Span }
+import ./tally { Tally }
 
 // What's known about a figure's amount.
 internal type Basis =
@@ -15,7 +17,50 @@ internal fn Basis.at_even_pace(self) -> Basis {
   if self == :steady { :steady } else { :estimated }
 }
 
-internal data Figure { amount: Amount, span: Span, sources: List<Text>, basis: Basis }
+// Where a figure came from, before it was cut or negated.
+internal type Origin = reported | filled_gap | change(Frozen<LevelChange>)
+
+// The difference between two levels. It reaches back if it holds anything from before its span, as
+// it does when only one of the two was carried by an earlier flow.
+internal type LevelChange { span: Span, tally: Tally, reaches_back: Bool }
+
+internal fn LevelChange.new(span: Span, take tally: Tally) -> LevelChange {
+  reaches_back = tally.reaches_before(span.start)
+  LevelChange { span, tally, reaches_back }
+}
+
+// A part holds its own time, and what the change holds from before its span at an even pace.
+fn LevelChange.shares_in(self, part: Span, source: Str) -> Shares {
+  whole = @tally.shares_of(source)
+  if part == @span { return whole }
+  earlier = whole.until(@span.start).scaled(part.length().micros(), @span.length().micros())
+  earlier.plus(whole.until(part.end).since(part.start))
+}
+
+internal data Figure {
+  amount: Amount,
+  span: Span,
+  sources: List<Text>,
+  basis: Basis,
+  origin: Origin,
+  is_negated: Bool = false,
+}
+
+internal fn Figure.negated(self) -> Figure {
+  Figure { ..self, amount: @amount.negated(), is_negated: not @is_negated }
+}
+
+internal fn Figure.reaches_back(self) -> Bool { @origin is :change(change) and change.reaches_back }
+
+// How much of one of its sources the figure holds.
+internal fn Figure.shares_of(self, source: Str) -> Shares {
+  sign = if @is_negated { -1 } else { 1 }
+  match @origin {
+    :reported => Shares.during(@span, Amount(sign))
+    :filled_gap => Shares.nothing()
+    :change(change) => change.shares_in(@span, source).scaled(sign, 1)
+  }
+}
 
 // Returns the part of a figure that falls in a span, at an even pace, or none if no part does.
 internal fn Figure.during(self, span: Span) -> Figure? {
@@ -28,9 +73,9 @@ internal fn Figure.during(self, span: Span) -> Figure? {
   part = try @span.overlap(span)
   if part == @span { return self }
   Figure {
+    ..self,
     amount: @amount.scaled(part.length().micros(), @span.length().micros()),
     span: part,
-    sources: @sources,
     basis: @basis.at_even_pace(),
   }
 }

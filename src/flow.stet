@@ -7,6 +7,7 @@ import ./gap { Gap, gaps_in, is_counted, is_reported }
 import ./refusal { Refusal }
 import ./sources { distinct_sources }
 import ./span { Span }
+import ./tally { Tally }
 import ./wording { origin_text }
 
 // Unit is any type of the caller's. It only keeps people from being added to dollars.
@@ -35,6 +36,7 @@ pub fn Flow.new(
     span,
     sources: [source],
     basis: if is_estimated { :estimated } else { :total },
+    origin: :reported,
   })
 }
 
@@ -86,7 +88,13 @@ pub fn Flow.with_zeros_for(self, sources: [Str]) -> Flow<Unit> {
 
   idle = Set.of(sources)
   zeros = @gaps().filter(gap => idle.has(gap.source)).map(gap => {
-    Figure { amount: Amount(0), span: gap.span, sources: [gap.source], basis: :steady }
+    Figure {
+      amount: Amount(0),
+      span: gap.span,
+      sources: [gap.source],
+      basis: :steady,
+      origin: :filled_gap,
+    }
   })
 
   figures = arranged(@figures + zeros) catch _ {
@@ -134,7 +142,7 @@ pub fn Flow.minus(self, other: Flow<Unit>) -> Flow<Unit> fails Refusal { @plus(o
 pub fn Flow.negated(self) -> Flow<Unit> {
   claim result.is_estimated() == @is_estimated()
 
-  figures = @figures.map(figure => Figure { ..figure, amount: figure.amount.negated() })
+  figures = @figures.map(figure => figure.negated())
   Flow { ..self, figures }
 }
 
@@ -217,6 +225,15 @@ internal fn Flow.at_even_pace(self) -> Flow<Unit> {
 
   figures = @figures.map(figure => Figure { ..figure, basis: figure.basis.at_even_pace() })
   Flow { ..self, figures }
+}
+
+// The tally of an amount, once this flow has been added to it.
+internal fn Flow.added_to(self, take tally: Tally) -> Tally {
+  for figure in @figures {
+    for source in figure.sources { tally.add(source, figure.shares_of(source)) }
+  }
+
+  tally
 }
 
 internal fn Flow.refuse_gaps(self) fails Refusal {

@@ -1,10 +1,11 @@
 // Amounts that are measured at a moment, such as a headcount, a balance or the water in a tank.
 import ./amount { Amount, add_up_to, are_equal, exact_sum }
-import ./figure { Figure }
+import ./figure { Figure, LevelChange }
 import ./flow { Flow }
 import ./refusal { Refusal }
 import ./sources { distinct_sources, first_repeated, have_same_names, refuse_different_sources }
 import ./span { Span, moment_text }
+import ./tally { Tally }
 import ./wording { origin_text }
 
 pub type Level<Unit> {
@@ -13,6 +14,7 @@ pub type Level<Unit> {
   pub readonly stocks: List<Text>,   // These are the sources that it's the level of.
   quantity: Amount,
   is_estimate: Bool,
+  carried: Frozen<Tally>?,  // Its tally, unless it's just its stocks' readings at its own moment.
 }
 
 // A source names the stock that was measured, such as "Berlin staff". Set `is_estimated` if the
@@ -26,7 +28,14 @@ pub fn Level.new(
   claim result.amount() == old amount and result.is_estimated() == is_estimated
   claim result.at == at and result.sources == [source] and result.stocks == [source]
 
-  Level { at, sources: [source], stocks: [source], quantity: amount, is_estimate: is_estimated }
+  Level {
+    at,
+    sources: [source],
+    stocks: [source],
+    quantity: amount,
+    is_estimate: is_estimated,
+    carried: none,
+  }
 }
 
 pub fn Level.amount(self) -> Amount { @quantity }
@@ -75,6 +84,7 @@ pub fn Level.sum(levels: [Level<Unit>]) -> Level<Unit> fails Refusal {
     stocks: levels.flat_map(level => level.stocks).sorted(),
     quantity: Amount.sum(levels.map(level => level.quantity)),
     is_estimate: levels.any(level => level.is_estimate),
+    carried: joint_tally(levels),
   }
 }
 
@@ -83,7 +93,7 @@ pub fn Level.plus(self, other: Level<Unit>) -> Level<Unit> fails Refusal {
 }
 
 // The closing level that a net flow leads to. It's refused unless the flow starts at this level's
-// moment and has no gaps.
+// moment, has no gaps, and counts nothing that this level already holds.
 pub fn Level.after(self, flow: Flow<Unit>) -> Level<Unit> fails Refusal {
   claim succeeds == (flow.span.start == @at and flow.is_complete())
   claim if succeeds { result.at == flow.span.end and result.stocks == @stocks }
@@ -94,17 +104,25 @@ pub fn Level.after(self, flow: Flow<Unit>) -> Level<Unit> fails Refusal {
   }
 
   if flow.span.start != @at { fail :different_moments(@at, flow.span.start) }
+  quantity = @quantity.plus(flow.amount())
+  tally = @tally_after(flow)
   Level {
     at: flow.span.end,
     sources: distinct_sources(@sources + flow.sources),
     stocks: @stocks,
-    quantity: @quantity.plus(flow.amount()),
+    quantity,
     is_estimate: @is_estimate or flow.is_estimated(),
+    carried: if tally == Tally.of_readings(@stocks, flow.span.end) {
+      none
+    } else {
+      Frozen.of(tally)
+    },
   }
 }
 
 // The net flow from this level to a later one of the same stocks. It counts every source of both
-// levels for the time between them.
+// levels for the time between them, and also holds whatever earlier flows only one of them has.
+// It's refused if that would be twice a flow, which one level added and the other subtracted.
 pub fn Level.change_to(self, closing: Level<Unit>) -> Flow<Unit> fails Refusal {
   claim succeeds == (@at < closing.at and @stocks == closing.stocks)
   claim if succeeds {
@@ -122,11 +140,14 @@ pub fn Level.change_to(self, closing: Level<Unit>) -> Flow<Unit> fails Refusal {
 
   span = @span_to(closing)
   refuse_different_sources(@stocks, closing.stocks)
+  tally = closing.tally().change_since(@tally(), @at)
+  tally.refuse_excess()
   Flow.of_figure(Figure {
     amount: closing.quantity.minus(@quantity),
     span,
     sources: distinct_sources(@sources + closing.sources),
     basis: if @is_estimate or closing.is_estimate { :estimated } else { :total },
+    origin: :change(Frozen.of(LevelChange(span, tally))),
   })
 }
 
@@ -134,6 +155,23 @@ pub Level<Unit> is Shown {
   fn text(self) -> Text {
     "{@quantity} at {moment_text(@at)} {origin_text(@sources, @is_estimate)}"
   }
+}
+
+fn Level.tally(self) -> Tally { @carried?.value else Tally.of_readings(@stocks, @at) }
+
+// Returns none if the levels are all readings.
+fn joint_tally<Unit>(levels: [Level<Unit>]) -> Frozen<Tally>? {
+  if levels.all(level => level.carried is none) { return none }
+  var tally = Tally.nothing()
+  for level in levels { tally.include(level.tally()) }
+  Frozen.of(tally)
+}
+
+// What this level plus a flow is made of. It's refused if that counts anything twice.
+internal fn Level.tally_after(self, flow: Flow<Unit>) -> Tally fails Refusal {
+  tally = flow.added_to(@tally())
+  tally.refuse_excess()
+  tally
 }
 
 internal fn Level.span_to(self, closing: Level<Unit>) -> Span fails Refusal {

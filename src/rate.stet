@@ -28,6 +28,7 @@ pub fn Rate.new(
     span,
     sources: [source],
     basis: if is_estimated { :estimated } else { :steady },
+    origin: :reported,
   }))
 }
 

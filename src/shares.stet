@@ -3,6 +3,9 @@
 import ./amount { Amount }
 import ./span { Span }
 
+// A Moment's arithmetic stops at the ends of its range.
+const earliest_moment = Moment.epoch() - Duration.from_ms(Int.max_value())
+
 // The steps run from the latest to the earliest, and the share is zero before them all. They're
 // linked, so that a level can be carried forward without copying its history.
 internal type Shares { last: Frozen<Step>? = none }
@@ -18,6 +21,11 @@ internal fn Shares.nothing() -> Shares { Shares {} }
 
 internal fn Shares.during(span: Span, take share: Amount) -> Shares {
   Shares.nothing().then(span.start, share).until(span.end)
+}
+
+// The whole of a source, from the earliest moment that there is.
+internal fn Shares.all_until(end: Moment) -> Shares {
+  Shares.nothing().then(earliest_moment, Amount(1)).until(end)
 }
 
 internal fn Shares.plus(self, other: Shares) -> Shares {
