@@ -17,9 +17,12 @@
 ## Other rules
 - A sum or an average of no values is refused, since it would have no time.
 - A value that's derived through a level counts all of its sources for just the time that it covers. So two levels that were carried forward by the same source can't be added, even if by different months of it, and a change that starts from such a level can't be added to that source's flow for the same time.
+- A level holds the flows that carried it, and a reading holds all of its stock's earlier change. A change holds whatever just one of its two levels does, even from before its span, and a piece of it holds a share of all that, by its length. But the change between two readings is one figure, whose pieces each stand for their own time. A sum, `after`, `change_to` or a reconciliation is refused if it would add any of that more than once, or subtract it more than once.
+- What one value adds and another subtracts cancels, so the changes along a series of levels add up. But a sum of flows is refused if any stretch of its time would count something twice, since `during` could take that stretch out.
+- Two figures for one source and time are taken to be the same figure. So if one carried the opening level, and a revised one the closing level, the revision is part of their change and isn't traced to its own time.
 - A level's stocks are the sources that were measured, without those of the flows that carried it forward.
 - A reconciliation leaves out flows from other times, and divides one that crosses either end, as an estimate. With no flows, all of the change is unexplained.
 - Pieces of a divided flow are still estimates after they've been put back together.
-- Zeros from `with_zeros_for` are facts and not estimates, so a later figure for that source and time is refused.
+- Zeros from `with_zeros_for` are facts and not estimates, so a later figure for that source and time is refused. They hold nothing, so they may fill a gap that a change reaches back into.
 - Amounts may be negative, and a piece of a flow may be a fraction of a person or a cent. Pieces that the caller rounds one by one may not add up.
 - `Amount.read` takes a whole number, a decimal or a fraction such as 100/3, with no spaces, separators or exponent.

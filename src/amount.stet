@@ -52,6 +52,10 @@ internal fn Amount.is_beyond_one(self) -> Bool {
   @numerator.magnitude.compare(@denominator.magnitude) > 0
 }
 
+internal fn Amount.at_least_zero(take self) -> Amount {
+  if @numerator.sign() < 0 { Amount(0) } else { self }
+}
+
 // Returns -1, 0 or 1, as this amount is less than, equal to or greater than the other.
 pub fn Amount.compare(self, other: Amount) -> Int {
   claim (result == 0) == are_equal(@value(), other.value())

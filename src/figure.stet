@@ -20,21 +20,13 @@ internal fn Basis.at_even_pace(self) -> Basis {
 // Where a figure came from, before it was cut or negated.
 internal type Origin = reported | filled_gap | change(Frozen<LevelChange>)
 
-// The difference between two levels. It reaches back if it holds anything from before its span, as
-// it does when only one of the two was carried by an earlier flow.
-internal type LevelChange { span: Span, tally: Tally, reaches_back: Bool }
+// The difference between two levels that aren't both readings. It reaches outside its span if only
+// one of the two holds a flow from another time.
+internal type LevelChange { span: Span, tally: Tally, reaches_outside: Bool }
 
 internal fn LevelChange.new(span: Span, take tally: Tally) -> LevelChange {
-  reaches_back = tally.reaches_before(span.start)
-  LevelChange { span, tally, reaches_back }
-}
-
-// A part holds its own time, and what the change holds from before its span at an even pace.
-fn LevelChange.shares_in(self, part: Span, source: Str) -> Shares {
-  whole = @tally.shares_of(source)
-  if part == @span { return whole }
-  earlier = whole.until(@span.start).scaled(part.length().micros(), @span.length().micros())
-  earlier.plus(whole.until(part.end).since(part.start))
+  reaches_outside = not tally.is_within(span)
+  LevelChange { span, tally, reaches_outside }
 }
 
 internal data Figure {
@@ -50,7 +42,10 @@ internal fn Figure.negated(self) -> Figure {
   Figure { ..self, amount: @amount.negated(), is_negated: not @is_negated }
 }
 
-internal fn Figure.reaches_back(self) -> Bool { @origin is :change(change) and change.reaches_back }
+// Whether it holds anything from outside its span. A piece of a change holds a little of all of it.
+internal fn Figure.reaches_outside(self) -> Bool {
+  @origin is :change(whole) and (whole.reaches_outside or @span != whole.span)
+}
 
 // How much of one of its sources the figure holds.
 internal fn Figure.shares_of(self, source: Str) -> Shares {
@@ -58,7 +53,10 @@ internal fn Figure.shares_of(self, source: Str) -> Shares {
   match @origin {
     :reported => Shares.during(@span, Amount(sign))
     :filled_gap => Shares.nothing()
-    :change(change) => change.shares_in(@span, source).scaled(sign, 1)
+    :change(whole) => {
+      part = sign * @span.length().micros()
+      whole.tally.shares_of(source).scaled(part, whole.span.length().micros())
+    }
   }
 }
 

@@ -5,6 +5,7 @@ import ./figure {
 }
 import ./gap { Gap, gaps_in, is_counted, is_reported }
 import ./refusal { Refusal }
+import ./runs { refuse_excess_in_runs }
 import ./sources { distinct_sources }
 import ./span { Span }
 import ./tally { Tally }
@@ -107,7 +108,7 @@ pub fn Flow.with_zeros_for(self, sources: [Str]) -> Flow<Unit> {
 pub fn Flow.is_estimated(self) -> Bool { @figures.any(figure => figure.basis == :estimated) }
 
 // Adds flows across time, across sources or both, in any order. It's refused if two of them count
-// the same source at the same time, or if there are none.
+// the same source at the same time, even by way of a level, or if there are none.
 pub fn Flow.sum(flows: [Flow<Unit>]) -> Flow<Unit> fails Refusal {
   spec given = flows.flat_map(flow => flow.figures)
   claim succeeds == (flows.size > 0 and counts_nothing_twice(given))
@@ -125,11 +126,9 @@ pub fn Flow.sum(flows: [Flow<Unit>]) -> Flow<Unit> fails Refusal {
 
   var span = flows.first()?.span else fail :nothing_to_combine
   for flow in flows { span = span.extended_to(flow.span) }
-  Flow {
-    span,
-    sources: distinct_sources(flows.flat_map(flow => flow.sources)),
-    figures: arranged(flows.flat_map(flow => flow.figures)),
-  }
+  figures = arranged(flows.flat_map(flow => flow.figures))
+  if figures.any(figure => figure.reaches_outside()) { refuse_excess_in_runs(figures) }
+  Flow { span, sources: distinct_sources(flows.flat_map(flow => flow.sources)), figures }
 }
 
 // This copies both flows, so use `sum` for many.
@@ -226,6 +225,8 @@ internal fn Flow.at_even_pace(self) -> Flow<Unit> {
   figures = @figures.map(figure => Figure { ..figure, basis: figure.basis.at_even_pace() })
   Flow { ..self, figures }
 }
+
+internal fn Flow.reaches_outside(self) -> Bool { @figures.any(figure => figure.reaches_outside()) }
 
 // The tally of an amount, once this flow has been added to it.
 internal fn Flow.added_to(self, take tally: Tally) -> Tally {

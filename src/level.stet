@@ -1,6 +1,6 @@
 // Amounts that are measured at a moment, such as a headcount, a balance or the water in a tank.
 import ./amount { Amount, add_up_to, are_equal, exact_sum }
-import ./figure { Figure, LevelChange }
+import ./figure { Figure, LevelChange, Origin }
 import ./flow { Flow }
 import ./refusal { Refusal }
 import ./sources { distinct_sources, first_repeated, have_same_names, refuse_different_sources }
@@ -105,18 +105,16 @@ pub fn Level.after(self, flow: Flow<Unit>) -> Level<Unit> fails Refusal {
 
   if flow.span.start != @at { fail :different_moments(@at, flow.span.start) }
   quantity = @quantity.plus(flow.amount())
+  sources = distinct_sources(@sources + flow.sources)
   tally = @tally_after(flow)
+  is_reading = sources == @stocks and tally == Tally.of_readings(@stocks, flow.span.end)
   Level {
     at: flow.span.end,
-    sources: distinct_sources(@sources + flow.sources),
+    sources,
     stocks: @stocks,
     quantity,
     is_estimate: @is_estimate or flow.is_estimated(),
-    carried: if tally == Tally.of_readings(@stocks, flow.span.end) {
-      none
-    } else {
-      Frozen.of(tally)
-    },
+    carried: if is_reading { none } else { Frozen.of(tally) },
   }
 }
 
@@ -140,14 +138,12 @@ pub fn Level.change_to(self, closing: Level<Unit>) -> Flow<Unit> fails Refusal {
 
   span = @span_to(closing)
   refuse_different_sources(@stocks, closing.stocks)
-  tally = closing.tally().change_since(@tally(), @at)
-  tally.refuse_excess()
   Flow.of_figure(Figure {
     amount: closing.quantity.minus(@quantity),
     span,
     sources: distinct_sources(@sources + closing.sources),
     basis: if @is_estimate or closing.is_estimate { :estimated } else { :total },
-    origin: :change(Frozen.of(LevelChange(span, tally))),
+    origin: @origin_of_change(closing, span),
   })
 }
 
@@ -168,10 +164,22 @@ fn joint_tally<Unit>(levels: [Level<Unit>]) -> Frozen<Tally>? {
 }
 
 // What this level plus a flow is made of. It's refused if that counts anything twice.
-internal fn Level.tally_after(self, flow: Flow<Unit>) -> Tally fails Refusal {
+fn Level.tally_after(self, flow: Flow<Unit>) -> Tally fails Refusal {
   tally = flow.added_to(@tally())
   tally.refuse_excess()
   tally
+}
+
+internal fn Level.refuse_held_twice(self, flow: Flow<Unit>) fails Refusal {
+  // A reading holds only the time before it, so an ordinary flow that follows it can't overlap it.
+  if @carried is not none or flow.reaches_outside() { _ = @tally_after(flow) }
+}
+
+fn Level.origin_of_change(self, closing: Level<Unit>, span: Span) -> Origin fails Refusal {
+  if @carried is none and closing.carried is none { return :reported }
+  tally = closing.tally().change_since(@tally(), @at)
+  tally.refuse_excess()
+  :change(Frozen.of(LevelChange(span, tally)))
 }
 
 internal fn Level.span_to(self, closing: Level<Unit>) -> Span fails Refusal {

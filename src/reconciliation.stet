@@ -28,7 +28,8 @@ pub type Reconciliation<Unit> {
   claim add_up_to(@opening.amount(), @explained, @expected)
 
 // Takes the flows' sum during the time between the levels, so outflows have to be negative. It's
-// refused only if the levels are out of order, or the flows count something twice.
+// refused only if the levels are out of order, or the flows count something twice, whether among
+// themselves or with the opening level.
 pub fn Reconciliation.of(
   opening: Level<Unit>,
   flows: [Flow<Unit>],
@@ -143,10 +144,13 @@ fn compared<Unit>(
   take opening: Level<Unit>,
   take flow: Flow<Unit>,
   take closing: Level<Unit>,
-) -> Reconciliation<Unit> {
+) -> Reconciliation<Unit> fails Refusal {
   proved require flow.span.start == opening.at and flow.span.end == closing.at
-  claim result.opening == old opening and result.flow == old flow and result.closing == old closing
+  claim if succeeds {
+    result.opening == old opening and result.flow == old flow and result.closing == old closing
+  }
 
+  opening.refuse_held_twice(flow)
   explained = flow.known_amount()
   expected = opening.amount().plus(explained)
   Reconciliation { opening, flow, closing, explained, expected }

@@ -20,12 +20,12 @@ type Step {
 internal fn Shares.nothing() -> Shares { Shares {} }
 
 internal fn Shares.during(span: Span, take share: Amount) -> Shares {
-  Shares.nothing().then(span.start, share).until(span.end)
+  Shares.nothing().then(span.start, share).then(span.end, Amount(0))
 }
 
 // The whole of a source, from the earliest moment that there is.
 internal fn Shares.all_until(end: Moment) -> Shares {
-  Shares.nothing().then(earliest_moment, Amount(1)).until(end)
+  Shares.nothing().then(earliest_moment, Amount(1)).then(end, Amount(0))
 }
 
 internal fn Shares.plus(self, other: Shares) -> Shares {
@@ -36,13 +36,19 @@ internal fn Shares.minus(self, other: Shares) -> Shares {
   @combined(other, (mine, theirs) => mine.minus(theirs))
 }
 
+// The sum, or zero wherever that would be negative. These shares mustn't be negative themselves.
+internal fn Shares.plus_or_zero(self, other: Shares) -> Shares {
+  @combined(other, (mine, theirs) => mine.plus(theirs).at_least_zero())
+}
+
+internal fn Shares.negated(self) -> Shares { Shares.nothing().minus(self) }
+
 internal fn Shares.scaled(self, part: Int, whole: Int) -> Shares {
   require whole > 0
 
+  if part == whole { return self }
   Shares.nothing().combined(self, (_, share) => share.scaled(part, whole))
 }
-
-internal fn Shares.until(self, end: Moment) -> Shares { @then(end, Amount(0)) }
 
 internal fn Shares.since(self, start: Moment) -> Shares {
   var rest = self, changes = List<Change>()
@@ -57,6 +63,10 @@ internal fn Shares.since(self, start: Moment) -> Shares {
 // It takes no time if one of the two was made from the other, since they share their steps.
 internal fn Shares.agrees_until(self, other: Shares, end: Moment) -> Bool {
   @steps_before(end) == other.steps_before(end)
+}
+
+internal fn Shares.is_within(self, span: Span) -> Bool {
+  @steps_before(span.start).last is none and @since(span.end).last is none
 }
 
 // Returns the latest time for which the source is counted more than once.

@@ -13,7 +13,7 @@ fn by_day(halves: fn(Int) -> Int) -> Shares {
     shares = shares.then(day(at), Amount(halves(at)).scaled(1, 2))
   }
 
-  shares.until(day(day_count))
+  shares.then(day(day_count), Amount(0))
 }
 
 test "shares are worked out for each day by itself" (a: Daily, b: Daily, cut: Day) {
@@ -21,8 +21,9 @@ test "shares are worked out for each day by itself" (a: Daily, b: Daily, cut: Da
   right = by_day(at => b[at])
   expect left.plus(right) == by_day(at => a[at] + b[at])
   expect left.minus(right) == by_day(at => a[at] - b[at])
+  expect left.is_within(days(1, 5)) == (a[0] == 0 and a[5] == 0)
   expect left.scaled(-6, 2) == by_day(at => -3 * a[at])
-  expect left.until(day(cut)) == by_day(at => if at < cut { a[at] } else { 0 })
+  expect left.then(day(cut), Amount(0)) == by_day(at => if at < cut { a[at] } else { 0 })
   expect left.since(day(cut)) == by_day(at => if at < cut { 0 } else { a[at] })
   expect left.agrees_until(right, day(cut)) == (a[..cut] == b[..cut])
 }

@@ -2,6 +2,7 @@
 // the value's own time, since a level holds every flow that it was carried by.
 import ./refusal { Refusal }
 import ./shares { Shares }
+import ./span { Span }
 
 internal type Tally { by_source: Map<Text, Shares> = Map() }
 
@@ -46,8 +47,8 @@ internal fn Tally.change_since(self, opening: Tally, start: Moment) -> Tally {
   change
 }
 
-internal fn Tally.reaches_before(self, start: Moment) -> Bool {
-  @by_source.any((_, shares) => not shares.agrees_until(Shares.nothing(), start))
+internal fn Tally.is_within(self, span: Span) -> Bool {
+  @by_source.all((_, shares) => shares.is_within(span))
 }
 
 internal fn Tally.refuse_excess(self) fails Refusal {

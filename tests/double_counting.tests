@@ -1,5 +1,5 @@
 // A flow mustn't be counted twice by way of a level that it carried.
-import stockflow { Amount, Flow, Level }
+import stockflow { Amount, Flow, Level, Rate, Reconciliation }
 import /src/helpers { People, days, flow_of, level_of }
 
 fn january() -> Level<People> { level_of(100, 0, "staff") }
@@ -50,4 +50,72 @@ test "a level can be carried by a change a piece at a time" {
   var level = february()
   for week in weeks_of(catch_up()) { level = level.after(week) }
   expect level.amount() == Amount(115) and level.is_estimated()
+}
+
+test "a sum can't count a flow that one of its changes already holds" {
+  flows = [january().change_to(february()), catch_up(), january_hires()]
+  expect Flow.sum(flows) fails :counted_twice("hires", span) and span == days(0, 31)
+  expect flows[0].plus(flows[1]).plus(flows[2]) fails :counted_twice("hires", _)
+}
+
+test "a piece of a change, or its rate, still holds the earlier flow" {
+  part = each(weeks_of(catch_up())[2], Rate.from_flow(catch_up()).to_flow())
+  expect part.plus(january_hires()) fails :counted_twice("hires", _)
+  expect part.negated().minus(january_hires()) fails :counted_twice("hires", _)
+}
+
+test "a piece of a change holds some of the flows from the rest of its span" {
+  first_month = january().change_to(carried_march()).during(days(0, 31))
+  expect first_month.plus(february_hires()) fails :counted_twice("hires", span)
+    and span == days(31, 59)
+
+  midway = january().after(first_month)
+  expect midway.after(february_hires()) fails :counted_twice("hires", _)
+  expect Reconciliation.of(midway, [february_hires()], carried_march()) fails :counted_twice(_, _)
+}
+
+test "the change between two readings is divided like any other figure" {
+  second_month = january().change_to(april()).during(days(31, 61))
+  expect february().after(second_month).amount() == Amount(110)
+}
+
+test "a stock's own change isn't counted twice" {
+  // This has all of the stock's change since January, less January's hires.
+  rest = carried_february().change_to(april())
+  expect january().change_to(february()).plus(rest) fails :counted_twice("staff", span)
+    and span == days(0, 31)
+}
+
+test "a sum is refused if part of its time would count a flow twice" {
+  // The last of these takes January's hires out again, but `during` could leave it out.
+  flows = [january_hires(), catch_up(), carried_march().change_to(april())]
+  expect Flow.sum(flows) fails :counted_twice("hires", _)
+}
+
+test "the changes along a series of levels add up, however the levels were made" {
+  levels = [january(), each(february(), carried_february()), carried_march(), april()]
+  changes = List.filled_by(3, at => levels[at].change_to(levels[at + 1]))
+  expect Flow.sum(changes).known_amount() == Amount(30)
+}
+
+test "a flow that carried both levels isn't in their change" {
+  change = carried_february().change_to(carried_march())
+  expect change.plus(january_hires()).known_amount() == Amount(15)
+}
+
+expect Flow.sum(weeks_of(catch_up())).amount() == Amount(15)
+
+test "zeros can fill a gap that a change reaches back into" {
+  total = january().change_to(february()).plus(catch_up()).with_zeros_for(["hires"])
+  expect january().after(total).amount() == Amount(115)
+}
+
+test "a reconciliation can't add a flow that its opening level holds" {
+  march = level_of(121, 59, "staff")
+  expect Reconciliation.of(carried_february(), [catch_up()], march) fails :counted_twice("hires", _)
+  expect Reconciliation.of_each(
+    [january(), carried_february(), march],
+    [catch_up()],
+  ) fails :counted_twice("hires", _)
+  expect Reconciliation.of(february(), [catch_up()], march).verdict() == :unexplained(Amount(6))
 }
