@@ -1,0 +1,219 @@
+// Slow, plain versions of flows and levels, written from README.md and NOTES.md. They share only
+// Amount with the package. Time is in whole days, and a call that's refused returns none.
+import stockflow { Amount }
+
+// How much a value holds of each source on each day. Day -1 stands for all earlier time.
+type Holdings = Map<(Text, Int), Amount>
+
+fn whole_of(sources: [Text], start: Int, end: Int) -> Holdings {
+  var holdings = Holdings()
+  for source in sources {
+    for day in start..end { holdings[(source, day)] = Amount(1) }
+  }
+
+  holdings
+}
+
+// Returns the first plus part / whole of the second.
+fn mixed(take first: Holdings, second: Holdings, part: Int = 1, whole: Int = 1) -> Holdings {
+  for key, share in second {
+    first[key] = (first.get(key) else Amount(0)).plus(share.scaled(part, whole))
+  }
+
+  first.retain((_, share) => not share.is_zero())
+  first
+}
+
+fn has_excess(holdings: Holdings) -> Bool {
+  holdings.any((_, share) => share.compare(Amount(1)) > 0 or share.compare(Amount(-1)) < 0)
+}
+
+fn union(a: [Text], b: [Text]) -> List<Text> { (a + b.filter(name => not a.has(name))).sorted() }
+
+pub type Pace = unknown | steady | guessed
+
+// A blend is a change to or from a level that isn't a reading.
+data Entry {
+  start: Int,
+  end: Int,
+  sources: List<Text>,
+  amount: Amount,
+  pace: Pace,
+  holdings: Holdings,
+  is_blend: Bool = false,
+}
+
+fn Entry.covers(self, source: Text, day: Int) -> Bool {
+  @sources.has(source) and @start <= day < @end
+}
+
+fn Entry.during(self, from: Int, to: Int) -> Entry? {
+  (start, end) = (max(@start, from), min(@end, to))
+  (kept, length) = (end - start, @end - @start)
+  if kept <= 0 { return none }
+  if kept == length { return self }
+
+  var holdings = @holdings
+  if @is_blend {
+    holdings = mixed(Holdings(), holdings, kept, length)
+  } else {
+    holdings.retain((key, _) => start <= key.1 < end)
+  }
+
+  pace = if @pace == :steady { Pace.steady } else { :guessed }
+  Entry { ..self, start, end, amount: @amount.scaled(kept, length), pace, holdings }
+}
+
+// A rate is modeled by the flow that it adds up to.
+pub type PlainFlow {
+  pub readonly start: Int,
+  pub readonly end: Int,
+  pub readonly sources: List<Text>,
+  entries: List<Entry>,
+}
+
+fn flow_of_entry(entry: Entry) -> PlainFlow {
+  PlainFlow { start: entry.start, end: entry.end, sources: entry.sources, entries: [entry] }
+}
+
+pub fn PlainFlow.new(amount: Amount, start: Int, end: Int, source: Text, pace: Pace) -> PlainFlow {
+  holdings = whole_of([source], start, end)
+  flow_of_entry(Entry { start, end, sources: [source], amount, pace, holdings })
+}
+
+pub fn PlainFlow.amount(self) -> Amount { Amount.sum(@entries.map(entry => entry.amount)) }
+
+pub fn PlainFlow.is_guess(self) -> Bool { @entries.any(entry => entry.pace == :guessed) }
+
+pub fn PlainFlow.has_gaps(self) -> Bool { not @missing().is_empty() }
+
+fn PlainFlow.missing(self) -> List<Entry> {
+  var zeros = List<Entry>()
+  for source in @sources {
+    for day in @start..@end {
+      if @entries.any(entry => entry.covers(source, day)) { continue }
+      zeros.push(Entry {
+        start: day,
+        end: day + 1,
+        sources: [source],
+        amount: Amount(0),
+        pace: :steady,
+        holdings: Holdings(),
+      })
+    }
+  }
+
+  zeros
+}
+
+pub fn PlainFlow.filled(self) -> PlainFlow { PlainFlow { ..self, entries: @entries + @missing() } }
+
+pub fn PlainFlow.during(self, start: Int, end: Int) -> PlainFlow {
+  PlainFlow { ..self, start, end, entries: @entries.filter_map(entry => entry.during(start, end)) }
+}
+
+pub fn PlainFlow.negated(self) -> PlainFlow {
+  entries = @entries.map(entry => {
+    Entry {
+      ..entry,
+      amount: entry.amount.negated(),
+      holdings: mixed(Holdings(), entry.holdings, -1),
+    }
+  })
+
+  PlainFlow { ..self, entries }
+}
+
+pub fn PlainFlow.as_rate(self) -> PlainFlow? {
+  if @has_gaps() { return none }
+  entries = @entries.map(entry => {
+    if entry.pace == :unknown { Entry { ..entry, pace: :guessed } } else { entry }
+  })
+
+  PlainFlow { ..self, entries }
+}
+
+fn PlainFlow.holdings(self) -> Holdings {
+  var holdings = Holdings()
+  for entry in @entries { holdings = mixed(holdings, entry.holdings) }
+  holdings
+}
+
+pub fn PlainFlow.plus(self, other: PlainFlow) -> PlainFlow? {
+  total = PlainFlow {
+    start: min(@start, other.start),
+    end: max(@end, other.end),
+    sources: union(@sources, other.sources),
+    entries: @entries + other.entries,
+  }
+
+  for day in total.start..total.end {
+    for source in total.sources {
+      if total.entries.count(entry => entry.covers(source, day)) > 1 { return none }
+    }
+
+    for last in day..total.end {
+      if has_excess(total.during(day, last + 1).holdings()) { return none }
+    }
+  }
+
+  total
+}
+
+pub type PlainLevel {
+  pub readonly at: Int,
+  pub readonly sources: List<Text>,
+  pub readonly stocks: List<Text>,
+  pub readonly amount: Amount,
+  pub readonly is_guess: Bool,
+  holdings: Holdings,
+}
+
+pub fn PlainLevel.new(amount: Amount, at: Int, stock: Text, is_guess: Bool) -> PlainLevel {
+  holdings = whole_of([stock], -1, at)
+  PlainLevel { at, sources: [stock], stocks: [stock], amount, is_guess, holdings }
+}
+
+fn PlainLevel.is_reading(self) -> Bool {
+  @sources == @stocks and @holdings == whole_of(@stocks, -1, @at)
+}
+
+pub fn PlainLevel.plus(self, other: PlainLevel) -> PlainLevel? {
+  if @at != other.at or @sources.any(source => other.sources.has(source)) { return none }
+  PlainLevel {
+    at: @at,
+    sources: union(@sources, other.sources),
+    stocks: union(@stocks, other.stocks),
+    amount: @amount.plus(other.amount),
+    is_guess: @is_guess or other.is_guess,
+    holdings: mixed(@holdings, other.holdings),
+  }
+}
+
+// It takes any gaps as zeros, as a reconciliation does.
+pub fn PlainLevel.after_known(self, flow: PlainFlow) -> PlainLevel? {
+  holdings = mixed(@holdings, flow.holdings())
+  if flow.start != @at or has_excess(holdings) { return none }
+  PlainLevel {
+    at: flow.end,
+    sources: union(@sources, flow.sources),
+    stocks: @stocks,
+    amount: @amount.plus(flow.amount()),
+    is_guess: @is_guess or flow.is_guess(),
+    holdings,
+  }
+}
+
+pub fn PlainLevel.change_to(self, closing: PlainLevel) -> PlainFlow? {
+  holdings = mixed(closing.holdings, @holdings, -1)
+  if closing.at <= @at or closing.stocks != @stocks or has_excess(holdings) { return none }
+  flow_of_entry(Entry {
+    start: @at,
+    end: closing.at,
+    sources: union(@sources, closing.sources),
+    amount: closing.amount.minus(@amount),
+    pace: if @is_guess or closing.is_guess { :guessed } else { :unknown },
+    holdings,
+    is_blend: not (@is_reading() and closing.is_reading()),
+  })
+}
