@@ -23,6 +23,67 @@ internal spec fn added(a: Fraction, b: Fraction) -> Fraction {
   Fraction { top: a.top * b.bottom + b.top * a.bottom, bottom: a.bottom * b.bottom }
 }
 
+internal spec fn whole_number(top: Int) -> Fraction { Fraction { top, bottom: 1 } }
+
+internal spec fn times(a: Fraction, part: Int, whole: Int) -> Fraction {
+  Fraction { top: a.top * part, bottom: a.bottom * whole }
+}
+
+internal spec fn opposite(a: Fraction) -> Fraction { Fraction { top: -a.top, bottom: a.bottom } }
+
+// This and the next are for fractions whose bottoms are positive.
+internal spec fn is_at_most(a: Fraction, b: Fraction) -> Bool {
+  a.top * b.bottom <= b.top * a.bottom
+}
+
+internal spec fn is_within_one(a: Fraction) -> Bool { -a.bottom <= a.top <= a.bottom }
+
+// Proofs about shares use this in place of `are_equal`, and leave the algebra to the lemmas below.
+internal spec fn is_worth(a: Fraction, b: Fraction) -> Bool {
+  opaque
+
+  a.bottom > 0 and b.bottom > 0 and are_equal(a, b)
+}
+
+internal proof fn equal_fractions_are_alike(a: Fraction, b: Fraction) {
+  about is_worth(a, b)
+  claim if is_worth(a, b) {
+    is_within_one(a) == is_within_one(b) and (a.top == 0) == (b.top == 0)
+  }
+}
+
+internal proof fn sums_regroup(
+  a: Fraction,
+  b: Fraction,
+  c: Fraction,
+  first_two: Fraction,
+  all_three: Fraction,
+) {
+  require a.bottom > 0 and b.bottom > 0 and c.bottom > 0
+  require is_worth(added(a, b), first_two) and is_worth(added(first_two, c), all_three)
+  claim is_worth(added(a, added(b, c)), all_three)
+}
+
+internal proof fn adding_keeps_order(
+  low: Fraction,
+  high: Fraction,
+  more: Fraction,
+  limit: Fraction,
+) {
+  require low.bottom > 0 and high.bottom > 0 and more.bottom > 0 and limit.bottom > 0
+  require is_at_most(low, high) and is_at_most(added(high, more), limit)
+  claim is_at_most(added(low, more), limit)
+
+  prove is_at_most(added(low, more), added(high, more))
+
+  order_is_transitive(added(low, more), added(high, more), limit)
+}
+
+internal proof fn order_is_transitive(a: Fraction, b: Fraction, c: Fraction) {
+  require a.bottom > 0 and b.bottom > 0 and c.bottom > 0 and is_at_most(a, b) and is_at_most(b, c)
+  claim is_at_most(a, c)
+}
+
 internal spec fn exact_sum(amounts: [Amount]) -> Fraction {
   claim result.bottom > 0
 
@@ -49,16 +110,22 @@ pub fn Amount.is_zero(self) -> Bool {
 
 // Whether it's greater than 1, or less than -1.
 internal fn Amount.is_beyond_one(self) -> Bool {
+  claim result == not is_within_one(@value())
+
   @numerator.magnitude.compare(@denominator.magnitude) > 0
 }
 
-internal fn Amount.at_least_zero(take self) -> Amount {
-  if @numerator.sign() < 0 { Amount(0) } else { self }
+internal fn Amount.at_least_zero(self) -> Amount {
+  claim if @value().top < 0 { result.value().top == 0 } else { result == self }
+
+  zero = Amount(0)
+  if @compare(zero) < 0 { zero } else { self }
 }
 
 // Returns -1, 0 or 1, as this amount is less than, equal to or greater than the other.
 pub fn Amount.compare(self, other: Amount) -> Int {
   claim (result == 0) == are_equal(@value(), other.value())
+  claim (result <= 0) == is_at_most(@value(), other.value())
 
   @numerator.mul(other.denominator).compare(other.numerator.mul(@denominator))
 }

@@ -1,8 +1,9 @@
 // The figures that flows are made of. A sum keeps its figures apart, so that it still knows which
 // source reported what, and when.
-import ./amount { Amount }
+import ./amount { Amount, Fraction, added, is_worth, is_within_one, times, whole_number }
 import ./refusal { Refusal }
 import ./shares { Shares }
+import ./sources { are_in_order }
 import ./span { Span }
 import ./tally { Tally }
 
@@ -22,9 +23,19 @@ internal type Origin = reported | filled_gap | change(Frozen<LevelChange>)
 
 // The difference between two levels that aren't both readings. It reaches outside its span if only
 // one of the two holds a flow from another time.
-internal type LevelChange { span: Span, tally: Tally, reaches_outside: Bool }
+internal type LevelChange {
+  internal readonly span: Span,
+  internal readonly tally: Tally,
+  reaches_outside: Bool,
+}
+  claim @tally.holds_nothing_twice()
+  claim @reaches_outside or every source: Text, moment: Moment {
+    @span.has(moment) or @tally.share(source, moment).top == 0
+  }
 
 internal fn LevelChange.new(span: Span, take tally: Tally) -> LevelChange {
+  proved require tally.holds_nothing_twice()
+
   reaches_outside = not tally.is_within(span)
   LevelChange { span, tally, reaches_outside }
 }
@@ -36,19 +47,49 @@ internal data Figure {
   basis: Basis,
   origin: Origin,
   is_negated: Bool = false,
-}
+} where are_in_order(sources)
 
 internal fn Figure.negated(self) -> Figure {
   Figure { ..self, amount: @amount.negated(), is_negated: not @is_negated }
 }
+
+// Whether it's from a change to or from a level that was carried forward.
+internal spec fn Figure.is_blend(self) -> Bool { @origin is :change(_) }
 
 // Whether it holds anything from outside its span. A piece of a change holds a little of all of it.
 internal fn Figure.reaches_outside(self) -> Bool {
   @origin is :change(whole) and (whole.reaches_outside or @span != whole.span)
 }
 
-// How much of one of its sources the figure holds.
-internal fn Figure.shares_of(self, source: Str) -> Shares {
+// How much the figure holds of what a source added at a moment.
+internal spec fn Figure.share(self, source: Text, moment: Moment) -> Fraction {
+  claim result.bottom > 0
+
+  if not @sources.has(source) { return whole_number(0) }
+  sign = if @is_negated { -1 } else { 1 }
+  match @origin {
+    :reported => whole_number(if @span.has(moment) { sign } else { 0 })
+    :filled_gap => whole_number(0)
+    :change(whole) => times(
+      whole.tally.share(source, moment),
+      sign * @span.length().micros(),
+      whole.span.length().micros(),
+    )
+  }
+}
+
+internal spec fn share_in(figures: [Figure], source: Text, moment: Moment) -> Fraction {
+  claim result.bottom > 0
+  claim result.top == 0 or any figure in figures { figure.sources.has(source) }
+
+  last = figures.last() else return whole_number(0)
+  added(share_in(figures[..figures.size - 1], source, moment), last.share(source, moment))
+}
+
+internal fn Figure.shares_of(self, source: Text) -> Shares {
+  proved require @sources.has(source)
+  claim every moment: Moment { is_worth(@share(source, moment), result.at(moment)) }
+
   sign = if @is_negated { -1 } else { 1 }
   match @origin {
     :reported => Shares.during(@span, Amount(sign))
@@ -60,12 +101,53 @@ internal fn Figure.shares_of(self, source: Str) -> Shares {
   }
 }
 
+internal fn Figure.add_to(self, edit tally: Tally) {
+  claim every source: Text, moment: Moment {
+    is_worth(
+      added((old tally).share(source, moment), @share(source, moment)),
+      tally.share(source, moment),
+    )
+  }
+
+  for at, name in @sources {
+    invariant every source: Text, moment: Moment {
+      if @sources[..at].has(source) {
+        is_worth(
+          added((old tally).share(source, moment), @share(source, moment)),
+          tally.share(source, moment),
+        )
+      } else {
+        tally.share(source, moment) == (old tally).share(source, moment)
+      }
+    }
+
+    prove not @sources[..at].has(name)
+    @add_source_to(edit tally, name)
+  }
+}
+
+fn Figure.add_source_to(self, edit tally: Tally, source: Text) {
+  proved require @sources.has(source)
+  claim every name: Text, moment: Moment {
+    name == source or tally.share(name, moment) == (old tally).share(name, moment)
+  }
+
+  claim every moment: Moment {
+    is_worth(
+      added((old tally).share(source, moment), @share(source, moment)),
+      tally.share(source, moment),
+    )
+  }
+
+  tally.add(source, @shares_of(source))
+}
+
 // Returns the part of a figure that falls in a span, at an even pace, or none if no part does.
 internal fn Figure.during(self, span: Span) -> Figure? {
   claim result?.span == @span.overlap(span)
   claim if span.contains(@span) { result == self }
   claim if result is some(part) {
-    part.sources == @sources and (part.basis == :estimated) == @is_guessed_in(span)
+    part.is_cut_from(self) and (part.basis == :estimated) == @is_guessed_in(span)
   }
 
   part = try @span.overlap(span)
@@ -85,6 +167,10 @@ internal spec fn Figure.is_guessed_in(self, span: Span) -> Bool {
   reaches_in and (@basis == :estimated or (@basis == :total and reaches_out))
 }
 
+internal spec fn Figure.is_cut_from(self, whole: Figure) -> Bool {
+  @sources == whole.sources and identical(@origin, whole.origin) and @is_negated == whole.is_negated
+}
+
 internal spec fn Figure.counts(self, source: Text, moment: Moment) -> Bool {
   @sources.has(source) and @span.start <= moment < @span.end
 }
@@ -97,6 +183,11 @@ internal spec fn counts_nothing_twice(figures: [Figure]) -> Bool {
   every source: Text, moment: Moment { times_counted(figures, source, moment) <= 1 }
 }
 
+// Whether no two count the same source and time, and none holds anything outside its own span.
+internal spec fn are_plainly_apart(figures: [Figure]) -> Bool {
+  counts_nothing_twice(figures) and not figures.any(figure => figure.reaches_outside())
+}
+
 internal spec fn is_in_time_order(figures: [Figure]) -> Bool {
   every later in 0..figures.size {
     every earlier in 0..later { figures[earlier].span.start <= figures[later].span.start }
@@ -107,6 +198,10 @@ internal spec fn is_in_time_order(figures: [Figure]) -> Bool {
 internal fn figures_during(figures: [Figure], span: Span) -> List<Figure> {
   proved require is_in_time_order(figures) and counts_nothing_twice(figures)
   claim is_in_time_order(result) and counts_nothing_twice(result)
+  claim every part in result {
+    span.contains(part.span) and any figure in figures { part.is_cut_from(figure) }
+  }
+
   claim result.any(part => part.basis == :estimated)
     == figures.any(figure => figure.is_guessed_in(span))
 
@@ -180,4 +275,26 @@ fn record_end(edit ends: Map<Text, Moment>, figure: Figure) {
   }
 
   for source in figure.sources { ends[source] = figure.span.end }
+}
+
+// A figure that keeps to its own span holds a source only where it's seen to count it.
+internal proof fn ordinary_figures_hold_what_they_count(
+  figures: [Figure],
+  source: Text,
+  moment: Moment,
+) {
+  require not figures.any(figure => figure.reaches_outside())
+  claim if times_counted(figures, source, moment) == 0 {
+    share_in(figures, source, moment).top == 0
+  }
+
+  claim if times_counted(figures, source, moment) <= 1 {
+    is_within_one(share_in(figures, source, moment))
+  }
+
+  if figures.last() is some(last) {
+    ordinary_figures_hold_what_they_count(figures[..figures.size - 1], source, moment)
+    prove is_within_one(last.share(source, moment))
+    prove last.counts(source, moment) or last.share(source, moment).top == 0
+  }
 }

@@ -1,11 +1,14 @@
 // Amounts that accumulate over a span, such as hires, sales or rainfall.
-import ./amount { Amount, are_equal, exact_sum }
+import ./amount {
+  Amount, Fraction, added, are_equal, exact_sum, is_within_one, is_worth, sums_regroup,
+}
 import ./figure {
-  Figure, arranged, counts_no_more, counts_nothing_twice, figures_during, is_in_time_order,
+  Figure, are_plainly_apart, arranged, counts_no_more, counts_nothing_twice, figures_during,
+  is_in_time_order, share_in,
 }
 import ./gap { Gap, gaps_in, is_counted, is_reported }
 import ./refusal { Refusal }
-import ./runs { refuse_excess_in_runs }
+import ./runs { refuse_held_twice }
 import ./sources { distinct_sources }
 import ./span { Span }
 import ./tally { Tally }
@@ -19,6 +22,7 @@ pub type Flow<Unit> {
 }
   claim counts_nothing_twice(@figures)
   claim is_in_time_order(@figures)
+  claim all_belong(@figures, @span, @sources)
 
 // A source names one stream of figures, such as "Berlin hires". Set `is_estimated` if the amount is
 // your own guess.
@@ -30,7 +34,7 @@ pub fn Flow.new(
 ) -> Flow<Unit> {
   claim result.is_estimated() == is_estimated
   claim result.span == span and result.sources == [source] and result.is_complete()
-  claim result.figures is [figure] and figure.amount == old amount
+  claim result.figures is [figure] and figure.amount == old amount and figure.origin == :reported
 
   Flow.of_figure(Figure {
     amount,
@@ -88,7 +92,13 @@ pub fn Flow.with_zeros_for(self, sources: [Str]) -> Flow<Unit> {
   claim result.is_estimated() == @is_estimated()
 
   idle = Set.of(sources)
-  zeros = @gaps().filter(gap => idle.has(gap.source)).map(gap => {
+  gaps = @gaps()
+  prove every gap in gaps { @sources.has(gap.source) and @span.contains(gap.span) } by {
+    prove is_reported(gaps, gap.source, gap.span.start)
+    prove if gap.span.has(@span.end) { is_reported(gaps, gap.source, @span.end) }
+  }
+
+  zeros = gaps.filter(gap => idle.has(gap.source)).map(gap => {
     Figure {
       amount: Amount(0),
       span: gap.span,
@@ -111,7 +121,9 @@ pub fn Flow.is_estimated(self) -> Bool { @figures.any(figure => figure.basis == 
 // the same source at the same time, even by way of a level, or if there are none.
 pub fn Flow.sum(flows: [Flow<Unit>]) -> Flow<Unit> fails Refusal {
   spec given = flows.flat_map(flow => flow.figures)
-  claim succeeds == (flows.size > 0 and counts_nothing_twice(given))
+  claim if succeeds { flows.size > 0 and counts_nothing_twice(given) }
+  claim if succeeds { result.holds_nothing_twice() }
+  claim if flows.size > 0 and are_plainly_apart(given) { succeeds }
   claim if succeeds { is_permutation(result.figures, given) }
   claim if succeeds {
     result.is_estimated() == flows.any(flow => flow.is_estimated())
@@ -125,10 +137,18 @@ pub fn Flow.sum(flows: [Flow<Unit>]) -> Flow<Unit> fails Refusal {
   }
 
   var span = flows.first()?.span else fail :nothing_to_combine
-  for flow in flows { span = span.extended_to(flow.span) }
+  for at, flow in flows {
+    invariant every done in flows[..at] { span.contains(done.span) }
+
+    span = span.extended_to(flow.span)
+  }
+
+  sources = distinct_sources(flows.flat_map(flow => flow.sources))
+  prove every flow in flows { all_belong(flow.figures, span, sources) }
+  prove all_belong(given, span, sources)
   figures = arranged(flows.flat_map(flow => flow.figures))
-  if figures.any(figure => figure.reaches_outside()) { refuse_excess_in_runs(figures) }
-  Flow { span, sources: distinct_sources(flows.flat_map(flow => flow.sources)), figures }
+  refuse_held_twice(figures)
+  Flow { span, sources, figures }
 }
 
 // This copies both flows, so use `sum` for many.
@@ -199,7 +219,14 @@ pub fn Flow.split(self, spans: [Span]) -> List<Flow<Unit>> {
 internal spec fn Flow.is_marked_piece(self, piece: Flow<Unit>, span: Span) -> Bool {
   piece.span == span
     and piece.sources == @sources
+    and (@has_blends() or not piece.has_blends())
     and piece.is_estimated() == @figures.any(figure => figure.is_guessed_in(span))
+}
+
+spec fn all_belong(figures: [Figure], span: Span, sources: [Text]) -> Bool {
+  every figure in figures {
+    span.contains(figure.span) and every name in figure.sources { sources.has(name) }
+  }
 }
 
 spec fn has_all_open(open: [Figure], figures: [Figure], now: Moment) -> Bool {
@@ -230,8 +257,40 @@ internal fn Flow.reaches_outside(self) -> Bool { @figures.any(figure => figure.r
 
 // The tally of an amount, once this flow has been added to it.
 internal fn Flow.added_to(self, take tally: Tally) -> Tally {
-  for figure in @figures {
-    for source in figure.sources { tally.add(source, figure.shares_of(source)) }
+  claim every source: Text, moment: Moment {
+    is_worth(
+      added((old tally).share(source, moment), @share(source, moment)),
+      result.share(source, moment),
+    )
+  }
+
+  for at, figure in @figures {
+    invariant every source: Text, moment: Moment {
+      is_worth(
+        added((old tally).share(source, moment), share_in(@figures[..at], source, moment)),
+        tally.share(source, moment),
+      )
+    }
+
+    spec before = tally
+    figure.add_to(edit tally)
+    prove every source: Text, moment: Moment {
+      is_worth(
+        added(
+          (old tally).share(source, moment),
+          added(share_in(@figures[..at], source, moment), figure.share(source, moment)),
+        ),
+        tally.share(source, moment),
+      )
+    } by {
+      sums_regroup(
+        (old tally).share(source, moment),
+        share_in(@figures[..at], source, moment),
+        figure.share(source, moment),
+        before.share(source, moment),
+        tally.share(source, moment),
+      )
+    }
   }
 
   tally
@@ -249,4 +308,14 @@ internal spec fn Flow.lacks(self, source: Text, moment: Moment) -> Bool {
 
 internal spec fn Flow.is_complete(self) -> Bool {
   every source: Text, moment: Moment { not @lacks(source, moment) }
+}
+
+internal spec fn Flow.has_blends(self) -> Bool { @figures.any(figure => figure.is_blend()) }
+
+internal spec fn Flow.share(self, source: Text, moment: Moment) -> Fraction {
+  share_in(@figures, source, moment)
+}
+
+internal spec fn Flow.holds_nothing_twice(self) -> Bool {
+  every source: Text, moment: Moment { is_within_one(@share(source, moment)) }
 }

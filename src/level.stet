@@ -1,6 +1,9 @@
 // Amounts that are measured at a moment, such as a headcount, a balance or the water in a tank.
-import ./amount { Amount, add_up_to, are_equal, exact_sum }
-import ./figure { Figure, LevelChange, Origin }
+import ./amount {
+  Amount, Fraction, add_up_to, added, are_equal, exact_sum, is_within_one, is_worth, opposite,
+  whole_number,
+}
+import ./figure { Figure, LevelChange, Origin, ordinary_figures_hold_what_they_count }
 import ./flow { Flow }
 import ./refusal { Refusal }
 import ./sources { distinct_sources, first_repeated, have_same_names, refuse_different_sources }
@@ -16,6 +19,47 @@ pub type Level<Unit> {
   is_estimate: Bool,
   carried: Frozen<Tally>?,  // Its tally, unless it's just its stocks' readings at its own moment.
 }
+  claim every source: Text, moment: Moment { is_within_one(@share(source, moment)) }
+  claim every source: Text, moment: Moment {
+    @sources.has(source) or @share(source, moment).top == 0
+  }
+  claim @carried is not none or have_same_names(@sources, @stocks)
+
+// How much the level holds of what a source added at a moment.
+internal spec fn Level.share(self, source: Text, moment: Moment) -> Fraction {
+  if @carried is some(tally) { return tally.share(source, moment) }
+  whole_number(if @stocks.has(source) and moment < @at { 1 } else { 0 })
+}
+
+internal spec fn Level.share_after(
+  self,
+  flow: Flow<Unit>,
+  source: Text,
+  moment: Moment,
+) -> Fraction {
+  added(@share(source, moment), flow.share(source, moment))
+}
+
+internal spec fn Level.holds_only_its_past(self) -> Bool {
+  every source: Text, moment: Moment { moment < @at or @share(source, moment).top == 0 }
+}
+
+internal spec fn Level.can_take(self, flow: Flow<Unit>) -> Bool {
+  every source: Text, moment: Moment { is_within_one(@share_after(flow, source, moment)) }
+}
+
+internal spec fn Level.share_gained(
+  self,
+  closing: Level<Unit>,
+  source: Text,
+  moment: Moment,
+) -> Fraction {
+  added(closing.share(source, moment), opposite(@share(source, moment)))
+}
+
+internal spec fn Level.can_reach(self, closing: Level<Unit>) -> Bool {
+  every source: Text, moment: Moment { is_within_one(@share_gained(closing, source, moment)) }
+}
 
 // A source names the stock that was measured, such as "Berlin staff". Set `is_estimated` if the
 // amount is your own guess.
@@ -27,6 +71,7 @@ pub fn Level.new(
 ) -> Level<Unit> {
   claim result.amount() == old amount and result.is_estimated() == is_estimated
   claim result.at == at and result.sources == [source] and result.stocks == [source]
+  claim result.is_reading()
 
   Level {
     at,
@@ -70,6 +115,12 @@ pub fn Level.sum(levels: [Level<Unit>]) -> Level<Unit> fails Refusal {
     result.is_estimated() == levels.any(level => level.is_estimated())
   }
 
+  claim if succeeds {
+    every source: Text, moment: Moment {
+      result.share(source, moment) == joint_share(levels, source, moment)
+    }
+  }
+
   proof shared_sources_repeat(levels)
   at = levels.first()?.at else fail :nothing_to_combine
   if levels.first_where(level => level.at != at) is some(other) {
@@ -78,10 +129,12 @@ pub fn Level.sum(levels: [Level<Unit>]) -> Level<Unit> fails Refusal {
 
   sources = levels.flat_map(level => level.sources)
   if first_repeated(sources) is some(source) { fail :counted_twice_at(source, at) }
+  stocks = levels.flat_map(level => level.stocks)
+  prove if levels.all(level => level.is_reading()) { have_same_names(sources, stocks) }
   Level {
     at,
     sources: sources.sorted(),
-    stocks: levels.flat_map(level => level.stocks).sorted(),
+    stocks: stocks.sorted(),
     quantity: Amount.sum(levels.map(level => level.quantity)),
     is_estimate: levels.any(level => level.is_estimate),
     carried: joint_tally(levels),
@@ -95,7 +148,13 @@ pub fn Level.plus(self, other: Level<Unit>) -> Level<Unit> fails Refusal {
 // The closing level that a net flow leads to. It's refused unless the flow starts at this level's
 // moment, has no gaps, and counts nothing that this level already holds.
 pub fn Level.after(self, flow: Flow<Unit>) -> Level<Unit> fails Refusal {
-  claim succeeds == (flow.span.start == @at and flow.is_complete())
+  claim succeeds == (flow.span.start == @at and flow.is_complete() and @can_take(flow))
+  claim if succeeds {
+    every source: Text, moment: Moment {
+      is_worth(@share_after(flow, source, moment), result.share(source, moment))
+    }
+  }
+
   claim if succeeds { result.at == flow.span.end and result.stocks == @stocks }
   claim if succeeds { have_same_names(result.sources, @sources + flow.sources) }
   claim if succeeds { add_up_to(@amount(), flow.known_amount(), result.amount()) }
@@ -107,6 +166,10 @@ pub fn Level.after(self, flow: Flow<Unit>) -> Level<Unit> fails Refusal {
   quantity = @quantity.plus(flow.amount())
   sources = distinct_sources(@sources + flow.sources)
   tally = @tally_after(flow)
+  prove every source: Text, moment: Moment {
+    flow.sources.has(source) or flow.share(source, moment).top == 0
+  }
+
   is_reading = sources == @stocks and tally == Tally.of_readings(@stocks, flow.span.end)
   Level {
     at: flow.span.end,
@@ -122,7 +185,13 @@ pub fn Level.after(self, flow: Flow<Unit>) -> Level<Unit> fails Refusal {
 // levels for the time between them, and also holds whatever earlier flows only one of them has.
 // It's refused if that would be twice a flow, which one level added and the other subtracted.
 pub fn Level.change_to(self, closing: Level<Unit>) -> Flow<Unit> fails Refusal {
-  claim succeeds == (@at < closing.at and @stocks == closing.stocks)
+  claim succeeds == (@at < closing.at and @stocks == closing.stocks and @can_reach(closing))
+  claim if succeeds {
+    every source: Text, moment: Moment {
+      is_worth(@share_gained(closing, source, moment), result.share(source, moment))
+    }
+  }
+
   claim if succeeds {
     result.span.start == @at and result.span.end == closing.at and result.is_complete()
   }
@@ -153,30 +222,99 @@ pub Level<Unit> is Shown {
   }
 }
 
-fn Level.tally(self) -> Tally { @carried?.value else Tally.of_readings(@stocks, @at) }
+internal fn Level.is_reading(self) -> Bool { @carried is none }
+
+fn Level.tally(self) -> Tally {
+  claim every source: Text, moment: Moment {
+    result.share(source, moment) == @share(source, moment)
+  }
+
+  @carried?.value else Tally.of_readings(@stocks, @at)
+}
 
 // Returns none if the levels are all readings.
 fn joint_tally<Unit>(levels: [Level<Unit>]) -> Frozen<Tally>? {
-  if levels.all(level => level.carried is none) { return none }
+  claim (result is none) == levels.all(level => level.is_reading())
+  claim if result is some(tally) { tally.holds_nothing_twice() and is_joint(tally, levels) }
+
+  if levels.all(level => level.is_reading()) { return none }
   var tally = Tally.nothing()
-  for level in levels { tally.include(level.tally()) }
+  for at, level in levels {
+    invariant tally.holds_nothing_twice() and is_joint(tally, levels[..at])
+
+    tally.copy_from(level.tally(), level.sources)
+  }
+
   Frozen.of(tally)
+}
+
+spec fn is_joint<Unit>(tally: Tally, levels: [Level<Unit>]) -> Bool {
+  every source: Text, moment: Moment {
+    tally.share(source, moment) == joint_share(levels, source, moment)
+  }
+}
+
+// The share in whichever of the levels has the source, or zero if none does.
+internal spec fn joint_share<Unit>(
+  levels: [Level<Unit>],
+  source: Text,
+  moment: Moment,
+) -> Fraction {
+  claim result.top == 0 or levels.any(level => level.sources.has(source))
+  claim if levels.all(level => level.is_reading() and level.at == levels[0].at) {
+    result == whole_number(
+      if levels.any(level => level.stocks.has(source)) and moment < levels[0].at { 1 } else { 0 }
+    )
+  }
+
+  last = levels.last() else return whole_number(0)
+  if last.sources.has(source) { return last.share(source, moment) }
+  joint_share(levels[..levels.size - 1], source, moment)
 }
 
 // What this level plus a flow is made of. It's refused if that counts anything twice.
 fn Level.tally_after(self, flow: Flow<Unit>) -> Tally fails Refusal {
+  claim succeeds == @can_take(flow)
+  claim if succeeds { result.holds_nothing_twice() }
+  claim if succeeds {
+    every source: Text, moment: Moment {
+      is_worth(@share_after(flow, source, moment), result.share(source, moment))
+    }
+  }
+
   tally = flow.added_to(@tally())
+  prove every source: Text, moment: Moment {
+    is_within_one(@share_after(flow, source, moment)) == is_within_one(tally.share(source, moment))
+  }
+
   tally.refuse_excess()
   tally
 }
 
 internal fn Level.refuse_held_twice(self, flow: Flow<Unit>) fails Refusal {
+  proved require flow.span.start == @at
+  claim succeeds == @can_take(flow)
+  claim if @holds_only_its_past() and not flow.has_blends() { succeeds }
+
+  proof the_past_and_the_future_are_apart(self, flow)
+
   // A reading holds only the time before it, so an ordinary flow that follows it can't overlap it.
-  if @carried is not none or flow.reaches_outside() { _ = @tally_after(flow) }
+  if not @is_reading() or flow.reaches_outside() { _ = @tally_after(flow) }
 }
 
 fn Level.origin_of_change(self, closing: Level<Unit>, span: Span) -> Origin fails Refusal {
-  if @carried is none and closing.carried is none { return :reported }
+  claim succeeds == @can_reach(closing)
+  claim if succeeds {
+    if result is :change(whole) {
+      whole.span == span and every source: Text, moment: Moment {
+        is_worth(@share_gained(closing, source, moment), whole.tally.share(source, moment))
+      }
+    } else {
+      result is :reported and @is_reading() and closing.is_reading()
+    }
+  }
+
+  if @is_reading() and closing.is_reading() { return :reported }
   tally = closing.tally().change_since(@tally(), @at)
   tally.refuse_excess()
   :change(Frozen.of(LevelChange(span, tally)))
@@ -211,4 +349,18 @@ proof fn shared_sources_repeat<Unit>(levels: [Level<Unit>]) {
   }
 
   if levels.size > 0 { shared_sources_repeat(levels[..levels.size - 1]) }
+}
+
+proof fn the_past_and_the_future_are_apart<Unit>(level: Level<Unit>, flow: Flow<Unit>) {
+  require flow.span.start == level.at
+  claim if level.holds_only_its_past() and not flow.reaches_outside() { level.can_take(flow) }
+
+  if level.holds_only_its_past() and not flow.reaches_outside() {
+    prove every source: Text, moment: Moment {
+      is_within_one(level.share_after(flow, source, moment))
+    } by {
+      ordinary_figures_hold_what_they_count(flow.figures, source, moment)
+      prove level.at <= moment or flow.share(source, moment).top == 0
+    }
+  }
 }

@@ -24,6 +24,7 @@ pub type Reconciliation<Unit> {
   pub readonly expected: Amount,
 }
   claim @flow.span.start == @opening.at and @flow.span.end == @closing.at
+  claim @opening.can_take(@flow)
   claim @explained == @flow.known_amount()
   claim add_up_to(@opening.amount(), @explained, @expected)
 
@@ -36,7 +37,10 @@ pub fn Reconciliation.of(
   closing: Level<Unit>,
 ) -> Reconciliation<Unit> fails Refusal {
   spec given = flows.flat_map(flow => flow.figures)
-  claim succeeds == (opening.at < closing.at and counts_nothing_twice(given))
+  spec is_valid = opening.at < closing.at and counts_nothing_twice(given)
+  spec is_ordinary = not flows.any(flow => flow.has_blends()) and opening.holds_only_its_past()
+  claim is_valid or fails
+  claim if is_valid and is_ordinary { succeeds }
   claim if succeeds { result.opening == opening and result.closing == closing }
   claim if succeeds { result.is_drawn_from(flows) }
 
@@ -51,7 +55,11 @@ pub fn Reconciliation.of_each(
   flows: [Flow<Unit>],
 ) -> List<Reconciliation<Unit>> fails Refusal {
   spec given = flows.flat_map(flow => flow.figures)
-  claim succeeds == (are_a_series(levels) and counts_nothing_twice(given))
+  spec is_valid = are_a_series(levels) and counts_nothing_twice(given)
+  spec is_ordinary = not flows.any(flow => flow.has_blends())
+    and every level in levels { level.holds_only_its_past() }
+  claim is_valid or fails
+  claim if is_valid and is_ordinary { succeeds }
   claim if succeeds {
     result.size == levels.size - 1 and every at, check in result {
       check.opening == levels[at] and check.closing == levels[at + 1] and check.is_drawn_from(flows)
@@ -60,7 +68,18 @@ pub fn Reconciliation.of_each(
 
   spans = Level.spans_between(levels)
   pieces = net_flow(flows, spans[0]).split(spans)
-  List.filled_by(spans.size, at => compared(levels[at], pieces[at], levels[at + 1]))
+  var checks = List<Reconciliation<Unit>>()
+  for at, piece in pieces {
+    invariant checks.size == at and every done, check in checks {
+      identical(check.opening, levels[done])
+        and identical(check.flow, pieces[done])
+        and identical(check.closing, levels[done + 1])
+    }
+
+    checks.push(compared(levels[at], piece, levels[at + 1]))
+  }
+
+  checks
 }
 
 pub fn Reconciliation.verdict(self) -> Verdict {
@@ -137,6 +156,8 @@ fn net_flow<Unit>(flows: [Flow<Unit>], span: Span) -> Flow<Unit> fails Refusal {
     }
   }
 
+  claim if succeeds { result.has_blends() == flows.any(flow => flow.has_blends()) }
+
   if flows.is_empty() { Flow.empty(span) } else { Flow.sum(flows) }
 }
 
@@ -147,8 +168,12 @@ fn compared<Unit>(
 ) -> Reconciliation<Unit> fails Refusal {
   proved require flow.span.start == opening.at and flow.span.end == closing.at
   claim if succeeds {
-    result.opening == old opening and result.flow == old flow and result.closing == old closing
+    identical(result.opening, old opening)
+      and identical(result.flow, old flow)
+      and identical(result.closing, old closing)
   }
+
+  claim if (old opening).holds_only_its_past() and not (old flow).has_blends() { succeeds }
 
   opening.refuse_held_twice(flow)
   explained = flow.known_amount()

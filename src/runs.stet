@@ -3,36 +3,207 @@
 // Shares may cancel, as when one change ends at a level that was carried forward and the next
 // starts from it. But `during` can take any run of consecutive figures out of a flow, so each run
 // has to be checked, and not just the total.
-import ./figure { Figure }
+import ./amount {
+  Fraction, added, adding_keeps_order, is_at_most, is_worth, is_within_one, opposite,
+}
+import ./figure {
+  Figure, counts_nothing_twice, is_in_time_order, ordinary_figures_hold_what_they_count, share_in,
+}
 import ./refusal { Refusal }
-import ./shares { Shares }
-import ./span { Span }
+import ./shares { Shares, is_sum_or_zero }
 
-// The figures have to be in time order.
-internal fn refuse_excess_in_runs(figures: [Figure]) fails Refusal {
-  var by_source = Map<Text, Runs>()
-  for figure in figures {
-    for source in figure.sources {
-      runs = (by_source.get(source) else Runs.nothing()).extended(figure.shares_of(source))
-      if runs.excess() is some(span) { fail :counted_twice(source, span) }
-      by_source[source] = runs
+internal fn refuse_held_twice(figures: [Figure]) fails Refusal {
+  proved require is_in_time_order(figures) and counts_nothing_twice(figures)
+  claim if succeeds {
+    every source: Text, moment: Moment { is_within_one(share_in(figures, source, moment)) }
+  }
+
+  claim succeeds or figures.any(figure => figure.reaches_outside())
+
+  if figures.any(figure => figure.reaches_outside()) { return refuse_excess_in_runs(figures) }
+  prove every source: Text, moment: Moment { is_within_one(share_in(figures, source, moment)) } by {
+    ordinary_figures_hold_what_they_count(figures, source, moment)
+  }
+}
+
+fn refuse_excess_in_runs(figures: [Figure]) fails Refusal {
+  claim if succeeds {
+    every end in 0..=figures.size { ends_no_excess(figures[..end]) }
+  }
+
+  var peaks = PeaksBySource()
+  for at, figure in figures {
+    invariant every source: Text {
+      peaks_of(peaks, source).are_bounds_for(figures[..at], source)
     }
+
+    invariant every source: Text { peaks_of(peaks, source).are_within_one() }
+    invariant every end in 0..=at { ends_no_excess(figures[..end]) }
+
+    spec before = peaks
+    extend_runs(edit peaks, figure)
+    prove every source: Text {
+      peaks_of(peaks, source).are_bounds_for(figures[..at + 1], source)
+    } by {
+      bounds_carry_on(peaks_of(before, source), peaks_of(peaks, source), figures[..at + 1], source)
+    }
+
+    proof bounds_rule_out_excess(peaks, figures[..at + 1])
+  }
+}
+
+// Whether each run that ends at the last figure holds nothing twice.
+spec fn ends_no_excess(figures: [Figure]) -> Bool {
+  every start in 0..=figures.size {
+    every source: Text, moment: Moment { is_within_one(share_in(figures[start..], source, moment)) }
   }
 }
 
 // The most of a source that's added, and the most that's subtracted, by any run that ends at the
 // latest figure. This is Kadane's algorithm, for every moment at once.
-data Runs { most_added: Shares, most_subtracted: Shares }
+type Peaks { most_added: Shares = Shares.nothing(), most_subtracted: Shares = Shares.nothing() }
+  claim every moment: Moment {
+    @most_added.at(moment).top >= 0 and @most_subtracted.at(moment).top >= 0
+  }
 
-fn Runs.nothing() -> Runs {
-  Runs { most_added: Shares.nothing(), most_subtracted: Shares.nothing() }
-}
+type PeaksBySource = Map<Text, Peaks>
 
-fn Runs.extended(self, shares: Shares) -> Runs {
-  Runs {
-    most_added: @most_added.plus_or_zero(shares),
-    most_subtracted: @most_subtracted.plus_or_zero(shares.negated()),
+fn peaks_of(peaks: PeaksBySource, source: Text) -> Peaks { peaks.get(source) else Peaks {} }
+
+fn extend_runs(edit peaks: PeaksBySource, figure: Figure) fails Refusal {
+  claim if succeeds {
+    every source: Text {
+      peaks_of(peaks, source).follow(peaks_of(old peaks, source), figure, source)
+    }
+  }
+
+  for at, name in figure.sources {
+    invariant every source: Text {
+      if figure.sources[..at].has(source) {
+        peaks_of(peaks, source).follow(peaks_of(old peaks, source), figure, source)
+      } else {
+        peaks.get(source) == (old peaks).get(source)
+      }
+    }
+
+    peaks[name] = peaks_of(peaks, name).extended(figure, name)
   }
 }
 
-fn Runs.excess(self) -> Span? { @most_added.excess() else @most_subtracted.excess() }
+fn Peaks.extended(self, figure: Figure, source: Text) -> Peaks fails Refusal {
+  proved require figure.sources.has(source)
+  claim if succeeds { result.follow(self, figure, source) }
+
+  shares = figure.shares_of(source)
+  opposites = shares.negated()
+  most_added = @most_added.plus_or_zero(shares)
+  most_subtracted = @most_subtracted.plus_or_zero(opposites)
+  if (most_added.excess() else most_subtracted.excess()) is some(span) {
+    fail :counted_twice(source, span)
+  }
+
+  prove every moment: Moment {
+    is_at_most(added(@most_added.at(moment), figure.share(source, moment)), most_added.at(moment))
+      and is_at_most(
+        added(@most_subtracted.at(moment), opposite(figure.share(source, moment))),
+        most_subtracted.at(moment),
+      )
+  } by {
+    peak_covers_sum(
+      @most_added.at(moment),
+      figure.share(source, moment),
+      shares.at(moment),
+      most_added.at(moment),
+    )
+    peak_covers_sum(
+      @most_subtracted.at(moment),
+      opposite(figure.share(source, moment)),
+      opposites.at(moment),
+      most_subtracted.at(moment),
+    )
+  }
+
+  Peaks { most_added, most_subtracted }
+}
+
+// Whether these peaks have room for the earlier ones plus a figure, and have gained no excess.
+spec fn Peaks.follow(self, before: Peaks, figure: Figure, source: Text) -> Bool {
+  (@are_within_one() or not before.are_within_one()) and every moment: Moment {
+    is_at_most(
+      added(before.most_added.at(moment), figure.share(source, moment)),
+      @most_added.at(moment),
+    )
+      and is_at_most(
+        added(before.most_subtracted.at(moment), opposite(figure.share(source, moment))),
+        @most_subtracted.at(moment),
+      )
+  }
+}
+
+spec fn Peaks.are_within_one(self) -> Bool {
+  every moment: Moment {
+    is_within_one(@most_added.at(moment)) and is_within_one(@most_subtracted.at(moment))
+  }
+}
+
+spec fn Peaks.are_bounds_for(self, figures: [Figure], source: Text) -> Bool {
+  every start in 0..=figures.size {
+    every moment: Moment { @bound(share_in(figures[start..], source, moment), moment) }
+  }
+}
+
+spec fn Peaks.bound(self, share: Fraction, moment: Moment) -> Bool {
+  is_at_most(share, @most_added.at(moment))
+    and is_at_most(opposite(share), @most_subtracted.at(moment))
+}
+
+proof fn peak_covers_sum(before: Fraction, share: Fraction, same: Fraction, after: Fraction) {
+  require before.bottom > 0
+    and after.bottom > 0
+    and is_worth(share, same)
+    and is_sum_or_zero(before, same, after)
+  claim is_at_most(added(before, share), after)
+
+  prove share.bottom > 0 and same.bottom > 0 and is_at_most(share, same)
+  prove is_at_most(added(same, before), after)
+
+  adding_keeps_order(share, same, before, after)
+}
+
+proof fn bounds_carry_on(before: Peaks, after: Peaks, figures: [Figure], source: Text) {
+  require figures.last() is some(last) and after.follow(before, last, source)
+  require before.are_bounds_for(figures[..figures.size - 1], source)
+  claim after.are_bounds_for(figures, source)
+
+  prove every start in 0..figures.size {
+    every moment: Moment {
+      after.bound(share_in(figures[start..], source, moment), moment)
+    }
+  } by {
+    spec run = share_in(figures[..figures.size - 1][start..], source, moment)
+    spec share = figures[figures.size - 1].share(source, moment)
+    prove share_in(figures[start..], source, moment) == added(run, share)
+    adding_keeps_order(run, before.most_added.at(moment), share, after.most_added.at(moment))
+    adding_keeps_order(
+      opposite(run),
+      before.most_subtracted.at(moment),
+      opposite(share),
+      after.most_subtracted.at(moment),
+    )
+  }
+}
+
+proof fn bounds_rule_out_excess(peaks: PeaksBySource, figures: [Figure]) {
+  require every source: Text {
+    peaks_of(peaks, source).are_bounds_for(figures, source)
+      and peaks_of(peaks, source).are_within_one()
+  }
+
+  claim ends_no_excess(figures)
+
+  prove every start in 0..=figures.size {
+    every source: Text, moment: Moment { is_within_one(share_in(figures[start..], source, moment)) }
+  } by {
+    prove peaks_of(peaks, source).bound(share_in(figures[start..], source, moment), moment)
+  }
+}

@@ -5,6 +5,15 @@ internal spec fn have_same_names(a: [Text], b: [Text]) -> Bool {
   every name: Text { a.has(name) == b.has(name) }
 }
 
+// Whether the names are sorted, with no repeats.
+internal fn are_in_order(names: [Text]) -> Bool {
+  claim result == every later in 0..names.size {
+    every earlier in 0..later { names[earlier] < names[later] }
+  }
+
+  every next in 1..names.size { names[next - 1] < names[next] }
+}
+
 // Returns the names in order, with no repeats.
 internal fn distinct_sources(names: [Text]) -> List<Text> {
   claim have_same_names(result, names)
