@@ -1,6 +1,6 @@
 // The figures that flows are made of. A sum keeps its figures apart, so that it still knows which
 // source reported what, and when.
-import ./amount { Amount, Fraction, added, is_worth, is_within_one, times, whole_number }
+import ./amount { Amount, Fraction, added, are_equal, is_worth, is_within_one, times, whole_number }
 import ./refusal { Refusal }
 import ./shares { Shares }
 import ./sources { are_in_order }
@@ -148,6 +148,13 @@ internal fn Figure.during(self, span: Span) -> Figure? {
   claim if span.contains(@span) { result == self }
   claim if result is some(part) {
     part.is_cut_from(self) and (part.basis == :estimated) == @is_guessed_in(span)
+  }
+
+  claim if result is some(part) {
+    are_equal(
+      part.amount.value(),
+      times(@amount.value(), part.span.length().micros(), @span.length().micros()),
+    )
   }
 
   part = try @span.overlap(span)

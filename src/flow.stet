@@ -1,6 +1,6 @@
 // Amounts that accumulate over a span, such as hires, sales or rainfall.
 import ./amount {
-  Amount, Fraction, added, are_equal, exact_sum, is_within_one, is_worth, sums_regroup,
+  Amount, Fraction, added, are_equal, exact_sum, is_within_one, is_worth, opposite, sums_regroup,
 }
 import ./figure {
   Figure, are_plainly_apart, arranged, counts_no_more, counts_nothing_twice, figures_during,
@@ -90,6 +90,11 @@ pub fn Flow.has_gaps(self) -> Bool {
 // taken as a fact, like any other figure.
 pub fn Flow.with_zeros_for(self, sources: [Str]) -> Flow<Unit> {
   claim result.is_estimated() == @is_estimated()
+  claim every figure in @figures { result.figures.has(figure) }
+  claim every figure in result.figures {
+    @figures.has(figure)
+      or (figure.amount.is_zero() and every name in figure.sources { sources.has(name) })
+  }
 
   idle = Set.of(sources)
   gaps = @gaps()
@@ -159,7 +164,13 @@ pub fn Flow.minus(self, other: Flow<Unit>) -> Flow<Unit> fails Refusal { @plus(o
 
 // Turns an inflow into an outflow.
 pub fn Flow.negated(self) -> Flow<Unit> {
-  claim result.is_estimated() == @is_estimated()
+  claim result.is_estimated() == @is_estimated() and @has_same_coverage(result)
+  claim every at, figure in result.figures {
+    figure.amount.value() == opposite(@figures[at].amount.value())
+      and every source: Text, moment: Moment {
+        figure.share(source, moment) == opposite(@figures[at].share(source, moment))
+      }
+  }
 
   figures = @figures.map(figure => figure.negated())
   Flow { ..self, figures }
@@ -248,6 +259,7 @@ pub Flow<Unit> is Shown {
 // Assumes an even pace within each figure, and marks those for which it isn't known.
 internal fn Flow.at_even_pace(self) -> Flow<Unit> {
   claim result.is_estimated() == @figures.any(figure => figure.basis != :steady)
+  claim @has_same_coverage(result)
 
   figures = @figures.map(figure => Figure { ..figure, basis: figure.basis.at_even_pace() })
   Flow { ..self, figures }
@@ -318,4 +330,17 @@ internal spec fn Flow.share(self, source: Text, moment: Moment) -> Fraction {
 
 internal spec fn Flow.holds_nothing_twice(self) -> Bool {
   every source: Text, moment: Moment { is_within_one(@share(source, moment)) }
+}
+
+// Whether the two have figures for the same sources and times, from the same origins.
+internal spec fn Flow.has_same_coverage(self, other: Flow<Unit>) -> Bool {
+  other.span == @span
+    and other.sources == @sources
+    and other.is_complete() == @is_complete()
+    and other.figures.size == @figures.size
+    and every at, figure in other.figures {
+      figure.span == @figures[at].span
+        and figure.sources == @figures[at].sources
+        and identical(figure.origin, @figures[at].origin)
+    }
 }

@@ -8,8 +8,9 @@ import ./span { Span }
 import ./wording { origin_text }
 
 // A rate is kept as the flow that it adds up to, so that both go by one set of rules for double
-// counting and estimates, and an average is weighted by time. That flow has no gaps.
+// counting and estimates, and an average is weighted by time.
 pub type Rate<Unit> { pub readonly span: Span, pub readonly sources: List<Text>, total: Flow<Unit> }
+  claim @span == @total.span and @sources == @total.sources and @total.is_complete()
 
 // A rate that's known to be steady throughout the span, so that any part of it is exact. If you
 // only know its average, set `is_estimated`, or record the total as a Flow.
@@ -22,6 +23,7 @@ pub fn Rate.new(
 ) -> Rate<Unit> {
   require per > 0s
   claim result.is_estimated() == is_estimated
+  claim result.span == span and result.sources == [source]
 
   Rate.adding_up_to(Flow.of_figure(Figure {
     amount: amount.scaled(span.length().micros(), per.micros()),
@@ -36,6 +38,7 @@ pub fn Rate.new(
 // was made from steady rates. It's refused if the flow has gaps.
 pub fn Rate.from_flow(flow: Flow<Unit>) -> Rate<Unit> fails Refusal {
   claim succeeds == flow.is_complete()
+  claim if succeeds { flow.has_same_coverage(result.total) }
   claim if succeeds {
     result.is_estimated() == flow.figures.any(figure => figure.basis != :steady)
   }
@@ -47,6 +50,7 @@ pub fn Rate.from_flow(flow: Flow<Unit>) -> Rate<Unit> fails Refusal {
 // The flow that builds up during the span.
 pub fn Rate.to_flow(self) -> Flow<Unit> {
   claim result.is_estimated() == @is_estimated()
+  claim result.span == @span and result.sources == @sources and result.is_complete()
 
   @total
 }
@@ -82,6 +86,9 @@ pub fn Rate.plus(self, other: Rate<Unit>) -> Rate<Unit> fails Refusal { Rate.sum
 // the same sources, and their spans fit together with no overlap or gap.
 pub fn Rate.average(rates: [Rate<Unit>]) -> Rate<Unit> fails Refusal {
   claim if succeeds { result.is_made_of(rates) }
+  claim if succeeds {
+    every rate in rates { rate.sources == rates[0].sources }
+  }
 
   for rate in rates { refuse_different_sources(rates[0].sources, rate.sources) }
   Rate.combined(rates)
@@ -116,6 +123,8 @@ fn Rate.combined(rates: [Rate<Unit>]) -> Rate<Unit> fails Refusal {
 }
 
 fn Rate.adding_up_to(take total: Flow<Unit>) -> Rate<Unit> {
+  proved require total.is_complete()
+
   Rate { span: total.span, sources: total.sources, total }
 }
 
