@@ -16,7 +16,25 @@ fn confirm(what: Str, holds: Bool) {
   if not holds { fail WrongAnswer { what } }
 }
 
+// Two meters take turns, so the level's history grows with every hour, and mustn't be copied.
+fn carry_hour_by_hour() {
+  steps = 10 * hours
+  var levels: List<Level<Liters>> = [Level(Amount(0), hour(0).start, "tank")]
+  for n in 0..steps {
+    levels.push(levels[n].after(Flow(Amount(2), hour(n), "meter {n % 2}")))
+  }
+
+  changes = List.filled_by(steps, n => levels[n].change_to(levels[n + 1]))
+  confirm("changes", Flow.sum(changes).known_amount() == Amount(2 * steps))
+
+  // The change to this reading reaches back over all of that history.
+  last = levels[steps].change_to(Level(Amount(7), hour(steps).end, "tank"))
+  confirm("reaching back", Flow.sum(changes + [last]).known_amount() == Amount(7))
+}
+
 fn main() {
+  carry_hour_by_hour()
+
   flows = List.filled_by(
     meters * hours,
     n => Flow<Liters>(Amount(2), hour(n % hours), "meter {n / hours}"),
