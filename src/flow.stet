@@ -34,7 +34,8 @@ pub fn Flow.new(
 ) -> Flow<Unit> {
   claim result.is_estimated() == is_estimated
   claim result.span == span and result.sources == [source] and result.is_complete()
-  claim result.figures is [figure] and figure.amount == old amount and figure.origin == :reported
+  claim result.figures is [figure] and figure.amount == old amount
+  claim result.figures is [figure] and figure.origin == :reported and not figure.is_negated
 
   Flow.of_figure(Figure {
     amount,

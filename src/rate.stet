@@ -24,6 +24,7 @@ pub fn Rate.new(
   require per > 0s
   claim result.is_estimated() == is_estimated
   claim result.span == span and result.sources == [source]
+  claim result.total.figures is [figure] and figure.origin == :reported and not figure.is_negated
 
   Rate.adding_up_to(Flow.of_figure(Figure {
     amount: amount.scaled(span.length().micros(), per.micros()),
