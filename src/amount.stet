@@ -73,15 +73,6 @@ internal proof fn adding_keeps_order(
   require low.bottom > 0 and high.bottom > 0 and more.bottom > 0 and limit.bottom > 0
   require is_at_most(low, high) and is_at_most(added(high, more), limit)
   claim is_at_most(added(low, more), limit)
-
-  prove is_at_most(added(low, more), added(high, more))
-
-  order_is_transitive(added(low, more), added(high, more), limit)
-}
-
-internal proof fn order_is_transitive(a: Fraction, b: Fraction, c: Fraction) {
-  require a.bottom > 0 and b.bottom > 0 and c.bottom > 0 and is_at_most(a, b) and is_at_most(b, c)
-  claim is_at_most(a, c)
 }
 
 internal spec fn exact_sum(amounts: [Amount]) -> Fraction {

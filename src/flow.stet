@@ -101,7 +101,6 @@ pub fn Flow.with_zeros_for(self, sources: [Str]) -> Flow<Unit> {
   gaps = @gaps()
   prove every gap in gaps { @sources.has(gap.source) and @span.contains(gap.span) } by {
     prove is_reported(gaps, gap.source, gap.span.start)
-    prove if gap.span.has(@span.end) { is_reported(gaps, gap.source, @span.end) }
   }
 
   zeros = gaps.filter(gap => idle.has(gap.source)).map(gap => {

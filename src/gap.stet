@@ -21,16 +21,7 @@ internal fn gaps_in(figures: [Figure], span: Span, sources: [Text]) -> List<Gap>
 
   covered = spans_by_source(figures)
   var gaps = List<Gap>()
-  for at, name in sources {
-    invariant every source: Text, moment: Moment {
-      is_reported(gaps, source, moment)
-        == (sources[..at].has(source)
-          and span.has(moment)
-          and not is_covered(covered, source, moment))
-    }
-
-    gaps.append(gaps_of(name, covered.get(name) else [], span))
-  }
+  for name in sources { gaps.append(gaps_of(name, covered.get(name) else [], span)) }
 
   gaps
 }

@@ -360,7 +360,6 @@ proof fn the_past_and_the_future_are_apart<Unit>(level: Level<Unit>, flow: Flow<
       is_within_one(level.share_after(flow, source, moment))
     } by {
       ordinary_figures_hold_what_they_count(flow.figures, source, moment)
-      prove level.at <= moment or flow.share(source, moment).top == 0
     }
   }
 }

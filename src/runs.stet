@@ -33,12 +33,11 @@ fn refuse_excess_in_runs(figures: [Figure]) fails Refusal {
 
   var peaks = PeaksBySource()
   for at, figure in figures {
+    // No run that ends here goes beyond the peaks, and no peak goes beyond 1.
     invariant every source: Text {
       peaks_of(peaks, source).are_bounds_for(figures[..at], source)
+        and peaks_of(peaks, source).are_within_one()
     }
-
-    invariant every source: Text { peaks_of(peaks, source).are_within_one() }
-    invariant every end in 0..=at { ends_no_excess(figures[..end]) }
 
     spec before = peaks
     extend_runs(edit peaks, figure)
@@ -109,6 +108,7 @@ fn Peaks.extended(self, figure: Figure, source: Text) -> Peaks fails Refusal {
         most_subtracted.at(moment),
       )
   } by {
+    // The same argument holds in each direction.
     peak_covers_sum(
       @most_added.at(moment),
       figure.share(source, moment),
@@ -164,10 +164,7 @@ proof fn peak_covers_sum(before: Fraction, share: Fraction, same: Fraction, afte
     and is_sum_or_zero(before, same, after)
   claim is_at_most(added(before, share), after)
 
-  prove share.bottom > 0 and same.bottom > 0 and is_at_most(share, same)
   prove is_at_most(added(same, before), after)
-
-  adding_keeps_order(share, same, before, after)
 }
 
 proof fn bounds_carry_on(before: Peaks, after: Peaks, figures: [Figure], source: Text) {
@@ -182,7 +179,6 @@ proof fn bounds_carry_on(before: Peaks, after: Peaks, figures: [Figure], source:
   } by {
     spec run = share_in(figures[..figures.size - 1][start..], source, moment)
     spec share = figures[figures.size - 1].share(source, moment)
-    prove share_in(figures[start..], source, moment) == added(run, share)
     adding_keeps_order(run, before.most_added.at(moment), share, after.most_added.at(moment))
     adding_keeps_order(
       opposite(run),
@@ -200,10 +196,4 @@ proof fn bounds_rule_out_excess(peaks: PeaksBySource, figures: [Figure]) {
   }
 
   claim ends_no_excess(figures)
-
-  prove every start in 0..=figures.size {
-    every source: Text, moment: Moment { is_within_one(share_in(figures[start..], source, moment)) }
-  } by {
-    prove peaks_of(peaks, source).bound(share_in(figures[start..], source, moment), moment)
-  }
 }

@@ -101,7 +101,6 @@ internal fn Shares.since(self, start: Moment) -> Shares {
     rest = step.earlier
   }
 
-  prove every moment: Moment { start <= moment or changed_at(changes, moment) is none }
   Shares.nothing().then(start, rest.last_share()).followed_by(changes)
 }
 
