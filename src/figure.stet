@@ -1,6 +1,7 @@
 // The figures that flows are made of. A sum keeps its figures apart, so that it still knows which
 // source reported what, and when.
-import ./amount { Amount, Fraction, added, are_equal, is_worth, is_within_one, times, whole_number }
+import ./amount { Amount }
+import ./fraction { Fraction, added, are_equal, is_within_one, is_worth, times, whole_number }
 import ./refusal { Refusal }
 import ./shares { Shares }
 import ./sources { are_in_order }

@@ -1,11 +1,10 @@
 // Amounts that accumulate over a span, such as hires, sales or rainfall.
-import ./amount {
-  Amount, Fraction, added, are_equal, exact_sum, is_within_one, is_worth, opposite, sums_regroup,
-}
+import ./amount { Amount, exact_sum }
 import ./figure {
   Figure, are_plainly_apart, arranged, counts_no_more, counts_nothing_twice, figures_during,
   is_in_time_order, share_in,
 }
+import ./fraction { Fraction, added, are_equal, is_within_one, is_worth, opposite, sums_regroup }
 import ./gap { Gap, gaps_in, is_counted, is_reported }
 import ./refusal { Refusal }
 import ./runs { refuse_held_twice }

@@ -1,10 +1,8 @@
 // Amounts that are measured at a moment, such as a headcount, a balance or the water in a tank.
-import ./amount {
-  Amount, Fraction, add_up_to, added, are_equal, exact_sum, is_within_one, is_worth, opposite,
-  whole_number,
-}
+import ./amount { Amount, add_up_to, exact_sum }
 import ./figure { Figure, LevelChange, Origin, ordinary_figures_hold_what_they_count }
 import ./flow { Flow }
+import ./fraction { Fraction, added, are_equal, is_within_one, is_worth, opposite, whole_number }
 import ./refusal { Refusal }
 import ./sources { distinct_sources, first_repeated, have_same_names, refuse_different_sources }
 import ./span { Span, moment_text }
@@ -24,42 +22,6 @@ pub type Level<Unit> {
     @sources.has(source) or @share(source, moment).top == 0
   }
   claim @carried is not none or have_same_names(@sources, @stocks)
-
-// How much the level holds of what a source added at a moment.
-internal spec fn Level.share(self, source: Text, moment: Moment) -> Fraction {
-  if @carried is some(tally) { return tally.share(source, moment) }
-  whole_number(if @stocks.has(source) and moment < @at { 1 } else { 0 })
-}
-
-internal spec fn Level.share_after(
-  self,
-  flow: Flow<Unit>,
-  source: Text,
-  moment: Moment,
-) -> Fraction {
-  added(@share(source, moment), flow.share(source, moment))
-}
-
-internal spec fn Level.holds_only_its_past(self) -> Bool {
-  every source: Text, moment: Moment { moment < @at or @share(source, moment).top == 0 }
-}
-
-internal spec fn Level.can_take(self, flow: Flow<Unit>) -> Bool {
-  every source: Text, moment: Moment { is_within_one(@share_after(flow, source, moment)) }
-}
-
-internal spec fn Level.share_gained(
-  self,
-  closing: Level<Unit>,
-  source: Text,
-  moment: Moment,
-) -> Fraction {
-  added(closing.share(source, moment), opposite(@share(source, moment)))
-}
-
-internal spec fn Level.can_reach(self, closing: Level<Unit>) -> Bool {
-  every source: Text, moment: Moment { is_within_one(@share_gained(closing, source, moment)) }
-}
 
 // A source names the stock that was measured, such as "Berlin staff". Set `is_estimated` if the
 // amount is your own guess.
@@ -340,6 +302,42 @@ internal fn Level.spans_between(levels: [Level<Unit>]) -> List<Span> fails Refus
   var spans = List<Span>()
   for next in 1..levels.size { spans.push(levels[next - 1].span_to(levels[next])) }
   spans
+}
+
+// How much the level holds of what a source added at a moment.
+internal spec fn Level.share(self, source: Text, moment: Moment) -> Fraction {
+  if @carried is some(tally) { return tally.share(source, moment) }
+  whole_number(if @stocks.has(source) and moment < @at { 1 } else { 0 })
+}
+
+internal spec fn Level.share_after(
+  self,
+  flow: Flow<Unit>,
+  source: Text,
+  moment: Moment,
+) -> Fraction {
+  added(@share(source, moment), flow.share(source, moment))
+}
+
+internal spec fn Level.holds_only_its_past(self) -> Bool {
+  every source: Text, moment: Moment { moment < @at or @share(source, moment).top == 0 }
+}
+
+internal spec fn Level.can_take(self, flow: Flow<Unit>) -> Bool {
+  every source: Text, moment: Moment { is_within_one(@share_after(flow, source, moment)) }
+}
+
+internal spec fn Level.share_gained(
+  self,
+  closing: Level<Unit>,
+  source: Text,
+  moment: Moment,
+) -> Fraction {
+  added(closing.share(source, moment), opposite(@share(source, moment)))
+}
+
+internal spec fn Level.can_reach(self, closing: Level<Unit>) -> Bool {
+  every source: Text, moment: Moment { is_within_one(@share_gained(closing, source, moment)) }
 }
 
 proof fn shared_sources_repeat<Unit>(levels: [Level<Unit>]) {

@@ -3,11 +3,11 @@
 // Shares may cancel, as when one change ends at a level that was carried forward and the next
 // starts from it. But `during` can take any run of consecutive figures out of a flow, so each run
 // has to be checked, and not just the total.
-import ./amount {
-  Fraction, added, adding_keeps_order, is_at_most, is_worth, is_within_one, opposite,
-}
 import ./figure {
   Figure, counts_nothing_twice, is_in_time_order, ordinary_figures_hold_what_they_count, share_in,
+}
+import ./fraction {
+  Fraction, added, adding_keeps_order, is_at_most, is_within_one, is_worth, opposite,
 }
 import ./refusal { Refusal }
 import ./shares { Shares, is_sum_or_zero }

@@ -1,6 +1,7 @@
 // How much of one source a value holds, for each moment. A share is 1 where the source was
 // added, -1 where it was subtracted, and a fraction where a value that held it was divided.
-import ./amount { Amount, Fraction, added, is_worth, is_within_one, opposite, times, whole_number }
+import ./amount { Amount }
+import ./fraction { Fraction, added, is_within_one, is_worth, opposite, times, whole_number }
 import ./span { Span }
 
 // A Moment's arithmetic stops at the ends of its range.

@@ -1,6 +1,6 @@
 // What an amount is made of: its share of each source, for each moment. That can reach back before
 // the value's own time, since a level holds every flow that it was carried by.
-import ./amount { Fraction, added, is_worth, is_within_one, opposite, whole_number }
+import ./fraction { Fraction, added, is_within_one, is_worth, opposite, whole_number }
 import ./refusal { Refusal }
 import ./shares { Shares }
 import ./span { Span }

@@ -1,0 +1,64 @@
+// The arithmetic that the claims are written in. None of it runs.
+
+// A fraction as it's taught at school, which the claims use to say what an Amount is worth.
+internal spec data Fraction { top: Int, bottom: Int }
+
+internal spec fn are_equal(a: Fraction, b: Fraction) -> Bool {
+  a.top * b.bottom == b.top * a.bottom
+}
+
+internal spec fn added(a: Fraction, b: Fraction) -> Fraction {
+  Fraction { top: a.top * b.bottom + b.top * a.bottom, bottom: a.bottom * b.bottom }
+}
+
+internal spec fn whole_number(top: Int) -> Fraction { Fraction { top, bottom: 1 } }
+
+internal spec fn times(a: Fraction, part: Int, whole: Int) -> Fraction {
+  Fraction { top: a.top * part, bottom: a.bottom * whole }
+}
+
+internal spec fn opposite(a: Fraction) -> Fraction { Fraction { top: -a.top, bottom: a.bottom } }
+
+// This and the next are for fractions whose bottoms are positive.
+internal spec fn is_at_most(a: Fraction, b: Fraction) -> Bool {
+  a.top * b.bottom <= b.top * a.bottom
+}
+
+internal spec fn is_within_one(a: Fraction) -> Bool { -a.bottom <= a.top <= a.bottom }
+
+// Proofs about shares use this in place of `are_equal`, and leave the algebra to the lemmas below.
+internal spec fn is_worth(a: Fraction, b: Fraction) -> Bool {
+  opaque
+
+  a.bottom > 0 and b.bottom > 0 and are_equal(a, b)
+}
+
+internal proof fn equal_fractions_are_alike(a: Fraction, b: Fraction) {
+  about is_worth(a, b)
+  claim if is_worth(a, b) {
+    is_within_one(a) == is_within_one(b) and (a.top == 0) == (b.top == 0)
+  }
+}
+
+internal proof fn sums_regroup(
+  a: Fraction,
+  b: Fraction,
+  c: Fraction,
+  first_two: Fraction,
+  all_three: Fraction,
+) {
+  require a.bottom > 0 and b.bottom > 0 and c.bottom > 0
+  require is_worth(added(a, b), first_two) and is_worth(added(first_two, c), all_three)
+  claim is_worth(added(a, added(b, c)), all_three)
+}
+
+internal proof fn adding_keeps_order(
+  low: Fraction,
+  high: Fraction,
+  more: Fraction,
+  limit: Fraction,
+) {
+  require low.bottom > 0 and high.bottom > 0 and more.bottom > 0 and limit.bottom > 0
+  require is_at_most(low, high) and is_at_most(added(high, more), limit)
+  claim is_at_most(added(low, more), limit)
+}
