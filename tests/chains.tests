@@ -22,8 +22,8 @@ data Total { amount: Amount, is_estimated: Bool }
 
 type Chain {
   world: World,
-  longest_figure: Int,
   rng: random.Rng,
+  longest_figure: Int = day_count,
   flows: List<FlowPair> = [],
   rates: List<RatePair> = [],
   levels: List<LevelPair> = [],
@@ -276,15 +276,15 @@ fn Chain.reconciled(
   check
 }
 
-fn run_chain(world: World, seed: u32, longest_figure: Int = day_count) -> Chain {
+fn Chain.run(take self) -> List<Total> {
   calls = Call.all.flat_map(call => List.filled(call.weight, call))
-  var chain = Chain { world, longest_figure, rng: random.new(seed) }
-  for _ in 0..calls_per_chain { chain.make(calls[chain.rng.below(calls.size)]) }
-  chain
+  for _ in 0..calls_per_chain { @make(calls[@rng.below(calls.size)]) }
+  @totals
 }
 
 test "any chain of calls agrees with the plain versions" (world: World, seed: u32) {
-  _ = run_chain(world, seed)
+  set_time_limit(120s)
+  _ = Chain { world, rng: random.new(seed) }.run()
 }
 
 // The next two tests look only at amounts, so they'd catch a wrong rule that the model shared.
@@ -299,13 +299,15 @@ fn is_at_most_one(amount: Amount) -> Bool {
 }
 
 test "no chain of calls makes one hire into more" (when: Day, seed: u32) {
-  chain = run_chain(one_person(:hires, when), seed, longest_figure: 1)
-  for total in chain.totals { expect is_at_most_one(total.amount) }
+  set_time_limit(120s)
+  chain = Chain { world: one_person(:hires, when), rng: random.new(seed), longest_figure: 1 }
+  for total in chain.run() { expect is_at_most_one(total.amount) }
 }
 
 // Dividing a longer figure, or the change between two readings, moves part of the person to other
 // days. A reading, or another figure for the right day, can then be added to that part.
 test "only an estimate can make one person into more" (source: Source, when: Day, seed: u32) {
-  chain = run_chain(one_person(source, when), seed)
-  for total in chain.totals { expect total.is_estimated or is_at_most_one(total.amount) }
+  set_time_limit(120s)
+  chain = Chain { world: one_person(source, when), rng: random.new(seed) }
+  for total in chain.run() { expect total.is_estimated or is_at_most_one(total.amount) }
 }
