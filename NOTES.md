@@ -2,6 +2,7 @@
 
 ## Open questions about the spec
 - **What is a source?** Here it's the name of one stream of figures, so an office's hires and its departures are two sources. The package can't know that "Germany" includes "Berlin", and will add them.
+- **May a figure be revised?** Here a source has one figure for any time, so two are taken to be the same. If January's hires carried an opening level as 6, and a closing level as 7, the extra 1 is part of their change, and isn't traced to January.
 - **Is a rate that's worked out from a flow an estimate?** Here it is, since a rate holds throughout its span, and a flow's total doesn't say that its pace was even.
 - **May levels be averaged, or only compared?** Here they may be averaged over time. The average is always an estimate, and can only be read.
 - **Are prices and percentages rates?** Not here. A rate is an amount per length of time.
@@ -16,10 +17,10 @@
 
 ## Other rules
 - A sum or an average of no values is refused, since it would have no time.
-- A value that's derived through a level counts all of its sources for just the time that it covers. So two levels that were carried forward by the same source can't be added, even if by different months of it, and a change that starts from such a level can't be added to that source's flow for the same time.
-- A level holds the flows that carried it, and a reading holds all of its stock's earlier change. A change holds whatever just one of its two levels does, even from before its span, and a piece of it holds a share of all that, by its length. But the change between two readings is one figure, whose pieces each stand for their own time. A sum, `after`, `change_to` or a reconciliation is refused if it would add any of that more than once, or subtract it more than once.
+- A value that's derived through a level counts all of its sources for all of the time that it covers. So two levels that were carried forward by the same source can't be added, even if by different months of it, and a change that starts from such a level can't be added to that source's flow for the same time.
+- A level holds the flows that carried it, and a reading holds all of its stock's earlier change. A change holds whatever just one of its two levels does, even from outside its span. Nothing may be added more than once, or subtracted more than once.
+- A piece of a change holds a share of all that the change does, by its length. But the change between two readings is divided like any other figure, and each piece is an estimate for just its own time.
 - What one value adds and another subtracts cancels, so the changes along a series of levels add up. But a sum of flows is refused if any stretch of its time would count something twice, since `during` could take that stretch out.
-- Two figures for one source and time are taken to be the same figure. So if one carried the opening level, and a revised one the closing level, the revision is part of their change and isn't traced to its own time.
 - A level's stocks are the sources that were measured, without those of the flows that carried it forward.
 - A reconciliation leaves out flows from other times, and divides one that crosses either end, as an estimate. With no flows, all of the change is unexplained.
 - Pieces of a divided flow are still estimates after they've been put back together.

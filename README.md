@@ -37,6 +37,7 @@ fn main() {
 demo/main.stet is a longer program, which `stet build demo/main.stet -o tmp/demo` builds.
 
 - **A source names one stream of figures,** such as "Berlin hires", and has at most one figure for any time. Add up a day's transactions before you record the day. Names are compared exactly, and the package can't know that "Germany hires" includes "Berlin hires".
+- **A level remembers the flows that carried it.** If you carry January's headcount to March, the change from February's reading to that level has January's hires in it, and can't be added to them.
 - **A span includes its start and not its end,** so a month's closing level is at `month.end`. Make one with `Span.day`, `days`, `month` or `year`, which are in UTC, or from any two moments with `Span.between`.
 - **An `Amount` is an exact fraction.** Make one with `Amount(12)`, `Amount.read("12.50")` or `Amount.from_decimal(price)`. It's only rounded when you ask, by `to_fixed`, `to_decimal` or `to_float`. It's a bare number, with no time, source or mark, so take it out last.
 
@@ -54,8 +55,8 @@ Every value has `sources`, `is_estimated()`, and either `at` or `span`. A call t
 | `flow.negated()`, `rate.negated()` | An inflow as an outflow | |
 | `Level(amount, moment, source)` | A level | |
 | `Level.sum(levels)`, `plus` | Their total | different moments, or a shared source |
-| `level.after(flow)` | The closing level | a flow that starts at another moment, or has gaps |
-| `opening.change_to(closing)` | The net flow between them | different stocks, or the wrong order |
+| `level.after(flow)` | The closing level | a flow that starts at another moment, has gaps, or counts what the level already holds |
+| `opening.change_to(closing)` | The net flow between them | different stocks, the wrong order, or a flow that one level added and the other subtracted |
 | `AverageLevel.of(levels)` | Their average over time | different stocks, the wrong order, or fewer than two |
 | `Rate(amount, per, span, source)` | A steady rate, any part of which is exact | |
 | `Rate.from_flow(flow)` | Its rate at an even pace | gaps |
@@ -64,7 +65,7 @@ Every value has `sources`, `is_estimated()`, and either `at` or `span`. A call t
 | `Rate.average(rates)` | Their average over time | different sources, overlaps or gaps |
 | `rate.during(span)` | The rate in part of its span | time outside its span |
 | `level.compare(other)`, `rate.compare(other)` | -1, 0 or 1 | |
-| `Reconciliation.of(opening, flows, closing)` | Whether the flows explain the change | the wrong order, or a flow counted twice |
+| `Reconciliation.of(opening, flows, closing)` | Whether the flows explain the change | the wrong order, or a flow counted twice, among the flows or with the opening level |
 | `Reconciliation.of_each(levels, flows)` | The same, from each level to the next | those, or fewer than two levels |
 
 To record a guess of your own, pass `is_estimated: true` to `Flow`, `Level` or `Rate`. A sum only knows of the time from its first figure to its last, so use `total.during(year)` to learn that December is missing.
@@ -72,16 +73,20 @@ To record a guess of your own, pass `is_estimated: true` to `Flow`, `Level` or `
 A reconciliation's `verdict()` is `:balanced`, `:unexplained(difference)`, or `:unconfirmed` if the amounts agree but there are estimates, gaps or levels of different stocks. Its `is_estimated()`, `flow.gaps()` and `unmatched_stocks()` say which.
 
 ## What's proved
-- `after` gives exactly the opening level plus the flow. A reconciliation reports a difference just when its opening level plus its flow isn't its closing level, and that difference is exact. It never says "balanced" with a gap or an estimate. Picking out the flow between the two levels is only tested.
-- No flow has two figures for the same source and time. A sum of one or more flows is refused just when it would, and otherwise keeps every figure. A sum of one or more levels is refused just when their moments differ or a source repeats. Rates with different spans are never added.
-- `during` and `split` give an estimate just when they cut a figure whose pace isn't known, or keep one that was already estimated. Sums, `negated`, `after`, `change_to`, and a rate's `from_flow`, `to_flow`, `during` and `average` all keep the mark.
-- A flow's gaps are exactly the times in its span for which one of its sources has no figure. `amount`, `after` and `Rate.from_flow` refuse a flow that has any.
-- Adding, subtracting and scaling amounts is exact. That a fraction's common divisor leaves no remainder is checked on every call.
+- **Opening plus flow.** `after` gives exactly the opening level plus the flow, and `change_to` exactly the difference of its levels. Every reconciliation, from `of` or `of_each`, is of the levels that it was given. It reports a difference just when its opening level plus its flow's known amount isn't its closing level, and that difference is exact. It never says "balanced" with a gap, with different stocks, or with an estimate in its flow or either level. Its flow has all of the given flows' sources, and the right mark. Picking out that flow's figures is only tested.
+- **Nothing is counted twice.** No flow has two figures for the same source and time. No level, sum of flows or reconciliation's expected level holds any source and time more than once, even by way of a level, and `after`, `change_to`, `negated` and sums pass on exactly what their values hold. What a divided flow holds is only tested.
+- **Refusals.** `after`, `change_to`, `Level.sum`, `AverageLevel.of` and `Rate.from_flow` are refused just when the times don't fit, the stocks differ, or there's a gap or a double count. So are a sum of flows and a reconciliation, unless they involve a change to or from a level that was carried forward. That those aren't refused needlessly is only tested, as it is for a rate's other calls. Rates with different spans are never added.
+- **Sources.** A sum of flows keeps every figure and source. `Level.sum` and `after` give exactly the right sources and stocks, and `change_to` and `AverageLevel.of` exactly their levels' sources.
+- **Estimates.** `during` and `split` give an estimate just when they cut a figure whose pace isn't known, or keep one that was already estimated. Sums, `negated`, `after`, `change_to`, and a rate's `from_flow`, `to_flow`, `during` and `average` all keep the mark.
+- **Gaps.** A flow's gaps are exactly the times in its span for which one of its sources has no figure. `amount`, `after` and `Rate.from_flow` refuse a flow that has any, and no rate has one. `with_zeros_for` adds only zeros, for the sources that it's given.
+- **Amounts.** Adding, subtracting, scaling and comparing amounts is exact, and so is the part that's cut from one figure.
 
 ## What's only tested
-- The amounts and figures that `during`, `split`, `negated` and `with_zeros_for` give, which are compared with a day-by-day model.
-- The amounts of rates, averages and `change_to`, and that `change_to` passes on its sources.
-- Calendar spans, reading, rounding and printing, and that `==` compares amounts by value.
-- Size: test/large.stet sums and reconciles 219,000 flows.
+- The totals that `during` and `split` give, that the two agree, and that `with_zeros_for` fills every gap. They're compared with a day-by-day model, in tests/model.tests.
+- The amounts of rates and averages, the shorthands `plus` and `minus`, and the cases above. tests/chains.tests draws chains of calls through flows, levels, rates and reconciliations, and compares each answer, and whether it's refused, with a plain version. It also checks that no chain makes one hire into more.
+- Comparing levels and rates, the reason that a refusal gives, calendar spans, reading, rounding and printing, and that `==` compares amounts by value.
+- That the compiler rejects a mix of kinds or units, in test/misuse.sh.
+- Size: test/large.stet sums and reconciles 219,000 flows, and carries a level through 87,600 hours.
 
-The compiler rejects a mix of kinds or units. At run time, it's a panic to give a rate a `per` that isn't positive, to ask for a month or a year that doesn't exist, or to write a `Span { start, end }` that doesn't run forward.
+## What's checked at run time
+That a fraction's common divisor leaves no remainder, and that a figure names no source twice, is checked on every call. The proofs cover calls that return, and don't rule out a panic. It's a panic to give a rate a `per` that isn't positive, to ask for a month or a year that doesn't exist, or to write a `Span { start, end }` that doesn't run forward.

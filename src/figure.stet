@@ -20,7 +20,10 @@ internal fn Basis.at_even_pace(self) -> Basis {
 }
 
 // Where a figure came from, before it was cut or negated.
-internal type Origin = reported | filled_gap | change(Frozen<LevelChange>)
+internal type Origin =
+  | reported    // It's a flow, a rate, or the change between two readings.
+  | filled_gap  // It's a zero, so there's nothing in it to count twice.
+  | change(Frozen<LevelChange>)
 
 // The difference between two levels that aren't both readings. It reaches outside its span if only
 // one of the two holds a flow from another time.
