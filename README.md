@@ -74,7 +74,7 @@ A reconciliation's `verdict()` is `:balanced`, `:unexplained(difference)`, or `:
 
 ## What's proved
 - **Opening plus flow.** `after` gives exactly the opening level plus the flow, and `change_to` exactly the difference of its levels. Every reconciliation, from `of` or `of_each`, is of the levels that it was given. It reports a difference just when its opening level plus its flow's known amount isn't its closing level, and that difference is exact. It never says "balanced" with a gap, with different stocks, or with an estimate in its flow or either level. Its flow has all of the given flows' sources, and the right mark. Picking out that flow's figures is only tested.
-- **Nothing is counted twice.** No flow has two figures for the same source and time. No level, sum of flows or reconciliation's expected level holds any source and time more than once, even by way of a level, and `after`, `change_to`, `negated` and sums pass on exactly what their values hold. What a divided flow holds is only tested.
+- **Nothing is counted twice.** No flow has two figures for the same source and time. No level, sum of flows or reconciliation's expected level holds any source and time more than once, even by way of a level, and `after`, `change_to`, `negated` and sums pass on exactly what their values hold. What a flow holds once it's been divided, filled with zeros or made into a rate is only tested.
 - **Refusals.** `after`, `change_to`, `Level.sum`, `AverageLevel.of` and `Rate.from_flow` are refused just when the times don't fit, the stocks differ, or there's a gap or a double count. So are a sum of flows and a reconciliation, unless they involve a change to or from a level that was carried forward. That those aren't refused needlessly is only tested, as it is for a rate's other calls. Rates with different spans are never added.
 - **Sources.** A sum of flows keeps every figure and source. `Level.sum` and `after` give exactly the right sources and stocks, and `change_to` and `AverageLevel.of` exactly their levels' sources.
 - **Estimates.** `during` and `split` give an estimate just when they cut a figure whose pace isn't known, or keep one that was already estimated. Sums, `negated`, `after`, `change_to`, and a rate's `from_flow`, `to_flow`, `during` and `average` all keep the mark.
