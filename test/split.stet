@@ -1,4 +1,5 @@
 // Checks that `split` takes time in proportion to its figures and pieces, in any order of spans.
+import random
 import stockflow { Amount, Flow, Span }
 import tasks
 
@@ -12,6 +13,18 @@ data Failed { order: Text, reason: Text }
 
 fn hours_from(start: Int, end: Int) -> Span {
   Span { start: Moment.epoch() + 1h * start, end: Moment.epoch() + 1h * end }
+}
+
+// Hours and days, with a few long spans among them, all in a random order.
+fn drawn_spans(edit rng: random.Rng) -> List<Span> {
+  var spans = List.filled_by(hours / 2, n => {
+    length = if n < 3 { hours / 2 } else if n < 1000 { 24 } else { 1 }
+    start = rng.below(hours - length + 1)
+    hours_from(start, start + length)
+  })
+
+  rng.shuffle(edit spans)
+  spans
 }
 
 fn confirm_split(order: Str, flow: Flow<Liters>, spans: [Span]) {
@@ -30,4 +43,11 @@ fn main() {
   each_hour = List.filled_by(hours, n => hours_from(n, n + 1))
   flow = Flow.sum(each_hour.map(hour => Flow<Liters>(Amount(1), hour, "meter")))
   confirm_split("a total, and then its hours", flow, [flow.span].list() + each_hour)
+
+  var rng = random.new(1)
+  spans = drawn_spans(edit rng)
+  confirm_split("at random", flow, spans)
+  confirm_split("newest first", flow, spans.sorted_by(span => -span.start.micros()))
+  confirm_split("by start", flow, spans.sorted_by(span => span.start))
+  confirm_split("by end", flow, spans.sorted_by(span => span.end))
 }
