@@ -86,7 +86,7 @@ A reconciliation's `verdict()` is `:balanced`, `:unexplained(difference)`, or `:
 - The amounts of rates and averages, the shorthands `plus` and `minus`, and the cases above. tests/chains.tests draws chains of calls through flows, levels, rates and reconciliations, and compares each answer, and whether it's refused, with a plain version. It also checks that no chain makes one hire into more.
 - Comparing levels and rates, the reason that a refusal gives, calendar spans, reading, rounding and printing, and that `==` compares amounts by value.
 - That the compiler rejects a mix of kinds or units, in test/misuse.sh.
-- Size: test/large.stet sums and reconciles 219,000 flows, and carries a level through 87,600 hours.
+- Size: test/large.stet sums and reconciles 219,000 flows, and carries a level through 87,600 hours. test/split.stet splits 200,000 figures by spans in several orders.
 
 ## What's checked at run time
 That a fraction's common divisor leaves no remainder, and that a figure names no source twice, is checked on every call. The proofs cover calls that return, and don't rule out a panic. It's a panic to give a rate a `per` that isn't positive, to ask for a month or a year that doesn't exist, or to write a `Span { start, end }` that doesn't run forward.

@@ -9,7 +9,7 @@ import ./gap { Gap, gaps_in, is_counted, is_reported }
 import ./refusal { Refusal }
 import ./runs { refuse_held_twice }
 import ./sources { distinct_sources }
-import ./span { Span }
+import ./span { Span, positions_by_start }
 import ./tally { Tally }
 import ./wording { origin_text }
 
@@ -184,33 +184,29 @@ pub fn Flow.during(self, span: Span) -> Flow<Unit> {
   Flow { span, sources: @sources, figures: figures_during(@figures, span) }
 }
 
-// Returns what `during` would for each span, such as the weeks of a year. If the spans are in time
-// order, it goes through the figures only once.
+// Returns what `during` would for each span, such as the weeks of a year. The spans may overlap and
+// be in any order, and it doesn't go through all of the figures for each.
 pub fn Flow.split(self, spans: [Span]) -> List<Flow<Unit>> {
   claim result.size == spans.size
   claim every at, span in spans { @is_marked_piece(result[at], span) }
   tested claim result == spans.map(span => @during(span))
 
-  // `open` holds the figures before `next` that may still reach into a span.
-  var pieces = List<Flow<Unit>>(), open = List<Figure>(), next = 0
-  for at, span in spans {
+  // The spans are visited by start. `open` holds the figures that began earlier and haven't ended,
+  // and `next` is the first that hasn't begun.
+  var pieces = spans.map(span => Flow<Unit>.empty(span)), open = List<Figure>(), next = 0
+  order = positions_by_start(spans)
+  for visited, at in order {
     invariant 0 <= next <= @figures.size and are_chosen_from(open, @figures[..next])
-    invariant if at > 0 {
-      has_all_open(open, @figures[..next], spans[at - 1].start)
-    } else {
-      next == 0
+    invariant if visited < order.size {
+      has_all_open(open, @figures[..next], spans[order[visited]].start)
     }
 
-    invariant pieces.size == at
-      and every done in 0..at { @is_marked_piece(pieces[done], spans[done]) }
+    invariant pieces.size == spans.size
+      and every done in order[..visited] { @is_marked_piece(pieces[done], spans[done]) }
 
-    if at > 0 and span.start < spans[at - 1].start {
-      open.clear()
-      next = 0
-    }
-
-    open.retain(figure => figure.span.end > span.start)
-    while next < @figures.size and @figures[next].span.start < span.end {
+    span = spans[at]
+    open = open.filter(figure => figure.span.end > span.start)
+    while next < @figures.size and @figures[next].span.start < span.start {
       invariant 0 <= next <= @figures.size and are_chosen_from(open, @figures[..next])
       invariant has_all_open(open, @figures[..next], span.start)
 
@@ -218,10 +214,21 @@ pub fn Flow.split(self, spans: [Span]) -> List<Flow<Unit>> {
       next += 1
     }
 
-    pieces.push(Flow { span, sources: @sources, figures: figures_during(open, span) })
+    pieces[at] = @piece_from(open, next, span)
   }
 
   pieces
+}
+
+// The piece for a span, from the figures that are open at its start and those that begin in it.
+fn Flow.piece_from(self, open: [Figure], first: Size, span: Span) -> Flow<Unit> {
+  proved require first <= @figures.size and are_chosen_from(open, @figures[..first])
+  proved require has_all_open(open, @figures[..first], span.start)
+  claim @is_marked_piece(result, span)
+
+  later = @figures[first..]
+  count = later.find_where(figure => figure.span.start >= span.end) else later.size
+  Flow { span, sources: @sources, figures: figures_during(open + later[..count], span) }
 }
 
 // Whether a piece is for this span and all of the sources, and is an estimate just when it should

@@ -49,6 +49,17 @@ Span is Shown {
   fn text(self) -> Text { "{moment_text(@start)}..{moment_text(@end)}" }
 }
 
+// Returns the spans' positions, from the one that starts first to the one that starts last.
+internal fn positions_by_start(spans: [Span]) -> List<Int> {
+  claim every at in result { 0 <= at < spans.size }
+  claim every at in 0..spans.size { result.has(at) }
+  claim every next in 1..result.size { spans[result[next - 1]].start <= spans[result[next]].start }
+
+  var positions = List.filled_by(spans.size, at => Int(at))
+  positions.sort_by_int(at => spans[at].start.micros())
+  positions
+}
+
 // Writes midnight in UTC as just its date.
 internal fn moment_text(moment: Moment) -> Text { "{moment}".trim_suffix("T00:00:00.000Z") }
 
