@@ -1,7 +1,7 @@
 // Amounts that accumulate over a span, such as hires, sales or rainfall.
 import ./amount { Amount, exact_sum }
 import ./figure {
-  Figure, are_plainly_apart, arranged, counts_no_more, counts_nothing_twice, figures_during,
+  Basis, Figure, are_plainly_apart, arranged, counts_no_more, counts_nothing_twice, figures_during,
   is_in_time_order, share_in,
 }
 import ./fraction { Fraction, added, are_equal, is_within_one, is_worth, opposite, sums_regroup }
@@ -35,6 +35,9 @@ pub fn Flow.new(
   claim result.span == span and result.sources == [source] and result.is_complete()
   claim result.figures is [figure] and figure.amount == old amount
   claim result.figures is [figure] and figure.origin == :reported and not figure.is_negated
+
+  // Nothing is known of its pace, so no piece of it can pass for a fact.
+  claim not result.has_steady_figures()
 
   Flow.of_figure(Figure {
     amount,
@@ -164,6 +167,7 @@ pub fn Flow.minus(self, other: Flow<Unit>) -> Flow<Unit> fails Refusal { @plus(o
 // Turns an inflow into an outflow.
 pub fn Flow.negated(self) -> Flow<Unit> {
   claim result.is_estimated() == @is_estimated() and @has_same_coverage(result)
+  claim @has_same_bases(result)
   claim every at, figure in result.figures {
     figure.amount.value() == opposite(@figures[at].amount.value())
       and every source: Text, moment: Moment {
@@ -265,7 +269,7 @@ pub Flow<Unit> is Shown {
 // Assumes an even pace within each figure, and marks those for which it isn't known.
 internal fn Flow.at_even_pace(self) -> Flow<Unit> {
   claim result.is_estimated() == @figures.any(figure => figure.basis != :steady)
-  claim @has_same_coverage(result)
+  claim @has_same_coverage(result) and result.is_evened_out_from(self)
 
   figures = @figures.map(figure => Figure { ..figure, basis: figure.basis.at_even_pace() })
   Flow { ..self, figures }
@@ -329,6 +333,25 @@ internal spec fn Flow.is_complete(self) -> Bool {
 }
 
 internal spec fn Flow.has_blends(self) -> Bool { @figures.any(figure => figure.is_blend()) }
+
+internal spec fn Flow.has_steady_figures(self) -> Bool {
+  @figures.any(figure => figure.basis == :steady)
+}
+
+// Whether just as much is known of each figure in the other as of the one here.
+internal spec fn Flow.has_same_bases(self, other: Flow<Unit>) -> Bool {
+  other.figures.size == @figures.size
+    and every at, figure in other.figures { figure.basis == @figures[at].basis }
+}
+
+// Whether it has the other's amounts, and each that wasn't known to be steady is now an estimate.
+internal spec fn Flow.is_evened_out_from(self, other: Flow<Unit>) -> Bool {
+  other.figures.size == @figures.size and every at, figure in other.figures {
+    @figures[at].amount == figure.amount
+      and @figures[at].is_negated == figure.is_negated
+      and @figures[at].basis == if figure.basis == :steady { Basis.steady } else { :estimated }
+  }
+}
 
 internal spec fn Flow.share(self, source: Text, moment: Moment) -> Fraction {
   share_in(@figures, source, moment)

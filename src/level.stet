@@ -167,6 +167,9 @@ pub fn Level.change_to(self, closing: Level<Unit>) -> Flow<Unit> fails Refusal {
     result.is_estimated() == (@is_estimated() or closing.is_estimated())
   }
 
+  // Two levels say nothing of the pace between them.
+  claim if succeeds { not result.has_steady_figures() }
+
   span = @span_to(closing)
   refuse_different_sources(@stocks, closing.stocks)
   Flow.of_figure(Figure {

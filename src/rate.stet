@@ -23,6 +23,7 @@ pub fn Rate.new(
 ) -> Rate<Unit> {
   require per > 0s
   claim result.is_estimated() == is_estimated
+  claim result.total.has_steady_figures() == not is_estimated
   claim result.span == span and result.sources == [source]
   claim result.total.figures is [figure] and figure.origin == :reported and not figure.is_negated
 
@@ -40,6 +41,7 @@ pub fn Rate.new(
 pub fn Rate.from_flow(flow: Flow<Unit>) -> Rate<Unit> fails Refusal {
   claim succeeds == flow.is_complete()
   claim if succeeds { flow.has_same_coverage(result.total) }
+  claim if succeeds { result.total.is_evened_out_from(flow) }
   claim if succeeds {
     result.is_estimated() == flow.figures.any(figure => figure.basis != :steady)
   }
@@ -52,6 +54,7 @@ pub fn Rate.from_flow(flow: Flow<Unit>) -> Rate<Unit> fails Refusal {
 pub fn Rate.to_flow(self) -> Flow<Unit> {
   claim result.is_estimated() == @is_estimated()
   claim result.span == @span and result.sources == @sources and result.is_complete()
+  claim identical(result, @total)
 
   @total
 }
@@ -98,6 +101,7 @@ pub fn Rate.average(rates: [Rate<Unit>]) -> Rate<Unit> fails Refusal {
 // Turns a rate of inflow into one of outflow.
 pub fn Rate.negated(self) -> Rate<Unit> {
   claim result.is_estimated() == @is_estimated()
+  claim @total.has_same_coverage(result.total) and @total.has_same_bases(result.total)
 
   Rate.adding_up_to(@total.negated())
 }
