@@ -154,12 +154,7 @@ internal fn Figure.during(self, span: Span) -> Figure? {
     part.is_cut_from(self) and (part.basis == :estimated) == @is_guessed_in(span)
   }
 
-  claim if result is some(part) {
-    are_equal(
-      part.amount.value(),
-      times(@amount.value(), part.span.length().micros(), @span.length().micros()),
-    )
-  }
+  claim if result is some(part) { part.is_part_of(self, span) }
 
   part = try @span.overlap(span)
   if part == @span { return self }
@@ -171,11 +166,54 @@ internal fn Figure.during(self, span: Span) -> Figure? {
   }
 }
 
+// Whether it's just what falls in a span of the whole figure, at an even pace. It's that figure
+// itself if nothing had to be cut off.
+internal spec fn Figure.is_part_of(self, whole: Figure, span: Span) -> Bool {
+  opaque
+
+  if span.start <= whole.span.start and whole.span.end <= span.end { return identical(self, whole) }
+  @span.start == max(whole.span.start, span.start)
+    and @span.end == min(whole.span.end, span.end)
+    and @is_cut_from(whole)
+    and @basis == (if whole.basis == :steady { Basis.steady } else { :estimated })
+    and are_equal(
+      @amount.value(),
+      times(whole.amount.value(), @span.length().micros(), whole.span.length().micros()),
+    )
+}
+
+// Whether each figure that reaches into the span has its part here, and there's nothing else.
+internal spec fn are_parts_of(parts: [Figure], figures: [Figure], span: Span) -> Bool {
+  opaque
+
+  (every part in parts {
+    any figure in figures { part.is_part_of(figure, span) }
+  })
+    and every figure in figures {
+      not figure.reaches_into(span) or any part in parts { part.is_part_of(figure, span) }
+    }
+}
+
+internal spec fn is_among(figure: Figure, figures: [Figure]) -> Bool {
+  any other in figures { identical(other, figure) }
+}
+
+// Figures that don't reach into a span make no difference to the parts, and nor does their order.
+internal proof fn parts_are_of_all(parts: [Figure], chosen: [Figure], all: [Figure], span: Span) {
+  require are_parts_of(parts, chosen, span)
+  require every figure in chosen { is_among(figure, all) }
+  require every figure in all { not figure.reaches_into(span) or is_among(figure, chosen) }
+  claim are_parts_of(parts, all, span)
+}
+
+spec fn Figure.reaches_into(self, span: Span) -> Bool {
+  @span.start < span.end and span.start < @span.end
+}
+
 // Whether the figure has a share in a span that can't be known without an assumption.
 internal spec fn Figure.is_guessed_in(self, span: Span) -> Bool {
-  reaches_in = @span.start < span.end and span.start < @span.end
   reaches_out = @span.start < span.start or span.end < @span.end
-  reaches_in and (@basis == :estimated or (@basis == :total and reaches_out))
+  @reaches_into(span) and (@basis == :estimated or (@basis == :total and reaches_out))
 }
 
 internal spec fn Figure.is_cut_from(self, whole: Figure) -> Bool {
@@ -209,6 +247,7 @@ internal spec fn is_in_time_order(figures: [Figure]) -> Bool {
 internal fn figures_during(figures: [Figure], span: Span) -> List<Figure> {
   proved require is_in_time_order(figures) and counts_nothing_twice(figures)
   claim is_in_time_order(result) and counts_nothing_twice(result)
+  claim are_parts_of(result, figures, span)
   claim every part in result {
     span.contains(part.span) and any figure in figures { part.is_cut_from(figure) }
   }

@@ -1,8 +1,8 @@
 // Amounts that accumulate over a span, such as hires, sales or rainfall.
 import ./amount { Amount, exact_sum }
 import ./figure {
-  Basis, Figure, are_plainly_apart, arranged, counts_no_more, counts_nothing_twice, figures_during,
-  is_in_time_order, share_in,
+  Basis, Figure, are_parts_of, are_plainly_apart, arranged, counts_no_more, counts_nothing_twice,
+  figures_during, is_among, is_in_time_order, parts_are_of_all, share_in,
 }
 import ./fraction { Fraction, added, are_equal, is_within_one, is_worth, opposite, sums_regroup }
 import ./gap { Gap, gaps_in, is_counted, is_reported }
@@ -183,6 +183,7 @@ pub fn Flow.negated(self) -> Flow<Unit> {
 // pace, which makes the result an estimate. Any time that the flow doesn't cover becomes a gap.
 pub fn Flow.during(self, span: Span) -> Flow<Unit> {
   claim result.span == span and result.sources == @sources
+  claim are_parts_of(result.figures, @figures, span)
   claim result.is_estimated() == @figures.any(figure => figure.is_guessed_in(span))
 
   Flow { span, sources: @sources, figures: figures_during(@figures, span) }
@@ -192,7 +193,7 @@ pub fn Flow.during(self, span: Span) -> Flow<Unit> {
 // be in any order, and it doesn't go through all of the figures for each.
 pub fn Flow.split(self, spans: [Span]) -> List<Flow<Unit>> {
   claim result.size == spans.size
-  claim every at, span in spans { @is_marked_piece(result[at], span) }
+  claim every at, span in spans { @has_piece(result[at], span) }
   tested claim result == spans.map(span => @during(span))
 
   // The spans are visited by start. `open` holds the figures that began earlier and haven't ended,
@@ -206,7 +207,7 @@ pub fn Flow.split(self, spans: [Span]) -> List<Flow<Unit>> {
     }
 
     invariant pieces.size == spans.size
-      and every done in order[..visited] { @is_marked_piece(pieces[done], spans[done]) }
+      and every done in order[..visited] { @has_piece(pieces[done], spans[done]) }
 
     span = spans[at]
     open = open.filter(figure => figure.span.end > span.start)
@@ -228,18 +229,22 @@ pub fn Flow.split(self, spans: [Span]) -> List<Flow<Unit>> {
 fn Flow.piece_from(self, open: [Figure], first: Size, span: Span) -> Flow<Unit> {
   proved require first <= @figures.size and are_chosen_from(open, @figures[..first])
   proved require has_all_open(open, @figures[..first], span.start)
-  claim @is_marked_piece(result, span)
+  claim @has_piece(result, span)
 
   later = @figures[first..]
   count = later.find_where(figure => figure.span.start >= span.end) else later.size
-  Flow { span, sources: @sources, figures: figures_during(open + later[..count], span) }
+  reaching = open + later[..count]
+  figures = figures_during(reaching, span)
+  proof parts_are_of_all(figures, reaching, @figures, span)
+  Flow { span, sources: @sources, figures }
 }
 
-// Whether a piece is for this span and all of the sources, and is an estimate just when it should
-// be.
-internal spec fn Flow.is_marked_piece(self, piece: Flow<Unit>, span: Span) -> Bool {
+// Whether a piece has all of the sources and just the figures' parts for this span, and is an
+// estimate just when it should be.
+internal spec fn Flow.has_piece(self, piece: Flow<Unit>, span: Span) -> Bool {
   piece.span == span
     and piece.sources == @sources
+    and are_parts_of(piece.figures, @figures, span)
     and (@has_blends() or not piece.has_blends())
     and piece.is_estimated() == @figures.any(figure => figure.is_guessed_in(span))
 }
@@ -251,13 +256,13 @@ spec fn all_belong(figures: [Figure], span: Span, sources: [Text]) -> Bool {
 }
 
 spec fn has_all_open(open: [Figure], figures: [Figure], now: Moment) -> Bool {
-  every figure in figures { figure.span.end <= now or open.has(figure) }
+  every figure in figures { figure.span.end <= now or is_among(figure, open) }
 }
 
 spec fn are_chosen_from(chosen: [Figure], figures: [Figure]) -> Bool {
   is_in_time_order(chosen)
     and counts_no_more(chosen, figures)
-    and every figure in chosen { figures.has(figure) }
+    and every figure in chosen { is_among(figure, figures) }
 }
 
 pub Flow<Unit> is Shown {

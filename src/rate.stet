@@ -108,7 +108,7 @@ pub fn Rate.negated(self) -> Rate<Unit> {
 
 // The rate during part of its span. Any time outside that span is refused as a gap.
 pub fn Rate.during(self, span: Span) -> Rate<Unit> fails Refusal {
-  claim if succeeds { @total.is_marked_piece(result.total, span) }
+  claim if succeeds { @total.has_piece(result.total, span) }
 
   part = @total.during(span)
   part.refuse_gaps()

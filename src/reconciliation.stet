@@ -1,6 +1,6 @@
 // Checks whether the flows between two levels account for the change.
 import ./amount { Amount, add_up_to }
-import ./figure { counts_nothing_twice }
+import ./figure { are_parts_of, counts_nothing_twice, parts_are_of_all }
 import ./flow { Flow }
 import ./level { Level, are_a_series }
 import ./refusal { Refusal }
@@ -45,7 +45,10 @@ pub fn Reconciliation.of(
   claim if succeeds { result.is_drawn_from(flows) }
 
   span = opening.span_to(closing)
-  compared(opening, net_flow(flows, span).during(span), closing)
+  total = net_flow(flows, span)
+  flow = total.during(span)
+  proof parts_are_of_all(flow.figures, total.figures, given, span)
+  compared(opening, flow, closing)
 }
 
 // Reconciles each level with the next, which shows when a difference arose. The levels have to be
@@ -67,7 +70,12 @@ pub fn Reconciliation.of_each(
   }
 
   spans = Level.spans_between(levels)
-  pieces = net_flow(flows, spans[0]).split(spans)
+  total = net_flow(flows, spans[0])
+  pieces = total.split(spans)
+  prove every piece in pieces { are_parts_of(piece.figures, given, piece.span) } by {
+    parts_are_of_all(piece.figures, total.figures, given, piece.span)
+  }
+
   var checks = List<Reconciliation<Unit>>()
   for at, piece in pieces {
     invariant checks.size == at and every done, check in checks {
@@ -136,11 +144,12 @@ pub Reconciliation<Unit> is Shown {
   }
 }
 
-// Whether its flow has all of these flows' sources, so that none can go missing without a gap, and
-// is an estimate just when their share between the levels is one.
+// Whether its flow is just the part of these flows that's between the levels, and is an estimate
+// just when that part is one. It has all of their sources, so none can go missing without a gap.
 internal spec fn Reconciliation.is_drawn_from(self, flows: [Flow<Unit>]) -> Bool {
   given = flows.flat_map(flow => flow.figures)
-  @flow.is_estimated() == given.any(figure => figure.is_guessed_in(@flow.span))
+  are_parts_of(@flow.figures, given, @flow.span)
+    and @flow.is_estimated() == given.any(figure => figure.is_guessed_in(@flow.span))
     and every flow in flows {
       every name in flow.sources { @flow.sources.has(name) }
     }
@@ -156,6 +165,7 @@ fn net_flow<Unit>(flows: [Flow<Unit>], span: Span) -> Flow<Unit> fails Refusal {
     }
   }
 
+  claim if succeeds { is_permutation(result.figures, given) }
   claim if succeeds { result.has_blends() == flows.any(flow => flow.has_blends()) }
 
   if flows.is_empty() { Flow.empty(span) } else { Flow.sum(flows) }
