@@ -8,7 +8,7 @@ import ./fraction { Fraction, added, are_equal, is_within_one, is_worth, opposit
 import ./gap { Gap, gaps_in, is_counted, is_reported }
 import ./refusal { Refusal }
 import ./runs { refuse_held_twice }
-import ./sources { distinct_sources }
+import ./sources { distinct_sources, have_same_names }
 import ./span { Span, positions_by_start }
 import ./tally { Tally }
 import ./wording { origin_text }
@@ -93,6 +93,13 @@ pub fn Flow.has_gaps(self) -> Bool {
 // taken as a fact, like any other figure.
 pub fn Flow.with_zeros_for(self, sources: [Str]) -> Flow<Unit> {
   claim result.is_estimated() == @is_estimated()
+  claim result.span == @span and result.sources == @sources
+
+  // It closes all of these sources' gaps, and no others.
+  claim every source: Text, moment: Moment {
+    result.lacks(source, moment) == (@lacks(source, moment) and not sources.has(source))
+  }
+
   claim every figure in @figures { result.figures.has(figure) }
   claim every figure in result.figures {
     @figures.has(figure)
@@ -141,6 +148,13 @@ pub fn Flow.sum(flows: [Flow<Unit>]) -> Flow<Unit> fails Refusal {
     every flow in flows {
       result.span.contains(flow.span) and every name in flow.sources { result.sources.has(name) }
     }
+  }
+
+  // None is added either, since that would make up a gap.
+  claim if succeeds {
+    (any flow in flows { flow.span.start == result.span.start })
+      and (any flow in flows { flow.span.end == result.span.end })
+      and have_same_names(result.sources, flows.flat_map(flow => flow.sources))
   }
 
   var span = flows.first()?.span else fail :nothing_to_combine
