@@ -22,6 +22,8 @@ pub type Level<Unit> {
     @sources.has(source) or @share(source, moment).top == 0
   }
   claim @carried is not none or have_same_names(@sources, @stocks)
+  // Lists of stocks are compared with ==, so the order in which levels were added mustn't show.
+  claim @stocks.is_sorted()
 
 // A source names the stock that was measured, such as "Berlin staff". Set `is_estimated` if the
 // amount is your own guess.

@@ -40,6 +40,12 @@ test "the change between two levels leads from one to the other" (first: Int, la
   expect opening.after(opening.change_to(closing)) == closing
 }
 
+test "the order in which levels were added doesn't make their stocks differ" {
+  opening = level_of(1, 0, "a").plus(level_of(2, 0, "b"))
+  closing = level_of(4, 5, "b").plus(level_of(3, 5, "a"))
+  expect opening.change_to(closing).amount() == Amount(4)
+}
+
 test "a change needs the same stocks, at a later moment" {
   opening = level_of(10, 3, "a")
   both = level_of(10, 5, "a").plus(level_of(7, 5, "b"))
