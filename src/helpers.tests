@@ -17,3 +17,14 @@ pub fn flow_of(amount: Int, start: Int, end: Int, source: Str) -> Flow<People> {
 pub fn level_of(amount: Int, at: Int, source: Str) -> Level<People> {
   Level(Amount(amount), day(at), source)
 }
+
+// These three go by the months of 2026, and a reading is on the first of its month.
+pub fn month(number: Int) -> Span { Span.month(2026, number) }
+
+pub fn monthly(amount: Int, number: Int, source: Str) -> Flow<People> {
+  Flow(Amount(amount), month(number), source)
+}
+
+pub fn reading(amount: Int, number: Int, source: Str) -> Level<People> {
+  Level(Amount(amount), month(number).start, source)
+}
