@@ -1,8 +1,7 @@
 # Notes
 
 ## Open questions about the spec
-tests/open_questions.tests has an example of each of the first five.
-- **Is a source that carried a level expected to go on?** Here it isn't, which is an exception to rule 4. Carry a headcount through January by Berlin and Paris, and through February by Berlin alone, and Paris's February counts as zero. The level's change names Paris, has no gap and can reconcile as balanced, though the sum of those flows has a gap. The alternative is for `after` to refuse, and then a one-off adjustment would need a zero in every later flow.
+tests/open_questions.tests has an example of each of the first four.
 - **May a figure be revised?** Here a source has one figure for any time, so two are taken to be the same, which is an exception to rule 2. If January's hires carried an opening level as 6, and a closing level as 7, the extra 1 is part of their change, and is counted twice if the 7 is added to that. So is an outflow that's recorded once as -2 and once as 2, negated. The alternative is for a level to keep its figures' amounts, and refuse a mismatch.
 - **May a piece of a total be added to another figure for the rest of its time?** Here it may, as an estimate. If all of a quarter's 30 hires were in March, its first two months plus March's own figure are 50. The alternative is to refuse, as for a piece of a carried level's change.
 - **May the two ends of a transfer be added?** Here two levels can't be added if one flow carried both, even out of one and into the other. The alternative is to let it cancel.
@@ -19,6 +18,7 @@ tests/open_questions.tests has an example of each of the first five.
 4. A missing figure is never passed off as a zero. I'm told which source is missing, and when.
 5. Nothing is lost to rounding or overflow. The pieces of a flow add up to the whole.
 6. I can't add levels from different moments, rates from different spans, or values of different kinds.
+7. Once a source has carried a level, its missing figure is never taken for a zero, unless I've said that it has ended.
 
 ## Other rules
 - A sum or an average of no values is refused, since it would have no time.

@@ -38,7 +38,8 @@ demo/main.stet is a longer program, which `stet build demo/main.stet -o tmp/demo
 
 - **A source names one stream of figures,** such as "Berlin hires", and has at most one figure for any time, so don't mix a figure with its revision, or with a copy of the other sign. Add up a day's transactions before you record the day. Names are compared exactly, and the package can't know that "Germany hires" includes "Berlin hires".
 - **A level remembers the flows that carried it.** If you carry January's headcount to March, the change from February's reading to that level has January's hires in it, and can't be added to them.
-- **Sum your flows before you carry a level through them.** `after` only looks for gaps in the flow that it's given, so it won't notice that an office has stopped reporting. Each piece of `Flow.sum(flows).split(months)` knows of every source.
+- **A level awaits every source of the flows that carried it,** and a reading awaits none. If Paris carried it through January, `after` refuses a February without Paris, and a reconciliation has a gap for it. Add a figure for Paris, even a zero, or say that it has closed, with `level.with_ended(["Paris"])`.
+- **A source that first appears in a later flow is taken to be new,** since the level can't know otherwise. If Paris first reports in February, nobody misses its January. To have that noticed, sum your flows first: each piece of `Flow.sum(flows).split(months)` knows of every source.
 - **A span includes its start and not its end,** so a month's closing level is at `month.end`. Make one with `Span.day`, `days`, `month` or `year`, which are in UTC, or from any two moments with `Span.between`.
 - **An `Amount` is an exact fraction.** Make one with `Amount(12)`, `Amount.read("12.50")` or `Amount.from_decimal(price)`. It's only rounded when you ask, by `to_fixed`, `to_decimal` or `to_float`. It's a bare number, with no time, source or mark, so take it out last.
 
@@ -56,7 +57,9 @@ Every value has `sources`, `is_estimated()`, and either `at` or `span`. A call t
 | `flow.negated()`, `rate.negated()` | An inflow as an outflow | |
 | `Level(amount, moment, source)` | A level | |
 | `Level.sum(levels)`, `plus` | Their total | different moments, or a shared source |
-| `level.after(flow)` | The closing level | a flow that starts at another moment, has gaps, or counts what the level already holds |
+| `level.after(flow)` | The closing level | a flow that starts at another moment, has gaps, lacks an awaited source, or counts what the level already holds |
+| `level.awaited` | The sources that its next flow has to have, sorted | |
+| `level.with_ended(sources)` | The same level, no longer awaiting those, until one carries it again | |
 | `opening.change_to(closing)` | The net flow between them | different stocks, the wrong order, or a flow that one level added and the other subtracted |
 | `AverageLevel.of(levels)` | Their average over time | different stocks, the wrong order, or fewer than two |
 | `Rate(amount, per, span, source)` | A steady rate, any part of which is exact | |

@@ -294,6 +294,11 @@ internal fn Flow.at_even_pace(self) -> Flow<Unit> {
   Flow { ..self, figures }
 }
 
+// The same flow, in which any of these sources that it doesn't have is a gap for the whole span.
+internal fn Flow.awaiting(take self, sources: [Text]) -> Flow<Unit> {
+  Flow { ..self, sources: distinct_sources(@sources + sources) }
+}
+
 internal fn Flow.reaches_outside(self) -> Bool { @figures.any(figure => figure.reaches_outside()) }
 
 // The tally of an amount, once this flow has been added to it.
@@ -349,6 +354,13 @@ internal spec fn Flow.lacks(self, source: Text, moment: Moment) -> Bool {
 
 internal spec fn Flow.is_complete(self) -> Bool {
   every source: Text, moment: Moment { not @lacks(source, moment) }
+}
+
+// Whether each of these sources has a figure at every moment of the span.
+internal spec fn Flow.has_figures_for(self, sources: [Text]) -> Bool {
+  every source: Text, moment: Moment {
+    if sources.has(source) and @span.has(moment) { is_counted(@figures, source, moment) }
+  }
 }
 
 internal spec fn Flow.has_blends(self) -> Bool { @figures.any(figure => figure.is_blend()) }

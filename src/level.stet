@@ -4,7 +4,9 @@ import ./figure { Figure, LevelChange, Origin, ordinary_figures_hold_what_they_c
 import ./flow { Flow }
 import ./fraction { Fraction, added, are_equal, is_within_one, is_worth, opposite, whole_number }
 import ./refusal { Refusal }
-import ./sources { distinct_sources, first_repeated, have_same_names, refuse_different_sources }
+import ./sources {
+  are_in_order, distinct_sources, first_repeated, have_same_names, refuse_different_sources,
+}
 import ./span { Span, moment_text }
 import ./tally { Tally }
 import ./wording { origin_text }
@@ -13,6 +15,7 @@ pub type Level<Unit> {
   pub readonly at: Moment,
   pub readonly sources: List<Text>,  // These include the sources of any flows that led to it.
   pub readonly stocks: List<Text>,   // These are the sources that it's the level of.
+  pub readonly awaited: List<Text>,  // The next flow that carries it needs a figure for each.
   quantity: Amount,
   is_estimate: Bool,
   carried: Frozen<Tally>?,  // Its tally, unless it's just its stocks' readings at its own moment.
@@ -24,6 +27,7 @@ pub type Level<Unit> {
   claim @carried is not none or have_same_names(@sources, @stocks)
   // Lists of stocks are compared with ==, so the order in which levels were added mustn't show.
   claim @stocks.is_sorted()
+  claim are_in_order(@awaited)
 
 // A source names the stock that was measured, such as "Berlin staff". Set `is_estimated` if the
 // amount is your own guess.
@@ -35,12 +39,13 @@ pub fn Level.new(
 ) -> Level<Unit> {
   claim result.amount() == old amount and result.is_estimated() == is_estimated
   claim result.at == at and result.sources == [source] and result.stocks == [source]
-  claim result.is_reading()
+  claim result.is_reading() and result.awaited.is_empty()
 
   Level {
     at,
     sources: [source],
     stocks: [source],
+    awaited: [],
     quantity: amount,
     is_estimate: is_estimated,
     carried: none,
@@ -85,6 +90,10 @@ pub fn Level.sum(levels: [Level<Unit>]) -> Level<Unit> fails Refusal {
     }
   }
 
+  claim if succeeds {
+    have_same_names(result.awaited, levels.flat_map(level => level.awaited))
+  }
+
   proof shared_sources_repeat(levels)
   at = levels.first()?.at else fail :nothing_to_combine
   if levels.first_where(level => level.at != at) is some(other) {
@@ -99,6 +108,7 @@ pub fn Level.sum(levels: [Level<Unit>]) -> Level<Unit> fails Refusal {
     at,
     sources: sources.sorted(),
     stocks: stocks.sorted(),
+    awaited: distinct_sources(levels.flat_map(level => level.awaited)),
     quantity: Amount.sum(levels.map(level => level.quantity)),
     is_estimate: levels.any(level => level.is_estimate),
     carried: joint_tally(levels),
@@ -110,9 +120,14 @@ pub fn Level.plus(self, other: Level<Unit>) -> Level<Unit> fails Refusal {
 }
 
 // The closing level that a net flow leads to. It's refused unless the flow starts at this level's
-// moment, has no gaps, and counts nothing that this level already holds.
+// moment, has every awaited source and no gaps, and counts nothing that this level already holds.
 pub fn Level.after(self, flow: Flow<Unit>) -> Level<Unit> fails Refusal {
-  claim succeeds == (flow.span.start == @at and flow.is_complete() and @can_take(flow))
+  spec has_every_figure = flow.is_complete() and every name in @awaited { flow.sources.has(name) }
+  claim succeeds == (flow.span.start == @at and has_every_figure and @can_take(flow))
+  claim if succeeds { have_same_names(result.awaited, @awaited + flow.sources) }
+
+  // No awaited source's missing figure is taken for a zero.
+  claim if succeeds { flow.has_figures_for(@awaited) }
   claim if succeeds {
     every source: Text, moment: Moment {
       is_worth(@share_after(flow, source, moment), result.share(source, moment))
@@ -127,7 +142,8 @@ pub fn Level.after(self, flow: Flow<Unit>) -> Level<Unit> fails Refusal {
   }
 
   if flow.span.start != @at { fail :different_moments(@at, flow.span.start) }
-  quantity = @quantity.plus(flow.amount())
+  awaiting = flow.awaiting(@awaited)
+  quantity = @quantity.plus(awaiting.amount())
   sources = distinct_sources(@sources + flow.sources)
   tally = @tally_after(flow)
   prove every source: Text, moment: Moment {
@@ -139,10 +155,24 @@ pub fn Level.after(self, flow: Flow<Unit>) -> Level<Unit> fails Refusal {
     at: flow.span.end,
     sources,
     stocks: @stocks,
+    awaited: awaiting.sources,
     quantity,
     is_estimate: @is_estimate or flow.is_estimated(),
     carried: if is_reading { none } else { Frozen.of(tally) },
   }
+}
+
+// The same level, but no longer awaiting these sources, as when an office has closed. It still
+// holds their figures, and awaits one again if that carries it again.
+pub fn Level.with_ended(self, sources: [Str]) -> Level<Unit> {
+  claim every name: Text {
+    result.awaited.has(name) == (@awaited.has(name) and not sources.has(name))
+  }
+
+  claim identical(result, Level { ..self, awaited: result.awaited })
+
+  ended = Set.of(sources)
+  Level { ..self, awaited: @awaited.filter(name => not ended.has(name)) }
 }
 
 // The net flow from this level to a later one of the same stocks. It counts every source of both

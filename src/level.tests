@@ -37,7 +37,8 @@ test "a flow can't be applied twice, late or with gaps" {
 test "the change between two levels leads from one to the other" (first: Int, last: Int) {
   opening = level_of(first, 0, "a")
   closing = level_of(last, 5, "a")
-  expect opening.after(opening.change_to(closing)) == closing
+  carried = opening.after(opening.change_to(closing))
+  expect carried.awaited == ["a"] and carried.with_ended(["a"]) == closing
 }
 
 test "the order in which levels were added doesn't make their stocks differ" {

@@ -4,7 +4,7 @@ import ./figure { are_parts_of, counts_nothing_twice, parts_are_of_all }
 import ./flow { Flow }
 import ./level { Level, are_a_series }
 import ./refusal { Refusal }
-import ./sources { unmatched }
+import ./sources { have_same_names, unmatched }
 import ./span { Span }
 
 pub type Verdict =
@@ -25,12 +25,14 @@ pub type Reconciliation<Unit> {
 }
   claim @flow.span.start == @opening.at and @flow.span.end == @closing.at
   claim @opening.can_take(@flow)
+  claim every name in @opening.awaited { @flow.sources.has(name) }
   claim @explained == @flow.known_amount()
   claim add_up_to(@opening.amount(), @explained, @expected)
 
 // Takes the flows' sum during the time between the levels, so outflows have to be negative. It's
 // refused only if the levels are out of order, or the flows count something twice, whether among
-// themselves or with the opening level.
+// themselves or with the opening level. A source that the opening level awaits, and that they lack,
+// is a gap in its flow.
 pub fn Reconciliation.of(
   opening: Level<Unit>,
   flows: [Flow<Unit>],
@@ -48,7 +50,7 @@ pub fn Reconciliation.of(
   total = net_flow(flows, span)
   flow = total.during(span)
   proof parts_are_of_all(flow.figures, total.figures, given, span)
-  compared(opening, flow, closing)
+  compared(opening, flow.awaiting(opening.awaited), closing)
 }
 
 // Reconciles each level with the next, which shows when a difference arose. The levels have to be
@@ -80,11 +82,11 @@ pub fn Reconciliation.of_each(
   for at, piece in pieces {
     invariant checks.size == at and every done, check in checks {
       identical(check.opening, levels[done])
-        and identical(check.flow, pieces[done])
+        and identical(check.flow, pieces[done].awaiting(levels[done].awaited))
         and identical(check.closing, levels[done + 1])
     }
 
-    checks.push(compared(levels[at], piece, levels[at + 1]))
+    checks.push(compared(levels[at], piece.awaiting(levels[at].awaited), levels[at + 1]))
   }
 
   checks
@@ -102,6 +104,9 @@ pub fn Reconciliation.verdict(self) -> Verdict {
       and not (@opening.is_estimated() or @flow.is_estimated() or @closing.is_estimated())
       and @flow.is_complete()
       and @opening.stocks == @closing.stocks)
+
+  // No awaited source's missing figure is taken for a zero.
+  claim if result is :balanced { @flow.has_figures_for(@opening.awaited) }
 
   actual = @closing.amount()
   if @expected.compare(actual) != 0 { return :unexplained(actual.minus(@expected)) }
@@ -145,14 +150,13 @@ pub Reconciliation<Unit> is Shown {
 }
 
 // Whether its flow is just the part of these flows that's between the levels, and is an estimate
-// just when that part is one. It has all of their sources, so none can go missing without a gap.
+// just when that part is one. It has just their sources and those that the opening level awaits, so
+// none can go missing without a gap, and no gap is made up.
 internal spec fn Reconciliation.is_drawn_from(self, flows: [Flow<Unit>]) -> Bool {
   given = flows.flat_map(flow => flow.figures)
   are_parts_of(@flow.figures, given, @flow.span)
     and @flow.is_estimated() == given.any(figure => figure.is_guessed_in(@flow.span))
-    and every flow in flows {
-      every name in flow.sources { @flow.sources.has(name) }
-    }
+    and have_same_names(@flow.sources, flows.flat_map(flow => flow.sources) + @opening.awaited)
 }
 
 // With no flows, any change is unexplained.
@@ -177,6 +181,7 @@ fn compared<Unit>(
   take closing: Level<Unit>,
 ) -> Reconciliation<Unit> fails Refusal {
   proved require flow.span.start == opening.at and flow.span.end == closing.at
+  proved require every name in opening.awaited { flow.sources.has(name) }
   claim if succeeds {
     identical(result.opening, old opening)
       and identical(result.flow, old flow)

@@ -16,7 +16,7 @@ internal fn are_in_order(names: [Text]) -> Bool {
 
 // Returns the names in order, with no repeats.
 internal fn distinct_sources(names: [Text]) -> List<Text> {
-  claim have_same_names(result, names)
+  claim have_same_names(result, names) and are_in_order(result)
 
   Set.of(names).keys().sorted()
 }

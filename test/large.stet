@@ -21,7 +21,8 @@ fn carry_hour_by_hour() {
   steps = 10 * hours
   var levels: List<Level<Liters>> = [Level(Amount(0), hour(0).start, "tank")]
   for n in 0..steps {
-    levels.push(levels[n].after(Flow(Amount(2), hour(n), "meter {n % 2}")))
+    opening = levels[n].with_ended(["meter {(n + 1) % 2}"])
+    levels.push(opening.after(Flow(Amount(2), hour(n), "meter {n % 2}")))
   }
 
   changes = List.filled_by(steps, n => levels[n].change_to(levels[n + 1]))

@@ -100,6 +100,7 @@ fn Chain.keep_level(edit self, answer: Level<People>?, expected: PlainLevel?) {
   expect (answer is none) == (expected is none)
   (some(real), some(plain)) = (answer, expected) else return
   expect real.at == day(plain.at) and real.sources == plain.sources and real.stocks == plain.stocks
+  expect real.awaited == plain.awaited
   expect real.amount() == plain.amount and real.is_estimated() == plain.is_guess
   @totals.push(Total { amount: real.amount(), is_estimated: real.is_estimated() })
   @levels.push(LevelPair { real, plain })
@@ -138,6 +139,17 @@ fn Chain.record_level(edit self, at: Int) {
   )
 }
 
+// If the flow lacks an awaited source, it tries again once that has ended.
+fn Chain.carry(edit self, level: LevelPair, flow: FlowPair) {
+  @keep_level(accepted(() => level.real.after(flow.real)), level.plain.after(flow.plain))
+  lacking = level.plain.awaited.filter(name => not flow.plain.sources.has(name))
+  if lacking.is_empty() { return }
+  @keep_level(
+    accepted(() => level.real.with_ended(lacking).after(flow.real)),
+    level.plain.with_ended(lacking).after(flow.plain),
+  )
+}
+
 // It does nothing if there are no values to make the call with yet.
 fn Chain.make(edit self, call: Call) {
   (start, end) = @pick_days()
@@ -172,8 +184,7 @@ fn Chain.make(edit self, call: Call) {
       a = @pick(@levels) else return
       b = @pick_suited(@flows, b => b.plain.start == a.plain.at and not b.plain.has_gaps())
         else return
-      expected = if b.plain.has_gaps() { none } else { a.plain.after_known(b.plain) }
-      @keep_level(accepted(() => a.real.after(b.real)), expected)
+      @carry(a, b)
     }
     :take_change => {
       [a, b] = @pick_series(2) else return
@@ -258,7 +269,7 @@ fn Chain.reconciled(
   flow: FlowPair,
   closing: LevelPair,
 ) -> Reconciliation<People>? {
-  between = flow.plain.during(opening.plain.at, closing.plain.at)
+  between = flow.plain.during(opening.plain.at, closing.plain.at).awaiting(opening.plain.awaited)
   carried = if between.start < between.end { opening.plain.after_known(between) } else { none }
   answer = accepted(() => Reconciliation.of(opening.real, [flow.real], closing.real))
   expect (answer is none) == (carried is none)

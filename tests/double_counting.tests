@@ -69,7 +69,7 @@ test "a piece of a change holds some of the flows from the rest of its span" {
   expect first_month.plus(february_hires()) fails :counted_twice("hires", span)
     and span == days(31, 59)
 
-  midway = january().after(first_month)
+  midway = january().after(first_month).with_ended(["staff"])
   expect midway.after(february_hires()) fails :counted_twice("hires", _)
   expect Reconciliation.of(midway, [february_hires()], carried_march()) fails :counted_twice(_, _)
 }

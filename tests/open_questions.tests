@@ -9,21 +9,7 @@ fn hires_by_month() -> List<Flow<People>> {
   [flow_of(3, 0, 31, "Berlin").plus(flow_of(4, 0, 31, "Paris")), flow_of(5, 31, 59, "Berlin")]
 }
 
-test "a source that drops out between two calls of after isn't a gap" {
-  months = hires_by_month()
-  closing = opening().after(months[0]).after(months[1])
-  expect closing.amount() == Amount(112) and not closing.is_estimated()
-
-  change = opening().change_to(closing)
-  expect change.sources.has("Paris") and not change.has_gaps()
-  expect change.plus(flow_of(2, 31, 59, "Paris")) fails :counted_twice("Paris", _)
-
-  reading = level_of(112, 59, "staff")
-  expect Reconciliation.of(opening(), [change], reading).verdict() == :balanced
-  expect Reconciliation.of(opening(), months, reading).verdict() == :unconfirmed
-}
-
-test "it is a gap if the flows are summed first, and then split" {
+test "a source that drops out is a gap if the flows are summed first, and then split" {
   months = Flow.sum(hires_by_month()).split([days(0, 31), days(31, 59)])
   expect opening().after(months[0]).after(months[1]) fails :gaps([gap])
     and gap == Gap { source: "Paris", span: days(31, 59) }

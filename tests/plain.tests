@@ -108,6 +108,10 @@ fn PlainFlow.missing(self) -> List<Entry> {
 
 pub fn PlainFlow.filled(self) -> PlainFlow { PlainFlow { ..self, entries: @entries + @missing() } }
 
+pub fn PlainFlow.awaiting(self, sources: [Text]) -> PlainFlow {
+  PlainFlow { ..self, sources: union(@sources, sources) }
+}
+
 pub fn PlainFlow.during(self, start: Int, end: Int) -> PlainFlow {
   PlainFlow { ..self, start, end, entries: @entries.filter_map(entry => entry.during(start, end)) }
 }
@@ -164,6 +168,7 @@ pub type PlainLevel {
   pub readonly at: Int,
   pub readonly sources: List<Text>,
   pub readonly stocks: List<Text>,
+  pub readonly awaited: List<Text>,
   pub readonly amount: Amount,
   pub readonly is_guess: Bool,
   holdings: Holdings,
@@ -171,7 +176,7 @@ pub type PlainLevel {
 
 pub fn PlainLevel.new(amount: Amount, at: Int, stock: Text, is_guess: Bool) -> PlainLevel {
   holdings = whole_of([stock], -1, at)
-  PlainLevel { at, sources: [stock], stocks: [stock], amount, is_guess, holdings }
+  PlainLevel { at, sources: [stock], stocks: [stock], awaited: [], amount, is_guess, holdings }
 }
 
 fn PlainLevel.is_reading(self) -> Bool {
@@ -184,10 +189,19 @@ pub fn PlainLevel.plus(self, other: PlainLevel) -> PlainLevel? {
     at: @at,
     sources: union(@sources, other.sources),
     stocks: union(@stocks, other.stocks),
+    awaited: union(@awaited, other.awaited),
     amount: @amount.plus(other.amount),
     is_guess: @is_guess or other.is_guess,
     holdings: mixed(@holdings, other.holdings),
   }
+}
+
+pub fn PlainLevel.with_ended(self, sources: [Text]) -> PlainLevel {
+  PlainLevel { ..self, awaited: @awaited.filter(name => not sources.has(name)) }
+}
+
+pub fn PlainLevel.after(self, flow: PlainFlow) -> PlainLevel? {
+  if flow.awaiting(@awaited).has_gaps() { none } else { @after_known(flow) }
 }
 
 // It takes any gaps as zeros, as a reconciliation does.
@@ -198,6 +212,7 @@ pub fn PlainLevel.after_known(self, flow: PlainFlow) -> PlainLevel? {
     at: flow.end,
     sources: union(@sources, flow.sources),
     stocks: @stocks,
+    awaited: union(@awaited, flow.sources),
     amount: @amount.plus(flow.amount()),
     is_guess: @is_guess or flow.is_guess(),
     holdings,
