@@ -1,5 +1,5 @@
 // Once a source has carried a level, its missing figure mustn't be taken for a zero.
-import stockflow { Amount, Flow, Gap, Level, Reconciliation, Verdict }
+import stockflow { Amount, Flow, Gap, Level, Reconciliation, Span, Verdict }
 import /src/helpers { People, month, monthly, reading }
 
 fn the_107() -> Level<People> {
@@ -7,6 +7,9 @@ fn the_107() -> Level<People> {
 }
 
 fn gap(source: Str, number: Int) -> Gap { Gap { source, span: month(number) } }
+
+expect reading(100, 1, "staff").awaited.is_empty()
+expect the_107().awaited == ["Berlin", "Paris"]
 
 test "a level isn't carried past a source that drops out" {
   berlin = monthly(5, 2, "Berlin")
@@ -20,6 +23,73 @@ test "a source that drops out is a gap in a reconciliation" {
   (found, verdict) = each((112, Verdict.unconfirmed), (114, Verdict.unexplained(Amount(2))))
   check = Reconciliation.of(the_107(), [monthly(5, 2, "Berlin")], reading(found, 3, "staff"))
   expect check.verdict() == verdict and check.flow.gaps() == [gap("Paris", 2)]
+}
+
+test "an awaited source's gap is listed among the flow's own" {
+  late = monthly(1, 3, "Oslo").plus(monthly(1, 3, "Rome"))
+  expect the_107()
+      .after(late.during(Span { start: month(2).start, end: month(3).end })) fails :gaps(gaps)
+    and gaps.map(gap => "{gap}") == [
+      "Berlin for 2026-02-01..2026-04-01",
+      "Oslo for 2026-02-01..2026-03-01",
+      "Paris for 2026-02-01..2026-04-01",
+      "Rome for 2026-02-01..2026-03-01",
+    ]
+}
+
+test "a source that has ended isn't awaited until it carries the level again" {
+  february = the_107().with_ended(["Paris", "Rome"])
+  expect february.awaited == ["Berlin"] and february.sources == ["Berlin", "Paris", "staff"]
+
+  march = february.after(monthly(5, 2, "Berlin"))
+  expect march.amount() == Amount(112) and not march.is_estimated()
+
+  april = march.after(monthly(1, 3, "Berlin").plus(monthly(2, 3, "Paris")))
+  expect april.amount() == Amount(115)
+  expect april.after(monthly(1, 4, "Berlin")) fails :gaps(gaps) and gaps == [gap("Paris", 4)]
+}
+
+expect the_107().with_ended(["Rome", "staff"]) == the_107()
+
+test "a level still holds a source that has ended" {
+  closing = the_107().with_ended(["Paris"]).after(monthly(5, 2, "Berlin"))
+  catch_up = reading(100, 2, "staff").change_to(closing)
+  expect catch_up.plus(monthly(4, 1, "Paris")) fails :counted_twice("Paris", _)
+}
+
+test "a source that first appears in a later flow is taken to be new" {
+  february = reading(100, 1, "staff").after(monthly(3, 1, "Berlin"))
+  march = february.after(monthly(5, 2, "Berlin").plus(monthly(4, 2, "Paris")))
+  expect march.amount() == Amount(112) and not march.is_estimated()
+}
+
+test "a reconciliation doesn't miss a source that has ended" {
+  opening = the_107().with_ended(["Paris"])
+  check = Reconciliation.of(opening, [monthly(5, 2, "Berlin")], reading(112, 3, "staff"))
+  expect check.verdict() == :balanced
+}
+
+test "a reconciliation of no flows misses every awaited source" {
+  check = Reconciliation.of(the_107(), [], reading(107, 3, "staff"))
+  expect check.verdict() == :unconfirmed
+  expect check.flow.gaps() == [gap("Berlin", 2), gap("Paris", 2)]
+}
+
+test "each step of a series misses what its own opening level awaits" {
+  levels = [reading(104, 1, "staff"), the_107(), reading(112, 3, "staff"), reading(113, 4, "staff")]
+  berlin = [monthly(3, 1, "Berlin"), monthly(5, 2, "Berlin"), monthly(1, 3, "Berlin")]
+  checks = Reconciliation.of_each(levels, berlin)
+  expect checks.map(check => check.verdict()) == [:balanced, :unconfirmed, :balanced]
+  expect checks[1].flow.gaps() == [gap("Paris", 2)]
+}
+
+test "a change is a figure for all of its levels' sources" {
+  measured = the_107().change_to(reading(112, 3, "staff"))
+  expect the_107().after(measured).awaited == ["Berlin", "Paris", "staff"]
+
+  // A reading awaits nothing, so nobody misses Paris on the way to this closing level.
+  closing = reading(107, 2, "staff").after(monthly(5, 2, "Berlin"))
+  expect the_107().after(the_107().change_to(closing)).amount() == Amount(112)
 }
 
 // What an office sends in for a month. A late one is named in the month's flow, with no figure.

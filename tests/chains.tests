@@ -41,6 +41,7 @@ table Call       | weight: Int {
   fill           | 2
   add_levels     | 1
   carry          | 5
+  end_source     | 1
   take_change    | 4
   average_levels | 1
   derive_rate    | 1
@@ -185,6 +186,11 @@ fn Chain.make(edit self, call: Call) {
       b = @pick_suited(@flows, b => b.plain.start == a.plain.at and not b.plain.has_gaps())
         else return
       @carry(a, b)
+    }
+    :end_source => {
+      a = @pick_suited(@levels, a => not a.plain.awaited.is_empty()) else return
+      ended: List<Text> = [@pick_source().name]
+      @keep_level(a.real.with_ended(ended), a.plain.with_ended(ended))
     }
     :take_change => {
       [a, b] = @pick_series(2) else return
