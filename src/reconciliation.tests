@@ -20,6 +20,11 @@ test "no difference is too small to report" {
 expect from_ten_to(10, []).verdict() == :balanced
 expect from_ten_to(7, []).verdict() == :unexplained(Amount(-3))
 
+test "a reconciliation of no flows has a flow of zero, with no gap" {
+  check = Reconciliation.of(level_of(100, 0, "staff"), [], level_of(100, 31, "staff"))
+  expect check.verdict() == :balanced and check.flow.amount() == Amount(0)
+}
+
 test "flows from other times are left out" {
   flows = [flow_of(50, -6, 0, "hires"), flow_of(2, 0, 6, "hires"), flow_of(70, 6, 9, "hires")]
   expect from_ten_to(12, flows).verdict() == :balanced

@@ -19,6 +19,13 @@ test "a level isn't carried past a source that drops out" {
   expect closing.amount() == Amount(112) and not closing.is_estimated()
 }
 
+test "a source that drops out is a gap if the flows are summed first, and then split" {
+  flows = [monthly(3, 1, "Berlin"), monthly(4, 1, "Paris"), monthly(5, 2, "Berlin")]
+  months = Flow.sum(flows).split([month(1), month(2)])
+  expect reading(100, 1, "staff").after(months[0]).after(months[1]) fails :gaps(gaps)
+    and gaps == [gap("Paris", 2)]
+}
+
 test "a source that drops out is a gap in a reconciliation" {
   (found, verdict) = each((112, Verdict.unconfirmed), (114, Verdict.unexplained(Amount(2))))
   check = Reconciliation.of(the_107(), [monthly(5, 2, "Berlin")], reading(found, 3, "staff"))

@@ -119,3 +119,22 @@ test "a reconciliation can't add a flow that its opening level holds" {
   ) fails :counted_twice("hires", _)
   expect Reconciliation.of(february(), [catch_up()], march).verdict() == :unexplained(Amount(6))
 }
+
+// A source has one figure for any time, so in these two tests its two are taken to be the same.
+test "a revision isn't traced to its own time, so it can be added again" {
+  (first, revised) = (flow_of(6, 0, 31, "hires"), flow_of(7, 0, 31, "hires"))
+  closing = january().after(revised).after(flow_of(9, 31, 59, "hires"))
+  total = january().after(first).change_to(closing).plus(revised)
+  expect total.known_amount() == Amount(17) and not total.is_estimated()
+}
+
+test "an outflow that's recorded once with each sign is taken to cancel" {
+  closing = january().after(flow_of(2, 0, 31, "left").negated()).after(flow_of(0, 31, 59, "left"))
+  change = february().change_to(closing)
+  expect change.plus(flow_of(-2, 0, 31, "left")).known_amount() == Amount(-4)
+}
+
+test "a piece of a total can be added to another figure for the rest of its time" {
+  total = flow_of(30, 0, 90, "hires").during(days(0, 60)).plus(flow_of(30, 60, 90, "hires"))
+  expect total.amount() == Amount(50) and total.is_estimated()
+}
