@@ -27,6 +27,6 @@
 - A reconciliation leaves out flows from other times, and divides one that crosses either end, as an estimate. With no flows, all of the change is unexplained, and equal levels are balanced if the opening level awaits nothing.
 - A piece of a total may be added to another figure for the rest of its time, as an estimate. If all of a quarter's 30 hires were in March, its first two months plus March's own figure are 50.
 - Pieces of a divided flow are still estimates after they've been put back together.
-- Zeros from `with_zeros_for` are facts and not estimates, so a later figure for that source and time is refused. They hold nothing, so they may fill a gap that a change reaches back into.
+- Zeros from `with_zeros_for` are facts and not estimates, so a sum of flows refuses a later figure for that source and time. They hold nothing, so they may fill a gap that a change reaches back into, and never clash in a total of levels.
 - Amounts may be negative, and a piece of a flow may be a fraction of a person or a cent. Pieces that the caller rounds one by one may not add up.
 - `Amount.read` takes a whole number, a decimal or a fraction such as 100/3, with no spaces, separators or exponent.

@@ -40,6 +40,7 @@ demo/main.stet is a longer program, which `stet build demo/main.stet -o tmp/demo
 - **A level remembers the flows that carried it.** If you carry January's headcount to March, the change from February's reading to that level has January's hires in it, and can't be added to them.
 - **A level awaits every source of the flows that carried it,** and a reading awaits none. If Paris carried it through January, `after` refuses a February without Paris, and a reconciliation has a gap for it. Add a figure for Paris, even a zero, or say that it has closed, with `level.with_ended(["Paris"])`.
 - **A source that first appears in a later flow is taken to be new,** since the level can't know otherwise. If Paris first reports in February, nobody misses its January. To have that noticed, sum your flows first: each piece of `Flow.sum(flows).split(months)` knows of every source.
+- **The two ends of a transfer can be added.** Carry one account by a flow and the other by that flow `negated()`, and it cancels in their total. The total awaits all that its levels do, except a source that two of them shared and of which it holds nothing.
 - **A span includes its start and not its end,** so a month's closing level is at `month.end`. Make one with `Span.day`, `days`, `month` or `year`, which are in UTC, or from any two moments with `Span.between`.
 - **An `Amount` is an exact fraction.** Make one with `Amount(12)`, `Amount.read("12.50")` or `Amount.from_decimal(price)`. It's only rounded when you ask, by `to_fixed`, `to_decimal` or `to_float`. It's a bare number, with no time, source or mark, so take it out last.
 
@@ -56,7 +57,7 @@ Every value has `sources`, `is_estimated()`, and either `at` or `span`. A call t
 | `flow.during(span)`, `split(spans)` | The flow in other spans. Cutting a figure makes an estimate, and uncovered time is a gap | |
 | `flow.negated()`, `rate.negated()` | An inflow as an outflow | |
 | `Level(amount, moment, source)` | A level | |
-| `Level.sum(levels)`, `plus` | Their total | different moments, or a shared source |
+| `Level.sum(levels)`, `plus` | Their total | different moments, a shared stock, or a source and time that the total would hold twice |
 | `level.after(flow)` | The closing level | a flow that starts at another moment, has gaps, lacks an awaited source, or counts what the level already holds |
 | `level.awaited` | The sources that its next flow has to have, sorted | |
 | `level.with_ended(sources)` | The same level, no longer awaiting those, until one carries it again | |

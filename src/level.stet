@@ -5,7 +5,7 @@ import ./flow { Flow }
 import ./fraction { Fraction, added, are_equal, is_within_one, is_worth, opposite, whole_number }
 import ./refusal { Refusal }
 import ./sources {
-  are_in_order, distinct_sources, first_repeated, have_same_names, refuse_different_sources,
+  are_in_order, distinct_sources, have_same_names, refuse_different_sources, repeated,
 }
 import ./span { Span, moment_text }
 import ./tally { Tally }
@@ -26,8 +26,9 @@ pub type Level<Unit> {
   }
   claim @carried is not none or have_same_names(@sources, @stocks)
   // Lists of stocks are compared with ==, so the order in which levels were added mustn't show.
-  claim @stocks.is_sorted()
-  claim are_in_order(@awaited)
+  claim are_in_order(@stocks)
+  claim are_in_order(@sources) and are_in_order(@awaited)
+  claim every stock in @stocks { @sources.has(stock) }
 
 // A source names the stock that was measured, such as "Berlin staff". Set `is_estimated` if the
 // amount is your own guess.
@@ -59,21 +60,19 @@ pub fn Level.is_estimated(self) -> Bool { @is_estimate }
 // Returns -1, 0 or 1, as this level is lower than, equal to or higher than the other.
 pub fn Level.compare(self, other: Level<Unit>) -> Int { @quantity.compare(other.quantity) }
 
-// Adds levels across sources. It's refused unless they're all at one moment and share no source.
+// Adds levels across sources. It's refused unless they're all at one moment, share no stock, and
+// together hold nothing twice. What one added and another subtracted cancels, as a transfer does,
+// and a source that has cancelled altogether is no longer awaited.
 pub fn Level.sum(levels: [Level<Unit>]) -> Level<Unit> fails Refusal {
-  spec names = levels.flat_map(level => level.sources)
   spec are_simultaneous = levels.size > 0 and every level in levels { level.at == levels[0].at }
-  claim succeeds == (are_simultaneous and every name: Text { names.count_of(name) <= 1 })
+  claim succeeds == (are_simultaneous and can_be_joined(levels))
   claim if succeeds {
-    result.at == levels[0].at and is_permutation(result.sources, names)
+    result.at == levels[0].at
+      and have_same_names(result.sources, levels.flat_map(level => level.sources))
   }
 
   claim if succeeds {
     is_permutation(result.stocks, levels.flat_map(level => level.stocks))
-  }
-
-  claim if succeeds {
-    every source: Text { levels.count(level => level.sources.has(source)) <= 1 }
   }
 
   claim if succeeds {
@@ -86,32 +85,45 @@ pub fn Level.sum(levels: [Level<Unit>]) -> Level<Unit> fails Refusal {
 
   claim if succeeds {
     every source: Text, moment: Moment {
-      result.share(source, moment) == joint_share(levels, source, moment)
+      is_worth(joint_share(levels, source, moment), result.share(source, moment))
     }
   }
 
   claim if succeeds {
-    have_same_names(result.awaited, levels.flat_map(level => level.awaited))
+    every source: Text {
+      result.awaited.has(source)
+        == (levels.any(level => level.awaited.has(source)) and not cancels(levels, source))
+    }
   }
 
-  proof shared_sources_repeat(levels)
   at = levels.first()?.at else fail :nothing_to_combine
   if levels.first_where(level => level.at != at) is some(other) {
     fail :different_moments(at, other.at)
   }
 
-  sources = levels.flat_map(level => level.sources)
-  if first_repeated(sources) is some(source) { fail :counted_twice_at(source, at) }
-  stocks = levels.flat_map(level => level.stocks)
-  prove if levels.all(level => level.is_reading()) { have_same_names(sources, stocks) }
+  names = levels.flat_map(level => level.sources)
+  stocks = levels.flat_map(level => level.stocks).sorted()
+  shared = repeated(names)
+  shared_stocks = repeated(stocks.filter(stock => shared.has(stock)))
+  joint = joint_tally(levels)
+  var cancelled = Set<Text>()
+  for source in shared {
+    if shared_stocks.has(source) { fail :counted_twice_at(source, at) }
+    shares = joint?.shares_of(source) else panic("readings can only share a stock")
+    if shares.excess() is not none { fail :counted_twice_at(source, at) }
+    if shares.is_nothing() { cancelled.add(source) }
+  }
+
+  sources = distinct_sources(names)
+  awaited = levels.flat_map(level => level.awaited).filter(name => not cancelled.has(name))
   Level {
     at,
-    sources: sources.sorted(),
-    stocks: stocks.sorted(),
-    awaited: distinct_sources(levels.flat_map(level => level.awaited)),
+    sources,
+    stocks,
+    awaited: distinct_sources(awaited),
     quantity: Amount.sum(levels.map(level => level.quantity)),
     is_estimate: levels.any(level => level.is_estimate),
-    carried: joint_tally(levels),
+    carried: if joint is some(tally) { unless_readings(tally, sources, stocks, at) } else { none },
   }
 }
 
@@ -150,7 +162,6 @@ pub fn Level.after(self, flow: Flow<Unit>) -> Level<Unit> fails Refusal {
     flow.sources.has(source) or flow.share(source, moment).top == 0
   }
 
-  is_reading = sources == @stocks and tally == Tally.of_readings(@stocks, flow.span.end)
   Level {
     at: flow.span.end,
     sources,
@@ -158,7 +169,7 @@ pub fn Level.after(self, flow: Flow<Unit>) -> Level<Unit> fails Refusal {
     awaited: awaiting.sources,
     quantity,
     is_estimate: @is_estimate or flow.is_estimated(),
-    carried: if is_reading { none } else { Frozen.of(tally) },
+    carried: unless_readings(tally, sources, @stocks, flow.span.end),
   }
 }
 
@@ -229,44 +240,60 @@ fn Level.tally(self) -> Tally {
   @carried?.value else Tally.of_readings(@stocks, @at)
 }
 
-// Returns none if the levels are all readings.
-fn joint_tally<Unit>(levels: [Level<Unit>]) -> Frozen<Tally>? {
+// A level only keeps its tally if it holds something other than its stocks' readings would.
+fn unless_readings(
+  take tally: Tally,
+  sources: [Text],
+  stocks: [Text],
+  at: Moment,
+) -> Frozen<Tally>? {
+  if sources == stocks and tally == Tally.of_readings(stocks, at) { none } else { Frozen.of(tally) }
+}
+
+// What the levels hold together, which may be something twice. It's none if they're all readings.
+fn joint_tally<Unit>(levels: [Level<Unit>]) -> Tally? {
   claim (result is none) == levels.all(level => level.is_reading())
-  claim if result is some(tally) { tally.holds_nothing_twice() and is_joint(tally, levels) }
+  claim if result is some(tally) { is_joint(tally, levels) }
 
   if levels.all(level => level.is_reading()) { return none }
   var tally = Tally.nothing()
   for at, level in levels {
-    invariant tally.holds_nothing_twice() and is_joint(tally, levels[..at])
+    invariant is_joint(tally, levels[..at])
 
-    tally.copy_from(level.tally(), level.sources)
+    tally.add_all(level.tally())
   }
 
-  Frozen.of(tally)
+  tally
 }
 
 spec fn is_joint<Unit>(tally: Tally, levels: [Level<Unit>]) -> Bool {
   every source: Text, moment: Moment {
-    tally.share(source, moment) == joint_share(levels, source, moment)
+    is_worth(joint_share(levels, source, moment), tally.share(source, moment))
   }
 }
 
-// The share in whichever of the levels has the source, or zero if none does.
+// The sum of the levels' shares.
 internal spec fn joint_share<Unit>(
   levels: [Level<Unit>],
   source: Text,
   moment: Moment,
 ) -> Fraction {
+  claim result.bottom > 0
   claim result.top == 0 or levels.any(level => level.sources.has(source))
-  claim if levels.all(level => level.is_reading() and level.at == levels[0].at) {
-    result == whole_number(
-      if levels.any(level => level.stocks.has(source)) and moment < levels[0].at { 1 } else { 0 }
-    )
-  }
 
   last = levels.last() else return whole_number(0)
-  if last.sources.has(source) { return last.share(source, moment) }
-  joint_share(levels[..levels.size - 1], source, moment)
+  added(joint_share(levels[..levels.size - 1], source, moment), last.share(source, moment))
+}
+
+internal spec fn can_be_joined<Unit>(levels: [Level<Unit>]) -> Bool {
+  (every stock: Text { levels.count(level => level.stocks.has(stock)) <= 1 })
+    and every source: Text, moment: Moment { is_within_one(joint_share(levels, source, moment)) }
+}
+
+// Whether two of the levels have a source, and together they hold nothing of it.
+internal spec fn cancels<Unit>(levels: [Level<Unit>], source: Text) -> Bool {
+  levels.count(level => level.sources.has(source)) >= 2
+    and every moment: Moment { joint_share(levels, source, moment).top == 0 }
 }
 
 // What this level plus a flow is made of. It's refused if that counts anything twice.
@@ -373,15 +400,6 @@ internal spec fn Level.share_gained(
 
 internal spec fn Level.can_reach(self, closing: Level<Unit>) -> Bool {
   every source: Text, moment: Moment { is_within_one(@share_gained(closing, source, moment)) }
-}
-
-proof fn shared_sources_repeat<Unit>(levels: [Level<Unit>]) {
-  claim every source: Text {
-    levels.count(level => level.sources.has(source))
-      <= levels.flat_map(level => level.sources).count_of(source)
-  }
-
-  if levels.size > 0 { shared_sources_repeat(levels[..levels.size - 1]) }
 }
 
 proof fn the_past_and_the_future_are_apart<Unit>(level: Level<Unit>, flow: Flow<Unit>) {

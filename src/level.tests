@@ -70,9 +70,3 @@ test "an estimate stays marked by way of a level" {
   expect opening.change_to(midway).is_estimated()
   expect midway.change_to(level_of(14, 4, "a")).is_estimated()
 }
-
-test "the two ends of a transfer can't be added" {
-  moved = flow_of(5, 0, 31, "moved")
-  (from, to) = (level_of(10, 0, "a").after(moved.negated()), level_of(10, 0, "b").after(moved))
-  expect from.plus(to) fails :counted_twice_at("moved", at) and at == day(31)
-}

@@ -51,6 +51,8 @@ internal fn Shares.plus(self, other: Shares) -> Shares {
     is_worth(added(@at(moment), other.at(moment)), result.at(moment))
   }
 
+  // This keeps the other's steps, so that a sum of levels doesn't go through their histories.
+  if @last is none { return other }
   @combined(other, :add)
 }
 
@@ -112,6 +114,18 @@ internal fn Shares.agrees_until(self, other: Shares, end: Moment) -> Bool {
   }
 
   @steps_before(end) == other.steps_before(end)
+}
+
+internal fn Shares.is_nothing(self) -> Bool {
+  claim result == every moment: Moment { @at(moment).top == 0 }
+
+  var rest = self
+  while rest.last is some(step) {
+    if not step.share.is_zero() { return false }
+    rest = step.earlier
+  }
+
+  true
 }
 
 internal fn Shares.is_within(self, span: Span) -> Bool {

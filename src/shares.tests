@@ -21,6 +21,7 @@ test "shares are worked out for each day by itself" (a: Daily, b: Daily, cut: Da
   right = by_day(at => b[at])
   expect left.plus(right) == by_day(at => a[at] + b[at])
   expect left.minus(right) == by_day(at => a[at] - b[at])
+  expect left.minus(right).is_nothing() == (a == b) and left.minus(left).is_nothing()
   expect left.is_within(days(1, 5)) == (a[0] == 0 and a[5] == 0)
   expect left.scaled(-6, 2) == by_day(at => -3 * a[at])
   expect left.then(day(cut), Amount(0)) == by_day(at => if at < cut { a[at] } else { 0 })

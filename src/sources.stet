@@ -21,23 +21,21 @@ internal fn distinct_sources(names: [Text]) -> List<Text> {
   Set.of(names).keys().sorted()
 }
 
-internal fn first_repeated(names: [Text]) -> Text? {
-  claim if result is some(name) { names.count_of(name) > 1 }
-  claim if result is none {
-    every name: Text { names.count_of(name) <= 1 }
-  }
+// Returns the names that come more than once, in the order that they're first repeated.
+internal fn repeated(names: [Text]) -> Set<Text> {
+  claim every name: Text { result.has(name) == (names.count_of(name) > 1) }
 
-  var seen = Set<Text>()
+  var seen = Set<Text>(), again = Set<Text>()
   for at, name in names {
     invariant every other: Text {
-      names[..at].count_of(other) == if seen.has(other) { 1 } else { 0 }
+      seen.has(other) == (names[..at].count_of(other) > 0)
+        and again.has(other) == (names[..at].count_of(other) > 1)
     }
 
-    if seen.has(name) { return name }
-    seen.add(name)
+    if seen.has(name) { again.add(name) } else { seen.add(name) }
   }
 
-  none
+  again
 }
 
 // Returns the names that are in one list and not in the other.

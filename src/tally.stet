@@ -47,17 +47,15 @@ internal fn Tally.add(edit self, source: Text, shares: Shares) {
   @by_source[source] = @shares_of(source).plus(shares)
 }
 
-internal fn Tally.copy_from(edit self, other: Tally, sources: [Text]) {
+internal fn Tally.add_all(edit self, other: Tally) {
   claim every source: Text, moment: Moment {
-    @share(source, moment)
-      == if sources.has(source) {
-        other.share(source, moment)
-      } else {
-        (old self).share(source, moment)
-      }
+    is_worth(
+      added((old self).share(source, moment), other.share(source, moment)),
+      @share(source, moment),
+    )
   }
 
-  for source in sources { @by_source[source] = other.shares_of(source) }
+  for source, shares in other.by_source { @add(source, shares) }
 }
 
 // What's left when an earlier level's tally is taken from this one.

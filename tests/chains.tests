@@ -179,7 +179,7 @@ fn Chain.make(edit self, call: Call) {
       a = @pick(@levels) else return
       b = @pick_suited(@levels, b => b.plain.at == a.plain.at and b.plain.stocks != a.plain.stocks)
         else return
-      @keep_level(accepted(() => a.real.plus(b.real)), a.plain.plus(b.plain))
+      @keep_level(accepted(() => a.real.plus(b.real)), PlainLevel.sum([a.plain, b.plain]))
     }
     :carry => {
       a = @pick(@levels) else return

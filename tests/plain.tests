@@ -183,17 +183,25 @@ fn PlainLevel.is_reading(self) -> Bool {
   @sources == @stocks and @holdings == whole_of(@stocks, -1, @at)
 }
 
-pub fn PlainLevel.plus(self, other: PlainLevel) -> PlainLevel? {
-  if @at != other.at or @sources.any(source => other.sources.has(source)) { return none }
-  PlainLevel {
-    at: @at,
-    sources: union(@sources, other.sources),
-    stocks: union(@stocks, other.stocks),
-    awaited: union(@awaited, other.awaited),
-    amount: @amount.plus(other.amount),
-    is_guess: @is_guess or other.is_guess,
-    holdings: mixed(@holdings, other.holdings),
+pub fn PlainLevel.sum(levels: [PlainLevel]) -> PlainLevel? {
+  at = try levels.first()?.at
+  var sources = List<Text>(), stocks = List<Text>(), awaited = List<Text>(), holdings = Holdings()
+  for level in levels {
+    if level.at != at or level.stocks.any(stock => stocks.has(stock)) { return none }
+    sources = union(sources, level.sources)
+    stocks = union(stocks, level.stocks)
+    awaited = union(awaited, level.awaited)
+    holdings = mixed(holdings, level.holdings)
   }
+
+  if has_excess(holdings) { return none }
+  awaited.retain(name => {
+    levels.count(level => level.sources.has(name)) < 2 or holdings.any((key, _) => key.0 == name)
+  })
+
+  amount = Amount.sum(levels.map(level => level.amount))
+  is_guess = levels.any(level => level.is_guess)
+  PlainLevel { at, sources, stocks, awaited, amount, is_guess, holdings }
 }
 
 pub fn PlainLevel.with_ended(self, sources: [Text]) -> PlainLevel {
