@@ -28,13 +28,30 @@ fn carry_hour_by_hour() {
   changes = List.filled_by(steps, n => levels[n].change_to(levels[n + 1]))
   confirm("changes", Flow.sum(changes).known_amount() == Amount(2 * steps))
 
+  // Adding a level to another at each hour mustn't go through its history either.
+  totals = levels.map(level => Level<Liters>(Amount(1), level.at, "barrel").plus(level))
+  confirm("totals", totals[steps].amount() == Amount(2 * steps + 1))
+
   // The change to this reading reaches back over all of that history.
   last = levels[steps].change_to(Level(Amount(7), hour(steps).end, "tank"))
   confirm("reaching back", Flow.sum(changes + [last]).known_amount() == Amount(7))
 }
 
+// Each tank is piped into the next, in a ring, so every pipe cancels in their total.
+fn add_up_transfers() {
+  count = 10 * hours
+  pipes = List.filled_by(count, n => Flow<Liters>(Amount(n), hour(0), "pipe {n}"))
+  total = Level.sum(List.filled_by(count, n => {
+    Level<Liters>(Amount(1), hour(0).start, "tank {n}")
+      .after(pipes[n].minus(pipes[(n + 1) % count]))
+  }))
+
+  confirm("transfers", total.amount() == Amount(count) and total.awaited.is_empty())
+}
+
 fn main() {
   carry_hour_by_hour()
+  add_up_transfers()
 
   flows = List.filled_by(
     meters * hours,
