@@ -8,7 +8,7 @@ import ./fraction { Fraction, added, are_equal, is_within_one, is_worth, opposit
 import ./gap { Gap, gaps_in, is_counted, is_reported }
 import ./refusal { Refusal }
 import ./runs { refuse_held_twice }
-import ./sources { distinct_sources, have_same_names }
+import ./sources { are_in_order, distinct_sources, have_same_names }
 import ./span { Span, positions_by_start }
 import ./tally { Tally }
 import ./wording { origin_text }
@@ -296,6 +296,10 @@ internal fn Flow.at_even_pace(self) -> Flow<Unit> {
 
 // The same flow, in which any of these sources that it doesn't have is a gap for the whole span.
 internal fn Flow.awaiting(take self, sources: [Text]) -> Flow<Unit> {
+  claim result.span == (old self).span and identical(result.figures, (old self).figures)
+  claim have_same_names(result.sources, (old self).sources + sources)
+    and are_in_order(result.sources)
+
   Flow { ..self, sources: distinct_sources(@sources + sources) }
 }
 

@@ -40,6 +40,11 @@ internal proof fn equal_fractions_are_alike(a: Fraction, b: Fraction) {
   }
 }
 
+internal proof fn equals_add_alike(a: Fraction, same: Fraction, more: Fraction, total: Fraction) {
+  require more.bottom > 0 and is_worth(a, same) and is_worth(added(same, more), total)
+  claim is_worth(added(a, more), total)
+}
+
 internal proof fn sums_regroup(
   a: Fraction,
   b: Fraction,

@@ -2,10 +2,13 @@
 import ./amount { Amount, add_up_to, exact_sum }
 import ./figure { Figure, LevelChange, Origin, ordinary_figures_hold_what_they_count }
 import ./flow { Flow }
-import ./fraction { Fraction, added, are_equal, is_within_one, is_worth, opposite, whole_number }
+import ./fraction {
+  Fraction, added, are_equal, equals_add_alike, is_within_one, is_worth, opposite, whole_number,
+}
 import ./refusal { Refusal }
 import ./sources {
-  are_in_order, distinct_sources, have_same_names, refuse_different_sources, repeated,
+  are_in_order, distinct_sources, have_same_names, names_in_order_are_distinct,
+  refuse_different_sources, repeated,
 }
 import ./span { Span, moment_text }
 import ./tally { Tally }
@@ -101,26 +104,16 @@ pub fn Level.sum(levels: [Level<Unit>]) -> Level<Unit> fails Refusal {
     fail :different_moments(at, other.at)
   }
 
-  names = levels.flat_map(level => level.sources)
-  stocks = levels.flat_map(level => level.stocks).sorted()
-  shared = repeated(names)
-  shared_stocks = repeated(stocks.filter(stock => shared.has(stock)))
   joint = joint_tally(levels)
-  var cancelled = Set<Text>()
-  for source in shared {
-    if shared_stocks.has(source) { fail :counted_twice_at(source, at) }
-    shares = joint?.shares_of(source) else panic("readings can only share a stock")
-    if shares.excess() is not none { fail :counted_twice_at(source, at) }
-    if shares.is_nothing() { cancelled.add(source) }
-  }
-
-  sources = distinct_sources(names)
-  awaited = levels.flat_map(level => level.awaited).filter(name => not cancelled.has(name))
+  cancelled = cancelled_sources(levels, joint, at)
+  sources = distinct_sources(levels.flat_map(level => level.sources))
+  stocks = joint_stocks(levels)
+  proof readings_add_up_to_a_reading(levels, at, sources, stocks)
   Level {
     at,
     sources,
     stocks,
-    awaited: distinct_sources(awaited),
+    awaited: joint_awaited(levels, cancelled),
     quantity: Amount.sum(levels.map(level => level.quantity)),
     is_estimate: levels.any(level => level.is_estimate),
     carried: if joint is some(tally) { unless_readings(tally, sources, stocks, at) } else { none },
@@ -247,6 +240,14 @@ fn unless_readings(
   stocks: [Text],
   at: Moment,
 ) -> Frozen<Tally>? {
+  claim if result is some(kept) { identical(kept.value, old tally) }
+  claim if result is none {
+    sources == stocks and every source: Text, moment: Moment {
+      (old tally).share(source, moment)
+        == whole_number(if stocks.has(source) and moment < at { 1 } else { 0 })
+    }
+  }
+
   if sources == stocks and tally == Tally.of_readings(stocks, at) { none } else { Frozen.of(tally) }
 }
 
@@ -260,10 +261,80 @@ fn joint_tally<Unit>(levels: [Level<Unit>]) -> Tally? {
   for at, level in levels {
     invariant is_joint(tally, levels[..at])
 
+    spec before = tally
     tally.add_all(level.tally())
+    prove every source: Text, moment: Moment {
+      is_worth(
+        added(joint_share(levels[..at], source, moment), level.share(source, moment)),
+        tally.share(source, moment),
+      )
+    } by {
+      equals_add_alike(
+        joint_share(levels[..at], source, moment),
+        before.share(source, moment),
+        level.share(source, moment),
+        tally.share(source, moment),
+      )
+    }
   }
 
   tally
+}
+
+// Goes through the sources that levels share, and returns those of which they hold nothing in all.
+// It's refused at the first that's a stock of two of them, or that they'd hold twice.
+fn cancelled_sources<Unit>(levels: [Level<Unit>], joint: Tally?, at: Moment) -> Set<Text>
+    fails Refusal {
+  proved require if joint is some(tally) { is_joint(tally, levels) }
+  claim succeeds == can_be_joined(levels)
+  claim if succeeds {
+    every source: Text { result.has(source) == cancels(levels, source) }
+  }
+
+  proof shared_names_repeat(levels)
+  shared = repeated(levels.flat_map(level => level.sources))
+  if shared.is_empty() { return Set() }
+  shared_stocks = repeated(levels.flat_map(level => level.stocks))
+  var cancelled = Set<Text>()
+  for source in shared {
+    invariant every name: Text {
+      if shared.has(name) and not _rest.has(name) {
+        not shared_stocks.has(name)
+          and cancelled.has(name) == holds_none(levels, name)
+          and every moment: Moment { is_within_one(joint_share(levels, name, moment)) }
+      } else {
+        not cancelled.has(name)
+      }
+    }
+
+    if shared_stocks.has(source) { fail :counted_twice_at(source, at) }
+    shares = joint?.shares_of(source) else panic("readings can only share a stock")
+    prove every moment: Moment {
+      is_worth(joint_share(levels, source, moment), shares.at(moment))
+    }
+
+    if shares.excess() is not none { fail :counted_twice_at(source, at) }
+    if shares.is_nothing() { cancelled.add(source) }
+  }
+
+  cancelled
+}
+
+fn joint_stocks<Unit>(levels: [Level<Unit>]) -> List<Text> {
+  proved require can_be_joined(levels)
+  claim is_permutation(result, levels.flat_map(level => level.stocks)) and are_in_order(result)
+
+  proof shared_names_repeat(levels)
+  levels.flat_map(level => level.stocks).sorted()
+}
+
+fn joint_awaited<Unit>(levels: [Level<Unit>], cancelled: Set<Text>) -> List<Text> {
+  claim are_in_order(result)
+  claim every name: Text {
+    result.has(name) == (levels.any(level => level.awaited.has(name)) and not cancelled.has(name))
+  }
+
+  distinct_sources(levels.flat_map(level => level.awaited).filter(name => not cancelled.has(name)))
 }
 
 spec fn is_joint<Unit>(tally: Tally, levels: [Level<Unit>]) -> Bool {
@@ -280,6 +351,7 @@ internal spec fn joint_share<Unit>(
 ) -> Fraction {
   claim result.bottom > 0
   claim result.top == 0 or levels.any(level => level.sources.has(source))
+  claim is_within_one(result) or levels.count(level => level.sources.has(source)) >= 2
 
   last = levels.last() else return whole_number(0)
   added(joint_share(levels[..levels.size - 1], source, moment), last.share(source, moment))
@@ -292,8 +364,11 @@ internal spec fn can_be_joined<Unit>(levels: [Level<Unit>]) -> Bool {
 
 // Whether two of the levels have a source, and together they hold nothing of it.
 internal spec fn cancels<Unit>(levels: [Level<Unit>], source: Text) -> Bool {
-  levels.count(level => level.sources.has(source)) >= 2
-    and every moment: Moment { joint_share(levels, source, moment).top == 0 }
+  levels.count(level => level.sources.has(source)) >= 2 and holds_none(levels, source)
+}
+
+spec fn holds_none<Unit>(levels: [Level<Unit>], source: Text) -> Bool {
+  every moment: Moment { joint_share(levels, source, moment).top == 0 }
 }
 
 // What this level plus a flow is made of. It's refused if that counts anything twice.
@@ -400,6 +475,76 @@ internal spec fn Level.share_gained(
 
 internal spec fn Level.can_reach(self, closing: Level<Unit>) -> Bool {
   every source: Text, moment: Moment { is_within_one(@share_gained(closing, source, moment)) }
+}
+
+proof fn shared_names_repeat<Unit>(levels: [Level<Unit>]) {
+  claim every name: Text {
+    levels.count(level => level.sources.has(name))
+      == levels.flat_map(level => level.sources).count_of(name)
+  }
+
+  claim every name: Text {
+    levels.count(level => level.stocks.has(name))
+      == levels.flat_map(level => level.stocks).count_of(name)
+  }
+
+  claim every name: Text {
+    levels.count(level => level.stocks.has(name)) <= levels.count(level => level.sources.has(name))
+  }
+
+  if levels.last() is some(last) {
+    shared_names_repeat(levels[..levels.size - 1])
+    names_in_order_are_distinct(last.sources)
+    names_in_order_are_distinct(last.stocks)
+  }
+}
+
+proof fn readings_add_up_to_a_reading<Unit>(
+  levels: [Level<Unit>],
+  at: Moment,
+  sources: [Text],
+  stocks: [Text],
+) {
+  require can_be_joined(levels) and every level in levels { level.at == at }
+  require have_same_names(sources, levels.flat_map(level => level.sources))
+  require is_permutation(stocks, levels.flat_map(level => level.stocks))
+
+  spec are_readings = levels.all(level => level.is_reading())
+  claim every stock in stocks { sources.has(stock) }
+  claim if are_readings { have_same_names(sources, stocks) }
+  claim if are_readings {
+    every source: Text, moment: Moment {
+      is_worth(
+        joint_share(levels, source, moment),
+        whole_number(if stocks.has(source) and moment < at { 1 } else { 0 }),
+      )
+    }
+  }
+
+  shared_names_repeat(levels)
+  prove every name: Text {
+    stocks.has(name) == (levels.count(level => level.stocks.has(name)) > 0)
+  }
+
+  if are_readings {
+    prove every source: Text, moment: Moment {
+      joint_share(levels, source, moment)
+        == whole_number(if stocks.has(source) and moment < at { 1 } else { 0 })
+    } by {
+      readings_add_up(levels, at, source, moment)
+    }
+  }
+}
+
+proof fn readings_add_up<Unit>(levels: [Level<Unit>], at: Moment, source: Text, moment: Moment) {
+  spec count = levels.count(level => level.stocks.has(source))
+  claim if every level in levels { level.is_reading() and level.at == at } {
+    joint_share(levels, source, moment) == whole_number(if moment < at { count } else { 0 })
+  }
+
+  if levels.size > 0 {
+    readings_add_up(levels[..levels.size - 1], at, source, moment)
+  }
 }
 
 proof fn the_past_and_the_future_are_apart<Unit>(level: Level<Unit>, flow: Flow<Unit>) {

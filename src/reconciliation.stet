@@ -82,11 +82,13 @@ pub fn Reconciliation.of_each(
   for at, piece in pieces {
     invariant checks.size == at and every done, check in checks {
       identical(check.opening, levels[done])
-        and identical(check.flow, pieces[done].awaiting(levels[done].awaited))
+        and check.is_drawn_from(flows)
         and identical(check.closing, levels[done + 1])
     }
 
-    checks.push(compared(levels[at], piece.awaiting(levels[at].awaited), levels[at + 1]))
+    step = compared(levels[at], piece.awaiting(levels[at].awaited), levels[at + 1])
+    prove step.is_drawn_from(flows)
+    checks.push(step)
   }
 
   checks
@@ -170,6 +172,10 @@ fn net_flow<Unit>(flows: [Flow<Unit>], span: Span) -> Flow<Unit> fails Refusal {
   }
 
   claim if succeeds { is_permutation(result.figures, given) }
+  claim if succeeds {
+    have_same_names(result.sources, flows.flat_map(flow => flow.sources))
+  }
+
   claim if succeeds { result.has_blends() == flows.any(flow => flow.has_blends()) }
 
   if flows.is_empty() { Flow.empty(span) } else { Flow.sum(flows) }

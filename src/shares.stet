@@ -121,6 +121,12 @@ internal fn Shares.is_nothing(self) -> Bool {
 
   var rest = self
   while rest.last is some(step) {
+    invariant every moment: Moment { @at(moment).top == 0 or @at(moment) == rest.at(moment) }
+    invariant if rest.last is some(next) {
+      every moment: Moment { next.start < moment or @at(moment) == rest.at(moment) }
+    }
+
+    prove @at(step.start) == step.share.value()
     if not step.share.is_zero() { return false }
     rest = step.earlier
   }

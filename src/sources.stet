@@ -48,3 +48,10 @@ internal fn unmatched(a: [Text], b: [Text]) -> List<Text> {
 internal fn refuse_different_sources(a: [Text], b: [Text]) fails Refusal {
   if a != b { fail :different_sources(unmatched(a, b)) }
 }
+
+internal proof fn names_in_order_are_distinct(names: [Text]) {
+  require are_in_order(names)
+  claim every name: Text { names.count_of(name) <= 1 }
+
+  if names.size > 0 { names_in_order_are_distinct(names[..names.size - 1]) }
+}

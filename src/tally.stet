@@ -55,7 +55,20 @@ internal fn Tally.add_all(edit self, other: Tally) {
     )
   }
 
-  for source, shares in other.by_source { @add(source, shares) }
+  for source, shares in other.by_source {
+    invariant every name: Text, moment: Moment {
+      if other.by_source.has(name) and not _rest.has(name) {
+        is_worth(
+          added((old self).share(name, moment), other.share(name, moment)),
+          @share(name, moment),
+        )
+      } else {
+        @share(name, moment) == (old self).share(name, moment)
+      }
+    }
+
+    @add(source, shares)
+  }
 }
 
 // What's left when an earlier level's tally is taken from this one.
