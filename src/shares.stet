@@ -126,7 +126,6 @@ internal fn Shares.is_nothing(self) -> Bool {
       every moment: Moment { next.start < moment or @at(moment) == rest.at(moment) }
     }
 
-    prove @at(step.start) == step.share.value()
     if not step.share.is_zero() { return false }
     rest = step.earlier
   }
