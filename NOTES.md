@@ -22,7 +22,7 @@
 - A piece of a change holds a share of all that the change does, by its length. But the change between two readings is divided like any other figure, and each piece is an estimate for just its own time.
 - What one value adds and another subtracts cancels, so the changes along a series of levels add up. But a sum of flows is refused if any stretch of its time would count something twice, since `during` could take that stretch out.
 - A level's stocks are the sources that were measured, without those of the flows that carried it forward.
-- A change between levels is a figure for all of their sources, including their stocks and any source that has ended. So it can stand for an awaited source, whatever its closing level was made from, and a level that it carries awaits them all.
+- A change between levels names even a source that has ended or cancelled, so a level that it carries awaits that source again.
 - `with_zeros_for` only fills the gaps of sources that a flow already has. An awaited source that it lacks needs a flow of zero.
 - A reconciliation leaves out flows from other times, and divides one that crosses either end, as an estimate. With no flows, all of the change is unexplained, and equal levels are balanced if the opening level awaits nothing.
 - A piece of a total may be added to another figure for the rest of its time, as an estimate. If all of a quarter's 30 hires were in March, its first two months plus March's own figure are 50.

@@ -40,6 +40,7 @@ demo/main.stet is a longer program, which `stet build demo/main.stet -o tmp/demo
 - **A level remembers the flows that carried it.** If you carry January's headcount to March, the change from February's reading to that level has January's hires in it, and can't be added to them.
 - **A level awaits every source of the flows that carried it,** and a reading awaits none. If Paris carried it through January, `after` refuses a February without Paris, and a reconciliation has a gap for it. Add a figure for Paris, even a zero, or say that it has closed, with `level.with_ended(["Paris"])`.
 - **A source that first appears in a later flow is taken to be new,** since the level can't know otherwise. If Paris first reports in February, nobody misses its January. To have that noticed, sum your flows first: each piece of `Flow.sum(flows).split(months)` knows of every source.
+- **A change between levels is a figure for all of their sources,** so a level that it carries awaits them all, even its own stock. It's only as complete as its closing level: if that was carried from a new reading without Paris, the change still counts as Paris's figure.
 - **The two ends of a transfer can be added.** Carry one account by a flow and the other by that flow `negated()`, and it cancels in their total. The total awaits all that its levels do, except a source that two of them shared and of which it holds nothing.
 - **A span includes its start and not its end,** so a month's closing level is at `month.end`. Make one with `Span.day`, `days`, `month` or `year`, which are in UTC, or from any two moments with `Span.between`.
 - **An `Amount` is an exact fraction.** Make one with `Amount(12)`, `Amount.read("12.50")` or `Amount.from_decimal(price)`. It's only rounded when you ask, by `to_fixed`, `to_decimal` or `to_float`. It's a bare number, with no time, source or mark, so take it out last.
@@ -77,15 +78,16 @@ To record a guess of your own, pass `is_estimated: true` to `Flow`, `Level` or `
 
 A reconciliation's `verdict()` is `:balanced`, `:unexplained(difference)`, or `:unconfirmed` if the amounts agree but there are estimates, gaps or levels of different stocks. Its `is_estimated()`, `flow.gaps()` and `unmatched_stocks()` say which. Those can be the cause of an `:unexplained` difference too.
 
-A level's history grows each time that a source which carries it stops or starts, as at a gap that `with_zeros_for` filled. A change takes time and memory in proportion to the history that its levels don't share, and each piece of it takes as much time again to add. That's seconds for a few thousand pieces over as many stops and starts. Recording the zeros as ordinary flows avoids it.
+A level's history grows each time that a source which carries it stops or starts, as at a gap that `with_zeros_for` filled. A change takes time and memory in proportion to the history that its levels don't share, and each piece of it takes as much time again to add. That's seconds for a few thousand pieces over as many stops and starts. Adding levels that share such a source goes through its history too. Recording the zeros as ordinary flows avoids it.
 
 ## What's proved
-- **Opening plus flow.** `after` gives exactly the opening level plus the flow, and `change_to` exactly the difference of its levels. Every reconciliation, from `of` or `of_each`, is of the levels that it was given. It reports a difference just when its opening level plus its flow's known amount isn't its closing level, and that difference is exact. It never says "balanced" with a gap in its flow, with different stocks, or with an estimate in its flow or either level. Its flow is just the part of the given figures that's between the levels, with all of their sources and the right mark.
-- **Nothing is counted twice.** No flow has two figures for the same source and time. No level, sum of flows or reconciliation's expected level holds any source and time more than once, even by way of a level, and `after`, `change_to`, `negated` and sums pass on exactly what their values hold. That goes by sources and times, and takes two figures for the same source and time to be the same. That a flow still holds nothing twice once it's been divided, filled with zeros or made into a rate is only tested.
-- **Refusals.** `after`, `change_to`, `Level.sum`, `AverageLevel.of` and `Rate.from_flow` are refused just when the times don't fit, the stocks differ, or there's a gap or a double count. So are a sum of flows and a reconciliation, unless they involve a change to or from a level that was carried forward. That those aren't refused needlessly is only tested, as it is for a rate's other calls. Rates with different spans are never added.
-- **Sources.** A sum of flows has exactly their figures and sources, from the first start to the last end. `Level.sum` and `after` give exactly the right sources and stocks, and `change_to` and `AverageLevel.of` exactly their levels' sources.
+- **Opening plus flow.** `after` gives exactly the opening level plus the flow, and `change_to` exactly the difference of its levels. Every reconciliation, from `of` or `of_each`, is of the levels that it was given. It reports a difference just when its opening level plus its flow's known amount isn't its closing level, and that difference is exact. It never says "balanced" with a gap in its flow, with different stocks, or with an estimate in its flow or either level. Its flow is just the part of the given figures that's between the levels, with the right mark, and with just their sources and those that its opening level awaits.
+- **Nothing is counted twice.** No flow has two figures for the same source and time. No level, sum of flows or reconciliation's expected level holds any source and time more than once, even by way of a level, and `after`, `with_ended`, `change_to`, `negated` and sums pass on exactly what their values hold, less what cancels. That goes by sources and times, and takes two figures for the same source and time to be the same. That a flow still holds nothing twice once it's been divided, filled with zeros or made into a rate is only tested.
+- **Refusals.** `after`, `change_to`, `Level.sum`, `AverageLevel.of` and `Rate.from_flow` are refused just when the times don't fit, the stocks differ (or for a sum, are shared), an awaited source is lacking, or there's a gap or a double count. So are a sum of flows and a reconciliation, unless they involve a change to or from a level that was carried forward. That those aren't refused needlessly is only tested, as it is for a rate's other calls. Rates with different spans are never added.
+- **Sources.** A sum of flows has exactly their figures and sources, from the first start to the last end. `Level.sum` and `after` give exactly the right sources and stocks, each listed once, and `change_to` and `AverageLevel.of` exactly their levels' sources.
 - **Estimates.** `during` and `split` give an estimate just when they cut a figure whose pace isn't known, or keep one that was already estimated. The pace is never taken as known for a figure from `Flow` or `change_to`, even once it's been negated or made into a rate. Sums, `negated`, `after`, `change_to`, and a rate's `from_flow`, `to_flow`, `during` and `average` all keep the mark.
 - **Gaps.** A flow's gaps are exactly the times in its span for which one of its sources has no figure, where a change between levels is a figure for all of their sources. `amount`, `after` and `Rate.from_flow` refuse a flow that has any, and no rate has one. `with_zeros_for` adds only zeros, and closes all of the given sources' gaps and no others.
+- **Awaited sources.** `after` only succeeds, and a reconciliation is only balanced, if its flow has a figure for each awaited source at every moment. A reading awaits nothing, and `after` adds just its flow's sources. `with_ended` drops just those that it's given, and changes nothing else. A total awaits just what its levels do, less any source that two of them shared and of which it holds nothing. The list is always sorted. Which gaps a refusal lists is only tested.
 - **Amounts.** Adding, subtracting, scaling and comparing amounts is exact. `during` and `split` give exactly each figure's part at an even pace, and nothing else.
 
 ## What's only tested
@@ -93,7 +95,7 @@ A level's history grows each time that a source which carries it stops or starts
 - The amounts of rates and averages, the shorthands `plus` and `minus`, and the cases above. tests/chains.tests draws chains of calls through flows, levels, rates and reconciliations, and compares each answer, and whether it's refused, with a plain version. It also checks that no chain makes one hire into more.
 - Comparing levels and rates, the reason that a refusal gives, calendar spans, reading, rounding and printing, and that `==` compares amounts by value.
 - That the compiler rejects a mix of kinds or units, in test/misuse.sh.
-- Size: test/large.stet sums and reconciles 219,000 flows, and carries a level through 87,600 hours. test/split.stet splits 200,000 figures by spans in several orders.
+- Size: test/large.stet sums and reconciles 219,000 flows, carries a level through 87,600 hours, and adds 87,600 levels whose transfers cancel. test/split.stet splits 200,000 figures by spans in several orders.
 
 ## What's checked at run time
 That a fraction's common divisor leaves no remainder, and that a figure names no source twice, is checked on every call. The proofs cover calls that return, and don't rule out a panic. It's a panic to give a rate a `per` or `Amount.scaled` a `whole` that isn't positive, to ask for a month or a year that doesn't exist, or to write a `Span { start, end }` that doesn't run forward.
