@@ -1,20 +1,26 @@
 # Notes
 
+## Open question
+Should a revaluation be added to a flow from the level's own stock? If the flow is the change between two readings of "tank", then that change priced and its revaluation are both figures for "tank" at one time. Their amounts add up as rule 9 says, but `plus` and a reconciliation refuse the pair, by rule 2. To allow it, a revaluation would need a source of its own.
+
 ## Rules that must always hold
 1. An opening level plus the flows of the following span equals the closing level exactly, or I'm told the difference.
-2. No sum counts the same source and time twice, even by way of a value that was derived from it. A source has one figure for any time, so two are taken to be the same: a figure that's mixed with its revision, or with a copy of the other sign, can be counted twice unnoticed.
+2. No sum counts the same source and time twice, even by way of a value that was derived from it. A source has one figure for any time, so two are taken to be the same: a figure that's mixed with its revision, with a copy of the other sign, or with itself at another price, can be counted twice unnoticed.
 3. A flow that was divided by assuming an even pace is marked as estimated, and so is all that's made from it.
 4. A missing figure is never passed off as a zero. I'm told which source is missing, and when.
 5. Nothing is lost to rounding or overflow. The pieces of a flow add up to the whole.
 6. I can't add levels from different moments, rates from different spans, or values of different kinds.
-7. Once a source has carried a level, its missing figure is never taken for a zero, unless I've said that it has ended.
+7. Once a source has carried a level, its missing figure is never taken for a zero, unless I've said that it has ended. A change between levels is a figure for all of their sources, even one that was missing on the way to its closing level.
 8. No total of levels holds the same source and time twice, whatever has ended or cancelled.
+9. The priced opening level, plus the priced flow, plus the revaluation, is exactly the priced closing level. If the opening level's price holds throughout, the revaluation is zero.
+10. With one tariff, I get the same amount whether I price flows before or after adding or dividing them.
+11. A missing price is never taken for zero.
 
 ## Other rules
 - A source is the name of one stream of figures, so an office's hires and its departures are two sources. "Germany" and "Berlin" are added like any other two.
 - A rate is an amount per length of time, so prices and percentages aren't rates. One that's worked out from a flow's total is an estimate, since the total doesn't say that the pace was even.
 - Levels may be averaged over time. The average is always an estimate, and can only be read.
-- A sum or an average of no values is refused, since it would have no time.
+- A sum, an average or a tariff of no values is refused, since it would have no time.
 - A change that starts from a carried level counts all of that level's sources for all of the time that it covers, so it can't be added to one of their flows for the same time.
 - Levels at one moment may be added unless they share a stock, or the total would hold some source and time more than once. What one added and another subtracted cancels, and different months of one source don't clash. Only the whole total counts, so three levels may add up where two of them wouldn't.
 - A total of levels lists each of their sources once. It awaits all that they await, except a source that two of them list and of which it holds nothing, whether that cancelled or was only zeros from `with_zeros_for`.
@@ -30,3 +36,9 @@
 - Zeros from `with_zeros_for` are facts and not estimates, so a sum of flows refuses a later figure for that source and time. They hold nothing, so they may fill a gap that a change reaches back into, and never clash in a total of levels.
 - Amounts may be negative, and a piece of a flow may be a fraction of a person or a cent. Pieces that the caller rounds one by one may not add up.
 - `Amount.read` takes a whole number, a decimal or a fraction such as 100/3, with no spaces, separators or exponent.
+- A tariff's source is needed at all times, so a charge that starts late or ends early needs a price of zero for the rest.
+- A flow needs a price for its whole span, even where it has a gap. So two flows may each be priced where their sum is refused, for the time between them.
+- Only the total price counts as a change, so one charge may rise by as much as another falls without making an estimate.
+- A zero is priced like any other amount, so it's an estimate at an estimated price, or if its pace is unknown and the price changes. An estimate at a price of zero is still one.
+- A revaluation gives the first refusal that it meets: from carrying the level, and then from pricing the opening level and the flow.
+- A level that a revaluation has carried awaits its own stocks, so its next flow needs a revaluation too.
