@@ -2,9 +2,13 @@
 import ./amount { Amount }
 import ./flow { Flow }
 import ./level { Level }
+import ./price { Price }
 import ./span { Span }
+import ./tariff { Tariff }
 
 pub data People {}
+pub data Euros {}
+pub data KWh {}
 
 pub fn day(number: Int) -> Moment { Moment.epoch() + 24h * number }
 
@@ -27,4 +31,20 @@ pub fn monthly(amount: Int, number: Int, source: Str) -> Flow<People> {
 
 pub fn reading(amount: Int, number: Int, source: Str) -> Level<People> {
   Level(Amount(amount), month(number).start, source)
+}
+
+pub fn months(first: Int, last: Int) -> Span { month(first).extended_to(month(last)) }
+
+pub fn exactly(number: Str) -> Amount { Amount.read(number) else panic("it's a number") }
+
+pub fn per_kwh(price: Str, span: Span, source: Str, is_guess: Bool = false) -> Price<Euros, KWh> {
+  Price(exactly(price), span, source, is_guess)
+}
+
+pub fn power_without_february_energy() -> Tariff<Euros, KWh> {
+  Tariff.of([per_kwh("0.20", month(1), "energy"), per_kwh("0.10", months(1, 2), "network")])
+}
+
+pub fn power(february_energy: Str = "0.26", is_guess: Bool = false) -> Tariff<Euros, KWh> {
+  power_without_february_energy().plus(per_kwh(february_energy, month(2), "energy", is_guess))
 }

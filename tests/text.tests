@@ -1,6 +1,6 @@
 // A value that's printed has to show its time, its sources and any doubt about it.
 import stockflow { AverageLevel, Rate, Reconciliation, Refusal }
-import /src/helpers { day, days, flow_of, level_of }
+import /src/helpers { day, days, flow_of, level_of, month, per_kwh, power }
 
 test "a flow's text shows estimates and gaps" {
   flow = flow_of(9, 0, 3, "a").plus(flow_of(1, 0, 3, "b"))
@@ -16,6 +16,13 @@ test "levels and rates are told apart from flows" {
   expect "{average}" == "7.5 on average during 1970-01-01..1970-01-04 from a (estimated)"
   rate = Rate.from_flow(flow_of(9, 0, 3, "a"))
   expect "{rate}" == "3 a day during 1970-01-01..1970-01-04 from a (estimated)"
+}
+
+test "prices and tariffs show estimates and gaps" {
+  levy = per_kwh("-0.05", month(2), "levy", is_guess: true)
+  expect "{levy}" == "-0.05 each during 2026-02-01..2026-03-01 from levy (estimated)"
+  expect "{power()}" == "prices during 2026-01-01..2026-03-01 from energy, network"
+  expect "{power().plus(levy)}".ends_with("energy, levy, network (estimated, with gaps)")
 }
 
 test "a reconciliation's text gives each reason for doubt" {
