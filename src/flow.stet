@@ -11,6 +11,7 @@ import ./runs { refuse_held_twice }
 import ./sources { are_in_order, distinct_sources, have_same_names }
 import ./span { Span, positions_by_start }
 import ./tally { Tally }
+import ./tariff { Tariff }
 import ./wording { origin_text }
 
 // Unit is any type of the caller's. It only keeps people from being added to dollars.
@@ -277,6 +278,14 @@ spec fn are_chosen_from(chosen: [Figure], figures: [Figure]) -> Bool {
   is_in_time_order(chosen)
     and counts_no_more(chosen, figures)
     and every figure in chosen { is_among(figure, figures) }
+}
+
+// The same flow in the tariff's unit, with each part at the price of its own time. A figure in
+// which the total price changes is divided at an even pace, as by `during`. It's refused if any of
+// the tariff's sources lacks a price anywhere in the span.
+pub fn Flow.priced<Unit, Money>(self, tariff: Tariff<Money, Unit>) -> Flow<Money> fails Refusal {
+  tariff.refuse_gaps_during(@span)
+  Flow { span: @span, sources: @sources, figures: tariff.priced_parts(@figures) }
 }
 
 pub Flow<Unit> is Shown {

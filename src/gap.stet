@@ -34,7 +34,7 @@ spec fn is_in_any(spans: [Span], moment: Moment) -> Bool {
   any span in spans { span.has(moment) }
 }
 
-type SpansBySource = Map<Text, List<Span>>
+internal type SpansBySource = Map<Text, List<Span>>
 
 spec fn spans_of(spans: SpansBySource, source: Text) -> [Span] { spans.get(source) else [] }
 
@@ -42,7 +42,7 @@ spec fn is_covered(spans: SpansBySource, source: Text, moment: Moment) -> Bool {
   is_in_any(spans_of(spans, source), moment)
 }
 
-fn spans_by_source(figures: [Figure]) -> SpansBySource {
+internal fn spans_by_source(figures: [Figure]) -> SpansBySource {
   claim every source: Text, moment: Moment {
     is_covered(result, source, moment) == is_counted(figures, source, moment)
   }
@@ -82,7 +82,7 @@ spec fn is_recorded(
   }
 }
 
-fn gaps_of(source: Text, covered: [Span], whole: Span) -> List<Gap> {
+internal fn gaps_of(source: Text, covered: [Span], whole: Span) -> List<Gap> {
   claim every name: Text, moment: Moment {
     is_reported(result, name, moment)
       == (name == source and whole.has(moment) and not is_in_any(covered, moment))

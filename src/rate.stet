@@ -5,6 +5,7 @@ import ./flow { Flow }
 import ./refusal { Refusal }
 import ./sources { refuse_different_sources }
 import ./span { Span }
+import ./tariff { Tariff }
 import ./wording { origin_text }
 
 // A rate is kept as the flow that it adds up to, so that both go by one set of rules for double
@@ -113,6 +114,12 @@ pub fn Rate.during(self, span: Span) -> Rate<Unit> fails Refusal {
   part = @total.during(span)
   part.refuse_gaps()
   Rate.adding_up_to(part)
+}
+
+// The same rate in the tariff's unit, with each part at the price of its own time. It's refused if
+// any of the tariff's sources lacks a price anywhere in the span.
+pub fn Rate.priced<Unit, Money>(self, tariff: Tariff<Money, Unit>) -> Rate<Money> fails Refusal {
+  Rate.adding_up_to(@total.priced(tariff))
 }
 
 pub Rate<Unit> is Shown {

@@ -60,6 +60,13 @@ internal fn positions_by_start(spans: [Span]) -> List<Int> {
   positions
 }
 
+// Returns the items that overlap a span, by binary search. They have to be in time order, and
+// apart.
+internal fn overlapping<T>(items: [T], span: Span, span_of: pure fn(T) -> Span) -> [T] {
+  later = items[items.partition_point(item => span_of(item).end <= span.start)..]
+  later[..later.partition_point(item => span_of(item).start < span.end)]
+}
+
 // Writes midnight in UTC as just its date.
 internal fn moment_text(moment: Moment) -> Text { "{moment}".trim_suffix("T00:00:00.000Z") }
 

@@ -1,10 +1,11 @@
 // Prices that have been combined across time and across sources.
 import ./figure { Figure, arranged }
-import ./gap { Gap, gaps_in }
+import ./gap { Gap, SpansBySource, gaps_in, gaps_of, spans_by_source }
 import ./price { Price }
 import ./refusal { Refusal }
 import ./sources { distinct_sources }
-import ./span { Span }
+import ./span { Span, overlapping }
+import ./stretch { Stretch, cover, stretches_during, stretches_of }
 import ./wording { origin_text }
 
 // It gives so much of Unit for each Per, at any time for which all of its sources have a price.
@@ -12,6 +13,9 @@ pub type Tariff<Unit, Per> {
   pub readonly span: Span,
   pub readonly sources: List<Text>,  // These are sorted, with no repeats.
   prices: List<Figure>,
+  // These two are kept so that pricing one hour, or refusing to, doesn't go through all the prices.
+  stretches: List<Stretch>,
+  covered: SpansBySource,
 }
 
 // Combines prices in any order, and adds up those of different sources. It's refused if two are for
@@ -40,10 +44,32 @@ pub Tariff<Unit, Per> is Shown {
   }
 }
 
+// Divides each figure wherever the total price or its mark changes, and prices the parts.
+internal fn Tariff.priced_parts(self, figures: [Figure]) -> List<Figure> {
+  var parts = figures.flat_map(figure => {
+    stretches_during(@stretches, figure.span).map(stretch => stretch.priced_part(figure))
+  })
+
+  parts.sort_by_int(part => part.span.start.micros())
+  parts
+}
+
+internal fn Tariff.refuse_gaps_during(self, span: Span) fails Refusal {
+  if not cover(@stretches, span) { fail :gaps(@gaps_during(span)) }
+}
+
+fn Tariff.gaps_during(self, span: Span) -> List<Gap> {
+  @sources.flat_map(source => {
+    covered = @covered.get(source) else panic("each source has a price")
+    gaps_of(source, overlapping(covered, span, priced => priced), span)
+  })
+}
+
 fn Tariff.of_figures(take figures: List<Figure>) -> Tariff<Unit, Per> fails Refusal {
   prices = arranged(figures)
   var span = prices.first()?.span else fail :nothing_to_combine
   for price in prices { span = span.extended_to(price.span) }
   sources = distinct_sources(prices.flat_map(price => price.sources))
-  Tariff { span, sources, prices }
+  stretches = stretches_of(prices, sources)
+  Tariff { span, sources, prices, stretches, covered: spans_by_source(prices) }
 }
