@@ -12,6 +12,7 @@ import ./sources {
 }
 import ./span { Span, moment_text }
 import ./tally { Tally }
+import ./tariff { Tariff }
 import ./wording { origin_text }
 
 pub type Level<Unit> {
@@ -215,6 +216,21 @@ pub fn Level.change_to(self, closing: Level<Unit>) -> Flow<Unit> fails Refusal {
     basis: if @is_estimate or closing.is_estimate { :estimated } else { :total },
     origin: @origin_of_change(closing, span),
   })
+}
+
+// The same level in the tariff's unit, at the price that held just before its moment, or the first
+// price if that's the tariff's first moment. It's refused if any of the tariff's sources lacks it.
+pub fn Level.priced<Unit, Money>(self, tariff: Tariff<Money, Unit>) -> Level<Money> fails Refusal {
+  stretch = tariff.stretch_for_level(@at)
+  Level {
+    at: @at,
+    sources: @sources,
+    stocks: @stocks,
+    awaited: @awaited,
+    quantity: @quantity.times(stretch.price),
+    is_estimate: @is_estimate or stretch.is_estimated,
+    carried: @carried,
+  }
 }
 
 pub Level<Unit> is Shown {

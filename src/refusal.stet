@@ -7,6 +7,7 @@ pub type Refusal =
   | counted_twice(Text, Span)       // A source, and a time for which two values both count it.
   | counted_twice_at(Text, Moment)  // The same, for levels.
   | gaps(List<Gap>)
+  | no_price_at(List<Text>, Moment)  // The sources that lack a price for a level, and its moment.
   | different_moments(Moment, Moment)
   | different_spans(Span, Span)
   | different_sources(List<Text>)  // These are in one value and not in another.
@@ -19,6 +20,9 @@ Refusal is Shown {
       :counted_twice(source, span) => "{source} would be counted twice for {span}"
       :counted_twice_at(source, at) => "{source} would be counted twice at {moment_text(at)}"
       :gaps(gaps) => "figures are missing: {gaps.map(gap => "{gap}").join(", ")}"
+      :no_price_at(sources, at) => {
+        "a level at {moment_text(at)} has no price from {sources.join(", ")}"
+      }
       :different_moments(level, other) => {
         "a level at {moment_text(level)} can't be added to a value from {moment_text(other)}"
       }

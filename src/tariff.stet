@@ -54,6 +54,15 @@ internal fn Tariff.priced_parts(self, figures: [Figure]) -> List<Figure> {
   parts
 }
 
+// The price that held just before a moment, so that one month closes and the next opens at one
+// value. Nothing held before the tariff's first moment, which takes the first price.
+internal fn Tariff.stretch_for_level(self, at: Moment) -> Stretch fails Refusal {
+  start = if at == @span.start { at } else { at - 1us }
+  instant = Span { start, end: start + 1us }
+  stretches_during(@stretches, instant).first()
+    else fail :no_price_at(@gaps_during(instant).map(gap => gap.source), at)
+}
+
 internal fn Tariff.refuse_gaps_during(self, span: Span) fails Refusal {
   if not cover(@stretches, span) { fail :gaps(@gaps_during(span)) }
 }

@@ -40,3 +40,6 @@ expect "{Refusal.counted_twice("a", days(0, 1))}"
 
 expect "{Refusal.out_of_order(day(1), day(0))}"
   == "the level at 1970-01-01 isn't later than the one at 1970-01-02"
+
+expect "{Refusal.no_price_at(["duty", "oil"], day(1))}"
+  == `a level at 1970-01-02 has no price from "duty, oil"`
