@@ -233,6 +233,28 @@ pub fn Level.priced<Unit, Money>(self, tariff: Tariff<Money, Unit>) -> Level<Mon
   }
 }
 
+// What price changes alone gained or lost while a flow carried this level: the priced closing
+// level, less this one priced, less the priced flow. Like the change between two readings, it's one
+// figure from the level's stocks. It's refused whenever carrying or pricing those is.
+pub fn Level.revaluation<Unit, Money>(
+  self,
+  flow: Flow<Unit>,
+  tariff: Tariff<Money, Unit>,
+) -> Flow<Money> fails Refusal {
+  carried = @after(flow)
+  opening = @priced(tariff)
+  moved = flow.priced(tariff)
+  closing = carried.priced(tariff)
+  is_estimate = opening.is_estimate or moved.is_estimated() or closing.is_estimate
+  Flow.of_figure(Figure {
+    amount: closing.quantity.minus(opening.quantity).minus(moved.known_amount()),
+    span: flow.span,
+    sources: @stocks,
+    basis: if is_estimate { :estimated } else { :total },
+    origin: :reported,
+  })
+}
+
 pub Level<Unit> is Shown {
   fn text(self) -> Text {
     "{@quantity} at {moment_text(@at)} {origin_text(@sources, @is_estimate)}"

@@ -1,5 +1,5 @@
-// A level is worth what it was just before its moment, and stays the level that it was.
-import stockflow { Amount, Flow, Level, Price, Span, Tariff }
+// A level is valued at the price just before its moment, and a revaluation explains the rest.
+import stockflow { Amount, Flow, Gap, Level, Price, Reconciliation, Span, Tariff }
 import time { Date }
 import /src/helpers { Euros, exactly, month, months }
 
@@ -80,4 +80,87 @@ test "a change that's divided by its prices still carries a priced level" {
   opening = tank(100, on(1, 1))
   change = opening.change_to(opening.after(liters(59, months(1, 2), "deliveries")))
   expect opening.priced(oil()).after(change.priced(oil())).amount() == Amount(346)
+}
+
+test "a revaluation explains what a price rise added" {
+  opening = tank(100, on(1, 2))
+  (moved, gain) = (february().priced(oil()), opening.revaluation(february(), oil()))
+  expect moved.amount() == Amount(60)
+  expect gain == Flow<Euros>(Amount(100), month(2), "tank")
+
+  (found, verdict) = each((120, "balanced"), (118, "-6 unexplained"))
+  closing = tank(found, on(1, 3)).priced(oil())
+  expect "{Reconciliation.of(opening.priced(oil()), [moved, gain], closing).verdict()}" == verdict
+  expect opening.priced(oil()).change_to(closing).plus(gain) fails :counted_twice("tank", _)
+}
+
+test "a revaluation is an estimate if the price changes inside a figure" {
+  (opening, deliveries) = (tank(100, on(1, 1)), liters(59, months(1, 2), "deliveries"))
+  (moved, gain) = (deliveries.priced(oil()), opening.revaluation(deliveries, oil()))
+  expect moved.amount() == Amount(146) and moved.is_estimated()
+  expect gain.amount() == Amount(131) and gain.is_estimated()
+
+  closing = opening.after(deliveries).priced(oil())
+  expect closing.amount() == Amount(477) and not closing.is_estimated()
+}
+
+test "there's no revaluation while the opening price holds" {
+  gain = tank(100, on(1, 1)).revaluation(liters(31, month(1), "deliveries"), oil())
+  expect gain.amount() == Amount(0) and not gain.is_estimated()
+}
+
+test "a revaluation is an estimate if just its opening price is" {
+  tariff = oil().plus(per_liter("1", Span.month(2025, 12), "oil", is_guess: true))
+  gain = tank(100, on(1, 1)).revaluation(liters(31, month(1), "deliveries"), tariff)
+  expect gain.amount() == Amount(100) and gain.is_estimated()
+}
+
+test "revaluations follow one another, and need every awaited source" {
+  deliveries = liters(10, month(3), "deliveries")
+  expect the_120().revaluation(deliveries, oil()) fails :gaps(gaps)
+    and gaps == [Gap { source: "use", span: month(3) }]
+
+  march = deliveries.minus(liters(40, month(3), "use"))
+  (moved, loss) = (march.priced(oil()), the_120().revaluation(march, oil()))
+  expect loss == Flow<Euros>(Amount(-60), month(3), "tank") and moved.amount() == Amount(-75)
+
+  closing = the_120().priced(oil()).after(moved.plus(loss))
+  expect closing.amount() == Amount(225) and closing.awaited == ["deliveries", "tank", "use"]
+  expect tank(100, on(1, 2)).revaluation(february(), oil()).plus(loss).amount() == Amount(40)
+}
+
+test "a revaluation is refused whenever carrying or pricing is" {
+  expect tank(1, on(1, 1)).revaluation(february(), oil()) fails :different_moments(_, _)
+  expect tank(1, on(1, 3)).revaluation(liters(1, months(3, 4), "use"), oil()) fails :gaps(gaps)
+    and gaps == [Gap { source: "oil", span: month(4) }]
+
+  // All of May has a price, but the level that opens it needs April's.
+  tariff = oil().plus(per_liter("1", month(5), "oil"))
+  expect tank(1, on(1, 5)).revaluation(liters(1, month(5), "use"), tariff) fails :no_price_at(_, at)
+    and at == on(1, 5)
+}
+
+test "a total's revaluation is from all of its stocks" {
+  both = tank(100, on(1, 2)).plus(Level(Amount(10), on(1, 2), "barrel"))
+  gain = both.revaluation(february(), oil())
+  expect gain.amount() == Amount(110) and gain.sources == ["barrel", "tank"]
+}
+
+// This is the open question in NOTES.md.
+test "a stock's own change and its revaluation add up as amounts, and not as flows" {
+  opening = tank(100, on(1, 2))
+  change = opening.change_to(tank(120, on(1, 3)))
+  (moved, gain) = (change.priced(oil()), opening.revaluation(change, oil()))
+  expect moved.amount() == Amount(60) and gain.amount() == Amount(100)
+  expect moved.plus(gain) fails :counted_twice("tank", _)
+}
+
+// Both levels hold February's opening 100 liters, at 2 in one and at 2.5 in the other.
+test "one figure at two prices is taken to be the same, so its gain can be added again" {
+  opening = tank(100, on(1, 2))
+  unrevalued = opening.priced(oil()).after(february().priced(oil()))
+  closing = the_120().after(liters(0, month(3), "deliveries").plus(liters(0, month(3), "use")))
+  change = unrevalued.change_to(closing.priced(oil()))
+  expect change.amount() == Amount(40)
+  expect change.plus(opening.revaluation(february(), oil())).known_amount() == Amount(140)
 }
