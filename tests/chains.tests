@@ -1,8 +1,10 @@
 // Draws chains of calls, each of which takes the results of earlier ones, through flows, levels,
-// rates and reconciliations. Every answer and every refusal has to be the plain version's.
+// rates, tariffs and reconciliations. Every answer and every refusal has to be the plain version's.
 import random
-import stockflow { Amount, AverageLevel, Flow, Level, Rate, Reconciliation, Refusal, Verdict }
-import ./plain { Pace, PlainFlow, PlainLevel }
+import stockflow {
+  Amount, AverageLevel, Flow, Level, Price, Rate, Reconciliation, Refusal, Tariff, Verdict,
+}
+import ./plain { Pace, PlainFlow, PlainLevel, PlainPrice, PlainTariff }
 import /src/helpers { People, day, days }
 
 // A small world, so that values often overlap.
@@ -18,15 +20,20 @@ type World = [[i8; day_count]; 4]
 data FlowPair { real: Flow<People>, plain: PlainFlow }
 data RatePair { real: Rate<People>, plain: PlainFlow }
 data LevelPair { real: Level<People>, plain: PlainLevel }
+
+// It keeps the unit, so that a priced value can go into any later call.
+data TariffPair { real: Tariff<People, People>, plain: PlainTariff }
 data Total { amount: Amount, is_estimated: Bool }
 
 type Chain {
   world: World,
   rng: random.Rng,
   longest_figure: Int = day_count,
+  has_prices: Bool = false,
   flows: List<FlowPair> = [],
   rates: List<RatePair> = [],
   levels: List<LevelPair> = [],
+  tariffs: List<TariffPair> = [],
   totals: List<Total> = [],  // Every amount that the package has added up.
 }
 
@@ -49,6 +56,15 @@ table Call       | weight: Int {
   average_rates  | 1
   narrow_rate    | 1
   reconcile      | 3
+  record_tariff  | 1
+  price_flow     | 3
+  price_rate     | 1
+  price_level    | 2
+  revalue        | 3
+}
+
+fn Call.needs_prices(self) -> Bool {
+  self is :record_tariff | :price_flow | :price_rate | :price_level | :revalue
 }
 
 fn accepted<T: Owned>(call: fn() -> T fails Refusal) -> T? {
@@ -140,6 +156,32 @@ fn Chain.record_level(edit self, at: Int) {
   )
 }
 
+// There are few amounts, so that a price often equals the last, or offsets another's change.
+fn Chain.record_tariff(edit self) {
+  var prices = List<PlainPrice>()
+  for charge in 0..=@rng.below(3) {
+    var start = 0
+    while start < day_count {
+      end = start + 1 + @rng.below(day_count - start)
+      (halves, is_guess) = (@rng.below(4) - 1, @is_rare())
+      if not @is_rare() {
+        prices.push(PlainPrice { source: "charge {charge}", start, end, halves, is_guess })
+      }
+
+      start = end
+    }
+  }
+
+  if prices.is_empty() { return }
+  @rng.shuffle(edit prices)
+  real = Tariff<People, People>.of(prices.map(price => {
+    amount = Amount(price.halves).scaled(1, 2)
+    Price<People, People>(amount, days(price.start, price.end), price.source, price.is_guess)
+  }))
+
+  @tariffs.push(TariffPair { real, plain: PlainTariff { prices } })
+}
+
 // If the flow lacks an awaited source, it tries again once that has ended.
 fn Chain.carry(edit self, level: LevelPair, flow: FlowPair) {
   @keep_level(accepted(() => level.real.after(flow.real)), level.plain.after(flow.plain))
@@ -221,6 +263,28 @@ fn Chain.make(edit self, call: Call) {
     }
     :average_levels => expect_average(@pick_series(3))
     :reconcile => @reconcile(@pick_series(2 + @rng.below(2)))
+    :record_tariff => @record_tariff()
+    :price_flow => {
+      (some(a), some(tariff)) = (@pick(@flows), @pick(@tariffs)) else return
+      @keep_flow(accepted(() => a.real.priced(tariff.real)), a.plain.priced(tariff.plain))
+    }
+    :price_rate => {
+      (some(a), some(tariff)) = (@pick(@rates), @pick(@tariffs)) else return
+      @keep_rate(accepted(() => a.real.priced(tariff.real)), a.plain.priced(tariff.plain))
+    }
+    :price_level => {
+      (some(a), some(tariff)) = (@pick(@levels), @pick(@tariffs)) else return
+      @keep_level(accepted(() => a.real.priced(tariff.real)), a.plain.priced(tariff.plain))
+    }
+    :revalue => {
+      (some(a), some(tariff)) = (@pick(@levels), @pick(@tariffs)) else return
+      b = @pick_suited(@flows, b => b.plain.start == a.plain.at and not b.plain.has_gaps())
+        else return
+      @keep_flow(
+        accepted(() => a.real.revaluation(b.real, tariff.real)),
+        a.plain.revaluation(b.plain, tariff.plain),
+      )
+    }
   }
 }
 
@@ -294,7 +358,9 @@ fn Chain.reconciled(
 }
 
 fn Chain.run(take self) -> List<Total> {
-  calls = Call.all.flat_map(call => List.filled(call.weight, call))
+  calls = Call.all
+    .filter(call => @has_prices or not call.needs_prices())
+    .flat_map(call => List.filled(call.weight, call))
   for _ in 0..calls_per_chain { @make(calls[@rng.below(calls.size)]) }
   @totals
 }
@@ -302,6 +368,11 @@ fn Chain.run(take self) -> List<Total> {
 test "any chain of calls agrees with the plain versions" (world: World, seed: u32) {
   set_time_limit(120s)
   _ = Chain { world, rng: random.new(seed) }.run()
+}
+
+test "so does any chain with prices in it" (world: World, seed: u32) {
+  set_time_limit(120s)
+  _ = Chain { world, rng: random.new(seed), has_prices: true }.run()
 }
 
 // The next two tests look only at amounts, so they'd catch a wrong rule that the model shared.

@@ -1,5 +1,5 @@
-// Slow, plain versions of flows and levels, written from README.md and NOTES.md. They share only
-// Amount with the package. Time is in whole days, and a call that's refused returns none.
+// Slow, plain versions of flows, levels and tariffs, written from README.md and NOTES.md. They
+// share only Amount with the package. Time is in whole days, and a refused call returns none.
 import stockflow { Amount }
 
 // How much a value holds of each source on each day. Day -1 stands for all earlier time.
@@ -238,5 +238,80 @@ pub fn PlainLevel.change_to(self, closing: PlainLevel) -> PlainFlow? {
     pace: if @is_guess or closing.is_guess { :guessed } else { :unknown },
     holdings,
     is_blend: not (@is_reading() and closing.is_reading()),
+  })
+}
+
+// Its amount is a whole number of halves.
+pub data PlainPrice { source: Text, start: Int, end: Int, halves: Int, is_guess: Bool }
+
+pub data PlainTariff { prices: List<PlainPrice> }
+
+fn PlainTariff.prices_on(self, day: Int) -> List<PlainPrice> {
+  @prices.filter(price => price.start <= day < price.end)
+}
+
+pub fn PlainTariff.lacking_on(self, day: Int) -> List<Text> {
+  sources = Set.of(@prices.map(price => price.source)).keys().sorted()
+  sources.filter(source => not @prices_on(day).any(price => price.source == source))
+}
+
+fn PlainTariff.halves_on(self, day: Int) -> Int { @prices_on(day).sum(price => price.halves) }
+
+fn PlainTariff.is_guess_on(self, day: Int) -> Bool { @prices_on(day).any(price => price.is_guess) }
+
+// It's kept whole if it has one sure price, and is otherwise priced a day at a time.
+fn Entry.priced(self, tariff: PlainTariff) -> List<Entry> {
+  has_one_price = every day in @start..@end {
+    tariff.halves_on(day) == tariff.halves_on(@start) and not tariff.is_guess_on(day)
+  }
+
+  parts: List<Entry> = if has_one_price {
+    [self]
+  } else {
+    List.filled_by(
+      @end - @start,
+      n => @during(@start + n, @start + n + 1) else panic("it's inside"),
+    )
+  }
+
+  parts.map(part => {
+    Entry {
+      ..part,
+      amount: part.amount.scaled(tariff.halves_on(part.start), 2),
+      pace: if tariff.is_guess_on(part.start) { :guessed } else { part.pace },
+    }
+  })
+}
+
+pub fn PlainFlow.priced(self, tariff: PlainTariff) -> PlainFlow? {
+  if any day in @start..@end { not tariff.lacking_on(day).is_empty() } { return none }
+  PlainFlow { ..self, entries: @entries.flat_map(entry => entry.priced(tariff)) }
+}
+
+pub fn PlainTariff.day_for_level(self, at: Int) -> Int {
+  if @prices.map(price => price.start).min() == at { at } else { at - 1 }
+}
+
+pub fn PlainLevel.priced(self, tariff: PlainTariff) -> PlainLevel? {
+  day = tariff.day_for_level(@at)
+  if not tariff.lacking_on(day).is_empty() { return none }
+  amount = @amount.scaled(tariff.halves_on(day), 2)
+  PlainLevel { ..self, amount, is_guess: @is_guess or tariff.is_guess_on(day) }
+}
+
+pub fn PlainLevel.revaluation(self, flow: PlainFlow, tariff: PlainTariff) -> PlainFlow? {
+  closing = try (try @after(flow)).priced(tariff)
+  (opening, moved) = (try @priced(tariff), try flow.priced(tariff))
+  flow_of_entry(Entry {
+    start: flow.start,
+    end: flow.end,
+    sources: @stocks,
+    amount: closing.amount.minus(opening.amount).minus(moved.amount()),
+    pace: if closing.is_guess or opening.is_guess or moved.is_guess() {
+      :guessed
+    } else {
+      :unknown
+    },
+    holdings: whole_of(@stocks, flow.start, flow.end),
   })
 }
