@@ -1,7 +1,7 @@
 // Exact numbers. They're fractions of any size, so that no sum overflows, and a flow that's cut in
 // three adds up to what it was.
 import big { Integer }
-import ./fraction { Fraction, added, are_equal, is_at_most, is_within_one, times }
+import ./fraction { Fraction, added, are_equal, is_at_most, is_within_one, multiplied }
 
 // It's kept in lowest terms, so that == compares values.
 pub type Amount { numerator: Integer, denominator: Integer }
@@ -104,7 +104,7 @@ pub fn Amount.scaled(self, part: Int, whole: Int) -> Amount {
 }
 
 internal fn Amount.times(self, other: Amount) -> Amount {
-  claim are_equal(result.value(), times(@value(), other.value().top, other.value().bottom))
+  claim are_equal(result.value(), multiplied(@value(), other.value()))
 
   reduced(@numerator.mul(other.numerator), @denominator.mul(other.denominator))
 }

@@ -216,6 +216,16 @@ internal spec fn Figure.is_guessed_in(self, span: Span) -> Bool {
   @reaches_into(span) and (@basis == :estimated or (@basis == :total and reaches_out))
 }
 
+// How much of the figure falls in part of its span, at an even pace.
+internal spec fn Figure.amount_in(self, part: Span) -> Fraction {
+  times(@amount.value(), part.length().micros(), @span.length().micros())
+}
+
+// What's known of that amount.
+internal spec fn Figure.basis_in(self, part: Span) -> Basis {
+  if part == @span or @basis == :steady { @basis } else { :estimated }
+}
+
 internal spec fn Figure.is_cut_from(self, whole: Figure) -> Bool {
   @sources == whole.sources and identical(@origin, whole.origin) and @is_negated == whole.is_negated
 }
@@ -271,6 +281,16 @@ internal fn figures_during(figures: [Figure], span: Span) -> List<Figure> {
 internal spec fn counts_no_more(fewer: [Figure], more: [Figure]) -> Bool {
   every source: Text, moment: Moment {
     times_counted(fewer, source, moment) <= times_counted(more, source, moment)
+  }
+}
+
+internal spec fn length_of(figures: [Figure]) -> Int {
+  figures.sum(figure => figure.span.length().micros())
+}
+
+internal spec fn count_alike(a: [Figure], b: [Figure]) -> Bool {
+  every source: Text, moment: Moment {
+    times_counted(a, source, moment) == times_counted(b, source, moment)
   }
 }
 

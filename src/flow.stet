@@ -1,8 +1,8 @@
 // Amounts that accumulate over a span, such as hires, sales or rainfall.
 import ./amount { Amount, exact_sum }
 import ./figure {
-  Basis, Figure, are_parts_of, are_plainly_apart, arranged, counts_no_more, counts_nothing_twice,
-  figures_during, is_among, is_in_time_order, parts_are_of_all, share_in,
+  Basis, Figure, are_parts_of, are_plainly_apart, arranged, count_alike, counts_no_more,
+  counts_nothing_twice, figures_during, is_among, is_in_time_order, parts_are_of_all, share_in,
 }
 import ./fraction { Fraction, added, are_equal, is_within_one, is_worth, opposite, sums_regroup }
 import ./gap { Gap, gaps_in, is_counted, is_reported }
@@ -284,8 +284,24 @@ spec fn are_chosen_from(chosen: [Figure], figures: [Figure]) -> Bool {
 // which the total price changes is divided at an even pace, as by `during`. It's refused if any of
 // the tariff's sources lacks a price anywhere in the span.
 pub fn Flow.priced<Unit, Money>(self, tariff: Tariff<Money, Unit>) -> Flow<Money> fails Refusal {
+  // A missing price is never taken for zero.
+  claim succeeds == tariff.has_prices_for(@span)
+  claim if succeeds { result.span == @span and result.sources == @sources }
+  claim if succeeds { count_alike(result.figures, @figures) }
+  claim if succeeds {
+    every source: Text, moment: Moment { result.lacks(source, moment) == @lacks(source, moment) }
+  }
+
+  claim if succeeds {
+    every part in result.figures {
+      any figure in @figures { tariff.gives(part, figure) }
+    }
+  }
+
+  claim if succeeds and @is_estimated() { result.is_estimated() }
+
   tariff.refuse_gaps_during(@span)
-  Flow { span: @span, sources: @sources, figures: tariff.priced_parts(@figures) }
+  Flow { span: @span, sources: @sources, figures: tariff.priced_figures(@figures) }
 }
 
 pub Flow<Unit> is Shown {

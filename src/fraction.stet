@@ -17,6 +17,8 @@ internal spec fn times(a: Fraction, part: Int, whole: Int) -> Fraction {
   Fraction { top: a.top * part, bottom: a.bottom * whole }
 }
 
+internal spec fn multiplied(a: Fraction, b: Fraction) -> Fraction { times(a, b.top, b.bottom) }
+
 internal spec fn opposite(a: Fraction) -> Fraction { Fraction { top: -a.top, bottom: a.bottom } }
 
 // This and the next are for fractions whose bottoms are positive.
@@ -40,9 +42,33 @@ internal proof fn equal_fractions_are_alike(a: Fraction, b: Fraction) {
   }
 }
 
+internal proof fn worth_is_transitive(a: Fraction, b: Fraction, c: Fraction) {
+  require is_worth(a, b) and is_worth(b, c)
+  claim is_worth(a, c)
+}
+
 internal proof fn equals_add_alike(a: Fraction, same: Fraction, more: Fraction, total: Fraction) {
   require more.bottom > 0 and is_worth(a, same) and is_worth(added(same, more), total)
   claim is_worth(added(a, more), total)
+}
+
+internal proof fn equals_multiply_alike(
+  a: Fraction,
+  same_a: Fraction,
+  b: Fraction,
+  same_b: Fraction,
+  product: Fraction,
+) {
+  require is_worth(a, same_a)
+    and is_worth(b, same_b)
+    and is_worth(multiplied(same_a, same_b), product)
+  claim is_worth(multiplied(a, b), product)
+
+  prove is_worth(multiplied(a, b), multiplied(same_a, b))
+  prove is_worth(multiplied(same_a, b), multiplied(same_a, same_b))
+
+  worth_is_transitive(multiplied(a, b), multiplied(same_a, b), multiplied(same_a, same_b))
+  worth_is_transitive(multiplied(a, b), multiplied(same_a, same_b), product)
 }
 
 internal proof fn sums_regroup(
@@ -55,6 +81,20 @@ internal proof fn sums_regroup(
   require a.bottom > 0 and b.bottom > 0 and c.bottom > 0
   require is_worth(added(a, b), first_two) and is_worth(added(first_two, c), all_three)
   claim is_worth(added(a, added(b, c)), all_three)
+}
+
+internal proof fn a_sum_may_replace_its_parts(
+  a: Fraction,
+  b: Fraction,
+  c: Fraction,
+  last_two: Fraction,
+  all_three: Fraction,
+) {
+  require a.bottom > 0 and b.bottom > 0 and c.bottom > 0
+  require is_worth(added(b, c), last_two) and is_worth(added(a, last_two), all_three)
+  claim is_worth(added(a, added(b, c)), all_three)
+
+  equals_add_alike(added(b, c), last_two, a, all_three)
 }
 
 internal proof fn adding_keeps_order(

@@ -3,7 +3,8 @@ import ./amount { Amount, add_up_to, exact_sum }
 import ./figure { Figure, LevelChange, Origin, ordinary_figures_hold_what_they_count }
 import ./flow { Flow }
 import ./fraction {
-  Fraction, added, are_equal, equals_add_alike, is_within_one, is_worth, opposite, whole_number,
+  Fraction, a_sum_may_replace_its_parts, added, are_equal, equals_add_alike, equals_multiply_alike,
+  is_within_one, is_worth, multiplied, opposite, whole_number,
 }
 import ./refusal { Refusal }
 import ./sources {
@@ -221,13 +222,39 @@ pub fn Level.change_to(self, closing: Level<Unit>) -> Flow<Unit> fails Refusal {
 // The same level in the tariff's unit, at the price that held just before its moment, or the first
 // price if that's the tariff's first moment. It's refused if any of the tariff's sources lacks it.
 pub fn Level.priced<Unit, Money>(self, tariff: Tariff<Money, Unit>) -> Level<Money> fails Refusal {
+  spec moment = tariff.moment_for_level(@at)
+  claim succeeds == tariff.has_price_at(moment)
+  claim if succeeds {
+    is_worth(multiplied(@amount().value(), tariff.total_at(moment)), result.amount().value())
+  }
+
+  claim if succeeds {
+    result.is_estimated() == (@is_estimated() or tariff.is_estimated_at(moment))
+  }
+
+  claim if succeeds {
+    result.at == @at
+      and result.sources == @sources
+      and result.stocks == @stocks
+      and result.awaited == @awaited
+      and identical(result.carried, @carried)
+  }
+
   stretch = tariff.stretch_for_level(@at)
+  quantity = @quantity.times(stretch.price)
+  proof equals_multiply_alike(
+    @quantity.value(),
+    @quantity.value(),
+    tariff.total_at(moment),
+    stretch.price.value(),
+    quantity.value(),
+  )
   Level {
     at: @at,
     sources: @sources,
     stocks: @stocks,
     awaited: @awaited,
-    quantity: @quantity.times(stretch.price),
+    quantity,
     is_estimate: @is_estimate or stretch.is_estimated,
     carried: @carried,
   }
@@ -241,13 +268,60 @@ pub fn Level.revaluation<Unit, Money>(
   flow: Flow<Unit>,
   tariff: Tariff<Money, Unit>,
 ) -> Flow<Money> fails Refusal {
+  spec can_carry = flow.span.start == @at
+    and flow.is_complete()
+    and (every name in @awaited { flow.sources.has(name) })
+    and @can_take(flow)
+  claim succeeds
+    == (can_carry
+      and tariff.has_price_at(tariff.moment_for_level(@at))
+      and tariff.has_prices_for(flow.span))
+  claim if succeeds {
+    result.span == flow.span and result.sources == @stocks and result.is_complete()
+  }
+
+  claim if succeeds {
+    result.figures is [figure]
+      and figure.origin == :reported
+      and not figure.is_negated
+      and not result.has_steady_figures()
+  }
+
+  // The priced opening level, plus the priced flow, plus this, is the priced closing level.
+  claim if succeeds {
+    result.figures is [figure]
+      and are_equal(
+        added(
+          @priced(tariff).amount().value(),
+          added(flow.priced(tariff).known_amount().value(), figure.amount.value()),
+        ),
+        @after(flow).priced(tariff).amount().value(),
+      )
+  }
+
+  claim if succeeds {
+    result.is_estimated()
+      == (@priced(tariff).is_estimated()
+        or flow.priced(tariff).is_estimated()
+        or @after(flow).priced(tariff).is_estimated())
+  }
+
   carried = @after(flow)
   opening = @priced(tariff)
   moved = flow.priced(tariff)
   closing = carried.priced(tariff)
   is_estimate = opening.is_estimate or moved.is_estimated() or closing.is_estimate
+  change = closing.quantity.minus(opening.quantity)
+  amount = change.minus(moved.known_amount())
+  proof a_sum_may_replace_its_parts(
+    opening.quantity.value(),
+    moved.known_amount().value(),
+    amount.value(),
+    change.value(),
+    closing.quantity.value(),
+  )
   Flow.of_figure(Figure {
-    amount: closing.quantity.minus(opening.quantity).minus(moved.known_amount()),
+    amount,
     span: flow.span,
     sources: @stocks,
     basis: if is_estimate { :estimated } else { :total },

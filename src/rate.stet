@@ -119,6 +119,9 @@ pub fn Rate.during(self, span: Span) -> Rate<Unit> fails Refusal {
 // The same rate in the tariff's unit, with each part at the price of its own time. It's refused if
 // any of the tariff's sources lacks a price anywhere in the span.
 pub fn Rate.priced<Unit, Money>(self, tariff: Tariff<Money, Unit>) -> Rate<Money> fails Refusal {
+  claim succeeds == tariff.has_prices_for(@span)
+  claim if succeeds { identical(result.total, @total.priced(tariff)) }
+
   Rate.adding_up_to(@total.priced(tariff))
 }
 

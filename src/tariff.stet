@@ -1,11 +1,17 @@
 // Prices that have been combined across time and across sources.
-import ./figure { Figure, arranged }
-import ./gap { Gap, SpansBySource, gaps_in, gaps_of, spans_by_source }
-import ./price { Price }
+import ./figure {
+  Basis, Figure, arranged, count_alike, counts_nothing_twice, is_in_time_order, length_of,
+  times_counted,
+}
+import ./fraction { Fraction, equals_multiply_alike, is_worth, multiplied }
+import ./gap { Gap, SpansBySource, gaps_in, gaps_of, is_counted, is_reported, spans_by_source }
+import ./price { Price, are_all_priced, each_has_one_of, estimates_at, total_at }
 import ./refusal { Refusal }
 import ./sources { distinct_sources }
 import ./span { Span, overlapping }
-import ./stretch { Stretch, cover, stretches_during, stretches_of }
+import ./stretch {
+  Stretch, are_apart, are_right, cover, is_in_a_stretch, stretches_during, stretches_of,
+}
 import ./wording { origin_text }
 
 // It gives so much of Unit for each Per, at any time for which all of its sources have a price.
@@ -17,21 +23,42 @@ pub type Tariff<Unit, Per> {
   stretches: List<Stretch>,
   covered: SpansBySource,
 }
+  claim counts_nothing_twice(@prices) and each_has_one_of(@prices, @sources)
+  claim @sources.size > 0 and every price in @prices { @span.contains(price.span) }
+  claim are_apart(@stretches) and are_right(@stretches, @prices, @sources)
+  claim every moment: Moment {
+    not @has_price_at(moment) or is_in_a_stretch(@stretches, moment)
+  }
 
 // Combines prices in any order, and adds up those of different sources. It's refused if two are for
 // the same source and time, or if there are none.
 pub fn Tariff.of(prices: [Price<Unit, Per>]) -> Tariff<Unit, Per> fails Refusal {
+  spec given = prices.map(price => price.figure)
+  claim succeeds == (prices.size > 0 and counts_nothing_twice(given))
+  claim if succeeds { result.is_made_of(given) }
+
   Tariff.of_figures(prices.map(price => price.figure))
 }
 
 // This makes the whole tariff again, so use `of` for many.
 pub fn Tariff.plus(self, price: Price<Unit, Per>) -> Tariff<Unit, Per> fails Refusal {
+  spec given = @prices + [price.figure]
+  claim succeeds == counts_nothing_twice(given)
+  claim if succeeds { result.is_made_of(given) }
+
   Tariff.of_figures(@prices + [price.figure])
 }
 
 // Lists the stretches of the span for which one of the sources has no price, by source and then by
 // time.
-pub fn Tariff.gaps(self) -> List<Gap> { gaps_in(@prices, @span, @sources) }
+pub fn Tariff.gaps(self) -> List<Gap> {
+  claim every source: Text, moment: Moment {
+    is_reported(result, source, moment)
+      == (@sources.has(source) and @span.has(moment) and not is_counted(@prices, source, moment))
+  }
+
+  gaps_in(@prices, @span, @sources)
+}
 
 pub fn Tariff.has_gaps(self) -> Bool { not @gaps().is_empty() }
 
@@ -44,19 +71,112 @@ pub Tariff<Unit, Per> is Shown {
   }
 }
 
-// Divides each figure wherever the total price or its mark changes, and prices the parts.
-internal fn Tariff.priced_parts(self, figures: [Figure]) -> List<Figure> {
-  var parts = figures.flat_map(figure => {
-    stretches_during(@stretches, figure.span).map(stretch => stretch.priced_part(figure))
-  })
+// Returns the figures' priced parts, in time order.
+internal fn Tariff.priced_figures(self, figures: [Figure]) -> List<Figure> {
+  proved require every figure in figures { @has_prices_for(figure.span) }
+  claim is_in_time_order(result) and count_alike(result, figures)
+  claim every figure in figures {
+    any part in result {
+      @gives(part, figure) and part.span.start == figure.span.start
+    }
+  }
+
+  claim every part in result {
+    any figure in figures { @gives(part, figure) }
+  }
+
+  var parts = List<Figure>()
+  for at, figure in figures {
+    invariant count_alike(parts, figures[..at])
+    invariant every done in figures[..at] {
+      any part in parts { @gives(part, done) and part.span.start == done.span.start }
+    }
+
+    invariant every part in parts {
+      any done in figures { @gives(part, done) }
+    }
+
+    parts.append(@priced_parts(figure))
+  }
 
   parts.sort_by_int(part => part.span.start.micros())
+  parts
+}
+
+// Divides a figure wherever the total price or its mark changes, and prices the parts.
+fn Tariff.priced_parts(self, figure: Figure) -> List<Figure> {
+  proved require @has_prices_for(figure.span)
+  claim every source: Text, moment: Moment {
+    times_counted(result, source, moment) == if figure.counts(source, moment) { 1 } else { 0 }
+  }
+
+  claim every part in result { @gives(part, figure) }
+  claim result.size > 0 and result[0].span.start == figure.span.start
+  claim length_of(result) == figure.span.length().micros()
+
+  stretches = stretches_during(@stretches, figure.span)
+  prove is_in_a_stretch(stretches, figure.span.start)
+    and is_in_a_stretch(stretches, figure.span.end - 1us)
+  prove stretches.size > 0
+    and stretches[0].span.start <= figure.span.start
+    and figure.span.end <= stretches[stretches.size - 1].span.end
+  prove every next in 1..stretches.size {
+    stretches[next - 1].span.end == stretches[next].span.start
+  } by {
+    prove is_in_a_stretch(stretches, stretches[next - 1].span.end)
+  }
+
+  var parts = List<Figure>()
+  for at, stretch in stretches {
+    invariant parts.size == at and if at > 0 { parts[0].span.start == figure.span.start }
+    invariant length_of(parts)
+      == if at == 0 {
+        0
+      } else {
+        min(stretches[at - 1].span.end, figure.span.end).micros() - figure.span.start.micros()
+      }
+
+    invariant every source: Text, moment: Moment {
+      times_counted(parts, source, moment)
+        == if figure.counts(source, moment) and is_in_a_stretch(stretches[..at], moment) {
+          1
+        } else {
+          0
+        }
+    }
+
+    invariant every done in parts { @gives(done, figure) }
+
+    part = stretch.priced_part(figure)
+    prove every moment: Moment {
+      if part.span.has(moment) { @gives_at(part, figure, moment) }
+    } by {
+      prove stretch.is_right_at(@prices, @sources, moment)
+      equals_multiply_alike(
+        figure.amount_in(part.span),
+        figure.amount_in(part.span),
+        @total_at(moment),
+        stretch.price.value(),
+        part.amount.value(),
+      )
+    }
+
+    parts.push(part)
+  }
+
   parts
 }
 
 // The price that held just before a moment, so that one month closes and the next opens at one
 // value. Nothing held before the tariff's first moment, which takes the first price.
 internal fn Tariff.stretch_for_level(self, at: Moment) -> Stretch fails Refusal {
+  spec moment = @moment_for_level(at)
+  claim succeeds == @has_price_at(moment)
+  claim if succeeds {
+    is_worth(@total_at(moment), result.price.value())
+      and result.is_estimated == @is_estimated_at(moment)
+  }
+
   start = if at == @span.start { at } else { at - 1us }
   instant = Span { start, end: start + 1us }
   stretches_during(@stretches, instant).first()
@@ -64,6 +184,8 @@ internal fn Tariff.stretch_for_level(self, at: Moment) -> Stretch fails Refusal 
 }
 
 internal fn Tariff.refuse_gaps_during(self, span: Span) fails Refusal {
+  claim succeeds == @has_prices_for(span)
+
   if not cover(@stretches, span) { fail :gaps(@gaps_during(span)) }
 }
 
@@ -75,10 +197,76 @@ fn Tariff.gaps_during(self, span: Span) -> List<Gap> {
 }
 
 fn Tariff.of_figures(take figures: List<Figure>) -> Tariff<Unit, Per> fails Refusal {
+  proved require every figure in figures { figure.sources.size == 1 }
+  claim succeeds == ((old figures).size > 0 and counts_nothing_twice(old figures))
+  claim if succeeds { result.is_made_of(old figures) }
+
   prices = arranged(figures)
   var span = prices.first()?.span else fail :nothing_to_combine
-  for price in prices { span = span.extended_to(price.span) }
+  for at, price in prices {
+    invariant every done in prices[..at] { span.contains(done.span) }
+    invariant (any first in prices { first.span.start == span.start })
+      and any last in prices { last.span.end == span.end }
+
+    span = span.extended_to(price.span)
+  }
+
   sources = distinct_sources(prices.flat_map(price => price.sources))
+  prove every name: Text {
+    sources.has(name) == any price in prices { price.sources.has(name) }
+  }
+
+  prove every name: Text {
+    sources.has(name) == any price in old figures { price.sources.has(name) }
+  }
+
   stretches = stretches_of(prices, sources)
   Tariff { span, sources, prices, stretches, covered: spans_by_source(prices) }
+}
+
+// Whether it has just these prices and their sources, from the first start to the last end.
+spec fn Tariff.is_made_of(self, prices: [Figure]) -> Bool {
+  is_permutation(@prices, prices)
+    and (every name: Text {
+      @sources.has(name) == any price in prices { price.sources.has(name) }
+    })
+    and (every price in prices { @span.contains(price.span) })
+    and (any price in prices { price.span.start == @span.start })
+    and any price in prices { price.span.end == @span.end }
+}
+
+// Whether every source has a price at a moment.
+internal spec fn Tariff.has_price_at(self, moment: Moment) -> Bool {
+  are_all_priced(@prices, @sources, moment)
+}
+
+internal spec fn Tariff.has_prices_for(self, span: Span) -> Bool {
+  every moment: Moment { not span.has(moment) or @has_price_at(moment) }
+}
+
+internal spec fn Tariff.total_at(self, moment: Moment) -> Fraction { total_at(@prices, moment) }
+
+internal spec fn Tariff.is_estimated_at(self, moment: Moment) -> Bool {
+  estimates_at(@prices, moment) > 0
+}
+
+// The moment whose price a level takes.
+internal spec fn Tariff.moment_for_level(self, at: Moment) -> Moment {
+  if at == @span.start { at } else { at - 1us }
+}
+
+// Whether it's a part of the figure, at an even pace, and at the total price of each of its
+// moments.
+internal spec fn Tariff.gives(self, part: Figure, figure: Figure) -> Bool {
+  figure.span.contains(part.span)
+    and part.is_cut_from(figure)
+    and every moment: Moment { not part.span.has(moment) or @gives_at(part, figure, moment) }
+}
+
+spec fn Tariff.gives_at(self, part: Figure, figure: Figure, moment: Moment) -> Bool {
+  opaque
+
+  is_worth(multiplied(figure.amount_in(part.span), @total_at(moment)), part.amount.value())
+    and part.basis
+      == if @is_estimated_at(moment) { Basis.estimated } else { figure.basis_in(part.span) }
 }
