@@ -1,7 +1,9 @@
 // Exact numbers. They're fractions of any size, so that no sum overflows, and a flow that's cut in
 // three adds up to what it was.
 import big { Integer }
-import ./fraction { Fraction, added, are_equal, is_at_most, is_within_one, multiplied }
+import ./fraction {
+  Fraction, added, additions_reorder, are_equal, is_at_most, is_within_one, multiplied,
+}
 
 // It's kept in lowest terms, so that == compares values.
 pub type Amount { numerator: Integer, denominator: Integer }
@@ -201,4 +203,43 @@ fn power_of_ten(exponent: Size) -> Integer {
   claim result.value() > 0
 
   Integer.from_int(10).pow(exponent)
+}
+
+internal proof fn sums_join(a: [Amount], b: [Amount]) {
+  claim exact_sum(a + b) == added(exact_sum(a), exact_sum(b))
+
+  if b.last() is some(last) {
+    sums_join(a, b[..b.size - 1])
+    prove (a + b)[..a.size + b.size - 1] == a + b[..b.size - 1]
+    additions_reorder(exact_sum(a), exact_sum(b[..b.size - 1]), last.value())
+  }
+}
+
+internal proof fn sums_ignore_order(a: [Amount], b: [Amount]) {
+  require is_permutation(a, b)
+  claim exact_sum(a) == exact_sum(b)
+
+  permutation_size(a, b)
+  if a.last() is some(last) and b.find(last) is some(at) {
+    sums_ignore_order(a[..a.size - 1], b.without(at))
+    any_amount_may_come_last(b, at)
+  }
+}
+
+proof fn any_amount_may_come_last(amounts: [Amount], at: Int) {
+  require 0 <= at < amounts.size
+  claim exact_sum(amounts) == added(exact_sum(amounts.without(at)), amounts[at].value())
+
+  spec earlier = amounts[..amounts.size - 1]
+  if at < earlier.size {
+    any_amount_may_come_last(earlier, at)
+    prove amounts.without(at) == earlier.without(at) + [amounts[earlier.size]]
+    additions_reorder(
+      exact_sum(earlier.without(at)),
+      amounts[at].value(),
+      amounts[earlier.size].value(),
+    )
+  } else {
+    prove amounts.without(at) == earlier
+  }
 }

@@ -1,6 +1,6 @@
 // The moments at which prices start and stop. A running total over them gives the price at any
 // time.
-import ./amount { Amount }
+import ./amount { Amount, exact_sum, sums_ignore_order }
 import ./figure { Figure }
 import ./fraction { Fraction, added, is_worth, opposite, whole_number }
 import ./price { count_at, estimates_at, total_at }
@@ -57,16 +57,23 @@ internal spec fn are_edges_in_order(edges: [Edge]) -> Bool {
 
 internal spec data Running { total: Fraction, prices: Int, estimates: Int }
 
-// What the edges add up to, leaving out those that are after a moment.
-internal spec fn running_at(edges: [Edge], moment: Moment) -> Running {
-  claim result.total.bottom > 0
-
-  last = edges.last() else return Running { total: whole_number(0), prices: 0, estimates: 0 }
-  running_at(edges[..edges.size - 1], moment).with_edge(last, moment)
+internal spec fn running_total(edges: [Edge]) -> Running {
+  Running {
+    total: exact_sum(edges.map(edge => edge.amount)),
+    prices: edges.sum(edge => edge.prices),
+    estimates: edges.sum(edge => edge.estimates),
+  }
 }
 
-spec fn Running.with_edge(self, edge: Edge, moment: Moment) -> Running {
-  if moment < edge.at { return self }
+spec fn edges_until(edges: [Edge], moment: Moment) -> [Edge] {
+  edges.filter(edge => edge.at <= moment)
+}
+
+internal spec fn running_at(edges: [Edge], moment: Moment) -> Running {
+  running_total(edges_until(edges, moment))
+}
+
+internal spec fn Running.with_edge(self, edge: Edge) -> Running {
   Running {
     total: added(@total, edge.amount.value()),
     prices: @prices + edge.prices,
@@ -88,9 +95,8 @@ proof fn a_price_is_two_edges(edges: [Edge], prices: [Figure], price: Figure, mo
   spec end = Edge.end_of(price)
   claim agree_at(edges + [start] + [end], prices + [price], moment)
 
-  prove running_at(edges + [start], moment) == running_at(edges, moment).with_edge(start, moment)
-  prove running_at(edges + [start] + [end], moment)
-    == running_at(edges + [start], moment).with_edge(end, moment)
+  one_more_edge(edges, start, moment)
+  one_more_edge(edges + [start], end, moment)
   adding_and_taking_back(
     total_at(prices, moment),
     running_at(edges, moment).total,
@@ -108,45 +114,32 @@ proof fn order_is_ignored(a: [Edge], b: [Edge], moment: Moment) {
   require is_permutation(a, b)
   claim running_at(a, moment) == running_at(b, moment)
 
-  permutation_size(a, b)
-  if a.last() is some(last) and b.find(last) is some(at) {
-    order_is_ignored(a[..a.size - 1], b.without(at), moment)
-    any_edge_may_come_last(b, at, moment)
-  }
+  permutation_filter(a, b, edge => edge.at <= moment)
+  permutation_map(edges_until(a, moment), edges_until(b, moment), edge => edge.amount)
+  sums_ignore_order(
+    edges_until(a, moment).map(edge => edge.amount),
+    edges_until(b, moment).map(edge => edge.amount),
+  )
 }
 
-proof fn any_edge_may_come_last(edges: [Edge], at: Int, moment: Moment) {
-  require 0 <= at < edges.size
-  claim running_at(edges, moment)
-    == running_at(edges.without(at), moment).with_edge(edges[at], moment)
+proof fn one_more_edge(edges: [Edge], edge: Edge, moment: Moment) {
+  spec before = running_at(edges, moment)
+  claim running_at(edges + [edge], moment)
+    == if edge.at <= moment { before.with_edge(edge) } else { before }
 
-  spec earlier = edges[..edges.size - 1]
-  if at < earlier.size {
-    any_edge_may_come_last(earlier, at, moment)
-    prove edges.without(at) == earlier.without(at) + [edges[earlier.size]]
-    edges_commute(running_at(earlier.without(at), moment), edges[at], edges[earlier.size], moment)
-  } else {
-    prove edges.without(at) == earlier
-  }
+  totals_grow(edges_until(edges, moment), edge)
 }
 
-proof fn edges_commute(running: Running, a: Edge, b: Edge, moment: Moment) {
-  claim running.with_edge(a, moment).with_edge(b, moment)
-    == running.with_edge(b, moment).with_edge(a, moment)
-}
+internal proof fn totals_grow(edges: [Edge], last: Edge) {
+  claim running_total(edges + [last]) == running_total(edges).with_edge(last)
 
-// What all of the edges add up to.
-internal spec fn running_total(edges: [Edge]) -> Running {
-  claim result.total.bottom > 0
-
-  last = edges.last() else return Running { total: whole_number(0), prices: 0, estimates: 0 }
-  running_total(edges[..edges.size - 1]).with_edge(last, last.at)
+  prove (edges + [last]).map(edge => edge.amount) == edges.map(edge => edge.amount) + [last.amount]
 }
 
 internal proof fn later_edges_are_left_out(edges: [Edge], count: Int, moment: Moment) {
   require 0 <= count <= edges.size
   require every at, edge in edges { (edge.at <= moment) == (at < count) }
-  claim running_at(edges, moment) == running_total(edges[..count])
+  claim edges_until(edges, moment) == edges[..count]
 
   if edges.size > 0 {
     later_edges_are_left_out(edges[..edges.size - 1], min(count, edges.size - 1), moment)

@@ -1,6 +1,6 @@
 // The figures that flows are made of. A sum keeps its figures apart, so that it still knows which
 // source reported what, and when.
-import ./amount { Amount }
+import ./amount { Amount, exact_sum }
 import ./fraction { Fraction, added, are_equal, is_within_one, is_worth, times, whole_number }
 import ./refusal { Refusal }
 import ./shares { Shares }
@@ -282,6 +282,10 @@ internal spec fn counts_no_more(fewer: [Figure], more: [Figure]) -> Bool {
   every source: Text, moment: Moment {
     times_counted(fewer, source, moment) <= times_counted(more, source, moment)
   }
+}
+
+internal spec fn amount_of(figures: [Figure]) -> Fraction {
+  exact_sum(figures.map(figure => figure.amount))
 }
 
 internal spec fn length_of(figures: [Figure]) -> Int {

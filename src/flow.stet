@@ -298,6 +298,7 @@ pub fn Flow.priced<Unit, Money>(self, tariff: Tariff<Money, Unit>) -> Flow<Money
     }
   }
 
+  claim if succeeds { tariff.keeps_flat_totals(result.figures, @figures) }
   claim if succeeds and @is_estimated() { result.is_estimated() }
 
   tariff.refuse_gaps_during(@span)

@@ -42,6 +42,31 @@ internal proof fn equal_fractions_are_alike(a: Fraction, b: Fraction) {
   }
 }
 
+internal proof fn additions_reorder(a: Fraction, b: Fraction, c: Fraction) {
+  claim added(added(a, b), c) == added(a, added(b, c))
+  claim added(added(a, b), c) == added(added(a, c), b)
+}
+
+internal proof fn products_add_up(
+  a: Fraction,
+  b: Fraction,
+  factor: Fraction,
+  first: Fraction,
+  second: Fraction,
+) {
+  require a.bottom > 0 and b.bottom > 0 and factor.bottom > 0
+  require is_worth(multiplied(a, factor), first) and is_worth(multiplied(b, factor), second)
+  claim is_worth(multiplied(added(a, b), factor), added(first, second))
+
+  spec left = multiplied(a, factor)
+  spec right = multiplied(b, factor)
+  prove is_worth(multiplied(added(a, b), factor), added(left, right))
+  prove is_worth(added(left, right), added(first, right))
+  prove is_worth(added(first, right), added(first, second))
+  worth_is_transitive(added(left, right), added(first, right), added(first, second))
+  worth_is_transitive(multiplied(added(a, b), factor), added(left, right), added(first, second))
+}
+
 internal proof fn worth_is_transitive(a: Fraction, b: Fraction, c: Fraction) {
   require is_worth(a, b) and is_worth(b, c)
   claim is_worth(a, c)
@@ -95,6 +120,15 @@ internal proof fn a_sum_may_replace_its_parts(
   claim is_worth(added(a, added(b, c)), all_three)
 
   equals_add_alike(added(b, c), last_two, a, all_three)
+}
+
+internal proof fn only_zero_adds_nothing(a: Fraction, b: Fraction, c: Fraction, total: Fraction) {
+  require a.bottom > 0 and b.bottom > 0 and c.bottom > 0
+  require is_worth(added(a, b), total) and is_worth(added(a, added(b, c)), total)
+  claim c.top == 0
+
+  additions_reorder(a, b, c)
+  worth_is_transitive(added(added(a, b), c), total, added(a, b))
 }
 
 internal proof fn adding_keeps_order(

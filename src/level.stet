@@ -1,10 +1,11 @@
 // Amounts that are measured at a moment, such as a headcount, a balance or the water in a tank.
 import ./amount { Amount, add_up_to, exact_sum }
-import ./figure { Figure, LevelChange, Origin, ordinary_figures_hold_what_they_count }
+import ./figure { Figure, LevelChange, Origin, amount_of, ordinary_figures_hold_what_they_count }
 import ./flow { Flow }
 import ./fraction {
   Fraction, a_sum_may_replace_its_parts, added, are_equal, equals_add_alike, equals_multiply_alike,
-  is_within_one, is_worth, multiplied, opposite, whole_number,
+  is_within_one, is_worth, multiplied, opposite, whole_number, only_zero_adds_nothing,
+  products_add_up, worth_is_transitive,
 }
 import ./refusal { Refusal }
 import ./sources {
@@ -13,7 +14,7 @@ import ./sources {
 }
 import ./span { Span, moment_text }
 import ./tally { Tally }
-import ./tariff { Tariff }
+import ./tariff { Tariff, a_span_closes_at_its_own_price }
 import ./wording { origin_text }
 
 pub type Level<Unit> {
@@ -224,9 +225,7 @@ pub fn Level.change_to(self, closing: Level<Unit>) -> Flow<Unit> fails Refusal {
 pub fn Level.priced<Unit, Money>(self, tariff: Tariff<Money, Unit>) -> Level<Money> fails Refusal {
   spec moment = tariff.moment_for_level(@at)
   claim succeeds == tariff.has_price_at(moment)
-  claim if succeeds {
-    is_worth(multiplied(@amount().value(), tariff.total_at(moment)), result.amount().value())
-  }
+  claim if succeeds { result.is_value_of(self, tariff) }
 
   claim if succeeds {
     result.is_estimated() == (@is_estimated() or tariff.is_estimated_at(moment))
@@ -306,20 +305,24 @@ pub fn Level.revaluation<Unit, Money>(
         or @after(flow).priced(tariff).is_estimated())
   }
 
+  spec first_price = tariff.total_at(tariff.moment_for_level(@at))
+  claim if succeeds and tariff.stays_at(first_price, flow.span) {
+    result.figures is [figure] and figure.amount.is_zero()
+  }
+
   carried = @after(flow)
+  proof equals_add_alike(
+    amount_of(flow.figures),
+    flow.known_amount().value(),
+    @quantity.value(),
+    carried.quantity.value(),
+  )
   opening = @priced(tariff)
   moved = flow.priced(tariff)
   closing = carried.priced(tariff)
   is_estimate = opening.is_estimate or moved.is_estimated() or closing.is_estimate
-  change = closing.quantity.minus(opening.quantity)
-  amount = change.minus(moved.known_amount())
-  proof a_sum_may_replace_its_parts(
-    opening.quantity.value(),
-    moved.known_amount().value(),
-    amount.value(),
-    change.value(),
-    closing.quantity.value(),
-  )
+  amount = opening.unexplained_by(moved, closing)
+  proof a_flat_price_closes_the_books(self, flow, carried, tariff, opening, moved, closing)
   Flow.of_figure(Figure {
     amount,
     span: flow.span,
@@ -333,6 +336,44 @@ pub Level<Unit> is Shown {
   fn text(self) -> Text {
     "{@quantity} at {moment_text(@at)} {origin_text(@sources, @is_estimate)}"
   }
+}
+
+// The closing level, less this one, less the flow.
+fn Level.unexplained_by(self, flow: Flow<Unit>, closing: Level<Unit>) -> Amount {
+  claim are_equal(
+    added(@amount().value(), added(flow.known_amount().value(), result.value())),
+    closing.amount().value(),
+  )
+  claim if @leads_to(flow, closing) { result.is_zero() }
+
+  change = closing.quantity.minus(@quantity)
+  moved = flow.known_amount()
+  rest = change.minus(moved)
+  proof a_sum_may_replace_its_parts(
+    @quantity.value(),
+    moved.value(),
+    rest.value(),
+    change.value(),
+    closing.quantity.value(),
+  )
+  prove if @leads_to(flow, closing) { rest.value().top == 0 } by {
+    equals_add_alike(
+      moved.value(),
+      amount_of(flow.figures),
+      @quantity.value(),
+      closing.quantity.value(),
+    )
+    only_zero_adds_nothing(@quantity.value(), moved.value(), rest.value(), closing.quantity.value())
+  }
+
+  rest
+}
+
+// Whether its amount plus the flow's is exactly the closing level's.
+spec fn Level.leads_to(self, flow: Flow<Unit>, closing: Level<Unit>) -> Bool {
+  opaque
+
+  is_worth(added(@quantity.value(), amount_of(flow.figures)), closing.quantity.value())
 }
 
 internal fn Level.is_reading(self) -> Bool { @carried is none }
@@ -669,5 +710,53 @@ proof fn the_past_and_the_future_are_apart<Unit>(level: Level<Unit>, flow: Flow<
     } by {
       ordinary_figures_hold_what_they_count(flow.figures, source, moment)
     }
+  }
+}
+
+// Whether its amount is the other level's, at the price for that level's moment.
+spec fn Level.is_value_of<Unit, Per>(self, level: Level<Per>, tariff: Tariff<Unit, Per>) -> Bool {
+  price = tariff.total_at(tariff.moment_for_level(level.at))
+  is_worth(multiplied(level.quantity.value(), price), @quantity.value())
+}
+
+proof fn a_flat_price_closes_the_books<Unit, Money>(
+  level: Level<Unit>,
+  flow: Flow<Unit>,
+  carried: Level<Unit>,
+  tariff: Tariff<Money, Unit>,
+  opening: Level<Money>,
+  moved: Flow<Money>,
+  closing: Level<Money>,
+) {
+  require tariff.has_prices_for(flow.span)
+    and carried.at == flow.span.end
+    and level.leads_to(flow, carried)
+  require opening.is_value_of(level, tariff) and closing.is_value_of(carried, tariff)
+  require tariff.keeps_flat_totals(moved.figures, flow.figures)
+
+  spec price = tariff.total_at(tariff.moment_for_level(level.at))
+  claim if tariff.stays_at(price, flow.span) { opening.leads_to(moved, closing) }
+
+  if tariff.stays_at(price, flow.span) {
+    spec held = added(level.quantity.value(), amount_of(flow.figures))
+    spec booked = added(opening.quantity.value(), amount_of(moved.figures))
+    spec last_price = tariff.total_at(tariff.moment_for_level(carried.at))
+    a_span_closes_at_its_own_price(tariff, flow.span)
+    prove every figure in flow.figures { tariff.stays_at(price, figure.span) }
+    products_add_up(
+      level.quantity.value(),
+      amount_of(flow.figures),
+      price,
+      opening.quantity.value(),
+      amount_of(moved.figures),
+    )
+    equals_multiply_alike(
+      held,
+      carried.quantity.value(),
+      price,
+      last_price,
+      closing.quantity.value(),
+    )
+    worth_is_transitive(booked, multiplied(held, price), closing.quantity.value())
   }
 }

@@ -1,6 +1,6 @@
 // A tariff's total price through time. It's worked out once, so that pricing only has to search it.
 import ./amount { Amount }
-import ./edge { edges_in_order, later_edges_are_left_out, running_at, running_total }
+import ./edge { edges_in_order, later_edges_are_left_out, running_at, running_total, totals_grow }
 import ./figure { Basis, Figure, counts_nothing_twice }
 import ./fraction {
   equals_add_alike, equals_multiply_alike, is_worth, multiplied, worth_is_transitive,
@@ -87,6 +87,8 @@ internal fn stretches_of(prices: [Figure], sources: [Text]) -> List<Stretch> {
         or is_in_a_stretch(stretches, moment)
     }
 
+    proof totals_grow(edges[..at], edge)
+    prove edges[..at + 1] == edges[..at] + [edge]
     spec before = total
     total = total.plus(edge.amount)
     holding += edge.prices

@@ -1,9 +1,12 @@
 // Prices that have been combined across time and across sources.
+import ./amount { sums_ignore_order, sums_join }
 import ./figure {
-  Basis, Figure, arranged, count_alike, counts_nothing_twice, is_in_time_order, length_of,
-  times_counted,
+  Basis, Figure, amount_of, arranged, count_alike, counts_nothing_twice, is_in_time_order,
+  length_of, times_counted,
 }
-import ./fraction { Fraction, equals_multiply_alike, is_worth, multiplied }
+import ./fraction {
+  Fraction, added, equals_multiply_alike, is_worth, multiplied, products_add_up, times,
+}
 import ./gap { Gap, SpansBySource, gaps_in, gaps_of, is_counted, is_reported, spans_by_source }
 import ./price { Price, are_all_priced, each_has_one_of, estimates_at, total_at }
 import ./refusal { Refusal }
@@ -75,6 +78,7 @@ pub Tariff<Unit, Per> is Shown {
 internal fn Tariff.priced_figures(self, figures: [Figure]) -> List<Figure> {
   proved require every figure in figures { @has_prices_for(figure.span) }
   claim is_in_time_order(result) and count_alike(result, figures)
+  claim @keeps_flat_totals(result, figures)
   claim every figure in figures {
     any part in result {
       @gives(part, figure) and part.span.start == figure.span.start
@@ -87,7 +91,7 @@ internal fn Tariff.priced_figures(self, figures: [Figure]) -> List<Figure> {
 
   var parts = List<Figure>()
   for at, figure in figures {
-    invariant count_alike(parts, figures[..at])
+    invariant count_alike(parts, figures[..at]) and @keeps_flat_totals(parts, figures[..at])
     invariant every done in figures[..at] {
       any part in parts { @gives(part, done) and part.span.start == done.span.start }
     }
@@ -96,10 +100,16 @@ internal fn Tariff.priced_figures(self, figures: [Figure]) -> List<Figure> {
       any done in figures { @gives(part, done) }
     }
 
-    parts.append(@priced_parts(figure))
+    more = @priced_parts(figure)
+    proof flat_totals_grow(self, parts, more, figures[..at], figure)
+    prove figures[..at + 1] == figures[..at] + [figure]
+    parts.append(more)
   }
 
+  spec unsorted = parts
   parts.sort_by_int(part => part.span.start.micros())
+  proof permutation_map(parts, unsorted, part => part.amount)
+  proof sums_ignore_order(parts.map(part => part.amount), unsorted.map(part => part.amount))
   parts
 }
 
@@ -269,4 +279,120 @@ spec fn Tariff.gives_at(self, part: Figure, figure: Figure, moment: Moment) -> B
   is_worth(multiplied(figure.amount_in(part.span), @total_at(moment)), part.amount.value())
     and part.basis
       == if @is_estimated_at(moment) { Basis.estimated } else { figure.basis_in(part.span) }
+}
+
+// Whether the total price is this one throughout a span.
+internal spec fn Tariff.stays_at(self, price: Fraction, span: Span) -> Bool {
+  every moment: Moment { not span.has(moment) or is_worth(@total_at(moment), price) }
+}
+
+// Whether the parts add up to the figures at any one price that holds for all of them.
+internal spec fn Tariff.keeps_flat_totals(self, parts: [Figure], figures: [Figure]) -> Bool {
+  every price: Fraction {
+    if price.bottom > 0 and every figure in figures { @stays_at(price, figure.span) } {
+      is_worth(multiplied(amount_of(figures), price), amount_of(parts))
+    }
+  }
+}
+
+proof fn flat_parts_add_up<Unit, Per>(
+  tariff: Tariff<Unit, Per>,
+  parts: [Figure],
+  figure: Figure,
+  price: Fraction,
+) {
+  require price.bottom > 0
+    and tariff.stays_at(price, figure.span)
+    and every part in parts { tariff.gives(part, figure) }
+
+  spec whole = figure.span.length().micros()
+  claim is_worth(
+    multiplied(times(figure.amount.value(), length_of(parts), whole), price),
+    amount_of(parts),
+  )
+
+  if parts.last() is some(last) {
+    spec earlier = parts[..parts.size - 1]
+    spec before = times(figure.amount.value(), length_of(earlier), whole)
+    spec share = figure.amount_in(last.span)
+    flat_parts_add_up(tariff, earlier, figure, price)
+    prove tariff.gives_at(last, figure, last.span.start)
+    equals_multiply_alike(
+      share,
+      share,
+      price,
+      tariff.total_at(last.span.start),
+      last.amount.value(),
+    )
+    products_add_up(before, share, price, amount_of(earlier), last.amount.value())
+    prove parts.map(part => part.amount)[..earlier.size] == earlier.map(part => part.amount)
+    prove amount_of(parts) == added(amount_of(earlier), last.amount.value())
+    prove length_of(parts) == length_of(earlier) + last.span.length().micros()
+    shares_add_up(figure.amount.value(), length_of(earlier), last.span.length().micros(), whole)
+    equals_multiply_alike(
+      times(figure.amount.value(), length_of(parts), whole),
+      added(before, share),
+      price,
+      price,
+      amount_of(parts),
+    )
+  }
+}
+
+proof fn shares_add_up(amount: Fraction, first: Int, second: Int, whole: Int) {
+  require amount.bottom > 0 and whole > 0
+  claim is_worth(
+    times(amount, first + second, whole),
+    added(times(amount, first, whole), times(amount, second, whole)),
+  )
+}
+
+proof fn flat_totals_grow<Unit, Per>(
+  tariff: Tariff<Unit, Per>,
+  parts: [Figure],
+  more: [Figure],
+  figures: [Figure],
+  figure: Figure,
+) {
+  require tariff.keeps_flat_totals(parts, figures)
+  require length_of(more) == figure.span.length().micros()
+    and every part in more { tariff.gives(part, figure) }
+  claim tariff.keeps_flat_totals(parts + more, figures + [figure])
+
+  sums_join(parts.map(part => part.amount), more.map(part => part.amount))
+  prove (parts + more).map(part => part.amount)
+    == parts.map(part => part.amount) + more.map(part => part.amount)
+  prove (figures + [figure]).map(part => part.amount)
+    == figures.map(part => part.amount) + [figure.amount]
+  prove amount_of(figures + [figure]) == added(amount_of(figures), figure.amount.value())
+  prove every price: Fraction {
+    if price.bottom > 0
+        and tariff.stays_at(price, figure.span)
+        and is_worth(multiplied(amount_of(figures), price), amount_of(parts)) {
+      is_worth(multiplied(amount_of(figures + [figure]), price), amount_of(parts + more))
+    }
+  } by {
+    flat_parts_add_up(tariff, more, figure, price)
+    equals_multiply_alike(
+      figure.amount.value(),
+      figure.amount_in(figure.span),
+      price,
+      price,
+      amount_of(more),
+    )
+    products_add_up(
+      amount_of(figures),
+      figure.amount.value(),
+      price,
+      amount_of(parts),
+      amount_of(more),
+    )
+  }
+}
+
+internal proof fn a_span_closes_at_its_own_price<Unit, Per>(tariff: Tariff<Unit, Per>, span: Span) {
+  require tariff.has_prices_for(span)
+  claim span.has(tariff.moment_for_level(span.end))
+
+  prove tariff.has_price_at(span.start) and is_counted(tariff.prices, tariff.sources[0], span.start)
 }
