@@ -210,7 +210,6 @@ internal proof fn sums_join(a: [Amount], b: [Amount]) {
 
   if b.last() is some(last) {
     sums_join(a, b[..b.size - 1])
-    prove (a + b)[..a.size + b.size - 1] == a + b[..b.size - 1]
     additions_reorder(exact_sum(a), exact_sum(b[..b.size - 1]), last.value())
   }
 }
@@ -219,7 +218,6 @@ internal proof fn sums_ignore_order(a: [Amount], b: [Amount]) {
   require is_permutation(a, b)
   claim exact_sum(a) == exact_sum(b)
 
-  permutation_size(a, b)
   if a.last() is some(last) and b.find(last) is some(at) {
     sums_ignore_order(a[..a.size - 1], b.without(at))
     any_amount_may_come_last(b, at)
@@ -231,15 +229,5 @@ proof fn any_amount_may_come_last(amounts: [Amount], at: Int) {
   claim exact_sum(amounts) == added(exact_sum(amounts.without(at)), amounts[at].value())
 
   spec earlier = amounts[..amounts.size - 1]
-  if at < earlier.size {
-    any_amount_may_come_last(earlier, at)
-    prove amounts.without(at) == earlier.without(at) + [amounts[earlier.size]]
-    additions_reorder(
-      exact_sum(earlier.without(at)),
-      amounts[at].value(),
-      amounts[earlier.size].value(),
-    )
-  } else {
-    prove amounts.without(at) == earlier
-  }
+  if at < earlier.size { any_amount_may_come_last(earlier, at) }
 }

@@ -28,9 +28,6 @@ internal fn edges_in_order(prices: [Figure]) -> List<Edge> {
   var edges = List<Edge>()
   for at, price in prices {
     invariant every moment: Moment { agree_at(edges, prices[..at], moment) }
-    invariant every done in prices[..at] {
-      any edge in edges { edge.at == done.span.end }
-    }
 
     spec before = edges
     edges.push(Edge.start_of(price))
@@ -114,8 +111,6 @@ proof fn order_is_ignored(a: [Edge], b: [Edge], moment: Moment) {
   require is_permutation(a, b)
   claim running_at(a, moment) == running_at(b, moment)
 
-  permutation_filter(a, b, edge => edge.at <= moment)
-  permutation_map(edges_until(a, moment), edges_until(b, moment), edge => edge.amount)
   sums_ignore_order(
     edges_until(a, moment).map(edge => edge.amount),
     edges_until(b, moment).map(edge => edge.amount),

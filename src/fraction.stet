@@ -63,8 +63,6 @@ internal proof fn products_add_up(
   prove is_worth(multiplied(added(a, b), factor), added(left, right))
   prove is_worth(added(left, right), added(first, right))
   prove is_worth(added(first, right), added(first, second))
-  worth_is_transitive(added(left, right), added(first, right), added(first, second))
-  worth_is_transitive(multiplied(added(a, b), factor), added(left, right), added(first, second))
 }
 
 internal proof fn worth_is_transitive(a: Fraction, b: Fraction, c: Fraction) {
@@ -91,9 +89,6 @@ internal proof fn equals_multiply_alike(
 
   prove is_worth(multiplied(a, b), multiplied(same_a, b))
   prove is_worth(multiplied(same_a, b), multiplied(same_a, same_b))
-
-  worth_is_transitive(multiplied(a, b), multiplied(same_a, b), multiplied(same_a, same_b))
-  worth_is_transitive(multiplied(a, b), multiplied(same_a, same_b), product)
 }
 
 internal proof fn sums_regroup(
@@ -127,7 +122,6 @@ internal proof fn only_zero_adds_nothing(a: Fraction, b: Fraction, c: Fraction, 
   require is_worth(added(a, b), total) and is_worth(added(a, added(b, c)), total)
   claim c.top == 0
 
-  additions_reorder(a, b, c)
   worth_is_transitive(added(added(a, b), c), total, added(a, b))
 }
 

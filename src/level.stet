@@ -742,7 +742,6 @@ proof fn a_flat_price_closes_the_books<Unit, Money>(
     spec booked = added(opening.quantity.value(), amount_of(moved.figures))
     spec last_price = tariff.total_at(tariff.moment_for_level(carried.at))
     a_span_closes_at_its_own_price(tariff, flow.span)
-    prove every figure in flow.figures { tariff.stays_at(price, figure.span) }
     products_add_up(
       level.quantity.value(),
       amount_of(flow.figures),

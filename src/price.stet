@@ -79,9 +79,7 @@ internal proof fn counting_finds_a_missing_price(
     and are_in_order(sources)
   claim (count_at(prices, moment) == sources.size) == are_all_priced(prices, sources, moment)
 
-  names_in_order_are_distinct(sources)
   prices_count_by_source(prices, sources, moment)
-  a_full_count_misses_none(prices, sources, moment)
 }
 
 spec fn count_by_source(prices: [Figure], sources: [Text], moment: Moment) -> Int {
@@ -108,16 +106,5 @@ proof fn the_last_price_counts_for_its_source(prices: [Figure], sources: [Text],
 
   if sources.size > 0 {
     the_last_price_counts_for_its_source(prices, sources[..sources.size - 1], moment)
-  }
-}
-
-proof fn a_full_count_misses_none(prices: [Figure], sources: [Text], moment: Moment) {
-  require counts_nothing_twice(prices)
-  claim count_by_source(prices, sources, moment) <= sources.size
-  claim (count_by_source(prices, sources, moment) == sources.size)
-    == are_all_priced(prices, sources, moment)
-
-  if sources.size > 0 {
-    a_full_count_misses_none(prices, sources[..sources.size - 1], moment)
   }
 }

@@ -63,16 +63,11 @@ internal fn stretches_of(prices: [Figure], sources: [Text]) -> List<Stretch> {
 
   prove every moment: Moment {
     if edges.size == 0 or moment < edges[0].at { count_at(prices, moment) == 0 }
-  } by {
-    later_edges_are_left_out(edges, 0, moment)
-  }
-
-  prove every moment: Moment {
-    if edges.size > 0 and edges[edges.size - 1].at <= moment { count_at(prices, moment) == 0 }
   }
 
   var stretches = List<Stretch>(), total = Amount(0), holding = 0, estimates = 0
   for at, edge in edges {
+    // The running total and counts are those of the edges so far.
     invariant is_worth(running_total(edges[..at]).total, total.value())
     invariant holding == running_total(edges[..at]).prices
       and estimates == running_total(edges[..at]).estimates
@@ -171,15 +166,10 @@ internal fn cover(stretches: [Stretch], span: Span) -> Bool {
       if span.start <= moment < reached { is_in_a_stretch(during, moment) }
     }
 
-    if reached < stretch.span.start {
-      prove span.has(reached) and not is_in_a_stretch(during, reached)
-      return false
-    }
-
+    if reached < stretch.span.start { return false }
     reached = stretch.span.end
   }
 
-  prove not is_in_a_stretch(during, reached)
   span.end <= reached
 }
 

@@ -92,23 +92,14 @@ internal fn Tariff.priced_figures(self, figures: [Figure]) -> List<Figure> {
   var parts = List<Figure>()
   for at, figure in figures {
     invariant count_alike(parts, figures[..at]) and @keeps_flat_totals(parts, figures[..at])
-    invariant every done in figures[..at] {
-      any part in parts { @gives(part, done) and part.span.start == done.span.start }
-    }
-
-    invariant every part in parts {
-      any done in figures { @gives(part, done) }
-    }
 
     more = @priced_parts(figure)
     proof flat_totals_grow(self, parts, more, figures[..at], figure)
-    prove figures[..at + 1] == figures[..at] + [figure]
     parts.append(more)
   }
 
   spec unsorted = parts
   parts.sort_by_int(part => part.span.start.micros())
-  proof permutation_map(parts, unsorted, part => part.amount)
   proof sums_ignore_order(parts.map(part => part.amount), unsorted.map(part => part.amount))
   parts
 }
@@ -132,8 +123,6 @@ fn Tariff.priced_parts(self, figure: Figure) -> List<Figure> {
     and figure.span.end <= stretches[stretches.size - 1].span.end
   prove every next in 1..stretches.size {
     stretches[next - 1].span.end == stretches[next].span.start
-  } by {
-    prove is_in_a_stretch(stretches, stretches[next - 1].span.end)
   }
 
   var parts = List<Figure>()
@@ -154,8 +143,6 @@ fn Tariff.priced_parts(self, figure: Figure) -> List<Figure> {
           0
         }
     }
-
-    invariant every done in parts { @gives(done, figure) }
 
     part = stretch.priced_part(figure)
     prove every moment: Moment {
@@ -215,8 +202,6 @@ fn Tariff.of_figures(take figures: List<Figure>) -> Tariff<Unit, Per> fails Refu
   var span = prices.first()?.span else fail :nothing_to_combine
   for at, price in prices {
     invariant every done in prices[..at] { span.contains(done.span) }
-    invariant (any first in prices { first.span.start == span.start })
-      and any last in prices { last.span.end == span.end }
 
     span = span.extended_to(price.span)
   }
@@ -326,8 +311,6 @@ proof fn flat_parts_add_up<Unit, Per>(
     )
     products_add_up(before, share, price, amount_of(earlier), last.amount.value())
     prove parts.map(part => part.amount)[..earlier.size] == earlier.map(part => part.amount)
-    prove amount_of(parts) == added(amount_of(earlier), last.amount.value())
-    prove length_of(parts) == length_of(earlier) + last.span.length().micros()
     shares_add_up(figure.amount.value(), length_of(earlier), last.span.length().micros(), whole)
     equals_multiply_alike(
       times(figure.amount.value(), length_of(parts), whole),
@@ -364,7 +347,6 @@ proof fn flat_totals_grow<Unit, Per>(
     == parts.map(part => part.amount) + more.map(part => part.amount)
   prove (figures + [figure]).map(part => part.amount)
     == figures.map(part => part.amount) + [figure.amount]
-  prove amount_of(figures + [figure]) == added(amount_of(figures), figure.amount.value())
   prove every price: Fraction {
     if price.bottom > 0
         and tariff.stays_at(price, figure.span)
@@ -393,6 +375,4 @@ proof fn flat_totals_grow<Unit, Per>(
 internal proof fn a_span_closes_at_its_own_price<Unit, Per>(tariff: Tariff<Unit, Per>, span: Span) {
   require tariff.has_prices_for(span)
   claim span.has(tariff.moment_for_level(span.end))
-
-  prove tariff.has_price_at(span.start) and is_counted(tariff.prices, tariff.sources[0], span.start)
 }
