@@ -45,6 +45,62 @@ demo/main.stet is a longer program, which `stet build demo/main.stet -o tmp/demo
 - **A span includes its start and not its end,** so a month's closing level is at `month.end`. Make one with `Span.day`, `days`, `month` or `year`, which are in UTC, or from any two moments with `Span.between`.
 - **An `Amount` is an exact fraction.** Make one with `Amount(12)`, `Amount.read("12.50")` or `Amount.from_decimal(price)`. It's only rounded when you ask, by `to_fixed`, `to_decimal` or `to_float`. It's a bare number, with no time, source or mark, so take it out last.
 
+## Prices
+A `Price` is so much of one unit for each of another. Prices combine into a `Tariff`, which turns a flow, a rate or a level into an ordinary one in the new unit.
+
+```stet
+import local/stockflow { Amount, Flow, Level, Price, Reconciliation, Span, Tariff }
+
+data Euros {}
+data KWh {}
+data Liters {}
+
+fn cents(count: Int) -> Amount { Amount(count).scaled(1, 100) }
+
+fn main() {
+  (january, february) = (Span.month(2026, 1), Span.month(2026, 2))
+  both = january.extended_to(february)
+
+  // A bill. If the meter is only read once, its use has to be divided between the two prices.
+  power = Tariff.of([
+    Price<Euros, KWh>(cents(20), january, "energy"),
+    Price<Euros, KWh>(cents(26), february, "energy"),
+    Price<Euros, KWh>(cents(10), both, "network"),
+  ])
+
+  used = Flow<KWh>(Amount(310), january, "meter").plus(Flow(Amount(280), february, "meter"))
+  Console.print("{used.priced(power)}")
+  Console.print("{Flow<KWh>(Amount(590), both, "meter").priced(power)}")
+
+  // A revaluation. The 100 liters that were in the tank gain a euro each.
+  oil = Tariff.of([
+    Price<Euros, Liters>(Amount(2), january, "oil"),
+    Price<Euros, Liters>(Amount(3), february, "oil"),
+  ])
+
+  opening = Level<Liters>(Amount(100), february.start, "tank")
+  closing = Level<Liters>(Amount(120), february.end, "tank")
+  deliveries = Flow<Liters>(Amount(20), february, "deliveries")
+  gain = opening.revaluation(deliveries, oil)
+  changes = [deliveries.priced(oil), gain]
+  Console.print("{gain}")
+  Console.print("{Reconciliation.of(opening.priced(oil), changes, closing.priced(oil))}")
+}
+```
+```text
+193.8 during 2026-01-01..2026-03-01 from meter
+193.8 during 2026-01-01..2026-03-01 from meter (estimated)
+100 during 2026-02-01..2026-03-01 from tank
+2026-02-01..2026-03-01: expected 360, found 360, balanced
+```
+
+- **A priced value keeps its time and sources,** and its gaps, stocks, awaited sources and all that it holds. The tariff's sources aren't added, so one tariff can price many meters.
+- **Each part of a flow or rate gets the price of its own time,** and later pieces keep it. A figure in which the total price changes is divided at an even pace, which makes an estimate unless its pace is known. An equal price that follows is no change. Estimates stay estimates, and an estimated price makes one of just its own time.
+- **A level takes the price that held just before its moment,** so January closes and February opens at one value. At the tariff's first moment it takes the first price.
+- **A revaluation is one figure of unknown pace, from the level's stocks.** So it can't be added to the change between the priced levels, which already has it, or to any other flow from those stocks for that time.
+- **There are no tiers, and no first-in-first-out costs.** A price depends only on time, and all of a level is valued at one price, whatever was paid for it.
+- **One figure at two prices is like a figure and its revision.** The two can't be added, but they're taken to be the same where they meet by way of levels, and their difference can then be counted twice unnoticed. So keep to one tariff for a source, and carry a priced level by its revaluation as well as by the priced flow.
+
 ## Calls
 Every value has `sources`, `is_estimated()`, and either `at` or `span`. A call that's refused fails with a `Refusal`, which says why.
 
@@ -71,31 +127,41 @@ Every value has `sources`, `is_estimated()`, and either `at` or `span`. A call t
 | `Rate.average(rates)` | Their average over time | different sources, overlaps or gaps |
 | `rate.during(span)` | The rate in part of its span | time outside its span |
 | `level.compare(other)`, `rate.compare(other)` | -1, 0 or 1 | |
+| `Price(amount, span, source)` | A price, which may be zero or negative | |
+| `Tariff.of(prices)`, `tariff.plus(price)` | A tariff, in which different sources add up | a source and time counted twice |
+| `tariff.gaps()`, `has_gaps()` | Which sources lack a price, and when | |
+| `flow.priced(tariff)`, `rate.priced(tariff)` | The same in the tariff's unit | a source that lacks a price at any time in the span, as `:gaps` |
+| `level.priced(tariff)` | The same in the tariff's unit | a source with no price for its moment, as `:no_price_at` |
+| `opening.revaluation(flow, tariff)` | What price changes alone gained or lost | whatever carrying the level, or pricing it or the flow, is refused for |
 | `Reconciliation.of(opening, flows, closing)` | Whether the flows explain the change | the wrong order, or a flow counted twice, among the flows or with the opening level |
 | `Reconciliation.of_each(levels, flows)` | The same, from each level to the next | those, or fewer than two levels |
 
-To record a guess of your own, pass `is_estimated: true` to `Flow`, `Level` or `Rate`. A sum only knows of the time from its first figure to its last, so use `total.during(year)` to learn that December is missing.
+To record a guess of your own, pass `is_estimated: true` to `Flow`, `Level`, `Rate` or `Price`. A sum only knows of the time from its first figure to its last, so use `total.during(year)` to learn that December is missing.
 
 A reconciliation's `verdict()` is `:balanced`, `:unexplained(difference)`, or `:unconfirmed` if the amounts agree but there are estimates, gaps or levels of different stocks. Its `is_estimated()`, `flow.gaps()` and `unmatched_stocks()` say which. Those can be the cause of an `:unexplained` difference too.
 
-A level's history grows each time that a source which carries it stops or starts, as at a gap that `with_zeros_for` filled. A change takes time and memory in proportion to the history that its levels don't share, and each piece of it takes as much time again to add. That's seconds for a few thousand pieces over as many stops and starts. Adding levels that share such a source goes through its history too. Recording the zeros as ordinary flows avoids it.
+A level's history grows each time that a source which carries it stops or starts, as at a gap that `with_zeros_for` filled. A change takes time and memory in proportion to the history that its levels don't share, and each piece of it takes as much time again to add, whether you or a change of price divided it. That's seconds for a few thousand pieces over as many stops and starts. Adding levels that share such a source goes through its history too. Recording the zeros as ordinary flows avoids it.
 
 ## What's proved
 - **Opening plus flow.** `after` gives exactly the opening level plus the flow, and `change_to` exactly the difference of its levels. Every reconciliation, from `of` or `of_each`, is of the levels that it was given. It reports a difference just when its opening level plus its flow's known amount isn't its closing level, and that difference is exact. It never says "balanced" with a gap in its flow, with different stocks, or with an estimate in its flow or either level. Its flow is just the part of the given figures that's between the levels, with the right mark, and with just their sources and those that its opening level awaits.
-- **Nothing is counted twice.** No flow has two figures for the same source and time. No level, sum of flows or reconciliation's expected level holds any source and time more than once, even by way of a level, and `after`, `with_ended`, `change_to`, `negated` and sums pass on exactly what their values hold, less what cancels. That goes by sources and times, and takes two figures for the same source and time to be the same. That a flow still holds nothing twice once it's been divided, filled with zeros or made into a rate is only tested.
+- **Nothing is counted twice.** No flow has two figures for the same source and time. No level, sum of flows or reconciliation's expected level holds any source and time more than once, even by way of a level, and `after`, `with_ended`, `change_to`, `negated` and sums pass on exactly what their values hold, less what cancels. That goes by sources and times, and takes two figures for the same source and time to be the same. That a flow still holds nothing twice once it's been divided, priced, filled with zeros or made into a rate is only tested.
 - **Refusals.** `after`, `change_to`, `Level.sum`, `AverageLevel.of` and `Rate.from_flow` are refused just when the times don't fit, the stocks differ (or for a sum, are shared), an awaited source is lacking, or there's a gap or a double count. So are a sum of flows and a reconciliation, unless they involve a change to or from a level that was carried forward. That those aren't refused needlessly is only tested, as it is for a rate's other calls. Rates with different spans are never added.
 - **Sources.** A sum of flows has exactly their figures and sources, from the first start to the last end. `Level.sum` and `after` give exactly the right sources and stocks, each listed once, and `change_to` and `AverageLevel.of` exactly their levels' sources.
 - **Estimates.** `during` and `split` give an estimate just when they cut a figure whose pace isn't known, or keep one that was already estimated. The pace is never taken as known for a figure from `Flow` or `change_to`, even once it's been negated or made into a rate. Sums, `negated`, `after`, `change_to`, and a rate's `from_flow`, `to_flow`, `during` and `average` all keep the mark.
 - **Gaps.** A flow's gaps are exactly the times in its span for which one of its sources has no figure, where a change between levels is a figure for all of their sources. `amount`, `after` and `Rate.from_flow` refuse a flow that has any, and no rate has one. `with_zeros_for` adds only zeros, and closes all of the given sources' gaps and no others.
 - **Awaited sources.** `after` only succeeds, and a reconciliation is only balanced, if its flow has a figure for each awaited source at every moment. A reading awaits nothing, and `after` adds just its flow's sources. `with_ended` drops just those that it's given, and changes nothing else. A total awaits just what its levels do, less any source that two of them shared and of which it holds nothing. The list is always sorted. Which gaps a refusal lists is only tested.
+- **Tariffs.** A tariff has exactly the prices that it was given and their sources, from the first start to the last end, and its gaps are exactly the times there for which a source has no price. It's refused just when there are no prices, or two for one source and time.
+- **Pricing.** A flow, a rate or a level is refused just when a source lacks a price that it needs, so a missing price is never taken for zero. A priced flow or rate keeps its span, sources and gaps. Each of its figures is a part of one of the original's, at an even pace, times the exact sum of the prices at each of its moments. That part is an estimate just when the figure or one of those prices was, or it was cut from a figure of unknown pace. A priced level is exactly its amount times the sum of the prices for its moment, is an estimate just when it or one of them is, and keeps all else.
+- **Revaluation.** The priced opening level, plus the priced flow, plus the revaluation, is exactly the amount of the priced closing level. The revaluation is zero if the opening level's price holds throughout, and is an estimate just when one of those three is. It's one figure of unknown pace from the level's stocks, and is refused just when carrying or pricing is.
 - **Amounts.** Adding, subtracting, scaling and comparing amounts is exact. `during` and `split` give exactly each figure's part at an even pace, and nothing else.
 
 ## What's only tested
 - That the pieces of a flow add up to the whole, and that `during` and `split` give equal values. They're compared with a day-by-day model, in tests/model.tests.
-- The amounts of rates and averages, the shorthands `plus` and `minus`, and the cases above. tests/chains.tests draws chains of calls through flows, levels, rates and reconciliations, and compares each answer, and whether it's refused, with a plain version. It also checks that no chain makes one hire into more.
+- That flows give the same amount whether they're priced before or after adding or dividing them, and which gaps or sources a refusal to price names, in tests/price_rules.tests. That an equal price which follows divides no figure is only tested too.
+- The amounts of rates and averages, the shorthands `plus` and `minus`, and the cases above. tests/chains.tests draws chains of calls through flows, levels, rates, tariffs and reconciliations, and compares each answer, and whether it's refused, with a plain version. It also checks that no chain without prices makes one hire into more.
 - Comparing levels and rates, the reason that a refusal gives, calendar spans, reading, rounding and printing, and that `==` compares amounts by value.
 - That the compiler rejects a mix of kinds or units, in test/misuse.sh.
-- Size: test/large.stet sums and reconciles 219,000 flows, carries a level through 87,600 hours, and adds 87,600 levels whose transfers cancel. test/split.stet splits 200,000 figures by spans in several orders.
+- Size: test/large.stet sums and reconciles 219,000 flows, carries a level through 87,600 hours, and adds 87,600 levels whose transfers cancel. test/split.stet splits 200,000 figures by spans in several orders. test/prices.stet prices 87,600 hours by hourly prices, at once and hour by hour, and values and revalues a level at each.
 
 ## What's checked at run time
 That a fraction's common divisor leaves no remainder, and that a figure names no source twice, is checked on every call. The proofs cover calls that return, and don't rule out a panic. It's a panic to give a rate a `per` or `Amount.scaled` a `whole` that isn't positive, to ask for a month or a year that doesn't exist, or to write a `Span { start, end }` that doesn't run forward.
