@@ -1,11 +1,12 @@
 # Notes
 
-## Open question
-Should a revaluation be added to a flow from the level's own stock? If the flow is the change between two readings of "tank", then that change priced and its revaluation are both figures for "tank" at one time. Their amounts add up as rule 9 says, but `plus` and a reconciliation refuse the pair, by rule 2. To allow it, a revaluation would need a source of its own.
+## Open questions
+1. Is it right that adding up comes before nearness, in a split in steps? Rounding each piece to its nearest step would make 100 hires in three equal spans 33, 33 and 33, which breaks rule 5. So I get 34, 33 and 33. And if the whole isn't a whole number of steps, as with 10.5 in steps of 1, no pieces can keep both rule 5 and rule 12, so a split of all of it is refused.
+2. Should spans that cover only part of a flow add up to that part? For now each goes to its nearest step, since rule 5 speaks of the whole. So 10 hires in February, in a flow for the year, give 2 for each of its four weeks. Splitting `flow.during(february)` gives 3, 3, 2 and 2.
 
 ## Rules that must always hold
 1. An opening level plus the flows of the following span equals the closing level exactly, or I'm told the difference.
-2. No sum counts the same source and time twice, even by way of a value that was derived from it. A source has one figure for any time, so two are taken to be the same: a figure that's mixed with its revision, with a copy of the other sign, or with itself at another price, can be counted twice unnoticed.
+2. No sum counts the same source and time twice, even by way of a value that was derived from it. A source has one figure for any time, so two are taken to be the same: a figure that's mixed with its revision, with a copy of the other sign, or with itself rounded or at another price, can be counted twice unnoticed.
 3. A flow that was divided by assuming an even pace is marked as estimated, and so is all that's made from it.
 4. A missing figure is never passed off as a zero. I'm told which source is missing, and when.
 5. Nothing is lost to rounding or overflow. The pieces of a flow add up to the whole.
@@ -13,8 +14,10 @@ Should a revaluation be added to a flow from the level's own stock? If the flow 
 7. Once a source has carried a level, its missing figure is never taken for a zero, unless I've said that it has ended. A change between levels is a figure for all of their sources, even one that was missing on the way to its closing level.
 8. No total of levels holds the same source and time twice, whatever has ended or cancelled.
 9. The priced opening level, plus the priced flow, plus the revaluation, is exactly the priced closing level. If the opening level's price holds throughout, the revaluation is zero.
-10. With one tariff, I get the same amount whether I price flows before or after adding or dividing them.
+10. With one tariff, I get the same amount whether I price flows before or after adding or dividing them. A piece that I've had rounded is priced by its rounded amount.
 11. A missing price is never taken for zero.
+12. Every piece of a split in steps is a whole number of steps, and is less than one step from its exact amount.
+13. A piece that rounding moved is never passed off as exact.
 
 ## Other rules
 - A source is the name of one stream of figures, so an office's hires and its departures are two sources. "Germany" and "Berlin" are added like any other two.
@@ -34,11 +37,17 @@ Should a revaluation be added to a flow from the level's own stock? If the flow 
 - A piece of a total may be added to another figure for the rest of its time, as an estimate. If all of a quarter's 30 hires were in March, its first two months plus March's own figure are 50.
 - Pieces of a divided flow are still estimates after they've been put back together.
 - Zeros from `with_zeros_for` are facts and not estimates, so a sum of flows refuses a later figure for that source and time. They hold nothing, so they may fill a gap that a change reaches back into, and never clash in a total of levels.
-- Amounts may be negative, and a piece of a flow may be a fraction of a person or a cent. Pieces that the caller rounds one by one may not add up.
+- Amounts may be negative, and a piece of a flow may be a fraction of a person or a cent. Pieces that the caller rounds one by one, or gets from separate splits in steps, may not add up.
+- A split in steps gives each piece its nearest step, and a tie the even one. If pieces that make up the whole flow then wouldn't add up to it, as few as possible go to the step on their other side: those that are nearest to it, and among equals the earliest in time.
+- Spans make up the whole flow if they follow one another from its start to its end. They may skip time in which it has only gaps or zeros.
+- If overlapping spans make up the whole in several ways, each way adds up, and longer spans are rounded first, so quarters come before their months. If spans cross so that this leaves no answer, the running totals are rounded instead, and more pieces may miss their nearest step.
+- A split in steps is refused first for its step, then for the gaps of all of its pieces, in the order of their spans, and then for its whole.
+- What rounding added belongs to no source, and holds nothing. It makes an estimate of every part of its piece, even one that was a known zero.
 - `Amount.read` takes a whole number, a decimal or a fraction such as 100/3, with no spaces, separators or exponent.
 - A tariff's source is needed at all times, so a charge that starts late or ends early needs a price of zero for the rest.
 - A flow needs a price for its whole span, even where it has a gap. So two flows may each be priced where their sum is refused, for the time between them.
 - Only the total price counts as a change, so one charge may rise by as much as another falls without making an estimate.
 - A zero is priced like any other amount, so it's an estimate at an estimated price, or if its pace is unknown and the price changes. An estimate at a price of zero is still one.
 - A revaluation gives the first refusal that it meets: from carrying the level, and then from pricing the opening level and the flow.
+- A revaluation can't be added to a flow from the level's own stock. The change between the priced readings gives their sum.
 - A level that a revaluation has carried awaits its own stocks, so its next flow needs a revaluation too.
