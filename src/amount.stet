@@ -111,6 +111,22 @@ internal fn Amount.times(self, other: Amount) -> Amount {
   reduced(@numerator.mul(other.numerator), @denominator.mul(other.denominator))
 }
 
+internal fn Amount.from_integer(take whole: Integer) -> Amount {
+  Amount { numerator: whole, denominator: Integer.from_int(1) }
+}
+
+internal fn Amount.is_positive(self) -> Bool { @numerator.sign() > 0 }
+
+internal fn Amount.divided_by(self, divisor: Amount) -> Amount {
+  proved require divisor.value().top > 0
+
+  reduced(@numerator.mul(divisor.denominator), @denominator.mul(divisor.numerator))
+}
+
+internal fn Amount.rounded(self, rounding: Round) -> Integer {
+  @numerator.div_rounded(@denominator, rounding) else panic("a denominator isn't zero")
+}
+
 fn reduced(top: Integer, bottom: Integer) -> Amount {
   proved require bottom.value() > 0
   claim are_equal(result.value(), Fraction { top: top.value(), bottom: bottom.value() })
