@@ -1,0 +1,35 @@
+import ./helpers { flow_of, days }
+import ./link { links_of }
+
+// Rounds the pieces of a total that builds up evenly over some days.
+fn counts_of(total: Int, length: Int, bounds: [(Int, Int)]) -> List<Int> {
+  flow = flow_of(total, 0, length, "a")
+  spans = bounds.map(((start, end)) => days(start, end))
+  amounts = flow.split(spans).map(piece => piece.amount())
+  rounded_together(amounts, links_of(spans, flow.figures), Integer.from_int(total))
+    .map(count => count.to_int() else panic("it's small"))
+}
+
+test "the earliest of equal pieces makes up the whole, in any order of spans" {
+  expect counts_of(100, 3, [(0, 1), (1, 2), (2, 3)]) == [34, 33, 33]
+  expect counts_of(100, 3, [(2, 3), (0, 1), (1, 2)]) == [33, 34, 33]
+}
+
+test "a total, a repeated span and a span in no chain change nothing" {
+  expect counts_of(100, 6, [(0, 6), (0, 2), (2, 4), (4, 6), (0, 2), (1, 3)])
+    == [100, 34, 33, 33, 34, 33]
+}
+
+test "longer spans are rounded first, and their parts add up to them" {
+  expect counts_of(2, 4, [(0, 1), (1, 2), (2, 3), (3, 4), (0, 2), (2, 4)]) == [1, 0, 1, 0, 1, 1]
+}
+
+test "spans that cross still add up both ways" {
+  bounds = [(0, 2), (2, 4), (4, 6), (6, 8), (0, 1), (1, 4)]
+  sign = each(1, -1)
+  expect counts_of(2 * sign, 8, bounds) == [1, 1, 0, 0, 1, 1].map(count => count * sign)
+
+  // These two leave 0 for the first day, so that the 0.75 from day 1 to day 4 would have to be 2.
+  expect counts_of(2 * sign, 8, bounds.list() + [(1, 5), (5, 8)])
+    == [0, 1, 0, 1, 0, 1, 1, 1].map(count => count * sign)
+}
