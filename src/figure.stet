@@ -23,6 +23,7 @@ internal fn Basis.at_even_pace(self) -> Basis {
 internal type Origin =
   | reported    // It's a flow, a rate, or the change between two readings.
   | filled_gap  // It's a zero, so there's nothing in it to count twice.
+  | rounding    // It's what rounding added to a piece, and has no sources.
   | change(Frozen<LevelChange>)
 
 // The difference between two levels that aren't both readings. It reaches outside its span if only
@@ -73,7 +74,7 @@ internal spec fn Figure.share(self, source: Text, moment: Moment) -> Fraction {
   sign = if @is_negated { -1 } else { 1 }
   match @origin {
     :reported => whole_number(if @span.has(moment) { sign } else { 0 })
-    :filled_gap => whole_number(0)
+    :filled_gap | :rounding => whole_number(0)
     :change(whole) => times(
       whole.tally.share(source, moment),
       sign * @span.length().micros(),
@@ -97,7 +98,7 @@ internal fn Figure.shares_of(self, source: Text) -> Shares {
   sign = if @is_negated { -1 } else { 1 }
   match @origin {
     :reported => Shares.during(@span, Amount(sign))
-    :filled_gap => Shares.nothing()
+    :filled_gap | :rounding => Shares.nothing()
     :change(whole) => {
       part = sign * @span.length().micros()
       whole.tally.shares_of(source).scaled(part, whole.span.length().micros())

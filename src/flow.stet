@@ -1,4 +1,5 @@
 // Amounts that accumulate over a span, such as hires, sales or rainfall.
+import big { Integer }
 import ./amount { Amount, exact_sum }
 import ./figure {
   Basis, Figure, are_parts_of, are_plainly_apart, arranged, count_alike, counts_no_more,
@@ -6,7 +7,9 @@ import ./figure {
 }
 import ./fraction { Fraction, added, are_equal, is_within_one, is_worth, opposite, sums_regroup }
 import ./gap { Gap, gaps_in, is_counted, is_reported }
+import ./link { links_of }
 import ./refusal { Refusal }
+import ./rounding { rounded_together }
 import ./runs { refuse_held_twice }
 import ./sources { are_in_order, distinct_sources, have_same_names }
 import ./span { Span, positions_by_start }
@@ -278,6 +281,53 @@ spec fn are_chosen_from(chosen: [Figure], figures: [Figure]) -> Bool {
   is_in_time_order(chosen)
     and counts_no_more(chosen, figures)
     and every figure in chosen { is_among(figure, figures) }
+}
+
+// Like `split`, but each piece is a whole number of steps, such as people or cents, and is an
+// estimate if that moved it. It gets its nearest step, or the even one for a tie, except that
+// pieces which make up the whole flow always add up to it. It's refused if the step isn't positive,
+// a piece has gaps, or whole steps can't add up to that whole.
+pub fn Flow.split_in_steps(self, spans: [Span], step: Amount) -> List<Flow<Unit>> fails Refusal {
+  if not step.is_positive() { fail :step_not_positive(step) }
+  var pieces = @split(spans)
+  gaps = pieces.flat_map(piece => piece.gaps())
+  if not gaps.is_empty() { fail :gaps(gaps) }
+
+  amounts = pieces.map(piece => piece.known_amount())
+  counts = @counts_for(spans, amounts.map(amount => amount.divided_by(step)), step)
+  for at, count in counts {
+    pieces[at].add_rounding(Amount.from_integer(count).times(step).minus(amounts[at]))
+  }
+
+  pieces
+}
+
+// How many steps each span gets, given its exact number.
+fn Flow.counts_for(self, spans: [Span], exact: [Amount], step: Amount) -> List<Integer>
+    fails Refusal {
+  proved require step.value().top > 0
+
+  links = links_of(spans, @figures)
+  if links.is_empty() { return exact.map(steps => steps.rounded(:half_even)) }
+  total = @known_amount()
+  whole = total.divided_by(step).rounded(:half_even)
+  if Amount.from_integer(whole).times(step).compare(total) != 0 {
+    fail :not_whole_steps(total, step)
+  }
+
+  rounded_together(exact, links, whole)
+}
+
+// It's a figure of its own for the whole span, so the others keep their times and what they hold.
+fn Flow.add_rounding(edit self, take amount: Amount) {
+  if amount.is_zero() { return }
+  @figures.insert(0, Figure {
+    amount,
+    span: @span,
+    sources: [],
+    basis: :estimated,
+    origin: :rounding,
+  })
 }
 
 // The same flow in the tariff's unit, with each part at the price of its own time. A figure in

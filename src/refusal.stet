@@ -1,4 +1,5 @@
 // The reasons for refusing a calculation.
+import ./amount { Amount }
 import ./gap { Gap }
 import ./span { Span, moment_text }
 
@@ -12,6 +13,8 @@ pub type Refusal =
   | different_spans(Span, Span)
   | different_sources(List<Text>)  // These are in one value and not in another.
   | out_of_order(Moment, Moment)   // The opening moment, and a closing one that isn't after it.
+  | step_not_positive(Amount)
+  | not_whole_steps(Amount, Amount)  // A flow's total, and a step whose pieces can't add up to it.
 
 Refusal is Shown {
   fn text(self) -> LogLine {
@@ -31,6 +34,8 @@ Refusal is Shown {
       :out_of_order(opening, closing) => {
         "the level at {moment_text(closing)} isn't later than the one at {moment_text(opening)}"
       }
+      :step_not_positive(step) => "a step has to be positive, and {step} isn't"
+      :not_whole_steps(total, step) => "whole steps of {step} can't add up to {total}"
     }
   }
 }

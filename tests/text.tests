@@ -1,5 +1,5 @@
 // A value that's printed has to show its time, its sources and any doubt about it.
-import stockflow { AverageLevel, Rate, Reconciliation, Refusal }
+import stockflow { Amount, AverageLevel, Rate, Reconciliation, Refusal }
 import /src/helpers { day, days, flow_of, level_of, month, per_kwh, power }
 
 test "a flow's text shows estimates and gaps" {
@@ -43,3 +43,7 @@ expect "{Refusal.out_of_order(day(1), day(0))}"
 
 expect "{Refusal.no_price_at(["duty", "oil"], day(1))}"
   == `a level at 1970-01-02 has no price from "duty, oil"`
+
+expect "{Refusal.step_not_positive(Amount(-1))}" == "a step has to be positive, and -1 isn't"
+
+expect "{Refusal.not_whole_steps(Amount(50), Amount(12))}" == "whole steps of 12 can't add up to 50"

@@ -1,0 +1,128 @@
+// A split in steps gives ordinary flows in whole people or cents, which still add up to the whole.
+import stockflow { Amount, Flow, Gap, Level, Price, Rate, Span, Tariff }
+import /src/helpers { Euros, People, days, exactly, flow_of, month, monthly, months, reading }
+
+fn plan() -> Flow<People> { Flow(Amount(50), months(1, 3), "hires") }
+
+// One figure for each month, starting in January.
+fn figures(source: Str, amounts: [Str]) -> Flow<People> {
+  Flow.sum(
+    List.filled_by(amounts.size, at => Flow<People>(exactly(amounts[at]), month(at + 1), source))
+  )
+}
+
+fn by_month(flow: Flow<People>, numbers: [Int], step: Str = "1") -> List<Flow<People>> {
+  flow.split_in_steps(numbers.map(number => month(number)), exactly(step))
+}
+
+// Writes an estimate with a ~.
+fn shown(pieces: [Flow<People>]) -> Text {
+  pieces.map(piece => "{if piece.is_estimated() { "~" } else { "" }}{piece.amount()}").join(" ")
+}
+
+fn per_hire(price: Int, span: Span) -> Price<Euros, People> { Price(Amount(price), span, "fee") }
+
+test "a plan is split into whole people, in the order of the spans" {
+  pieces = by_month(plan(), [1, 2, 3])
+  expect shown(pieces) == "~17 ~16 ~17"
+  expect every at, piece in pieces { piece.span == month(at + 1) and piece.sources == ["hires"] }
+  expect shown(by_month(plan(), [3, 1, 2])) == "~17 ~17 ~16"
+  expect shown(by_month(plan().negated(), [1, 2, 3])) == "~-17 ~-16 ~-17"
+  expect by_month(plan(), []).is_empty()
+}
+
+test "a step may be a cent or a dozen" {
+  premium = Flow<People>(Amount(500), months(1, 3), "premium")
+  expect shown(by_month(premium, [1, 2, 3], "0.01")) == "~172.22 ~155.56 ~172.22"
+  eggs = Flow<People>(Amount(600), months(1, 3), "eggs")
+  expect shown(by_month(eggs, [1, 2, 3], "12")) == "~204 ~192 ~204"
+}
+
+test "only a piece that rounding moved becomes an estimate" {
+  meter = figures("meter", ["93.004", "100.796", "50"])
+  pieces = by_month(meter, [1, 2, 3], "0.01")
+  expect shown(pieces) == "~93 ~100.8 50"
+  expect pieces[2] == meter.during(month(3))
+}
+
+test "it's a piece's total that's rounded, and a tie goes to the even step" {
+  pieces =
+    by_month(figures("Berlin", ["1.3", "0.2"]).plus(figures("Paris", ["1.3", "0.2"])), [1, 2])
+  expect shown(pieces) == "~3 ~0" and pieces.all(piece => piece.sources == ["Berlin", "Paris"])
+  expect shown(by_month(figures("Berlin", ["1.5", "2.5"]), [1, 2])) == "~2 ~2"
+}
+
+test "a piece carries a level, and holds what the exact piece does" {
+  january = by_month(plan(), [1, 2, 3])[0]
+  staff = reading(100, 1, "staff").after(january)
+  expect staff.amount() == Amount(117) and staff.is_estimated() and staff.awaited == ["hires"]
+  expect january.plus(plan()) fails :counted_twice("hires", span) and span == month(1)
+  expect staff.plus(reading(5, 1, "interns").after(january)) fails :counted_twice_at("hires", _)
+}
+
+test "a piece is priced and divided by its rounded amount" {
+  february = by_month(plan(), [1, 2, 3])[1]
+  cost = february.priced(Tariff.of([per_hire(100, month(2))]))
+  expect cost.amount() == Amount(1600) and cost.is_estimated()
+  fortnight = Span { start: month(2).start, end: month(2).start + 24h * 14 }
+  expect shown([february.during(fortnight)]) == "~8"
+}
+
+test "what rounding added is spread evenly, and the figures keep their own times" {
+  flow =
+    Flow.sum([flow_of(10, 0, 1, "hires"), flow_of(0, 1, 2, "hires"), flow_of(2, 2, 3, "hires")])
+  piece = flow.split_in_steps([days(0, 2)], Amount(12))[0]
+  expect shown(piece.split([days(0, 1), days(1, 2)])) == "~11 ~1"
+  tariff = Tariff.of([per_hire(100, days(0, 1)), per_hire(7, days(1, 2))])
+  expect piece.priced(tariff).amount() == Amount(1107)
+}
+
+test "no part of a steady flow passes for exact once it's been rounded" {
+  flow = Rate<People>(Amount(1), 24h, days(0, 6), "hires").to_flow()
+  piece = flow.split_in_steps([days(0, 5)], Amount(3))[0]
+  expect shown([piece.during(days(1, 2)), Rate.from_flow(piece).to_flow()]) == "~1.2 ~6"
+}
+
+test "pieces with gaps are refused, with all of their gaps" {
+  (april, june) = (Gap { source: "hires", span: month(4) }, Gap { source: "hires", span: month(6) })
+  expect by_month(plan(), [1, 2, 3, 4]) fails :gaps(gaps) and gaps == [april]
+  expect by_month(plan(), [6, 1, 4]) fails :gaps(gaps) and gaps == [june, april]
+}
+
+test "a gap outside the pieces does no harm" {
+  expect shown(by_month(plan().plus(monthly(1, 1, "interns")), [1])) == "~18"
+}
+
+test "a step that isn't positive is refused" {
+  step = each("0", "-1")
+  expect by_month(plan(), each([1, 2, 3].list(), []), step) fails :step_not_positive(given)
+    and given == exactly(step)
+}
+
+test "pieces that make up the whole add up to it, even if one misses its nearest step" {
+  thirds = [days(0, 1), days(1, 2), days(2, 3)]
+  expect shown(flow_of(100, 0, 3, "hires").split_in_steps(thirds, Amount(1))) == "~34 ~33 ~33"
+  expect shown(flow_of(-200, 0, 3, "hires").split_in_steps(thirds, Amount(1))) == "~-66 ~-67 ~-67"
+  expect shown(by_month(figures("hires", ["7", "0.3", "0.4", "0.3"]), [1, 2, 3, 4])) == "7 ~0 ~1 ~0"
+}
+
+test "a whole that isn't in whole steps is refused, since some of it would be lost" {
+  flow = each(plan(), plan().during(months(1, 12)).with_zeros_for(["hires"]))
+  expect by_month(flow, [1, 2, 3], "12") fails :not_whole_steps(total, step)
+    and (total, step) == (Amount(50), Amount(12))
+}
+
+test "pieces of just part of a flow go to their nearest steps" {
+  expect shown(by_month(plan(), [1, 2], "12")) == "~12 ~12"
+  flow = figures("hires", ["1", "10"])
+  start = month(2).start
+  weeks = List.filled_by(4, n => Span { start: start + 168h * n, end: start + 168h * (n + 1) })
+  expect shown(flow.split_in_steps(weeks, Amount(1))) == "~2 ~2 ~2 ~2"
+  expect shown(flow.during(month(2)).split_in_steps(weeks, Amount(1))) == "~3 ~3 ~2 ~2"
+}
+
+test "a piece may be more steps than an Int holds" {
+  flow = Flow<People>(exactly("100000000000000000000"), days(0, 3), "cells")
+  expect shown(flow.split_in_steps([days(0, 1), days(1, 3)], exactly("0.1")))
+    == "~33333333333333333333.3 ~66666666666666666666.7"
+}
