@@ -6,7 +6,7 @@ import ./fraction {
 }
 
 // It's kept in lowest terms, so that == compares values.
-pub type Amount { numerator: Integer, denominator: Integer }
+pub type Amount { internal readonly numerator: Integer, internal readonly denominator: Integer }
   claim @denominator.value() > 0
 
 Amount is Equal
@@ -70,6 +70,8 @@ pub fn Amount.negated(self) -> Amount {
 pub fn Amount.plus(self, other: Amount) -> Amount {
   claim add_up_to(self, other, result)
 
+  if @is_zero() { return other }
+
   // Only a factor that the denominators share can cancel (Knuth, 4.5.1). Looking for it there, and
   // not in the whole product, keeps a long sum of unlike fractions fast.
   (mine, theirs, shared) = cancel(@denominator, other.denominator)
@@ -111,23 +113,9 @@ internal fn Amount.times(self, other: Amount) -> Amount {
   reduced(@numerator.mul(other.numerator), @denominator.mul(other.denominator))
 }
 
-internal fn Amount.from_integer(take whole: Integer) -> Amount {
-  Amount { numerator: whole, denominator: Integer.from_int(1) }
-}
-
 internal fn Amount.is_positive(self) -> Bool { @numerator.sign() > 0 }
 
-internal fn Amount.divided_by(self, divisor: Amount) -> Amount {
-  proved require divisor.value().top > 0
-
-  reduced(@numerator.mul(divisor.denominator), @denominator.mul(divisor.numerator))
-}
-
-internal fn Amount.rounded(self, rounding: Round) -> Integer {
-  @numerator.div_rounded(@denominator, rounding) else panic("a denominator isn't zero")
-}
-
-fn reduced(top: Integer, bottom: Integer) -> Amount {
+internal fn reduced(top: Integer, bottom: Integer) -> Amount {
   proved require bottom.value() > 0
   claim are_equal(result.value(), Fraction { top: top.value(), bottom: bottom.value() })
 
@@ -143,6 +131,7 @@ fn cancel(a: Integer, b: Integer) -> (Integer, Integer, Integer) {
   claim result.1.value() > 0 and result.2.value() > 0
 
   divisor = a.magnitude.gcd(b.magnitude).to_integer()
+  if divisor.to_int() == 1 { return (a, b, divisor) }
   (exact_quotient(a, divisor), exact_quotient(b, divisor), divisor)
 }
 
@@ -210,7 +199,7 @@ fn read_decimal(text: Str) -> Amount? {
 
 fn read_integer(text: Str) -> Integer? { Integer.parse_decimal(text, max_digits: text.size) }
 
-fn Amount.rounded_units(self, places: Size, rounding: Round) -> Integer {
+internal fn Amount.rounded_units(self, places: Size, rounding: Round) -> Integer {
   @numerator.mul(power_of_ten(places)).div_rounded(@denominator, rounding)
     else panic("a denominator isn't zero")
 }

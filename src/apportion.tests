@@ -1,9 +1,21 @@
+import ./amount { Amount }
+import ./helpers { exactly }
+
 type Sixths = Int where -15 <= it <= 15
 type Total = Int where -8 <= it <= 8
 
+fn to_total(exact: [Amount], total: Int) -> List<Int>? {
+  amounts = exact.map(amount => Steps(amount, Amount(1)))
+  pieces = List.filled_by(amounts.size, at => Int(at))
+  moved = try pieces_to_move(amounts, pieces, Integer.from_int(total))
+  pieces.map(piece => {
+    nearest = amounts[piece].nearest.to_int() else panic("it's small")
+    if moved.has(piece) { nearest + amounts[piece].side() } else { nearest }
+  })
+}
+
 fn shared_out(sixths: [Int], total: Int) -> List<Int>? {
-  counts = try apportioned(sixths.map(n => Amount(n).scaled(1, 6)), Integer.from_int(total))
-  counts.map(count => count.to_int() else panic("it's small"))
+  to_total(sixths.map(n => Amount(n).scaled(1, 6)), total)
 }
 
 expect shared_out([], 0) == []
@@ -14,6 +26,9 @@ expect shared_out([5, 4, 4, 5], 3) == [1, 0, 1, 1]
 
 // A whole number is never moved, and no other is moved past the next.
 expect shared_out([6, 3], 3) is none
+
+// A float can't tell these two apart.
+expect to_total([exactly("0.3"), exactly("0.3000000000000000000001")], 1) == [0, 1]
 
 fn distance(sixths: [Int], counts: [Int]) -> Int {
   List.filled_by(sixths.size, at => (sixths[at] - 6 * counts[at]).abs()).sum()

@@ -1,5 +1,4 @@
 // Amounts that accumulate over a span, such as hires, sales or rainfall.
-import big { Integer }
 import ./amount { Amount, exact_sum }
 import ./figure {
   Basis, Figure, are_parts_of, are_plainly_apart, arranged, count_alike, counts_no_more,
@@ -9,10 +8,11 @@ import ./fraction { Fraction, added, are_equal, is_within_one, is_worth, opposit
 import ./gap { Gap, gaps_in, is_counted, is_reported }
 import ./link { links_of }
 import ./refusal { Refusal }
-import ./rounding { rounded_together }
+import ./rounding { moves_for }
 import ./runs { refuse_held_twice }
 import ./sources { are_in_order, distinct_sources, have_same_names }
 import ./span { Span, positions_by_start }
+import ./steps { Steps }
 import ./tally { Tally }
 import ./tariff { Tariff }
 import ./wording { origin_text }
@@ -82,6 +82,8 @@ pub fn Flow.gaps(self) -> List<Gap> {
     is_reported(result, source, moment) == @lacks(source, moment)
   }
 
+  // Most pieces of a split are one figure, which is quick to see.
+  if @figures is [figure] and figure.span == @span and figure.sources == @sources { return [] }
   gaps_in(@figures, @span, @sources)
 }
 
@@ -293,29 +295,23 @@ pub fn Flow.split_in_steps(self, spans: [Span], step: Amount) -> List<Flow<Unit>
   gaps = pieces.flat_map(piece => piece.gaps())
   if not gaps.is_empty() { fail :gaps(gaps) }
 
-  amounts = pieces.map(piece => piece.known_amount())
-  counts = @counts_for(spans, amounts.map(amount => amount.divided_by(step)), step)
-  for at, count in counts {
-    pieces[at].add_rounding(Amount.from_integer(count).times(step).minus(amounts[at]))
-  }
-
+  amounts = pieces.map(piece => Steps(piece.known_amount(), step))
+  is_moved = @moves_to_add_up(spans, amounts, step)
+  for at, steps in amounts { pieces[at].add_rounding(steps.rounding(is_moved[at])) }
   pieces
 }
 
-// How many steps each span gets, given its exact number.
-fn Flow.counts_for(self, spans: [Span], exact: [Amount], step: Amount) -> List<Integer>
+// Says for each piece whether it has to miss its nearest step, so that none of the flow is lost.
+fn Flow.moves_to_add_up(self, spans: [Span], amounts: [Steps], step: Amount) -> List<Bool>
     fails Refusal {
   proved require step.value().top > 0
 
   links = links_of(spans, @figures)
-  if links.is_empty() { return exact.map(steps => steps.rounded(:half_even)) }
+  if links.is_empty() { return List.filled(amounts.size, false) }
   total = @known_amount()
-  whole = total.divided_by(step).rounded(:half_even)
-  if Amount.from_integer(whole).times(step).compare(total) != 0 {
-    fail :not_whole_steps(total, step)
-  }
-
-  rounded_together(exact, links, whole)
+  whole = Steps(total, step)
+  if whole.side() != 0 { fail :not_whole_steps(total, step) }
+  moves_for(amounts, links, whole.nearest)
 }
 
 // It's a figure of its own for the whole span, so the others keep their times and what they hold.

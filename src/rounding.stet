@@ -1,42 +1,45 @@
 // Rounds the pieces of a flow so that each chain of them still adds up to the whole.
 import big { Integer }
 import ./amount { Amount }
-import ./apportion { apportioned }
+import ./apportion { pieces_to_move }
 import ./link { Link }
+import ./steps { Steps }
 
-// The rounded total from the flow's start up to each moment at which it's been settled.
+// The number of steps from the flow's start up to each moment at which that's been settled.
 type Totals = Map<Moment, Integer>
 
-// Returns a whole number for each amount, which is the nearest unless a chain needs the other. The
-// exact amounts of each chain have to add up to `whole`, and there has to be a chain.
-internal fn rounded_together(amounts: [Amount], links: [Link], whole: Integer) -> List<Integer> {
+// Says for each piece whether a chain needs it at the step on its other side, and not its nearest.
+// There has to be a chain, and the exact amounts of each have to add up to `whole` steps.
+internal fn moves_for(amounts: [Steps], links: [Link], whole: Integer) -> List<Bool> {
   (start, end) = (links[0].span.start, links[links.size - 1].span.end)
   ends = Totals.of_pairs([(start, Integer.from_int(0)), (end, whole)])
-  rounded_between(amounts, links, ends)
-    else rounded_between(amounts, links, running_totals(amounts, links))
-    else panic("rounding the running totals one way moves no piece by a whole number")
+  moves_between(amounts, links, ends)
+    else moves_between(amounts, links, running_totals(amounts, links))
+    else panic("rounding the running totals one way moves no piece by a whole step")
 }
 
 // Apportions each run of links between two settled moments, which settles the moments inside it.
 // Longer spans go first. Returns none if spans cross so that one run leaves another no answer.
-fn rounded_between(amounts: [Amount], links: [Link], take totals: Totals) -> List<Integer>? {
-  var counts = amounts.map(amount => amount.rounded(:half_even))
-  var is_done = List.filled(amounts.size, false)
+fn moves_between(amounts: [Steps], links: [Link], take totals: Totals) -> List<Bool>? {
+  var is_moved = List.filled(amounts.size, false), is_done = List.filled(amounts.size, false)
   for first in links {
     if is_done[first.piece] { continue }
     run = run_from(first, links, totals)
     var total = totals[first.span.start]
     due = totals[run[run.size - 1].span.end].sub(total)
-    shares = try apportioned(run.map(link => amounts[link.piece]), due)
-    for at, link in run {
-      total = total.add(shares[at])
+    moved = try pieces_to_move(amounts, run.map(link => link.piece), due)
+    for piece in moved { is_moved[piece] = true }
+    if run.size == links.size { break }  // No other run needs its totals.
+
+    for link in run {
+      steps = amounts[link.piece]
+      total = total.add(steps.nearest).add_int(if is_moved[link.piece] { steps.side() } else { 0 })
       totals[link.span.end] = total
-      counts[link.piece] = shares[at]
       is_done[link.piece] = true
     }
   }
 
-  counts
+  is_moved
 }
 
 // Follows the longest link from each moment, until it comes to one that's settled.
@@ -51,16 +54,15 @@ fn run_from(first: Link, links: [Link], totals: Totals) -> List<Link> {
   run
 }
 
-// This suits any spans, but takes more pieces from their nearest number. Which way it rounds goes
-// by a sign, so that a negated flow gets the same pieces negated.
-fn running_totals(amounts: [Amount], links: [Link]) -> Totals {
+// This suits any spans, but takes more pieces from their nearest step. Which way it rounds goes by
+// a sign, so that a negated flow gets the same pieces negated.
+fn running_totals(amounts: [Steps], links: [Link]) -> Totals {
   var exact = Map.of_pairs([(links[0].span.start, Amount(0))])
   for link in links {
-    exact[link.span.end] = exact[link.span.start].plus(amounts[link.piece])
+    exact[link.span.end] = exact[link.span.start].plus(amounts[link.piece].exact())
   }
 
   rises = exact.values().first_where(total => not total.is_zero())?.is_positive() == true
-  Totals.of_pairs(
-    exact.map((at, total) => (at, total.rounded(if rises { :floor } else { :ceiling })))
-  )
+  rounding = if rises { Round.floor } else { :ceiling }
+  Totals.of_pairs(exact.map((at, total) => (at, total.rounded_units(0, rounding))))
 }

@@ -1,13 +1,11 @@
-import ./helpers { flow_of, days }
-import ./link { links_of }
+import ./helpers { days, flow_of }
 
 // Rounds the pieces of a total that builds up evenly over some days.
 fn counts_of(total: Int, length: Int, bounds: [(Int, Int)]) -> List<Int> {
   flow = flow_of(total, 0, length, "a")
   spans = bounds.map(((start, end)) => days(start, end))
-  amounts = flow.split(spans).map(piece => piece.amount())
-  rounded_together(amounts, links_of(spans, flow.figures), Integer.from_int(total))
-    .map(count => count.to_int() else panic("it's small"))
+  flow.split_in_steps(spans, Amount(1))
+    .map(piece => piece.amount().numerator.to_int() else panic("it's small"))
 }
 
 test "the earliest of equal pieces makes up the whole, in any order of spans" {
