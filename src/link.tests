@@ -19,11 +19,12 @@ test "a span that leads nowhere, or follows nothing, is in no chain" {
   expect linked(six_days(), [(0, 3), (0, 2), (1, 3), (3, 6)]) == [0, 3]
 }
 
-test "a chain may skip gaps and zeros" {
+test "a chain may skip gaps and zeros, or overlap in them" {
   patchy = flow_of(1, 1, 3, "a").plus(flow_of(1, 5, 7, "a")).during(days(0, 9))
   flow = each(patchy, patchy.with_zeros_for(["a"]))
   expect linked(flow, [(1, 3), (5, 7)]) == [0, 1]
   expect linked(flow, [(0, 4), (4, 5), (5, 8), (8, 9)]) == [0, 2]
+  expect linked(flow, [(3, 7), (1, 5)]) == [1, 0]
 }
 
 expect linked(flow_of(0, 0, 6, "a"), [(0, 6)]).is_empty()
