@@ -30,6 +30,7 @@ type Chain {
   rng: random.Rng,
   longest_figure: Int = day_count,
   has_prices: Bool = false,
+  has_rounding: Bool = false,
   flows: List<FlowPair> = [],
   rates: List<RatePair> = [],
   levels: List<LevelPair> = [],
@@ -61,6 +62,7 @@ table Call       | weight: Int {
   price_rate     | 1
   price_level    | 2
   revalue        | 3
+  round          | 8
 }
 
 fn Call.needs_prices(self) -> Bool {
@@ -208,6 +210,11 @@ fn Chain.make(edit self, call: Call) {
     :divide => {
       a = @pick(@flows) else return
       @keep_flow(a.real.during(days(start, end)), a.plain.during(start, end))
+    }
+    :round => {
+      a = @pick_suited(@flows, a => a.plain.start <= start and end <= a.plain.end) else return
+      piece = accepted(() => a.real.split_in_steps([days(start, end)], Amount(2))[0])
+      @keep_flow(piece, a.plain.in_pairs(start, end))
     }
     :negate => {
       if @pick(@flows) is some(a) { @keep_flow(a.real.negated(), a.plain.negated()) }
@@ -360,6 +367,7 @@ fn Chain.reconciled(
 fn Chain.run(take self) -> List<Total> {
   calls = Call.all
     .filter(call => @has_prices or not call.needs_prices())
+    .filter(call => @has_rounding or call != :round)
     .flat_map(call => List.filled(call.weight, call))
   for _ in 0..calls_per_chain { @make(calls[@rng.below(calls.size)]) }
   @totals
@@ -373,6 +381,11 @@ test "any chain of calls agrees with the plain versions" (world: World, seed: u3
 test "so does any chain with prices in it" (world: World, seed: u32) {
   set_time_limit(120s)
   _ = Chain { world, rng: random.new(seed), has_prices: true }.run()
+}
+
+test "so does any chain with rounded pieces in it" (world: World, seed: u32) {
+  set_time_limit(120s)
+  _ = Chain { world, rng: random.new(seed), has_prices: true, has_rounding: true }.run()
 }
 
 // The next two tests look only at amounts, so they'd catch a wrong rule that the model shared.
