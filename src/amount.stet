@@ -131,7 +131,7 @@ fn cancel(a: Integer, b: Integer) -> (Integer, Integer, Integer) {
   claim result.1.value() > 0 and result.2.value() > 0
 
   divisor = a.magnitude.gcd(b.magnitude).to_integer()
-  if divisor.to_int() == 1 { return (a, b, divisor) }
+  if divisor.to_int() == 1 { return (copy a, copy b, divisor) }
   (exact_quotient(a, divisor), exact_quotient(b, divisor), divisor)
 }
 

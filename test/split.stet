@@ -1,4 +1,5 @@
-// Checks that `split` takes time in proportion to its figures and pieces, in any order of spans.
+// Checks that `split` and `split_in_steps` take time in proportion to their figures and pieces, in
+// any order of spans.
 import random
 import stockflow { Amount, Flow, Span }
 import tasks
@@ -39,6 +40,39 @@ fn confirm_split(order: Str, flow: Flow<Liters>, spans: [Span]) {
   }
 }
 
+// The spans go through the whole flow this many times, so their pieces add up to as many wholes.
+fn confirm_steps(order: Str, flow: Flow<Liters>, spans: [Span], times: Int) {
+  pieces = tasks.isolated(limits: limits, () => {
+    flow.split_in_steps(spans, Amount(1))
+  }) catch tasks.StopReport(_) {
+    fail Failed { order, reason: "it took too long in steps" }
+  }
+
+  if Amount.sum(pieces.map(piece => piece.amount())) != flow.amount().scaled(times, 1) {
+    fail Failed { order, reason: "its steps don't add up" }
+  }
+}
+
+// Spans of this many hours, which make up all of them. The first is shorter if there's an offset.
+fn periods(length: Int, offset: Int = 0) -> List<Span> {
+  List.filled_by((hours + offset).ceil_div(length), n => {
+    hours_from(max(0, n * length - offset), min(hours, (n + 1) * length - offset))
+  })
+}
+
+fn confirm_splits_in_steps(edit rng: random.Rng) {
+  var each_hour = periods(1)
+  flow = Flow.sum(List.filled_by(hours, n => {
+    Flow<Liters>(Amount(n * 7919 % 1000).scaled(1, 2000), each_hour[n], "meter")
+  }))
+
+  confirm_steps("hours", flow, each_hour, times: 1)
+  confirm_steps("hours, days and weeks", flow, each_hour + periods(24) + periods(168), times: 3)
+  confirm_steps("crossing", flow, each_hour + periods(3) + periods(3, 1) + periods(2), times: 4)
+  rng.shuffle(edit each_hour)
+  confirm_steps("one figure", Flow(Amount(70_001), flow.span, "plan"), each_hour, times: 1)
+}
+
 fn main() {
   each_hour = List.filled_by(hours, n => hours_from(n, n + 1))
   flow = Flow.sum(each_hour.map(hour => Flow<Liters>(Amount(1), hour, "meter")))
@@ -50,4 +84,5 @@ fn main() {
   confirm_split("newest first", flow, spans.sorted_by(span => -span.start.micros()))
   confirm_split("by start", flow, spans.sorted_by(span => span.start))
   confirm_split("by end", flow, spans.sorted_by(span => span.end))
+  confirm_splits_in_steps(edit rng)
 }
