@@ -1,7 +1,7 @@
 // Amounts that accumulate over a span, such as hires, sales or rainfall.
 import ./amount { Amount, exact_sum }
 import ./figure {
-  Basis, Figure, are_parts_of, are_plainly_apart, arranged, count_alike, counts_no_more,
+  Basis, Figure, amount_of, are_parts_of, are_plainly_apart, arranged, count_alike, counts_no_more,
   counts_nothing_twice, figures_during, is_among, is_in_time_order, parts_are_of_all, share_in,
 }
 import ./fraction { Fraction, added, are_equal, is_within_one, is_worth, opposite, sums_regroup }
@@ -12,7 +12,7 @@ import ./rounding { moves_for }
 import ./runs { refuse_held_twice }
 import ./sources { are_in_order, distinct_sources, have_same_names }
 import ./span { Span, positions_by_start }
-import ./steps { Steps }
+import ./steps { Steps, is_in_steps, rounds }
 import ./tally { Tally }
 import ./tariff { Tariff }
 import ./wording { origin_text }
@@ -290,33 +290,73 @@ spec fn are_chosen_from(chosen: [Figure], figures: [Figure]) -> Bool {
 // pieces which make up the whole flow always add up to it. It's refused if the step isn't positive,
 // a piece has gaps, or whole steps can't add up to that whole.
 pub fn Flow.split_in_steps(self, spans: [Span], step: Amount) -> List<Flow<Unit>> fails Refusal {
+  spec exact = @split(spans)
+  claim if succeeds {
+    step.value().top > 0 and every piece in exact { piece.is_complete() }
+  }
+
+  claim if succeeds {
+    result.size == spans.size
+      and every at, piece in result { piece.is_rounded_from(exact[at], step.value()) }
+  }
+
+  // Nothing else is refused, unless the flow's own total isn't a whole number of steps.
+  claim if step.value().top > 0
+      and (every piece in exact { piece.is_complete() })
+      and is_in_steps(amount_of(@figures), step.value()) {
+    succeeds
+  }
+
   if not step.is_positive() { fail :step_not_positive(step) }
   var pieces = @split(spans)
-  gaps = pieces.flat_map(piece => piece.gaps())
-  if not gaps.is_empty() { fail :gaps(gaps) }
+  if pieces.any(piece => piece.has_gaps()) { fail :gaps(pieces.flat_map(piece => piece.gaps())) }
 
-  amounts = pieces.map(piece => Steps(piece.known_amount(), step))
+  amounts = pieces.map(piece => piece.in_steps(step))
   is_moved = @moves_to_add_up(spans, amounts, step)
-  for at, steps in amounts { pieces[at].add_rounding(steps.rounding(is_moved[at])) }
+  for at, steps in amounts {
+    invariant pieces.size == spans.size and every other, piece in pieces {
+      if other < at {
+        piece.is_rounded_from(exact[other], step.value())
+      } else {
+        identical(piece, exact[other])
+      }
+    }
+
+    pieces[at].round(steps, step, is_moved[at])
+  }
+
   pieces
+}
+
+fn Flow.in_steps(self, step: Amount) -> Steps {
+  proved require step.value().top > 0
+  claim result.measures(amount_of(@figures), step.value())
+
+  Steps(@known_amount(), step)
 }
 
 // Says for each piece whether it has to miss its nearest step, so that none of the flow is lost.
 fn Flow.moves_to_add_up(self, spans: [Span], amounts: [Steps], step: Amount) -> List<Bool>
     fails Refusal {
   proved require step.value().top > 0
+  claim if is_in_steps(amount_of(@figures), step.value()) { succeeds }
 
   links = links_of(spans, @figures)
   if links.is_empty() { return List.filled(amounts.size, false) }
-  total = @known_amount()
-  whole = Steps(total, step)
-  if whole.side() != 0 { fail :not_whole_steps(total, step) }
+  whole = @in_steps(step)
+  if whole.side() != 0 { fail :not_whole_steps(@known_amount(), step) }
   moves_for(amounts, links, whole.nearest)
 }
 
-// It's a figure of its own for the whole span, so the others keep their times and what they hold.
-fn Flow.add_rounding(edit self, take amount: Amount) {
+// What rounding adds is a figure of its own, so the others keep their times and what they hold.
+fn Flow.round(edit self, steps: Steps, step: Amount, to_other_side: Bool) {
+  proved require step.value().top > 0 and steps.measures(amount_of(@figures), step.value())
+  claim @is_rounded_from(old self, step.value())
+
+  amount = steps.rounding(step, to_other_side)
   if amount.is_zero() { return }
+
+  // allow(slow-guard): there are no sources to check.
   @figures.insert(0, Figure {
     amount,
     span: @span,
@@ -422,6 +462,23 @@ internal fn Flow.refuse_gaps(self) fails Refusal {
   claim succeeds == @is_complete()
 
   if @has_gaps() { fail :gaps(@gaps()) }
+}
+
+// Whether it's the exact piece, or else that with a rounding as an estimated figure of its own.
+spec fn Flow.is_rounded_from(self, exact: Flow<Unit>, step: Fraction) -> Bool {
+  opaque
+
+  amount = amount_of(exact.figures)
+  if is_in_steps(amount, step) { return identical(self, exact) }
+  @span == exact.span
+    and @sources == exact.sources
+    and @is_estimated()
+    and @figures.size > 0
+    and identical(@figures[1..], exact.figures[..])
+    and @figures[0].span == @span
+    and @figures[0].basis == :estimated
+    and @figures[0].sources.is_empty()
+    and rounds(@figures[0].amount.value(), amount, step)
 }
 
 internal spec fn Flow.lacks(self, source: Text, moment: Moment) -> Bool {
