@@ -313,18 +313,7 @@ pub fn Flow.split_in_steps(self, spans: [Span], step: Amount) -> List<Flow<Unit>
 
   amounts = pieces.map(piece => piece.in_steps(step))
   is_moved = @moves_to_add_up(spans, amounts, step)
-  for at, steps in amounts {
-    invariant pieces.size == spans.size and every other, piece in pieces {
-      if other < at {
-        piece.is_rounded_from(exact[other], step.value())
-      } else {
-        identical(piece, exact[other])
-      }
-    }
-
-    pieces[at].round(steps, step, is_moved[at])
-  }
-
+  for at, steps in amounts { pieces[at].round(steps, step, is_moved[at]) }
   pieces
 }
 

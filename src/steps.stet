@@ -26,7 +26,6 @@ internal fn Steps.new(amount: Amount, step: Amount) -> Steps {
   prove every exact: Fraction {
     if is_worth(amount.value(), exact) { steps.measures(exact, step.value()) }
   } by {
-    worth_is_transitive(measured, amount.value(), exact)
     whole_steps_leave_no_rest(steps, measured, exact, step.value())
   }
 
@@ -111,7 +110,6 @@ proof fn whole_steps_leave_no_rest(
   spec over = exact.top * step.bottom - count * one
   prove one > 0 and over * per == one * steps.rest.value()
   prove -one < over < one and (over == 0) == (steps.rest.value() == 0)
-  only_a_multiple_divides(exact.top * step.bottom, count, one)
 }
 
 proof fn a_gain_rounds(
@@ -136,14 +134,9 @@ proof fn a_gain_rounds(
   prove is_worth(after, added(times(step, gain, per), before))
   prove is_worth(added(times(step, gain, per), before), added(rounding, before))
   prove is_worth(added(rounding, before), added(rounding, exact))
-  worth_is_transitive(after, added(times(step, gain, per), before), added(rounding, before))
   worth_is_transitive(after, added(rounding, before), added(rounding, exact))
-  spec sum = added(rounding, exact)
-  only_a_multiple_divides(
-    sum.top * step.bottom,
-    steps.nearest.value() + shift,
-    sum.bottom * step.top,
-  )
+
+  // The same argument holds in each direction.
   part_of_a_step_is_less(step, gain, per, rounding)
   part_of_a_step_is_less(step, -gain, per, opposite(rounding))
 }
@@ -154,9 +147,4 @@ proof fn part_of_a_step_is_less(step: Fraction, part: Int, per: Int, amount: Fra
     and part < per
     and is_worth(times(step, part, per), amount)
   claim not is_at_most(step, amount)
-}
-
-proof fn only_a_multiple_divides(number: Int, count: Int, divisor: Int) {
-  require -divisor < number - count * divisor < divisor
-  claim (number % divisor == 0) == (number == count * divisor)
 }
