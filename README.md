@@ -43,7 +43,37 @@ demo/main.stet is a longer program, which `stet build demo/main.stet -o tmp/demo
 - **A change between levels is a figure for all of their sources,** so a level that it carries awaits them all, even its own stock. It's only as complete as its closing level: if that was carried from a new reading without Paris, the change still counts as Paris's figure.
 - **The two ends of a transfer can be added.** Carry one account by a flow and the other by that flow `negated()`, and it cancels in their total. The total awaits all that its levels do, except a source that two of them shared and of which it holds nothing.
 - **A span includes its start and not its end,** so a month's closing level is at `month.end`. Make one with `Span.day`, `days`, `month` or `year`, which are in UTC, or from any two moments with `Span.between`.
-- **An `Amount` is an exact fraction.** Make one with `Amount(12)`, `Amount.read("12.50")` or `Amount.from_decimal(price)`. It's only rounded when you ask, by `to_fixed`, `to_decimal` or `to_float`. It's a bare number, with no time, source or mark, so take it out last.
+- **An `Amount` is an exact fraction.** Make one with `Amount(12)`, `Amount.read("12.50")` or `Amount.from_decimal(price)`. It's only rounded when you ask, by `to_fixed`, `to_decimal`, `to_float` or a flow's `split_in_steps`. It's a bare number, with no time, source or mark, so take it out last.
+
+## Whole people and whole cents
+`split` gives exact pieces, such as 155/9 of a person. `split_in_steps` gives each a whole number of steps, such as 1, 0.01 or 12.
+
+```stet
+import local/stockflow { Amount, Flow, Span }
+
+data People {}
+
+fn main() {
+  months = [1, 2, 3].map(month => Span.month(2026, month))
+  plan = Flow<People>(Amount(50), months[0].extended_to(months[2]), "hires")
+
+  for piece in plan.split_in_steps(months, Amount(1)) { Console.print("{piece}") }
+  _ = plan.split_in_steps(months, Amount(12)) catch refusal { Console.print("{refusal}") }
+}
+```
+```text
+17 during 2026-01-01..2026-02-01 from hires (estimated)
+16 during 2026-02-01..2026-03-01 from hires (estimated)
+17 during 2026-03-01..2026-04-01 from hires (estimated)
+whole steps of 12 can't add up to 50
+```
+
+- **Each piece's total goes to its nearest step,** and a tie to the even one. A piece that moved is an estimate, and any other is just what `split` gives.
+- **Pieces that make up the whole flow still add up to it.** Where the nearest steps wouldn't, the pieces that are nearest to their other step take that one, so 100 in three equal spans is 34, 33 and 33. If the flow's total isn't a whole number of steps, no pieces can add up to it, and the split is refused. Spans may overlap, and then each way of making up the whole adds up, such as a year's quarters and its months.
+- **Spans that leave out some of the flow are each rounded alone,** and so are those of separate calls. To have February's weeks add up to February, split `flow.during(february)`.
+- **A piece is an ordinary flow,** which holds what the exact piece does. If you price or divide it, what rounding added is spread evenly over its span. It's like a revision of the exact piece, so don't carry one level by each and then combine them.
+
+Its time grows as `split`'s does, and is three to six times as long: about 0.4 s for 200,000 pieces.
 
 ## Prices
 A `Price` is so much of one unit for each of another. Prices combine into a `Tariff`, which turns a flow, a rate or a level into an ordinary one in the new unit.
@@ -112,6 +142,7 @@ Every value has `sources`, `is_estimated()`, and either `at` or `span`. A call t
 | `flow.gaps()`, `has_gaps()`, `known_amount()` | Which sources are missing and when, and the total of the rest | |
 | `flow.with_zeros_for(sources)` | The flow, given that nothing flowed in those sources' gaps | |
 | `flow.during(span)`, `split(spans)` | The flow in other spans. Cutting a figure makes an estimate, and uncovered time is a gap | |
+| `flow.split_in_steps(spans, step)` | The pieces of `split`, each in whole steps | a step that isn't positive, pieces with gaps, or a split of a whole flow whose total isn't in whole steps |
 | `flow.negated()`, `rate.negated()` | An inflow as an outflow | |
 | `Level(amount, moment, source)` | A level | |
 | `Level.sum(levels)`, `plus` | Their total | different moments, a shared stock, or a source and time that the total would hold twice |
@@ -144,7 +175,7 @@ A level's history grows each time that a source which carries it stops or starts
 
 ## What's proved
 - **Opening plus flow.** `after` gives exactly the opening level plus the flow, and `change_to` exactly the difference of its levels. Every reconciliation, from `of` or `of_each`, is of the levels that it was given. It reports a difference just when its opening level plus its flow's known amount isn't its closing level, and that difference is exact. It never says "balanced" with a gap in its flow, with different stocks, or with an estimate in its flow or either level. Its flow is just the part of the given figures that's between the levels, with the right mark, and with just their sources and those that its opening level awaits.
-- **Nothing is counted twice.** No flow has two figures for the same source and time. No level, sum of flows or reconciliation's expected level holds any source and time more than once, even by way of a level, and `after`, `with_ended`, `change_to`, `negated` and sums pass on exactly what their values hold, less what cancels. That goes by sources and times, and takes two figures for the same source and time to be the same. That a flow still holds nothing twice once it's been divided, priced, filled with zeros or made into a rate is only tested.
+- **Nothing is counted twice.** No flow has two figures for the same source and time. No level, sum of flows or reconciliation's expected level holds any source and time more than once, even by way of a level, and `after`, `with_ended`, `change_to`, `negated` and sums pass on exactly what their values hold, less what cancels. That goes by sources and times, and takes two figures for the same source and time to be the same. That a flow still holds nothing twice once it's been divided, rounded, priced, filled with zeros or made into a rate is only tested.
 - **Refusals.** `after`, `change_to`, `Level.sum`, `AverageLevel.of` and `Rate.from_flow` are refused just when the times don't fit, the stocks differ (or for a sum, are shared), an awaited source is lacking, or there's a gap or a double count. So are a sum of flows and a reconciliation, unless they involve a change to or from a level that was carried forward. That those aren't refused needlessly is only tested, as it is for a rate's other calls. Rates with different spans are never added.
 - **Sources.** A sum of flows has exactly their figures and sources, from the first start to the last end. `Level.sum` and `after` give exactly the right sources and stocks, each listed once, and `change_to` and `AverageLevel.of` exactly their levels' sources.
 - **Estimates.** `during` and `split` give an estimate just when they cut a figure whose pace isn't known, or keep one that was already estimated. The pace is never taken as known for a figure from `Flow` or `change_to`, even once it's been negated or made into a rate. Sums, `negated`, `after`, `change_to`, and a rate's `from_flow`, `to_flow`, `during` and `average` all keep the mark.
@@ -153,15 +184,17 @@ A level's history grows each time that a source which carries it stops or starts
 - **Tariffs.** A tariff has exactly the prices that it was given and their sources, from the first start to the last end, and its gaps are exactly the times there for which a source has no price. It's refused just when there are no prices, or two for one source and time.
 - **Pricing.** A flow, a rate or a level is refused just when a source lacks a price that it needs, so a missing price is never taken for zero. A priced flow or rate keeps its span, sources and gaps. Each of its figures is a part of one of the original's, at an even pace, times the exact sum of the prices at each of its moments. That part is an estimate just when the figure or one of those prices was, or it was cut from a figure of unknown pace. A priced level is exactly its amount times the sum of the prices for its moment, is an estimate just when it or one of them is, and keeps all else.
 - **Revaluation.** The priced opening level, plus the priced flow, plus the revaluation, is exactly the amount of the priced closing level. The revaluation is zero if the opening level's price holds throughout, and is an estimate just when one of those three is. It's one figure of unknown pace from the level's stocks, and is refused just when carrying or pricing is.
+- **Steps.** Each piece from `split_in_steps` is a whole number of steps, and less than one step from the amount of `split`'s piece. If that piece was in whole steps, it's that very piece. Otherwise it's an estimate with the same span, sources and figures, and one more estimated figure for its whole span. The split is refused if the step isn't positive or a piece has gaps, and for nothing else if the flow's total is in whole steps. Which of its two steps a piece gets, and so that the pieces add up, is only tested.
 - **Amounts.** Adding, subtracting, scaling and comparing amounts is exact. `during` and `split` give exactly each figure's part at an even pace, and nothing else.
 
 ## What's only tested
 - That the pieces of a flow add up to the whole, and that `during` and `split` give equal values. They're compared with a day-by-day model, in tests/model.tests.
+- That the pieces of a split in steps add up to the whole in each way that they make it up, that they miss their nearest steps only for that, and that a total which isn't in whole steps is refused just when the spans make it up, in tests/step_rules.tests. Chains of calls test what's later made from a rounded piece.
 - That flows give the same amount whether they're priced before or after adding or dividing them, and which gaps or sources a refusal to price names, in tests/price_rules.tests. That an equal price which follows divides no figure is only tested too.
 - The amounts of rates and averages, the shorthands `plus` and `minus`, and the cases above. tests/chains.tests draws chains of calls through flows, levels, rates, tariffs and reconciliations, and compares each answer, and whether it's refused, with a plain version. It also checks that no chain without prices makes one hire into more.
 - Comparing levels and rates, the reason that a refusal gives, calendar spans, reading, rounding and printing, and that `==` compares amounts by value.
 - That the compiler rejects a mix of kinds or units, in test/misuse.sh.
-- Size: test/large.stet sums and reconciles 219,000 flows, carries a level through 87,600 hours, and adds 87,600 levels whose transfers cancel. test/split.stet splits 200,000 figures by spans in several orders. test/prices.stet prices 87,600 hours by hourly prices, at once and hour by hour, and values and revalues a level at each.
+- Size: test/large.stet sums and reconciles 219,000 flows, carries a level through 87,600 hours, and adds 87,600 levels whose transfers cancel. test/split.stet splits 200,000 figures by spans in several orders, and in steps by nested and crossing spans. test/prices.stet prices 87,600 hours by hourly prices, at once and hour by hour, and values and revalues a level at each.
 
 ## What's checked at run time
 That a fraction's common divisor leaves no remainder, and that a figure names no source twice, is checked on every call. The proofs cover calls that return, and don't rule out a panic. It's a panic to give a rate a `per` or `Amount.scaled` a `whole` that isn't positive, to ask for a month or a year that doesn't exist, or to write a `Span { start, end }` that doesn't run forward.
