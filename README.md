@@ -174,24 +174,30 @@ A reconciliation's `verdict()` is `:balanced`, `:unexplained(difference)`, or `:
 A level's history grows each time that a source which carries it stops or starts, as at a gap that `with_zeros_for` filled. A change takes time and memory in proportion to the history that its levels don't share, and each piece of it takes as much time again to add, whether you or a change of price divided it. That's seconds for a few thousand pieces over as many stops and starts. Adding levels that share such a source goes through its history too. Recording the zeros as ordinary flows avoids it.
 
 ## What's proved
-- **Opening plus flow.** `after` gives exactly the opening level plus the flow, and `change_to` exactly the difference of its levels. Every reconciliation, from `of` or `of_each`, is of the levels that it was given. It reports a difference just when its opening level plus its flow's known amount isn't its closing level, and that difference is exact. It never says "balanced" with a gap in its flow, with different stocks, or with an estimate in its flow or either level. Its flow is just the part of the given figures that's between the levels, with the right mark, and with just their sources and those that its opening level awaits.
-- **Nothing is counted twice.** No flow has two figures for the same source and time. No level, sum of flows or reconciliation's expected level holds any source and time more than once, even by way of a level, and `after`, `with_ended`, `change_to`, `negated` and sums pass on exactly what their values hold, less what cancels. That goes by sources and times, and takes two figures for the same source and time to be the same. That a flow still holds nothing twice once it's been divided, rounded, priced, filled with zeros or made into a rate is only tested.
-- **Refusals.** `after`, `change_to`, `Level.sum`, `AverageLevel.of` and `Rate.from_flow` are refused just when the times don't fit, the stocks differ (or for a sum, are shared), an awaited source is lacking, or there's a gap or a double count. So are a sum of flows and a reconciliation, unless they involve a change to or from a level that was carried forward. That those aren't refused needlessly is only tested, as it is for a rate's other calls. Rates with different spans are never added.
+- **Opening plus flow.** `after` gives exactly the opening level plus the flow, and `change_to` exactly the difference of its levels.
+- **Reconciliations.** One from `of` or `of_each` compares the levels that it was given with just the part of the flows that's between them. That part has the right mark, and just the flows' sources and those that the opening level awaits. A difference is reported, exactly, just when the opening level plus that part's known amount isn't the closing level. The verdict is never "balanced" with a gap, an estimate or levels of different stocks.
+- **Nothing is counted twice.** No flow has two figures for the same source and time. No level, sum of flows or reconciliation's expected level holds more than the whole of a source's figure for any time, even by way of a level. `after`, `with_ended`, `change_to`, `negated` and sums pass on exactly what their values hold, less what cancels. That doesn't rule out every double count: see the limits below. That a flow still holds nothing twice once it's been divided, rounded, priced, filled with zeros or made into a rate is only tested.
+- **Refusals.** `after`, `change_to`, `Level.sum`, `AverageLevel.of` and `Rate.from_flow` are refused just for the reasons in the table above, or for having no values. So are a sum of flows and a reconciliation, unless they involve a change to or from a level that was carried forward. For those, and for a rate's other calls, it's only tested that nothing is refused needlessly. Rates with different spans are never added.
 - **Sources.** A sum of flows has exactly their figures and sources, from the first start to the last end. `Level.sum` and `after` give exactly the right sources and stocks, each listed once, and `change_to` and `AverageLevel.of` exactly their levels' sources.
 - **Estimates.** `during` and `split` give an estimate just when they cut a figure whose pace isn't known, or keep one that was already estimated. The pace is never taken as known for a figure from `Flow` or `change_to`, even once it's been negated or made into a rate. Sums, `negated`, `after`, `change_to`, and a rate's `from_flow`, `to_flow`, `during` and `average` all keep the mark.
 - **Gaps.** A flow's gaps are exactly the times in its span for which one of its sources has no figure, where a change between levels is a figure for all of their sources. `amount`, `after` and `Rate.from_flow` refuse a flow that has any, and no rate has one. `with_zeros_for` adds only zeros, and closes all of the given sources' gaps and no others.
 - **Awaited sources.** `after` only succeeds, and a reconciliation is only balanced, if its flow has a figure for each awaited source at every moment. A reading awaits nothing, and `after` adds just its flow's sources. `with_ended` drops just those that it's given, and changes nothing else. A total awaits just what its levels do, less any source that two of them shared and of which it holds nothing. The list is always sorted. Which gaps a refusal lists is only tested.
 - **Tariffs.** A tariff has exactly the prices that it was given and their sources, from the first start to the last end, and its gaps are exactly the times there for which a source has no price. It's refused just when there are no prices, or two for one source and time.
-- **Pricing.** A flow, a rate or a level is refused just when a source lacks a price that it needs, so a missing price is never taken for zero. A priced flow or rate keeps its span, sources and gaps. Each of its figures is a part of one of the original's, at an even pace, times the exact sum of the prices at each of its moments. That part is an estimate just when the figure or one of those prices was, or it was cut from a figure of unknown pace. A priced level is exactly its amount times the sum of the prices for its moment, is an estimate just when it or one of them is, and keeps all else.
+- **Pricing.** A flow, a rate or a level is refused just when a source lacks a price that it needs, so a missing price is never taken for zero. A priced flow or rate keeps its span, sources and gaps. Each part of it is the original's amount for that time, at an even pace, times the exact sum of the prices then. A part is an estimate just when its figure or one of those prices was, or it was cut from a figure of unknown pace. A priced level is exactly its amount times the sum of the prices that it takes, is an estimate just when it or one of them is, and keeps all else.
 - **Revaluation.** The priced opening level, plus the priced flow, plus the revaluation, is exactly the amount of the priced closing level. The revaluation is zero if the opening level's price holds throughout, and is an estimate just when one of those three is. It's one figure of unknown pace from the level's stocks, and is refused just when carrying or pricing is.
-- **Steps.** Each piece from `split_in_steps` is a whole number of steps, and less than one step from the amount of `split`'s piece. If that piece was in whole steps, it's that very piece. Otherwise it's an estimate with the same span, sources and figures, and one more estimated figure for its whole span. The split is refused if the step isn't positive or a piece has gaps, and for nothing else if the flow's total is in whole steps. Which of its two steps a piece gets, and so that the pieces add up, is only tested.
+- **Steps.** Each piece from `split_in_steps` is a whole number of steps, and less than one step from the amount of `split`'s piece. If that piece was in whole steps, it's that very piece. Otherwise it's that piece plus what rounding added, and is an estimate. The split is refused if the step isn't positive or a piece has gaps, and for nothing else if the flow's total is in whole steps. Which of its two steps a piece gets is only tested, and so is that the pieces add up.
 - **Amounts.** Adding, subtracting, scaling and comparing amounts is exact. `during` and `split` give exactly each figure's part at an even pace, and nothing else.
+
+These proofs share three limits:
+- **Two figures for one source and time are taken to be the same.** If a figure meets its revision, or a copy that's rounded, of the other sign or at another price, by way of levels, something can be counted twice unnoticed.
+- **A piece of a change can be counted twice,** if the change is to or from a level that was carried forward. January's piece of a quarter's change holds only about a third of the quarter's figures. So two levels that were each carried by that same piece can be added, with no refusal.
+- **What rounding added has no source, so the rules on double counting don't see it.** Where it's spread over zeros from `with_zeros_for`, two levels that were each carried by that part can be added too. And it's only tested that it's neither lost nor repeated when a rounded piece is divided, priced or reconciled.
 
 ## What's only tested
 - That the pieces of a flow add up to the whole, and that `during` and `split` give equal values. They're compared with a day-by-day model, in tests/model.tests.
 - That the pieces of a split in steps add up to the whole in each way that they make it up, that they miss their nearest steps only for that, and that a total which isn't in whole steps is refused just when the spans make it up, in tests/step_rules.tests. Chains of calls test what's later made from a rounded piece.
 - That flows give the same amount whether they're priced before or after adding or dividing them, and which gaps or sources a refusal to price names, in tests/price_rules.tests. That an equal price which follows divides no figure is only tested too.
-- The amounts of rates and averages, the shorthands `plus` and `minus`, and the cases above. tests/chains.tests draws chains of calls through flows, levels, rates, tariffs and reconciliations, and compares each answer, and whether it's refused, with a plain version. It also checks that no chain without prices makes one hire into more.
+- The amounts of rates and averages, the shorthands `plus` and `minus`, and the cases above. tests/chains.tests draws chains of calls through flows, levels, rates, tariffs and reconciliations, and compares each answer, and whether it's refused, with a plain version. It also checks that no chain makes one hire into more, if nothing in it is priced or rounded and each figure is for one day.
 - Comparing levels and rates, the reason that a refusal gives, calendar spans, reading, rounding and printing, and that `==` compares amounts by value.
 - That the compiler rejects a mix of kinds or units, in test/misuse.sh.
 - Size: test/large.stet sums and reconciles 219,000 flows, carries a level through 87,600 hours, and adds 87,600 levels whose transfers cancel. test/split.stet splits 200,000 figures by spans in several orders, and in steps by nested and crossing spans. test/prices.stet prices 87,600 hours by hourly prices, at once and hour by hour, and values and revalues a level at each.
