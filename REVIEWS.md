@@ -50,3 +50,49 @@ README.md or NOTES.md names each of these but the last. I saw them all, and they
 - **A change between levels can hide a missing figure.** Berlin and Paris carry a level through January, and Berlin alone carries a new reading through February. The change between those two levels counts as Paris's figure, and February reconciles as balanced.
 - **A piece of a total can be added to a figure for the rest of its time.** A quarter's 30 hires, all in March, become an estimated 149/3.
 - **Pricing many long figures by the hour takes much memory.** One yearly figure for each of 1,000 meters, at 8,760 hourly prices, took 13 s and 2.6 GB to price and total. Nothing warns of that.
+
+## 2027-01-08, a second look at the same code (cd432f6)
+I read the code in src/, and called the package from a throwaway project that added it with `stet add`. I looked where the review above didn't: one level reached by carrying and pricing in either order, two tariffs in a row, one meter read at odd times, many ties, the flow that a reconciliation hands back, and spans from the first moment to the last. I also compared two histories of a million stops and starts that were built apart, and tried to forge values from outside.
+
+I checked 20,000 drawn amounts of up to 400 digits against Python's fractions, through `read`, their text, `to_float`, `to_decimal` and `to_fixed` in each mode. I did the same for 5,000 drawn averages of rates and of levels, and priced rates, at odd microseconds. They all agreed, and nothing panicked.
+
+All dates below are in 2026. The numbers go on from the four bugs above, which are still open.
+
+### Bugs, worst first
+**5. A level that's carried and then priced can be added to its own revaluation.** "oil" is 2 for January, and 3 for February and March.
+```stet
+opening = Level<Liters>(Amount(100), february.start, "tank")
+deliveries = Flow<Liters>(Amount(20), february, "deliveries")
+gain = opening.revaluation(deliveries, oil)    // 100
+value = opening.after(deliveries).priced(oil)  // 360, which is 200 + 60 + the gain
+reserve = Level<Euros>(Amount(0), february.start, "reserve").after(gain)
+value.plus(reserve)
+```
+- Right: refused, since the gain is in both (SPEC.md, and rules 2, 8 and 9). It is refused if the 360 is a priced reading of 120 liters, or the priced opening level carried by the priced deliveries and the gain.
+- Seen: `460 at 2026-03-01 from deliveries, reserve, tank`, with no mark.
+- A sound sum is refused too. The change from `value` to a priced reading of 110 liters on 1 April is -30. With February's priced deliveries and gain, that should be 130, as it is if the 360 was carried by those two. Seen: `"tank" would be counted twice for 2026-02-01..2026-03-01`. A reconciliation of such flows is refused as well.
+- Rule 2 excuses one figure at two prices, and README.md says to avoid that by keeping to one tariff and carrying a priced level by its revaluation. But there's one tariff here, and no priced level is carried at all. The last test in tests/valuing.tests is another case, since it leaves a revaluation out.
+
+**6. One meter's bill for ten years takes about a minute to total, if its readings are timed by a clock.** Take one figure of 1 to 100 for each of 87,600 hours, each ending at a random time in the minute after the hour. Price their sum by hourly prices of four decimal places, and ask for `amount()`.
+- Right: a few seconds, which the ticket on prices asked for ten years of hours. Pricing each figure, and adding the amounts in pairs with `Amount.plus`, gives the very same fraction in 1.6 s.
+- Seen: `priced` takes 0.3 s, and then `amount()` takes as long as below. With microseconds, twice the hours take four times as long.
+
+| Hours | Times are in whole | `amount()` |
+|-|-|-|
+| 87,600 | seconds | 0.14 s |
+| 87,600 | milliseconds | 20 s |
+| 87,600 | microseconds, as from `Clock.now()` | 55 s |
+| 43,800 | microseconds | 14 s |
+
+- This is akin to bug 2, but it needs only one source and no split, so try both inputs after a fix.
+
+**7. A reconciliation with no flows hands back an exact zero for all time.** This one is small. Reconcile readings of 100 on 1 February and 120 on 1 March with no flows, and take the result's `flow`.
+- Right: `Rate.from_flow(flow).during(september)` is refused, as README.md says it is for "time outside its span". And nobody gave a figure, so none should pass for a zero (rule 4).
+- Seen: `0 a day during 2026-09-01..2026-10-01 from no source`. `flow.during(july)` is a 0 with no gaps, and `opening.after(flow)` is an exact `100 at 2026-03-01 from tank`, which looks just like a reading.
+
+### For the owner to decide
+I saw each of these, and they could hurt a user.
+- **Ties bunch a flow at one end of its time.** A year's 100 hires, split into days in steps of 1, all fall before 11 April, so the months come to 31, 28, 31, 10 and then 0. Of 200 hires, none falls before mid-June. NOTES.md's "among equals the earliest in time" asks for this, but README.md only shows 34, 33 and 33. Giving the months in the same call spreads the 100 as 8 or 9 a month.
+- **A flow from another time can spoil a reconciliation, even once its source has ended.** Berlin and Paris carry a level through January, and Paris is ended. February is balanced with Berlin's February alone. With January's flows in the list too, it's unconfirmed, and missing Paris. NOTES.md says that a reconciliation "leaves out flows from other times", but their sources stay.
+- **A stock that's priced in a foreign currency can't be reconciled by its revaluations.** Price liters in euros, and those euros in dollars. The gain on the oil and the gain on the exchange rate are both from "tank", so the two are refused as counted twice. That follows from the rule on a flow from the level's own stock, which you accepted for another case.
+- **Exact daily interest takes minutes.** Carry a balance day by day by `amount().scaled(425, 3650000)`. Ten years took 10 s, and thirty took 223 s. Python's fractions are about as slow, and rounding each day's interest to cents takes 0.03 s, but nothing warns of that.
