@@ -239,6 +239,13 @@ pub fn Level.priced<Unit, Money>(self, tariff: Tariff<Money, Unit>) -> Level<Mon
       and identical(result.carried, @carried)
   }
 
+  // However it was carried, it holds all that any revaluation until then does.
+  claim if succeeds {
+    every stock in @stocks {
+      every earlier: Moment { @at <= earlier or result.share(stock, earlier) == whole_number(1) }
+    }
+  }
+
   stretch = tariff.stretch_for_level(@at)
   quantity = @quantity.times(stretch.price)
   proof equals_multiply_alike(

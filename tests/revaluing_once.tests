@@ -48,3 +48,37 @@ test "the change from a level that has a gain in it can be added to that gain" {
   expect Flow.sum(flows).amount() == Amount(130) and not Flow.sum(flows).is_estimated()
   expect Reconciliation.of(tank().priced(oil()), flows, closing).verdict() == :balanced
 }
+
+type Carrier = deliveries | own_change | piece_of_change | change_to_carried
+
+data Leg { carrier: Carrier, is_negated: Bool }
+
+fn Leg.flow(self, number: Int) -> Flow<Liters> {
+  (start, end) = (month(number).start, month(number).end)
+  opening = Level<Liters>(Amount(7), start, "tank")
+  delivered = Flow<Liters>(Amount(20), month(number), "deliveries")
+  flow = match @carrier {
+    :deliveries => delivered
+    :own_change => opening.change_to(Level(Amount(9), end, "tank"))
+    :piece_of_change => {
+      opening.change_to(Level(Amount(9), end + 24h, "tank")).during(month(number))
+    }
+    :change_to_carried => opening.change_to(opening.after(delivered))
+  }
+
+  if @is_negated { flow.negated() } else { flow }
+}
+
+test "however a level was carried, its value can't be added to any of its gains" (legs: [Leg; 3]) {
+  var level = Level<Liters>(Amount(100), month(1).start, "tank"), gains = List<Flow<Euros>>()
+  for at, leg in legs {
+    gains.push(level.revaluation(leg.flow(at + 1), oil()))
+    level = level.after(leg.flow(at + 1))
+    level = level.with_ended(level.awaited)
+  }
+
+  for gain in gains {
+    reserve = reserve_after(gain.during(months(1, 3)).with_zeros_for(["tank"]))
+    expect level.priced(oil()).plus(reserve) fails :counted_twice_at("tank", _)
+  }
+}
