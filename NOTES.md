@@ -18,6 +18,7 @@
 11. A missing price is never taken for zero.
 12. Every piece of a split in steps is a whole number of steps, and is less than one step from its exact amount.
 13. A piece that rounding moved is never passed off as exact.
+14. With one tariff, a level that's carried and then priced can't be added to anything that already holds its revaluation.
 
 ## Other rules
 - A source is the name of one stream of figures, so an office's hires and its departures are two sources. "Germany" and "Berlin" are added like any other two.
@@ -50,4 +51,5 @@
 - A zero is priced like any other amount, so it's an estimate at an estimated price, or if its pace is unknown and the price changes. An estimate at a price of zero is still one.
 - A revaluation gives the first refusal that it meets: from carrying the level, and then from pricing the opening level and the flow.
 - A revaluation can't be added to a flow from the level's own stock. The change between the priced readings gives their sum.
+- Pricing a level makes it hold all of its stocks' earlier time, as a reading does, even if no price changed. A revaluation and the stock's own change are two figures for that time, so by way of levels they're taken to be the same.
 - A level that a revaluation has carried awaits its own stocks, so its next flow needs a revaluation too.

@@ -128,6 +128,7 @@ fn main() {
 - **Each part of a flow or rate gets the price of its own time,** and later pieces keep it. A figure in which the total price changes is divided at an even pace, which makes an estimate unless its pace is known. An equal price that follows is no change. Estimates stay estimates, and an estimated price makes one of just its own time.
 - **A level takes the price that held just before its moment,** so January closes and February opens at one value. At the tariff's first moment it takes the first price.
 - **A revaluation is one figure of unknown pace, from the level's stocks.** So it can't be added to the change between the priced levels, which already has it, or to any other flow from those stocks for that time.
+- **A level that you price has every revaluation until then in it,** whether it was read or carried. So it can't be added to a level that one of those has carried.
 - **There are no tiers, and no first-in-first-out costs.** A price depends only on time, and all of a level is valued at one price, whatever was paid for it.
 - **One figure at two prices is like a figure and its revision.** The two can't be added, but they're taken to be the same where they meet by way of levels, and their difference can then be counted twice unnoticed. So keep to one tariff for a source, and carry a priced level by its revaluation as well as by the priced flow.
 
@@ -183,7 +184,7 @@ A level's history grows each time that a source which carries it stops or starts
 - **Gaps.** A flow's gaps are exactly the times in its span for which one of its sources has no figure, where a change between levels is a figure for all of their sources. `amount`, `after` and `Rate.from_flow` refuse a flow that has any, and no rate has one. `with_zeros_for` adds only zeros, and closes all of the given sources' gaps and no others.
 - **Awaited sources.** `after` only succeeds, and a reconciliation is only balanced, if its flow has a figure for each awaited source at every moment. A reading awaits nothing, and `after` adds just its flow's sources. `with_ended` drops just those that it's given, and changes nothing else. A total awaits just what its levels do, less any source that two of them shared and of which it holds nothing. The list is always sorted. Which gaps a refusal lists is only tested.
 - **Tariffs.** A tariff has exactly the prices that it was given and their sources, from the first start to the last end, and its gaps are exactly the times there for which a source has no price. It's refused just when there are no prices, or two for one source and time.
-- **Pricing.** A flow, a rate or a level is refused just when a source lacks a price that it needs, so a missing price is never taken for zero. A priced flow or rate keeps its span, sources and gaps. Each part of it is the original's amount for that time, at an even pace, times the exact sum of the prices then. A part is an estimate just when its figure or one of those prices was, or it was cut from a figure of unknown pace. A priced level is exactly its amount times the sum of the prices that it takes, is an estimate just when it or one of them is, and keeps all else.
+- **Pricing.** A flow, a rate or a level is refused just when a source lacks a price that it needs, so a missing price is never taken for zero. A priced flow or rate keeps its span, sources and gaps. Each part of it is the original's amount for that time, at an even pace, times the exact sum of the prices then. A part is an estimate just when its figure or one of those prices was, or it was cut from a figure of unknown pace. A priced level is exactly its amount times the sum of the prices that it takes, and is an estimate just when it or one of them is. It holds the whole of its stocks until its moment, and so all that its revaluations do, and keeps all else.
 - **Revaluation.** The priced opening level, plus the priced flow, plus the revaluation, is exactly the amount of the priced closing level. The revaluation is zero if the opening level's price holds throughout, and is an estimate just when one of those three is. It's one figure of unknown pace from the level's stocks, and is refused just when carrying or pricing is.
 - **Steps.** Each piece from `split_in_steps` is a whole number of steps, and less than one step from the amount of `split`'s piece. If that piece was in whole steps, it's that very piece. Otherwise it's that piece plus what rounding added, and is an estimate. The split is refused if the step isn't positive or a piece has gaps, and for nothing else if the flow's total is in whole steps. Which of its two steps a piece gets is only tested, and so is that the pieces add up.
 - **Amounts.** Adding, subtracting, scaling and comparing amounts is exact. `during` and `split` give exactly each figure's part at an even pace, and nothing else.

@@ -222,6 +222,7 @@ pub fn Level.change_to(self, closing: Level<Unit>) -> Flow<Unit> fails Refusal {
 
 // The same level in the tariff's unit, at the price that held just before its moment, or the first
 // price if that's the tariff's first moment. It's refused if any of the tariff's sources lacks it.
+// Every revaluation until then is part of its amount, so it can't be added to one.
 pub fn Level.priced<Unit, Money>(self, tariff: Tariff<Money, Unit>) -> Level<Money> fails Refusal {
   spec moment = tariff.moment_for_level(@at)
   claim succeeds == tariff.has_price_at(moment)
@@ -236,13 +237,20 @@ pub fn Level.priced<Unit, Money>(self, tariff: Tariff<Money, Unit>) -> Level<Mon
       and result.sources == @sources
       and result.stocks == @stocks
       and result.awaited == @awaited
-      and identical(result.carried, @carried)
   }
 
   // However it was carried, it holds all that any revaluation until then does.
   claim if succeeds {
     every stock in @stocks {
-      every earlier: Moment { @at <= earlier or result.share(stock, earlier) == whole_number(1) }
+      every earlier: Moment {
+        @at <= earlier or result.share(stock, earlier) == whole_number(1)
+      }
+    }
+  }
+
+  claim if succeeds {
+    every source: Text, other: Moment {
+      (@stocks.has(source) and other < @at) or result.share(source, other) == @share(source, other)
     }
   }
 
@@ -262,7 +270,11 @@ pub fn Level.priced<Unit, Money>(self, tariff: Tariff<Money, Unit>) -> Level<Mon
     awaited: @awaited,
     quantity,
     is_estimate: @is_estimate or stretch.is_estimated,
-    carried: @carried,
+    carried: if @carried is some(tally) {
+      unless_readings(tally.with_readings(@stocks, @at), @sources, @stocks, @at)
+    } else {
+      none
+    },
   }
 }
 

@@ -88,9 +88,10 @@ internal fn Shares.scaled(self, part: Int, whole: Int) -> Shares {
   Shares.nothing().combined(self, :scale_other(part, whole))
 }
 
-internal fn Shares.since(self, start: Moment) -> Shares {
+// These shares from a moment on, and the others before it.
+internal fn Shares.since(self, start: Moment, before: Shares = Shares.nothing()) -> Shares {
   claim every moment: Moment {
-    result.at(moment) == if moment < start { whole_number(0) } else { @at(moment) }
+    result.at(moment) == if moment < start { before.at(moment) } else { @at(moment) }
   }
 
   var rest = self, changes = List<Change>()
@@ -104,7 +105,7 @@ internal fn Shares.since(self, start: Moment) -> Shares {
     rest = step.earlier
   }
 
-  Shares.nothing().then(start, rest.last_share()).followed_by(changes)
+  before.then(start, rest.last_share()).followed_by(changes)
 }
 
 // It takes no time if one of the two was made from the other, since they share their steps.

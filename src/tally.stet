@@ -31,6 +31,22 @@ internal fn Tally.of_readings(stocks: [Text], at: Moment) -> Tally {
   tally
 }
 
+// The same, except that it holds all of these stocks until a moment, as their readings then would.
+internal fn Tally.with_readings(self, stocks: [Text], at: Moment) -> Tally {
+  claim every source: Text, moment: Moment {
+    result.share(source, moment)
+      == if stocks.has(source) and moment < at { whole_number(1) } else { @share(source, moment) }
+  }
+
+  reading = Shares.all_until(at)
+  var tally = self
+  for stock in stocks {
+    tally.by_source[stock] = @shares_of(stock).since(at, before: reading)
+  }
+
+  tally
+}
+
 internal fn Tally.shares_of(self, source: Text) -> Shares {
   @by_source.get(source) else Shares.nothing()
 }

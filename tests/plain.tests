@@ -311,7 +311,11 @@ pub fn PlainLevel.priced(self, tariff: PlainTariff) -> PlainLevel? {
   day = tariff.day_for_level(@at)
   if not tariff.lacking_on(day).is_empty() { return none }
   amount = @amount.scaled(tariff.halves_on(day), 2)
-  PlainLevel { ..self, amount, is_guess: @is_guess or tariff.is_guess_on(day) }
+
+  // It has every revaluation until now in it.
+  var holdings = @holdings
+  for key, share in whole_of(@stocks, -1, @at) { holdings[key] = share }
+  PlainLevel { ..self, amount, is_guess: @is_guess or tariff.is_guess_on(day), holdings }
 }
 
 pub fn PlainLevel.revaluation(self, flow: PlainFlow, tariff: PlainTariff) -> PlainFlow? {

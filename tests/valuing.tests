@@ -155,12 +155,13 @@ test "a stock's own change and its revaluation add up as amounts, and not as flo
   expect moved.plus(gain) fails :counted_twice("tank", _)
 }
 
-// Both levels hold February's opening 100 liters, at 2 in one and at 2.5 in the other.
-test "one figure at two prices is taken to be the same, so its gain can be added again" {
+// February's gain is in the closing level and not in the opening one, so it's in their change.
+test "a gain that a level was carried without can't be added to the change that catches it up" {
   opening = tank(100, on(1, 2))
   unrevalued = opening.priced(oil()).after(february().priced(oil()))
   closing = the_120().after(liters(0, month(3), "deliveries").plus(liters(0, month(3), "use")))
   change = unrevalued.change_to(closing.priced(oil()))
   expect change.amount() == Amount(40)
-  expect change.plus(opening.revaluation(february(), oil())).known_amount() == Amount(140)
+  expect change.plus(opening.revaluation(february(), oil())) fails :counted_twice("tank", span)
+    and span == month(2)
 }
