@@ -18,7 +18,8 @@
 11. A missing price is never taken for zero.
 12. Every piece of a split in steps is a whole number of steps, and is less than one step from its exact amount.
 13. A piece that rounding moved is never passed off as exact.
-14. With one tariff, a level that's carried and then priced can't be added to anything that already holds its revaluation.
+14. No total holds the same piece of a flow twice, however that piece was made.
+15. With one tariff, a level that's carried and then priced can't be added to anything that already holds its revaluation.
 
 ## Other rules
 - A source is the name of one stream of figures, so an office's hires and its departures are two sources. "Germany" and "Berlin" are added like any other two.
@@ -29,7 +30,7 @@
 - Levels at one moment may be added unless they share a stock, or the total would hold some source and time more than once. What one added and another subtracted cancels, and different months of one source don't clash. Only the whole total counts, so three levels may add up where two of them wouldn't.
 - A total of levels lists each of their sources once. It awaits all that they await, except a source that two of them list and of which it holds nothing, whether that cancelled or was only zeros from `with_zeros_for`.
 - A level holds the flows that carried it, and a reading holds all of its stock's earlier change. A change holds whatever just one of its two levels does, even from outside its span. Nothing may be added more than once, or subtracted more than once.
-- A piece of a change holds a share of all that the change does, by its length. But the change between two readings is divided like any other figure, and each piece is an estimate for just its own time.
+- A piece of a change holds a share of all that the change does, by its length. Counted separately, it also holds all that the change does for the piece's own time, and the first piece holds all that's from before the change. But the change between two readings is divided like any other figure, and each piece is an estimate for just its own time.
 - What one value adds and another subtracts cancels, so the changes along a series of levels add up. But a sum of flows is refused if any stretch of its time would count something twice, since `during` could take that stretch out.
 - A level's stocks are the sources that were measured, without those of the flows that carried it forward.
 - A change between levels names even a source that has ended or cancelled, so a level that it carries awaits that source again.

@@ -1,7 +1,10 @@
 // The figures that flows are made of. A sum keeps its figures apart, so that it still knows which
 // source reported what, and when.
 import ./amount { Amount, exact_sum }
-import ./fraction { Fraction, added, are_equal, is_within_one, is_worth, times, whole_number }
+import ./fraction {
+  Fraction, added, are_equal, is_within_one, is_worth, opposite, times, whole_number,
+}
+import ./holding { Holding, Spot, piece_share, plain_share }
 import ./refusal { Refusal }
 import ./shares { Shares }
 import ./sources { are_in_order }
@@ -34,8 +37,8 @@ internal type LevelChange {
   reaches_outside: Bool,
 }
   claim @tally.holds_nothing_twice()
-  claim @reaches_outside or every source: Text, moment: Moment {
-    @span.has(moment) or @tally.share(source, moment).top == 0
+  claim @reaches_outside or every source: Text, spot: Spot {
+    @span.has(spot.moment) or @tally.share(source, spot).top == 0
   }
 
 internal fn LevelChange.new(span: Span, take tally: Tally) -> LevelChange {
@@ -67,62 +70,61 @@ internal fn Figure.reaches_outside(self) -> Bool {
 }
 
 // How much the figure holds of what a source added at a moment.
-internal spec fn Figure.share(self, source: Text, moment: Moment) -> Fraction {
+internal spec fn Figure.share(self, source: Text, spot: Spot) -> Fraction {
   claim result.bottom > 0
 
   if not @sources.has(source) { return whole_number(0) }
   sign = if @is_negated { -1 } else { 1 }
   match @origin {
-    :reported => whole_number(if @span.has(moment) { sign } else { 0 })
+    :reported => plain_share(spot, if @span.has(spot.moment) { sign } else { 0 })
     :filled_gap | :rounding => whole_number(0)
-    :change(whole) => times(
-      whole.tally.share(source, moment),
-      sign * @span.length().micros(),
-      whole.span.length().micros(),
-    )
+    :change(whole) => {
+      held = piece_share(whole.tally.share(source, spot), spot, @span, whole.span)
+      if @is_negated { opposite(held) } else { held }
+    }
   }
 }
 
-internal spec fn share_in(figures: [Figure], source: Text, moment: Moment) -> Fraction {
+internal spec fn share_in(figures: [Figure], source: Text, spot: Spot) -> Fraction {
   claim result.bottom > 0
   claim result.top == 0 or any figure in figures { figure.sources.has(source) }
 
   last = figures.last() else return whole_number(0)
-  added(share_in(figures[..figures.size - 1], source, moment), last.share(source, moment))
+  added(share_in(figures[..figures.size - 1], source, spot), last.share(source, spot))
 }
 
-internal fn Figure.shares_of(self, source: Text) -> Shares {
+internal fn Figure.holding_of(self, source: Text) -> Holding {
   proved require @sources.has(source)
-  claim every moment: Moment { is_worth(@share(source, moment), result.at(moment)) }
+  claim every spot: Spot { is_worth(@share(source, spot), result.at(spot)) }
 
   sign = if @is_negated { -1 } else { 1 }
   match @origin {
-    :reported => Shares.during(@span, Amount(sign))
-    :filled_gap | :rounding => Shares.nothing()
+    :reported => Holding.plain(Shares.during(@span, Amount(sign)))
+    :filled_gap | :rounding => Holding.nothing()
     :change(whole) => {
-      part = sign * @span.length().micros()
-      whole.tally.shares_of(source).scaled(part, whole.span.length().micros())
+      held = whole.tally.holding_of(source).piece(@span, whole.span)
+      if @is_negated { held.negated() } else { held }
     }
   }
 }
 
 internal fn Figure.add_to(self, edit tally: Tally) {
-  claim every source: Text, moment: Moment {
+  claim every source: Text, spot: Spot {
     is_worth(
-      added((old tally).share(source, moment), @share(source, moment)),
-      tally.share(source, moment),
+      added((old tally).share(source, spot), @share(source, spot)),
+      tally.share(source, spot),
     )
   }
 
   for at, name in @sources {
-    invariant every source: Text, moment: Moment {
+    invariant every source: Text, spot: Spot {
       if @sources[..at].has(source) {
         is_worth(
-          added((old tally).share(source, moment), @share(source, moment)),
-          tally.share(source, moment),
+          added((old tally).share(source, spot), @share(source, spot)),
+          tally.share(source, spot),
         )
       } else {
-        tally.share(source, moment) == (old tally).share(source, moment)
+        tally.share(source, spot) == (old tally).share(source, spot)
       }
     }
 
@@ -133,18 +135,18 @@ internal fn Figure.add_to(self, edit tally: Tally) {
 
 fn Figure.add_source_to(self, edit tally: Tally, source: Text) {
   proved require @sources.has(source)
-  claim every name: Text, moment: Moment {
-    name == source or tally.share(name, moment) == (old tally).share(name, moment)
+  claim every name: Text, spot: Spot {
+    name == source or tally.share(name, spot) == (old tally).share(name, spot)
   }
 
-  claim every moment: Moment {
+  claim every spot: Spot {
     is_worth(
-      added((old tally).share(source, moment), @share(source, moment)),
-      tally.share(source, moment),
+      added((old tally).share(source, spot), @share(source, spot)),
+      tally.share(source, spot),
     )
   }
 
-  tally.add(source, @shares_of(source))
+  tally.add(source, @holding_of(source))
 }
 
 // Returns the part of a figure that falls in a span, at an even pace, or none if no part does.
@@ -356,20 +358,20 @@ fn record_end(edit ends: Map<Text, Moment>, figure: Figure) {
 internal proof fn ordinary_figures_hold_what_they_count(
   figures: [Figure],
   source: Text,
-  moment: Moment,
+  spot: Spot,
 ) {
   require not figures.any(figure => figure.reaches_outside())
-  claim if times_counted(figures, source, moment) == 0 {
-    share_in(figures, source, moment).top == 0
+  claim if times_counted(figures, source, spot.moment) == 0 {
+    share_in(figures, source, spot).top == 0
   }
 
-  claim if times_counted(figures, source, moment) <= 1 {
-    is_within_one(share_in(figures, source, moment))
+  claim if times_counted(figures, source, spot.moment) <= 1 {
+    is_within_one(share_in(figures, source, spot))
   }
 
   if figures.last() is some(last) {
-    ordinary_figures_hold_what_they_count(figures[..figures.size - 1], source, moment)
-    prove is_within_one(last.share(source, moment))
-    prove last.counts(source, moment) or last.share(source, moment).top == 0
+    ordinary_figures_hold_what_they_count(figures[..figures.size - 1], source, spot)
+    prove is_within_one(last.share(source, spot))
+    prove last.counts(source, spot.moment) or last.share(source, spot).top == 0
   }
 }

@@ -6,6 +6,7 @@ import ./figure {
 }
 import ./fraction { Fraction, added, are_equal, is_within_one, is_worth, opposite, sums_regroup }
 import ./gap { Gap, gaps_in, is_counted, is_reported }
+import ./holding { Spot }
 import ./link { links_of }
 import ./refusal { Refusal }
 import ./rounding { moves_for }
@@ -190,8 +191,8 @@ pub fn Flow.negated(self) -> Flow<Unit> {
   claim @has_same_bases(result)
   claim every at, figure in result.figures {
     figure.amount.value() == opposite(@figures[at].amount.value())
-      and every source: Text, moment: Moment {
-        figure.share(source, moment) == opposite(@figures[at].share(source, moment))
+      and every source: Text, spot: Spot {
+        figure.share(source, spot) == opposite(@figures[at].share(source, spot))
       }
   }
 
@@ -408,38 +409,38 @@ internal fn Flow.reaches_outside(self) -> Bool { @figures.any(figure => figure.r
 
 // The tally of an amount, once this flow has been added to it.
 internal fn Flow.added_to(self, take tally: Tally) -> Tally {
-  claim every source: Text, moment: Moment {
+  claim every source: Text, spot: Spot {
     is_worth(
-      added((old tally).share(source, moment), @share(source, moment)),
-      result.share(source, moment),
+      added((old tally).share(source, spot), @share(source, spot)),
+      result.share(source, spot),
     )
   }
 
   for at, figure in @figures {
-    invariant every source: Text, moment: Moment {
+    invariant every source: Text, spot: Spot {
       is_worth(
-        added((old tally).share(source, moment), share_in(@figures[..at], source, moment)),
-        tally.share(source, moment),
+        added((old tally).share(source, spot), share_in(@figures[..at], source, spot)),
+        tally.share(source, spot),
       )
     }
 
     spec before = tally
     figure.add_to(edit tally)
-    prove every source: Text, moment: Moment {
+    prove every source: Text, spot: Spot {
       is_worth(
         added(
-          (old tally).share(source, moment),
-          added(share_in(@figures[..at], source, moment), figure.share(source, moment)),
+          (old tally).share(source, spot),
+          added(share_in(@figures[..at], source, spot), figure.share(source, spot)),
         ),
-        tally.share(source, moment),
+        tally.share(source, spot),
       )
     } by {
       sums_regroup(
-        (old tally).share(source, moment),
-        share_in(@figures[..at], source, moment),
-        figure.share(source, moment),
-        before.share(source, moment),
-        tally.share(source, moment),
+        (old tally).share(source, spot),
+        share_in(@figures[..at], source, spot),
+        figure.share(source, spot),
+        before.share(source, spot),
+        tally.share(source, spot),
       )
     }
   }
@@ -506,12 +507,12 @@ internal spec fn Flow.is_evened_out_from(self, other: Flow<Unit>) -> Bool {
   }
 }
 
-internal spec fn Flow.share(self, source: Text, moment: Moment) -> Fraction {
-  share_in(@figures, source, moment)
+internal spec fn Flow.share(self, source: Text, spot: Spot) -> Fraction {
+  share_in(@figures, source, spot)
 }
 
 internal spec fn Flow.holds_nothing_twice(self) -> Bool {
-  every source: Text, moment: Moment { is_within_one(@share(source, moment)) }
+  every source: Text, spot: Spot { is_within_one(@share(source, spot)) }
 }
 
 // Whether the two have figures for the same sources and times, from the same origins.

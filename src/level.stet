@@ -7,6 +7,7 @@ import ./fraction {
   is_within_one, is_worth, multiplied, opposite, whole_number, only_zero_adds_nothing,
   products_add_up, worth_is_transitive,
 }
+import ./holding { Spot, plain_share }
 import ./refusal { Refusal }
 import ./sources {
   are_in_order, distinct_sources, have_same_names, names_in_order_are_distinct,
@@ -26,10 +27,8 @@ pub type Level<Unit> {
   is_estimate: Bool,
   carried: Frozen<Tally>?,  // Its tally, unless it's just its stocks' readings at its own moment.
 }
-  claim every source: Text, moment: Moment { is_within_one(@share(source, moment)) }
-  claim every source: Text, moment: Moment {
-    @sources.has(source) or @share(source, moment).top == 0
-  }
+  claim every source: Text, spot: Spot { is_within_one(@share(source, spot)) }
+  claim every source: Text, spot: Spot { @sources.has(source) or @share(source, spot).top == 0 }
   claim @carried is not none or have_same_names(@sources, @stocks)
   // Lists of stocks are compared with ==, so the order in which levels were added mustn't show.
   claim are_in_order(@stocks)
@@ -90,8 +89,8 @@ pub fn Level.sum(levels: [Level<Unit>]) -> Level<Unit> fails Refusal {
   }
 
   claim if succeeds {
-    every source: Text, moment: Moment {
-      is_worth(joint_share(levels, source, moment), result.share(source, moment))
+    every source: Text, spot: Spot {
+      is_worth(joint_share(levels, source, spot), result.share(source, spot))
     }
   }
 
@@ -137,8 +136,8 @@ pub fn Level.after(self, flow: Flow<Unit>) -> Level<Unit> fails Refusal {
   // No awaited source's missing figure is taken for a zero.
   claim if succeeds { flow.has_figures_for(@awaited) }
   claim if succeeds {
-    every source: Text, moment: Moment {
-      is_worth(@share_after(flow, source, moment), result.share(source, moment))
+    every source: Text, spot: Spot {
+      is_worth(@share_after(flow, source, spot), result.share(source, spot))
     }
   }
 
@@ -154,8 +153,8 @@ pub fn Level.after(self, flow: Flow<Unit>) -> Level<Unit> fails Refusal {
   quantity = @quantity.plus(awaiting.amount())
   sources = distinct_sources(@sources + flow.sources)
   tally = @tally_after(flow)
-  prove every source: Text, moment: Moment {
-    flow.sources.has(source) or flow.share(source, moment).top == 0
+  prove every source: Text, spot: Spot {
+    flow.sources.has(source) or flow.share(source, spot).top == 0
   }
 
   Level {
@@ -188,8 +187,8 @@ pub fn Level.with_ended(self, sources: [Str]) -> Level<Unit> {
 pub fn Level.change_to(self, closing: Level<Unit>) -> Flow<Unit> fails Refusal {
   claim succeeds == (@at < closing.at and @stocks == closing.stocks and @can_reach(closing))
   claim if succeeds {
-    every source: Text, moment: Moment {
-      is_worth(@share_gained(closing, source, moment), result.share(source, moment))
+    every source: Text, spot: Spot {
+      is_worth(@share_gained(closing, source, spot), result.share(source, spot))
     }
   }
 
@@ -242,15 +241,16 @@ pub fn Level.priced<Unit, Money>(self, tariff: Tariff<Money, Unit>) -> Level<Mon
   // However it was carried, it holds all that any revaluation until then does.
   claim if succeeds {
     every stock in @stocks {
-      every earlier: Moment {
-        @at <= earlier or result.share(stock, earlier) == whole_number(1)
+      every spot: Spot {
+        @at <= spot.moment or result.share(stock, spot) == plain_share(spot, 1)
       }
     }
   }
 
   claim if succeeds {
-    every source: Text, other: Moment {
-      (@stocks.has(source) and other < @at) or result.share(source, other) == @share(source, other)
+    every source: Text, spot: Spot {
+      (@stocks.has(source) and spot.moment < @at)
+        or result.share(source, spot) == @share(source, spot)
     }
   }
 
@@ -398,9 +398,7 @@ spec fn Level.leads_to(self, flow: Flow<Unit>, closing: Level<Unit>) -> Bool {
 internal fn Level.is_reading(self) -> Bool { @carried is none }
 
 fn Level.tally(self) -> Tally {
-  claim every source: Text, moment: Moment {
-    result.share(source, moment) == @share(source, moment)
-  }
+  claim every source: Text, spot: Spot { result.share(source, spot) == @share(source, spot) }
 
   @carried?.value else Tally.of_readings(@stocks, @at)
 }
@@ -414,9 +412,9 @@ fn unless_readings(
 ) -> Frozen<Tally>? {
   claim if result is some(kept) { identical(kept.value, old tally) }
   claim if result is none {
-    sources == stocks and every source: Text, moment: Moment {
-      (old tally).share(source, moment)
-        == whole_number(if stocks.has(source) and moment < at { 1 } else { 0 })
+    sources == stocks and every source: Text, spot: Spot {
+      (old tally).share(source, spot)
+        == plain_share(spot, if stocks.has(source) and spot.moment < at { 1 } else { 0 })
     }
   }
 
@@ -435,17 +433,17 @@ fn joint_tally<Unit>(levels: [Level<Unit>]) -> Tally? {
 
     spec before = tally
     tally.add_all(level.tally())
-    prove every source: Text, moment: Moment {
+    prove every source: Text, spot: Spot {
       is_worth(
-        added(joint_share(levels[..at], source, moment), level.share(source, moment)),
-        tally.share(source, moment),
+        added(joint_share(levels[..at], source, spot), level.share(source, spot)),
+        tally.share(source, spot),
       )
     } by {
       equals_add_alike(
-        joint_share(levels[..at], source, moment),
-        before.share(source, moment),
-        level.share(source, moment),
-        tally.share(source, moment),
+        joint_share(levels[..at], source, spot),
+        before.share(source, spot),
+        level.share(source, spot),
+        tally.share(source, spot),
       )
     }
   }
@@ -473,20 +471,20 @@ fn cancelled_sources<Unit>(levels: [Level<Unit>], joint: Tally?, at: Moment) -> 
       if shared.has(name) and not _rest.has(name) {
         not shared_stocks.has(name)
           and cancelled.has(name) == holds_none(levels, name)
-          and every moment: Moment { is_within_one(joint_share(levels, name, moment)) }
+          and every spot: Spot { is_within_one(joint_share(levels, name, spot)) }
       } else {
         not cancelled.has(name)
       }
     }
 
     if shared_stocks.has(source) { fail :counted_twice_at(source, at) }
-    shares = joint?.shares_of(source) else panic("readings can only share a stock")
-    prove every moment: Moment {
-      is_worth(joint_share(levels, source, moment), shares.at(moment))
+    holding = joint?.holding_of(source) else panic("readings can only share a stock")
+    prove every spot: Spot {
+      is_worth(joint_share(levels, source, spot), holding.at(spot))
     }
 
-    if shares.excess() is not none { fail :counted_twice_at(source, at) }
-    if shares.is_nothing() { cancelled.add(source) }
+    if holding.excess() is not none { fail :counted_twice_at(source, at) }
+    if holding.is_nothing() { cancelled.add(source) }
   }
 
   cancelled
@@ -510,28 +508,24 @@ fn joint_awaited<Unit>(levels: [Level<Unit>], cancelled: Set<Text>) -> List<Text
 }
 
 spec fn is_joint<Unit>(tally: Tally, levels: [Level<Unit>]) -> Bool {
-  every source: Text, moment: Moment {
-    is_worth(joint_share(levels, source, moment), tally.share(source, moment))
+  every source: Text, spot: Spot {
+    is_worth(joint_share(levels, source, spot), tally.share(source, spot))
   }
 }
 
 // The sum of the levels' shares.
-internal spec fn joint_share<Unit>(
-  levels: [Level<Unit>],
-  source: Text,
-  moment: Moment,
-) -> Fraction {
+internal spec fn joint_share<Unit>(levels: [Level<Unit>], source: Text, spot: Spot) -> Fraction {
   claim result.bottom > 0
   claim result.top == 0 or levels.any(level => level.sources.has(source))
   claim is_within_one(result) or levels.count(level => level.sources.has(source)) >= 2
 
   last = levels.last() else return whole_number(0)
-  added(joint_share(levels[..levels.size - 1], source, moment), last.share(source, moment))
+  added(joint_share(levels[..levels.size - 1], source, spot), last.share(source, spot))
 }
 
 internal spec fn can_be_joined<Unit>(levels: [Level<Unit>]) -> Bool {
   (every stock: Text { levels.count(level => level.stocks.has(stock)) <= 1 })
-    and every source: Text, moment: Moment { is_within_one(joint_share(levels, source, moment)) }
+    and every source: Text, spot: Spot { is_within_one(joint_share(levels, source, spot)) }
 }
 
 // Whether two of the levels have a source, and together they hold nothing of it.
@@ -540,7 +534,9 @@ internal spec fn cancels<Unit>(levels: [Level<Unit>], source: Text) -> Bool {
 }
 
 spec fn holds_none<Unit>(levels: [Level<Unit>], source: Text) -> Bool {
-  every moment: Moment { joint_share(levels, source, moment).top == 0 }
+  every spot: Spot {
+    spot.view != :even or joint_share(levels, source, spot).top == 0
+  }
 }
 
 // What this level plus a flow is made of. It's refused if that counts anything twice.
@@ -548,14 +544,14 @@ fn Level.tally_after(self, flow: Flow<Unit>) -> Tally fails Refusal {
   claim succeeds == @can_take(flow)
   claim if succeeds { result.holds_nothing_twice() }
   claim if succeeds {
-    every source: Text, moment: Moment {
-      is_worth(@share_after(flow, source, moment), result.share(source, moment))
+    every source: Text, spot: Spot {
+      is_worth(@share_after(flow, source, spot), result.share(source, spot))
     }
   }
 
   tally = flow.added_to(@tally())
-  prove every source: Text, moment: Moment {
-    is_within_one(@share_after(flow, source, moment)) == is_within_one(tally.share(source, moment))
+  prove every source: Text, spot: Spot {
+    is_within_one(@share_after(flow, source, spot)) == is_within_one(tally.share(source, spot))
   }
 
   tally.refuse_excess()
@@ -577,8 +573,8 @@ fn Level.origin_of_change(self, closing: Level<Unit>, span: Span) -> Origin fail
   claim succeeds == @can_reach(closing)
   claim if succeeds {
     if result is :change(whole) {
-      whole.span == span and every source: Text, moment: Moment {
-        is_worth(@share_gained(closing, source, moment), whole.tally.share(source, moment))
+      whole.span == span and every source: Text, spot: Spot {
+        is_worth(@share_gained(closing, source, spot), whole.tally.share(source, spot))
       }
     } else {
       result is :reported and @is_reading() and closing.is_reading()
@@ -614,39 +610,34 @@ internal fn Level.spans_between(levels: [Level<Unit>]) -> List<Span> fails Refus
 }
 
 // How much the level holds of what a source added at a moment.
-internal spec fn Level.share(self, source: Text, moment: Moment) -> Fraction {
-  if @carried is some(tally) { return tally.share(source, moment) }
-  whole_number(if @stocks.has(source) and moment < @at { 1 } else { 0 })
+internal spec fn Level.share(self, source: Text, spot: Spot) -> Fraction {
+  if @carried is some(tally) { return tally.share(source, spot) }
+  plain_share(spot, if @stocks.has(source) and spot.moment < @at { 1 } else { 0 })
 }
 
-internal spec fn Level.share_after(
-  self,
-  flow: Flow<Unit>,
-  source: Text,
-  moment: Moment,
-) -> Fraction {
-  added(@share(source, moment), flow.share(source, moment))
+internal spec fn Level.share_after(self, flow: Flow<Unit>, source: Text, spot: Spot) -> Fraction {
+  added(@share(source, spot), flow.share(source, spot))
 }
 
 internal spec fn Level.holds_only_its_past(self) -> Bool {
-  every source: Text, moment: Moment { moment < @at or @share(source, moment).top == 0 }
+  every source: Text, spot: Spot { spot.moment < @at or @share(source, spot).top == 0 }
 }
 
 internal spec fn Level.can_take(self, flow: Flow<Unit>) -> Bool {
-  every source: Text, moment: Moment { is_within_one(@share_after(flow, source, moment)) }
+  every source: Text, spot: Spot { is_within_one(@share_after(flow, source, spot)) }
 }
 
 internal spec fn Level.share_gained(
   self,
   closing: Level<Unit>,
   source: Text,
-  moment: Moment,
+  spot: Spot,
 ) -> Fraction {
-  added(closing.share(source, moment), opposite(@share(source, moment)))
+  added(closing.share(source, spot), opposite(@share(source, spot)))
 }
 
 internal spec fn Level.can_reach(self, closing: Level<Unit>) -> Bool {
-  every source: Text, moment: Moment { is_within_one(@share_gained(closing, source, moment)) }
+  every source: Text, spot: Spot { is_within_one(@share_gained(closing, source, spot)) }
 }
 
 proof fn shared_names_repeat<Unit>(levels: [Level<Unit>]) {
@@ -685,10 +676,10 @@ proof fn readings_add_up_to_a_reading<Unit>(
   claim every stock in stocks { sources.has(stock) }
   claim if are_readings { have_same_names(sources, stocks) }
   claim if are_readings {
-    every source: Text, moment: Moment {
+    every source: Text, spot: Spot {
       is_worth(
-        joint_share(levels, source, moment),
-        whole_number(if stocks.has(source) and moment < at { 1 } else { 0 }),
+        joint_share(levels, source, spot),
+        plain_share(spot, if stocks.has(source) and spot.moment < at { 1 } else { 0 }),
       )
     }
   }
@@ -699,24 +690,22 @@ proof fn readings_add_up_to_a_reading<Unit>(
   }
 
   if are_readings {
-    prove every source: Text, moment: Moment {
-      joint_share(levels, source, moment)
-        == whole_number(if stocks.has(source) and moment < at { 1 } else { 0 })
+    prove every source: Text, spot: Spot {
+      joint_share(levels, source, spot)
+        == plain_share(spot, if stocks.has(source) and spot.moment < at { 1 } else { 0 })
     } by {
-      readings_add_up(levels, at, source, moment)
+      readings_add_up(levels, at, source, spot)
     }
   }
 }
 
-proof fn readings_add_up<Unit>(levels: [Level<Unit>], at: Moment, source: Text, moment: Moment) {
+proof fn readings_add_up<Unit>(levels: [Level<Unit>], at: Moment, source: Text, spot: Spot) {
   spec count = levels.count(level => level.stocks.has(source))
   claim if every level in levels { level.is_reading() and level.at == at } {
-    joint_share(levels, source, moment) == whole_number(if moment < at { count } else { 0 })
+    joint_share(levels, source, spot) == plain_share(spot, if spot.moment < at { count } else { 0 })
   }
 
-  if levels.size > 0 {
-    readings_add_up(levels[..levels.size - 1], at, source, moment)
-  }
+  if levels.size > 0 { readings_add_up(levels[..levels.size - 1], at, source, spot) }
 }
 
 proof fn the_past_and_the_future_are_apart<Unit>(level: Level<Unit>, flow: Flow<Unit>) {
@@ -724,10 +713,10 @@ proof fn the_past_and_the_future_are_apart<Unit>(level: Level<Unit>, flow: Flow<
   claim if level.holds_only_its_past() and not flow.reaches_outside() { level.can_take(flow) }
 
   if level.holds_only_its_past() and not flow.reaches_outside() {
-    prove every source: Text, moment: Moment {
-      is_within_one(level.share_after(flow, source, moment))
+    prove every source: Text, spot: Spot {
+      is_within_one(level.share_after(flow, source, spot))
     } by {
-      ordinary_figures_hold_what_they_count(flow.figures, source, moment)
+      ordinary_figures_hold_what_they_count(flow.figures, source, spot)
     }
   }
 }

@@ -9,20 +9,21 @@ import ./figure {
 import ./fraction {
   Fraction, added, adding_keeps_order, is_at_most, is_within_one, is_worth, opposite,
 }
+import ./holding { Holding, Spot }
 import ./refusal { Refusal }
-import ./shares { Shares, is_sum_or_zero }
+import ./shares { is_sum_or_zero }
 
 internal fn refuse_held_twice(figures: [Figure]) fails Refusal {
   proved require is_in_time_order(figures) and counts_nothing_twice(figures)
   claim if succeeds {
-    every source: Text, moment: Moment { is_within_one(share_in(figures, source, moment)) }
+    every source: Text, spot: Spot { is_within_one(share_in(figures, source, spot)) }
   }
 
   claim succeeds or figures.any(figure => figure.reaches_outside())
 
   if figures.any(figure => figure.reaches_outside()) { return refuse_excess_in_runs(figures) }
-  prove every source: Text, moment: Moment { is_within_one(share_in(figures, source, moment)) } by {
-    ordinary_figures_hold_what_they_count(figures, source, moment)
+  prove every source: Text, spot: Spot { is_within_one(share_in(figures, source, spot)) } by {
+    ordinary_figures_hold_what_they_count(figures, source, spot)
   }
 }
 
@@ -54,15 +55,15 @@ fn refuse_excess_in_runs(figures: [Figure]) fails Refusal {
 // Whether each run that ends at the last figure holds nothing twice.
 spec fn ends_no_excess(figures: [Figure]) -> Bool {
   every start in 0..=figures.size {
-    every source: Text, moment: Moment { is_within_one(share_in(figures[start..], source, moment)) }
+    every source: Text, spot: Spot { is_within_one(share_in(figures[start..], source, spot)) }
   }
 }
 
 // The most of a source that's added, and the most that's subtracted, by any run that ends at the
 // latest figure. This is Kadane's algorithm, for every moment at once.
-type Peaks { most_added: Shares = Shares.nothing(), most_subtracted: Shares = Shares.nothing() }
-  claim every moment: Moment {
-    @most_added.at(moment).top >= 0 and @most_subtracted.at(moment).top >= 0
+type Peaks { most_added: Holding = Holding.nothing(), most_subtracted: Holding = Holding.nothing() }
+  claim every spot: Spot {
+    @most_added.at(spot).top >= 0 and @most_subtracted.at(spot).top >= 0
   }
 
 type PeaksBySource = Map<Text, Peaks>
@@ -93,33 +94,33 @@ fn Peaks.extended(self, figure: Figure, source: Text) -> Peaks fails Refusal {
   proved require figure.sources.has(source)
   claim if succeeds { result.follow(self, figure, source) }
 
-  shares = figure.shares_of(source)
-  opposites = shares.negated()
-  most_added = @most_added.plus_or_zero(shares)
+  holding = figure.holding_of(source)
+  opposites = holding.negated()
+  most_added = @most_added.plus_or_zero(holding)
   most_subtracted = @most_subtracted.plus_or_zero(opposites)
   if (most_added.excess() else most_subtracted.excess()) is some(span) {
     fail :counted_twice(source, span)
   }
 
-  prove every moment: Moment {
-    is_at_most(added(@most_added.at(moment), figure.share(source, moment)), most_added.at(moment))
+  prove every spot: Spot {
+    is_at_most(added(@most_added.at(spot), figure.share(source, spot)), most_added.at(spot))
       and is_at_most(
-        added(@most_subtracted.at(moment), opposite(figure.share(source, moment))),
-        most_subtracted.at(moment),
+        added(@most_subtracted.at(spot), opposite(figure.share(source, spot))),
+        most_subtracted.at(spot),
       )
   } by {
     // The same argument holds in each direction.
     peak_covers_sum(
-      @most_added.at(moment),
-      figure.share(source, moment),
-      shares.at(moment),
-      most_added.at(moment),
+      @most_added.at(spot),
+      figure.share(source, spot),
+      holding.at(spot),
+      most_added.at(spot),
     )
     peak_covers_sum(
-      @most_subtracted.at(moment),
-      opposite(figure.share(source, moment)),
-      opposites.at(moment),
-      most_subtracted.at(moment),
+      @most_subtracted.at(spot),
+      opposite(figure.share(source, spot)),
+      opposites.at(spot),
+      most_subtracted.at(spot),
     )
   }
 
@@ -128,33 +129,29 @@ fn Peaks.extended(self, figure: Figure, source: Text) -> Peaks fails Refusal {
 
 // Whether these peaks have room for the earlier ones plus a figure, and have gained no excess.
 spec fn Peaks.follow(self, before: Peaks, figure: Figure, source: Text) -> Bool {
-  (@are_within_one() or not before.are_within_one()) and every moment: Moment {
-    is_at_most(
-      added(before.most_added.at(moment), figure.share(source, moment)),
-      @most_added.at(moment),
-    )
+  (@are_within_one() or not before.are_within_one()) and every spot: Spot {
+    is_at_most(added(before.most_added.at(spot), figure.share(source, spot)), @most_added.at(spot))
       and is_at_most(
-        added(before.most_subtracted.at(moment), opposite(figure.share(source, moment))),
-        @most_subtracted.at(moment),
+        added(before.most_subtracted.at(spot), opposite(figure.share(source, spot))),
+        @most_subtracted.at(spot),
       )
   }
 }
 
 spec fn Peaks.are_within_one(self) -> Bool {
-  every moment: Moment {
-    is_within_one(@most_added.at(moment)) and is_within_one(@most_subtracted.at(moment))
+  every spot: Spot {
+    is_within_one(@most_added.at(spot)) and is_within_one(@most_subtracted.at(spot))
   }
 }
 
 spec fn Peaks.are_bounds_for(self, figures: [Figure], source: Text) -> Bool {
   every start in 0..=figures.size {
-    every moment: Moment { @bound(share_in(figures[start..], source, moment), moment) }
+    every spot: Spot { @bound(share_in(figures[start..], source, spot), spot) }
   }
 }
 
-spec fn Peaks.bound(self, share: Fraction, moment: Moment) -> Bool {
-  is_at_most(share, @most_added.at(moment))
-    and is_at_most(opposite(share), @most_subtracted.at(moment))
+spec fn Peaks.bound(self, share: Fraction, spot: Spot) -> Bool {
+  is_at_most(share, @most_added.at(spot)) and is_at_most(opposite(share), @most_subtracted.at(spot))
 }
 
 proof fn peak_covers_sum(before: Fraction, share: Fraction, same: Fraction, after: Fraction) {
@@ -173,18 +170,16 @@ proof fn bounds_carry_on(before: Peaks, after: Peaks, figures: [Figure], source:
   claim after.are_bounds_for(figures, source)
 
   prove every start in 0..figures.size {
-    every moment: Moment {
-      after.bound(share_in(figures[start..], source, moment), moment)
-    }
+    every spot: Spot { after.bound(share_in(figures[start..], source, spot), spot) }
   } by {
-    spec run = share_in(figures[..figures.size - 1][start..], source, moment)
-    spec share = figures[figures.size - 1].share(source, moment)
-    adding_keeps_order(run, before.most_added.at(moment), share, after.most_added.at(moment))
+    spec run = share_in(figures[..figures.size - 1][start..], source, spot)
+    spec share = figures[figures.size - 1].share(source, spot)
+    adding_keeps_order(run, before.most_added.at(spot), share, after.most_added.at(spot))
     adding_keeps_order(
       opposite(run),
-      before.most_subtracted.at(moment),
+      before.most_subtracted.at(spot),
       opposite(share),
-      after.most_subtracted.at(moment),
+      after.most_subtracted.at(spot),
     )
   }
 }

@@ -108,6 +108,14 @@ internal fn Shares.since(self, start: Moment, before: Shares = Shares.nothing())
   before.then(start, rest.last_share()).followed_by(changes)
 }
 
+internal fn Shares.until(self, end: Moment) -> Shares {
+  claim every moment: Moment {
+    result.at(moment) == if moment < end { @at(moment) } else { whole_number(0) }
+  }
+
+  @then(end, Amount(0))
+}
+
 // It takes no time if one of the two was made from the other, since they share their steps.
 internal fn Shares.agrees_until(self, other: Shares, end: Moment) -> Bool {
   claim if result {

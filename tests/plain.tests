@@ -2,13 +2,18 @@
 // share only Amount with the package. Time is in whole days, and a refused call returns none.
 import stockflow { Amount }
 
+// A piece of a change holds an even share of all of it, and also all of it for its own days.
+type View = even | own_days
+
 // How much a value holds of each source on each day. Day -1 stands for all earlier time.
-type Holdings = Map<(Text, Int), Amount>
+type Holdings = Map<(Text, Int, View), Amount>
 
 fn whole_of(sources: [Text], start: Int, end: Int) -> Holdings {
   var holdings = Holdings()
   for source in sources {
-    for day in start..end { holdings[(source, day)] = Amount(1) }
+    for day in start..end {
+      for view in [View.even, :own_days] { holdings[(source, day, view)] = Amount(1) }
+    }
   }
 
   holdings
@@ -53,11 +58,13 @@ fn Entry.during(self, from: Int, to: Int) -> Entry? {
   if kept <= 0 { return none }
   if kept == length { return self }
 
-  var holdings = @holdings
-  if @is_blend {
-    holdings = mixed(Holdings(), holdings, kept, length)
-  } else {
-    holdings.retain((key, _) => start <= key.1 < end)
+  var holdings = Holdings()
+  for key, share in @holdings {
+    if @is_blend and key.2 == :even {
+      holdings[key] = share.scaled(kept, length)
+    } else if start <= max(key.1, @start) < end {
+      holdings[key] = share
+    }
   }
 
   pace = if @pace == :steady { Pace.steady } else { :guessed }
@@ -211,7 +218,8 @@ pub fn PlainLevel.sum(levels: [PlainLevel]) -> PlainLevel? {
 
   if has_excess(holdings) { return none }
   awaited.retain(name => {
-    levels.count(level => level.sources.has(name)) < 2 or holdings.any((key, _) => key.0 == name)
+    levels.count(level => level.sources.has(name)) < 2
+      or holdings.any((key, _) => key.0 == name and key.2 == :even)
   })
 
   amount = Amount.sum(levels.map(level => level.amount))
