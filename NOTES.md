@@ -31,6 +31,7 @@
 - A total of levels lists each of their sources once. It awaits all that they await, except a source that two of them list and of which it holds nothing, whether that cancelled or was only zeros from `with_zeros_for`.
 - A level holds the flows that carried it, and a reading holds all of its stock's earlier change. A change holds whatever just one of its two levels does, even from outside its span. Nothing may be added more than once, or subtracted more than once.
 - A piece of a change holds a share of all that the change does, by its length. Counted separately, it also holds all that the change does for the piece's own time, and the first piece holds all that's from before the change. But the change between two readings is divided like any other figure, and each piece is an estimate for just its own time.
+- Where a change holds nothing, as in zeros from `with_zeros_for`, a piece of it holds that time as idle. That goes under the first source by name that the change does hold, with the sign of its latest figure, and clashes only with other idle time.
 - What one value adds and another subtracts cancels, so the changes along a series of levels add up. But a sum of flows is refused if any stretch of its time would count something twice, since `during` could take that stretch out.
 - A level's stocks are the sources that were measured, without those of the flows that carried it forward.
 - A change between levels names even a source that has ended or cancelled, so a level that it carries awaits that source again.

@@ -35,6 +35,7 @@ internal type LevelChange {
   internal readonly span: Span,
   internal readonly tally: Tally,
   reaches_outside: Bool,
+  divided: Tally?,  // What its pieces are cut from, if it has idle time.
 }
   claim @tally.holds_nothing_twice()
   claim @reaches_outside or every source: Text, spot: Spot {
@@ -45,7 +46,14 @@ internal fn LevelChange.new(span: Span, take tally: Tally) -> LevelChange {
   proved require tally.holds_nothing_twice()
 
   reaches_outside = not tally.is_within(span)
-  LevelChange { span, tally, reaches_outside }
+  divided = if tally.anchor() is some(anchor) { tally.with_idle_time(span, anchor) } else { none }
+  LevelChange { span, tally, reaches_outside, divided }
+}
+
+// A piece has some of the amount even where the change holds nothing, so it holds that idle time.
+// The whole change doesn't, so that it still cancels with the flows that it came from.
+fn LevelChange.tally_for(self, piece: Span) -> read Tally {
+  if piece != @span and @divided is some(tally) { tally } else { @tally }
 }
 
 internal data Figure {
@@ -79,7 +87,7 @@ internal spec fn Figure.share(self, source: Text, spot: Spot) -> Fraction {
     :reported => plain_share(spot, if @span.has(spot.moment) { sign } else { 0 })
     :filled_gap | :rounding => whole_number(0)
     :change(whole) => {
-      held = piece_share(whole.tally.share(source, spot), spot, @span, whole.span)
+      held = piece_share(whole.tally_for(@span).share(source, spot), spot, @span, whole.span)
       if @is_negated { opposite(held) } else { held }
     }
   }
@@ -102,7 +110,7 @@ internal fn Figure.holding_of(self, source: Text) -> Holding {
     :reported => Holding.plain(Shares.during(@span, Amount(sign)))
     :filled_gap | :rounding => Holding.nothing()
     :change(whole) => {
-      held = whole.tally.holding_of(source).piece(@span, whole.span)
+      held = whole.tally_for(@span).holding_of(source).piece(@span, whole.span)
       if @is_negated { held.negated() } else { held }
     }
   }

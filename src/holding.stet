@@ -11,12 +11,16 @@ internal type View =
   // A piece holds all that its change does for the piece's own time, since it stands for those
   // figures. The first piece also takes what's from before the change.
   | own_time
+  // An amount that's been spread over a time with no figures to stand for holds that time here.
+  // Real figures never do, so it only clashes with another such amount.
+  | idle
 
 internal spec data Spot { view: View, moment: Moment }
 
 internal type Holding {
   even: Shares = Shares.nothing(),
   own_time: Shares? = none,  // It's none if it's the same as `even`, as it is without any pieces.
+  idle: Shares = Shares.nothing(),
 }
 
 internal spec fn Holding.at(self, spot: Spot) -> Fraction {
@@ -25,11 +29,14 @@ internal spec fn Holding.at(self, spot: Spot) -> Fraction {
   match spot.view {
     :even => @even.at(spot.moment)
     :own_time => @by_own_time().at(spot.moment)
+    :idle => @idle.at(spot.moment)
   }
 }
 
 // How much is held at a spot by a figure that has a share of its source at that moment.
-internal spec fn plain_share(spot: Spot, share: Int) -> Fraction { whole_number(share) }
+internal spec fn plain_share(spot: Spot, share: Int) -> Fraction {
+  whole_number(if spot.view == :idle { 0 } else { share })
+}
 
 // How much a piece holds at a spot, given what its whole change does.
 internal spec fn piece_share(held: Fraction, spot: Spot, piece: Span, whole: Span) -> Fraction {
@@ -44,6 +51,8 @@ internal fn Holding.nothing() -> Holding { Holding {} }
 
 // What a figure or a reading holds.
 internal fn Holding.plain(shares: Shares) -> Holding { Holding { even: shares } }
+
+internal fn Holding.of_idle_time(shares: Shares) -> Holding { Holding { idle: shares } }
 
 internal fn Holding.plus(self, other: Holding) -> Holding {
   claim every spot: Spot { is_worth(added(@at(spot), other.at(spot)), result.at(spot)) }
@@ -62,7 +71,11 @@ internal fn Holding.plus_or_zero(self, other: Holding) -> Holding {
 internal fn Holding.negated(self) -> Holding {
   claim every spot: Spot { is_worth(opposite(@at(spot)), result.at(spot)) }
 
-  Holding { even: @even.negated(), own_time: @own_time.map(shares => shares.negated()) }
+  Holding {
+    even: @even.negated(),
+    own_time: @own_time.map(shares => shares.negated()),
+    idle: @idle.negated(),
+  }
 }
 
 // What's left when that of a level from an earlier moment is taken from it.
@@ -84,19 +97,22 @@ internal fn Holding.piece(self, piece: Span, whole: Span) -> Holding {
   Holding {
     even: @even.scaled(piece.length().micros(), whole.length().micros()),
     own_time: part_for(@by_own_time(), piece, whole),
+    idle: part_for(@idle, piece, whole),
   }
 }
 
 // The same, except that it holds the whole of the source until a moment, as a reading then would.
 internal fn Holding.with_reading(self, at: Moment) -> Holding {
   claim every spot: Spot {
-    result.at(spot) == if spot.moment < at { plain_share(spot, 1) } else { @at(spot) }
+    result.at(spot)
+      == if spot.moment < at and spot.view != :idle { whole_number(1) } else { @at(spot) }
   }
 
   reading = Shares.all_until(at)
   Holding {
     even: @even.since(at, before: reading),
     own_time: @own_time.map(shares => shares.since(at, before: reading)),
+    idle: @idle,
   }.simplified()
 }
 
@@ -112,26 +128,38 @@ internal fn Holding.is_within(self, span: Span) -> Bool {
     every spot: Spot { span.has(spot.moment) or @at(spot).top == 0 }
   }
 
-  @even.is_within(span) and @by_own_time().is_within(span)
+  @even.is_within(span) and @by_own_time().is_within(span) and @idle.is_within(span)
+}
+
+// Returns the times that a piece would hold something for. It leaves out those that end by `start`.
+internal fn Holding.times_held(self, start: Moment) -> List<Span> {
+  @by_own_time().times_held(start) + @idle.times_held(start)
+}
+
+// Whether the latest of what it holds was subtracted. Returns none if it holds nothing at all.
+internal fn Holding.is_last_subtracted(self) -> Bool? {
+  @by_own_time().is_last_subtracted()
+    else @idle.is_last_subtracted()
+    else @even.is_last_subtracted()
 }
 
 // Returns a time for which the source is counted more than once.
 internal fn Holding.excess(self) -> Span? {
   claim (result is none) == every spot: Spot { is_within_one(@at(spot)) }
 
-  @even.excess() else @by_own_time().excess()
+  @even.excess() else @by_own_time().excess() else @idle.excess()
 }
 
 fn Holding.by_own_time(self) -> Shares { @own_time else @even }
 
 fn Holding.combined(self, other: Holding, combine: pure fn(Shares, Shares) -> Shares) -> Holding {
-  even = combine(@even, other.even)
+  (even, idle) = (combine(@even, other.even), combine(@idle, other.idle))
   if other.own_time is some(theirs) {
-    return Holding { even, own_time: combine(@by_own_time(), theirs) }.simplified()
+    return Holding { even, own_time: combine(@by_own_time(), theirs), idle }.simplified()
   }
 
   // Only another piece can bring the views together again, so their histories aren't compared.
-  Holding { even, own_time: @own_time.map(mine => combine(mine, other.even)) }
+  Holding { even, own_time: @own_time.map(mine => combine(mine, other.even)), idle }
 }
 
 fn Holding.simplified(take self) -> Holding {

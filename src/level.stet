@@ -242,14 +242,14 @@ pub fn Level.priced<Unit, Money>(self, tariff: Tariff<Money, Unit>) -> Level<Mon
   claim if succeeds {
     every stock in @stocks {
       every spot: Spot {
-        @at <= spot.moment or result.share(stock, spot) == plain_share(spot, 1)
+        @at <= spot.moment or spot.view == :idle or result.share(stock, spot) == whole_number(1)
       }
     }
   }
 
   claim if succeeds {
     every source: Text, spot: Spot {
-      (@stocks.has(source) and spot.moment < @at)
+      (@stocks.has(source) and spot.moment < @at and spot.view != :idle)
         or result.share(source, spot) == @share(source, spot)
     }
   }

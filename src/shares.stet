@@ -150,6 +150,23 @@ internal fn Shares.is_within(self, span: Span) -> Bool {
   @steps_before(span.start).last is none and @since(span.end).last is none
 }
 
+// Returns the times for which the share isn't zero, apart from those that end by `start`.
+internal fn Shares.times_held(self, start: Moment) -> List<Span> {
+  var spans = List<Span>(), rest = self
+  while rest.last is some(step) and start < step.start and step.earlier.last is some(earlier) {
+    if not earlier.share.is_zero() { spans.push(Span { start: earlier.start, end: step.start }) }
+    rest = step.earlier
+  }
+
+  spans
+}
+
+// Whether the latest share that isn't zero is negative. Returns none if they're all zero.
+internal fn Shares.is_last_subtracted(self) -> Bool? {
+  // The last step only takes the share back to zero.
+  not (try (try @last).earlier.last).share.is_positive()
+}
+
 // Returns the latest time for which the source is counted more than once.
 internal fn Shares.excess(self) -> Span? {
   claim if result is some(span) { not is_within_one(@at(span.start)) }

@@ -1,6 +1,8 @@
 // What an amount is made of: its share of each source, for each moment. That can reach back before
 // the value's own time, since a level holds every flow that it was carried by.
+import ./amount { Amount }
 import ./fraction { Fraction, added, is_within_one, is_worth, opposite, whole_number }
+import ./gap { gaps_of }
 import ./holding { Holding, Spot, plain_share }
 import ./refusal { Refusal }
 import ./shares { Shares }
@@ -36,8 +38,8 @@ internal fn Tally.of_readings(stocks: [Text], at: Moment) -> Tally {
 internal fn Tally.with_readings(self, stocks: [Text], at: Moment) -> Tally {
   claim every source: Text, spot: Spot {
     result.share(source, spot)
-      == if stocks.has(source) and spot.moment < at {
-        plain_share(spot, 1)
+      == if stocks.has(source) and spot.moment < at and spot.view != :idle {
+        whole_number(1)
       } else {
         @share(source, spot)
       }
@@ -114,6 +116,35 @@ internal fn Tally.is_within(self, span: Span) -> Bool {
   }
 
   @by_source.all((_, holding) => holding.is_within(span))
+}
+
+// The source under whose name an amount's idle time is held, and its sign. They come from what the
+// amount does hold, so that the two ends of a transfer cancel there too.
+internal data Anchor { source: Text, is_negated: Bool }
+
+// It's the first source by name of which anything is held.
+internal fn Tally.anchor(self) -> Anchor? {
+  @by_source
+    .filter_map((source, holding) => holding.is_last_subtracted()
+      .map(is_negated => Anchor { source, is_negated }))
+    .min_by(anchor => anchor.source[..])
+}
+
+// The same, but also holding each time in the span for which it holds nothing, as idle time.
+// Returns none if there's no such time.
+internal fn Tally.with_idle_time(self, span: Span, anchor: Anchor) -> Tally? {
+  var held = List<Span>()
+  for _, holding in @by_source { held.append(holding.times_held(span.start)) }
+  gaps = gaps_of(anchor.source, held, span)
+  if gaps.is_empty() { return none }
+
+  var tally = self
+  for gap in gaps {
+    shares = Shares.during(gap.span, Amount(if anchor.is_negated { -1 } else { 1 }))
+    tally.add(anchor.source, Holding.of_idle_time(shares))
+  }
+
+  tally
 }
 
 internal fn Tally.refuse_excess(self) fails Refusal {

@@ -3,7 +3,8 @@
 import stockflow { Amount }
 
 // A piece of a change holds an even share of all of it, and also all of it for its own days.
-type View = even | own_days
+// It holds any day for which there's nothing of that kind as idle.
+type View = even | own_days | idle
 
 // How much a value holds of each source on each day. Day -1 stands for all earlier time.
 type Holdings = Map<(Text, Int, View), Amount>
@@ -33,6 +34,21 @@ fn has_excess(holdings: Holdings) -> Bool {
   holdings.any((_, share) => share.compare(Amount(1)) > 0 or share.compare(Amount(-1)) < 0)
 }
 
+// A source, and a share of 1 or -1, that idle days are held as.
+type Anchor = (Text, Amount)
+
+fn anchor_of(holdings: Holdings) -> Anchor? {
+  source = try holdings.map((key, _) => key.0).min()
+  for view in [View.own_days, :idle, :even] {
+    held = holdings.keys().filter(key => key.0 == source and key.2 == view)
+    if held.max_by(key => key.1) is some(last) {
+      return (source, Amount(holdings[last].compare(Amount(0))))
+    }
+  }
+
+  none
+}
+
 fn union(a: [Text], b: [Text]) -> List<Text> { (a + b.filter(name => not a.has(name))).sorted() }
 
 pub type Pace = unknown | steady | guessed
@@ -45,6 +61,7 @@ data Entry {
   amount: Amount,
   pace: Pace,
   holdings: Holdings,
+  anchor: Anchor?,
   is_blend: Bool = false,
 }
 
@@ -67,6 +84,13 @@ fn Entry.during(self, from: Int, to: Int) -> Entry? {
     }
   }
 
+  if @is_blend and @anchor is some((source, share)) {
+    for day in start..end {
+      is_idle = not @holdings.any((key, _) => key.1 == day and key.2 != :even)
+      if is_idle { holdings[(source, day, :idle)] = share }
+    }
+  }
+
   pace = if @pace == :steady { Pace.steady } else { :guessed }
   Entry { ..self, start, end, amount: @amount.scaled(kept, length), pace, holdings }
 }
@@ -85,7 +109,15 @@ fn flow_of_entry(entry: Entry) -> PlainFlow {
 
 pub fn PlainFlow.new(amount: Amount, start: Int, end: Int, source: Text, pace: Pace) -> PlainFlow {
   holdings = whole_of([source], start, end)
-  flow_of_entry(Entry { start, end, sources: [source], amount, pace, holdings })
+  flow_of_entry(Entry {
+    start,
+    end,
+    sources: [source],
+    amount,
+    pace,
+    holdings,
+    anchor: anchor_of(holdings),
+  })
 }
 
 pub fn PlainFlow.amount(self) -> Amount { Amount.sum(@entries.map(entry => entry.amount)) }
@@ -106,6 +138,7 @@ fn PlainFlow.missing(self) -> List<Entry> {
         amount: Amount(0),
         pace: :steady,
         holdings: Holdings(),
+        anchor: none,
       })
     }
   }
@@ -134,7 +167,16 @@ pub fn PlainFlow.in_pairs(self, start: Int, end: Int) -> PlainFlow? {
     return none
   }
 
-  added = Entry { start, end, sources: [], amount, pace: :guessed, holdings: Holdings() }
+  added = Entry {
+    start,
+    end,
+    sources: [],
+    amount,
+    pace: :guessed,
+    holdings: Holdings(),
+    anchor: none,
+  }
+
   PlainFlow { ..piece, entries: piece.entries + [added] }
 }
 
@@ -144,6 +186,7 @@ pub fn PlainFlow.negated(self) -> PlainFlow {
       ..entry,
       amount: entry.amount.negated(),
       holdings: mixed(Holdings(), entry.holdings, -1),
+      anchor: entry.anchor.map(((source, share)) => (source, share.negated())),
     }
   })
 
@@ -179,7 +222,13 @@ pub fn PlainFlow.plus(self, other: PlainFlow) -> PlainFlow? {
     }
 
     for last in day..total.end {
-      if has_excess(total.during(day, last + 1).holdings()) { return none }
+      // Idle days only count where an entry already holds them, and not where a cut would add them.
+      var cut = total.during(day, last + 1).holdings()
+      cut.retain((key, _) => key.2 != :idle)
+      uncut = total.entries.filter(entry => day <= entry.start and entry.end <= last + 1)
+      if has_excess(cut) or has_excess(PlainFlow { ..total, entries: uncut }.holdings()) {
+        return none
+      }
     }
   }
 
@@ -260,6 +309,7 @@ pub fn PlainLevel.change_to(self, closing: PlainLevel) -> PlainFlow? {
     amount: closing.amount.minus(@amount),
     pace: if @is_guess or closing.is_guess { :guessed } else { :unknown },
     holdings,
+    anchor: anchor_of(holdings),
     is_blend: not (@is_reading() and closing.is_reading()),
   })
 }
@@ -282,10 +332,12 @@ fn PlainTariff.halves_on(self, day: Int) -> Int { @prices_on(day).sum(price => p
 
 fn PlainTariff.is_guess_on(self, day: Int) -> Bool { @prices_on(day).any(price => price.is_guess) }
 
-// It's kept whole if it has one sure price, and is otherwise priced a day at a time.
+// It's kept whole if its price and that price's mark don't change, and is otherwise priced a day at
+// a time.
 fn Entry.priced(self, tariff: PlainTariff) -> List<Entry> {
   has_one_price = every day in @start..@end {
-    tariff.halves_on(day) == tariff.halves_on(@start) and not tariff.is_guess_on(day)
+    tariff.halves_on(day) == tariff.halves_on(@start)
+      and tariff.is_guess_on(day) == tariff.is_guess_on(@start)
   }
 
   parts: List<Entry> = if has_one_price {
@@ -340,5 +392,6 @@ pub fn PlainLevel.revaluation(self, flow: PlainFlow, tariff: PlainTariff) -> Pla
       :unknown
     },
     holdings: whole_of(@stocks, flow.start, flow.end),
+    anchor: (@stocks[0], Amount(1)),
   })
 }
