@@ -39,13 +39,13 @@
 - A reconciliation leaves out flows from other times, and divides one that crosses either end, as an estimate. With no flows, all of the change is unexplained, and equal levels are balanced if the opening level awaits nothing.
 - A piece of a total may be added to another figure for the rest of its time, as an estimate. If all of a quarter's 30 hires were in March, its first two months plus March's own figure are 50.
 - Pieces of a divided flow are still estimates after they've been put back together.
-- Zeros from `with_zeros_for` are facts and not estimates, so a sum of flows refuses a later figure for that source and time. They hold nothing, so they may fill a gap that a change reaches back into, and never clash in a total of levels.
+- Zeros from `with_zeros_for` are facts and not estimates, so a sum of flows refuses a later figure for that source and time. They hold nothing, so they may fill a gap that a change reaches back into, and never clash in a total of levels unless a change or rounding has spread an amount over them.
 - Amounts may be negative, and a piece of a flow may be a fraction of a person or a cent. Pieces that the caller rounds one by one, or gets from separate splits in steps, may not add up.
 - A split in steps gives each piece its nearest step, and a tie the even one. If pieces that make up the whole flow then wouldn't add up to it, as few as possible go to the step on their other side: those that are nearest to it, and among equals the earliest in time.
 - Spans make up the whole flow if they follow one another from its start to its end. They may skip, or overlap in, time in which it has only gaps or zeros.
 - If overlapping spans make up the whole in several ways, each way adds up, and longer spans are rounded first, so quarters come before their months. If spans cross so that this leaves no answer, the running totals are rounded instead, and more pieces may miss their nearest step.
 - A split in steps is refused first for its step, then for the gaps of all of its pieces, in the order of their spans, and then for its whole.
-- What rounding added belongs to no source, and holds nothing. It makes an estimate of every part of its piece, even one that was a known zero.
+- What rounding added belongs to no source, and holds nothing. It makes an estimate of every part of its piece, even one that was a known zero. If the piece has a time with nothing but zeros from `with_zeros_for`, those of its first source with a figure then hold idle time, with the sign of that source's first figure.
 - `Amount.read` takes a whole number, a decimal or a fraction such as 100/3, with no spaces, separators or exponent.
 - A tariff's source is needed at all times, so a charge that starts late or ends early needs a price of zero for the rest.
 - A flow needs a price for its whole span, even where it has a gap. So two flows may each be priced where their sum is refused, for the time between them.

@@ -9,7 +9,7 @@ import ./refusal { Refusal }
 import ./shares { Shares }
 import ./sources { are_in_order }
 import ./span { Span }
-import ./tally { Tally }
+import ./tally { Anchor, Tally }
 
 // What's known about a figure's amount.
 internal type Basis =
@@ -26,6 +26,7 @@ internal fn Basis.at_even_pace(self) -> Basis {
 internal type Origin =
   | reported    // It's a flow, a rate, or the change between two readings.
   | filled_gap  // It's a zero, so there's nothing in it to count twice.
+  | idle        // It was such a zero, until rounding spread an amount over its time.
   | rounding    // It's what rounding added to a piece, and has no sources.
   | change(Frozen<LevelChange>)
 
@@ -85,6 +86,7 @@ internal spec fn Figure.share(self, source: Text, spot: Spot) -> Fraction {
   sign = if @is_negated { -1 } else { 1 }
   match @origin {
     :reported => plain_share(spot, if @span.has(spot.moment) { sign } else { 0 })
+    :idle => whole_number(if spot.view == :idle and @span.has(spot.moment) { sign } else { 0 })
     :filled_gap | :rounding => whole_number(0)
     :change(whole) => {
       held = piece_share(whole.tally_for(@span).share(source, spot), spot, @span, whole.span)
@@ -108,12 +110,40 @@ internal fn Figure.holding_of(self, source: Text) -> Holding {
   sign = if @is_negated { -1 } else { 1 }
   match @origin {
     :reported => Holding.plain(Shares.during(@span, Amount(sign)))
+    :idle => Holding.of_idle_time(Shares.during(@span, Amount(sign)))
     :filled_gap | :rounding => Holding.nothing()
     :change(whole) => {
       held = whole.tally_for(@span).holding_of(source).piece(@span, whole.span)
       if @is_negated { held.negated() } else { held }
     }
   }
+}
+
+// Returns none if it holds nothing. Otherwise each part of it holds something too.
+internal fn Figure.anchor(self) -> Anchor? {
+  match @origin {
+    :reported | :idle => Anchor { source: try @sources.first(), is_negated: @is_negated }
+    :filled_gap | :rounding => none
+    :change(whole) => {
+      anchor = try whole.tally.anchor()
+      Anchor { ..anchor, is_negated: anchor.is_negated != @is_negated }
+    }
+  }
+}
+
+// The same, but holding its time as idle if it's the anchor's figure and would hold nothing.
+internal fn Figure.anchored_to(self, anchor: Anchor) -> Figure {
+  claim result.has_figure_of(self)
+
+  if not @sources.has(anchor.source) or @anchor() is not none { return self }
+  Figure { ..self, origin: :idle, is_negated: anchor.is_negated }
+}
+
+// Whether it's the same figure, except that one which wasn't reported may now hold idle time.
+internal spec fn Figure.has_figure_of(self, other: Figure) -> Bool {
+  identical(self, other)
+    or (other.origin is not :reported
+      and identical(self, Figure { ..other, origin: :idle, is_negated: @is_negated }))
 }
 
 internal fn Figure.add_to(self, edit tally: Tally) {

@@ -5,7 +5,7 @@ import ./figure {
   counts_nothing_twice, figures_during, is_among, is_in_time_order, parts_are_of_all, share_in,
 }
 import ./fraction { Fraction, added, are_equal, is_within_one, is_worth, opposite, sums_regroup }
-import ./gap { Gap, gaps_in, is_counted, is_reported }
+import ./gap { Gap, gaps_in, gaps_of, is_counted, is_reported }
 import ./holding { Spot }
 import ./link { links_of }
 import ./refusal { Refusal }
@@ -14,7 +14,7 @@ import ./runs { refuse_held_twice }
 import ./sources { are_in_order, distinct_sources, have_same_names }
 import ./span { Span, positions_by_start }
 import ./steps { Steps, is_in_steps, rounds }
-import ./tally { Tally }
+import ./tally { Anchor, Tally }
 import ./tariff { Tariff }
 import ./wording { origin_text }
 
@@ -345,6 +345,9 @@ fn Flow.round(edit self, steps: Steps, step: Amount, to_other_side: Bool) {
 
   amount = steps.rounding(step, to_other_side)
   if amount.is_zero() { return }
+  if @anchor_for_idle_time() is some(anchor) {
+    @figures = @figures.map(figure => figure.anchored_to(anchor))
+  }
 
   // allow(slow-guard): there are no sources to check.
   @figures.insert(0, Figure {
@@ -354,6 +357,15 @@ fn Flow.round(edit self, steps: Steps, step: Amount, to_other_side: Bool) {
     basis: :estimated,
     origin: :rounding,
   })
+}
+
+// What rounding adds holds nothing, so it relies on the figures beside it to stop a part from being
+// counted twice. Returns none if they hold something at every moment, or else never do.
+fn Flow.anchor_for_idle_time(self) -> Anchor? {
+  if @figures.all(figure => figure.origin is :reported) { return none }
+  anchor = try @figures.filter_map(figure => figure.anchor()).min_by(anchor => anchor.source[..])
+  held = @figures.filter(figure => figure.anchor() is not none).map(figure => figure.span)
+  if gaps_of(anchor.source, held, @span).is_empty() { none } else { anchor }
 }
 
 // The same flow in the tariff's unit, with each part at the price of its own time. A figure in
@@ -463,8 +475,8 @@ spec fn Flow.is_rounded_from(self, exact: Flow<Unit>, step: Fraction) -> Bool {
   @span == exact.span
     and @sources == exact.sources
     and @is_estimated()
-    and @figures.size > 0
-    and identical(@figures[1..], exact.figures[..])
+    and @figures.size == exact.figures.size + 1
+    and (every at, figure in exact.figures { @figures[at + 1].has_figure_of(figure) })
     and @figures[0].span == @span
     and @figures[0].basis == :estimated
     and @figures[0].sources.is_empty()

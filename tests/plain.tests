@@ -177,7 +177,27 @@ pub fn PlainFlow.in_pairs(self, start: Int, end: Int) -> PlainFlow? {
     anchor: none,
   }
 
-  PlainFlow { ..piece, entries: piece.entries + [added] }
+  PlainFlow { ..piece, entries: piece.with_idle_days() + [added] }
+}
+
+// If there's a day with nothing but zeros, those of the first source that has more become idle.
+fn PlainFlow.with_idle_days(self) -> List<Entry> {
+  held = @entries.filter(entry => entry.anchor is not none)
+  first = held.min_by(entry => (entry.anchor?.0 else "", entry.start)) else return @entries
+  (source, share) = first.anchor else panic("it has one")
+  if every day in @start..@end { held.any(entry => entry.start <= day < entry.end) } {
+    return @entries
+  }
+
+  @entries.map(entry => {
+    if entry.anchor is not none or not entry.sources.has(source) { return entry }
+    var holdings = Holdings()
+    for name in entry.sources {
+      for day in entry.start..entry.end { holdings[(name, day, :idle)] = share }
+    }
+
+    Entry { ..entry, holdings, anchor: anchor_of(holdings), is_blend: false }
+  })
 }
 
 pub fn PlainFlow.negated(self) -> PlainFlow {
