@@ -82,3 +82,8 @@ test "however a level was carried, its value can't be added to any of its gains"
     expect level.priced(oil()).plus(reserve) fails :counted_twice_at("tank", _)
   }
 }
+
+test "nor can it be added to a priced flow that has carried it" (leg: Leg) {
+  value = tank().after(leg.flow(2)).priced(oil())
+  expect value.plus(reserve_after(leg.flow(2).priced(oil()))) fails :counted_twice_at(_, _)
+}
