@@ -53,5 +53,5 @@
 - A zero is priced like any other amount, so it's an estimate at an estimated price, or if its pace is unknown and the price changes. An estimate at a price of zero is still one.
 - A revaluation gives the first refusal that it meets: from carrying the level, and then from pricing the opening level and the flow.
 - A revaluation can't be added to a flow from the level's own stock. The change between the priced readings gives their sum.
-- Pricing a level makes it hold all of its stocks' earlier time, as a reading does, even if no price changed. A revaluation and the stock's own change are two figures for that time, so by way of levels they're taken to be the same.
+- Pricing a level makes it hold all of its stocks' earlier time, as a reading does, even if no price changed. A revaluation and the stock's own change are two figures for that time, so by way of levels they're taken to be the same. But if the level had subtracted that change, it still can't be subtracted again.
 - A level that a revaluation has carried awaits its own stocks, so its next flow needs a revaluation too.

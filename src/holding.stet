@@ -47,6 +47,13 @@ internal spec fn piece_share(held: Fraction, spot: Spot, piece: Span, whole: Spa
   if falls_to(spot.moment, piece, whole) { held } else { whole_number(0) }
 }
 
+// Whether a stock's share has become the whole where a reading has that, and is otherwise the same.
+// Only the even view is sure to change.
+internal spec fn is_revalued(before: Fraction, after: Fraction, spot: Spot, at: Moment) -> Bool {
+  if at <= spot.moment or spot.view == :idle { return after == before }
+  after == whole_number(1) or (spot.view == :own_time and after == before)
+}
+
 internal fn Holding.nothing() -> Holding { Holding {} }
 
 // What a figure or a reading holds.
@@ -102,16 +109,15 @@ internal fn Holding.piece(self, piece: Span, whole: Span) -> Holding {
 }
 
 // The same, except that it holds the whole of the source until a moment, as a reading then would.
+// If some was subtracted, the view by own time is left alone, so that it can't be subtracted again.
 internal fn Holding.with_reading(self, at: Moment) -> Holding {
-  claim every spot: Spot {
-    result.at(spot)
-      == if spot.moment < at and spot.view != :idle { whole_number(1) } else { @at(spot) }
-  }
+  claim every spot: Spot { is_revalued(@at(spot), result.at(spot), spot, at) }
 
   reading = Shares.all_until(at)
+  own_time = @by_own_time()
   Holding {
     even: @even.since(at, before: reading),
-    own_time: @own_time.map(shares => shares.since(at, before: reading)),
+    own_time: if own_time.has_negative() { own_time } else { own_time.since(at, before: reading) },
     idle: @idle,
   }.simplified()
 }

@@ -7,7 +7,7 @@ import ./fraction {
   is_within_one, is_worth, multiplied, opposite, whole_number, only_zero_adds_nothing,
   products_add_up, worth_is_transitive,
 }
-import ./holding { Spot, plain_share }
+import ./holding { Spot, is_revalued, plain_share }
 import ./refusal { Refusal }
 import ./sources {
   are_in_order, distinct_sources, have_same_names, names_in_order_are_distinct,
@@ -238,19 +238,14 @@ pub fn Level.priced<Unit, Money>(self, tariff: Tariff<Money, Unit>) -> Level<Mon
       and result.awaited == @awaited
   }
 
-  // However it was carried, it holds all that any revaluation until then does.
-  claim if succeeds {
-    every stock in @stocks {
-      every spot: Spot {
-        @at <= spot.moment or spot.view == :idle or result.share(stock, spot) == whole_number(1)
-      }
-    }
-  }
-
+  // However it was carried, it holds what any revaluation until then does, and all else stays.
   claim if succeeds {
     every source: Text, spot: Spot {
-      (@stocks.has(source) and spot.moment < @at and spot.view != :idle)
-        or result.share(source, spot) == @share(source, spot)
+      if @stocks.has(source) {
+        is_revalued(@share(source, spot), result.share(source, spot), spot, @at)
+      } else {
+        result.share(source, spot) == @share(source, spot)
+      }
     }
   }
 

@@ -15,7 +15,8 @@ type Step {
   start: Moment,
   share: Amount,
   earlier: Shares,
-  has_excess: Bool,  // Whether this share or an earlier one is beyond 1 or -1.
+  has_excess: Bool,    // Whether this share or an earlier one is beyond 1 or -1.
+  has_negative: Bool,  // Whether this share or an earlier one is below zero.
 }
   claim if @earlier.last is some(step) { step.start < @start }
   claim @has_excess == (not is_within_one(@share.value()) or @earlier.has_excess())
@@ -149,6 +150,8 @@ internal fn Shares.is_within(self, span: Span) -> Bool {
 
   @steps_before(span.start).last is none and @since(span.end).last is none
 }
+
+internal fn Shares.has_negative(self) -> Bool { @last?.has_negative else false }
 
 // Returns the times for which the share isn't zero, apart from those that end by `start`.
 internal fn Shares.times_held(self, start: Moment) -> List<Span> {
@@ -284,7 +287,8 @@ fn Shares.then(self, start: Moment, take share: Amount) -> Shares {
   earlier = @steps_before(start)
   if share == earlier.last_share() { return earlier }
   has_excess = share.is_beyond_one() or earlier.has_excess()
-  Shares { last: Frozen.of(Step { start, share, earlier, has_excess }) }
+  has_negative = share.numerator.negative or earlier.has_negative()
+  Shares { last: Frozen.of(Step { start, share, earlier, has_excess, has_negative }) }
 }
 
 fn Shares.steps_before(self, end: Moment) -> Shares {

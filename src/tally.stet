@@ -3,7 +3,7 @@
 import ./amount { Amount }
 import ./fraction { Fraction, added, is_within_one, is_worth, opposite, whole_number }
 import ./gap { gaps_of }
-import ./holding { Holding, Spot, plain_share }
+import ./holding { Holding, Spot, is_revalued, plain_share }
 import ./refusal { Refusal }
 import ./shares { Shares }
 import ./span { Span }
@@ -37,12 +37,11 @@ internal fn Tally.of_readings(stocks: [Text], at: Moment) -> Tally {
 // The same, except that it holds all of these stocks until a moment, as their readings then would.
 internal fn Tally.with_readings(self, stocks: [Text], at: Moment) -> Tally {
   claim every source: Text, spot: Spot {
-    result.share(source, spot)
-      == if stocks.has(source) and spot.moment < at and spot.view != :idle {
-        whole_number(1)
-      } else {
-        @share(source, spot)
-      }
+    if stocks.has(source) {
+      is_revalued(@share(source, spot), result.share(source, spot), spot, at)
+    } else {
+      result.share(source, spot) == @share(source, spot)
+    }
   }
 
   var tally = self

@@ -394,7 +394,14 @@ pub fn PlainLevel.priced(self, tariff: PlainTariff) -> PlainLevel? {
 
   // It has every revaluation until now in it.
   var holdings = @holdings
-  for key, share in whole_of(@stocks, -1, @at) { holdings[key] = share }
+  for key, share in whole_of(@stocks, -1, @at) {
+    was_subtracted = @holdings.any((other, held) => {
+      (other.0, other.2) == (key.0, :own_days) and held.compare(Amount(0)) < 0
+    })
+
+    if key.2 == :even or not was_subtracted { holdings[key] = share }
+  }
+
   PlainLevel { ..self, amount, is_guess: @is_guess or tariff.is_guess_on(day), holdings }
 }
 
