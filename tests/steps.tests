@@ -22,6 +22,10 @@ fn shown(pieces: [Flow<People>]) -> Text {
 
 fn per_hire(price: Int, span: Span) -> Price<Euros, People> { Price(Amount(price), span, "fee") }
 
+fn flat_price(price: Str) -> Tariff<People, People> {
+  Tariff.of([Price<People, People>(exactly(price), months(1, 3), "energy")])
+}
+
 test "a plan is split into whole people, in the order of the spans" {
   pieces = by_month(plan(), [1, 2, 3])
   expect shown(pieces) == "~17 ~16 ~17"
@@ -106,10 +110,28 @@ test "pieces that make up the whole add up to it, even if one misses its nearest
   expect shown(by_month(figures("hires", ["7", "0.3", "0.4", "0.3"]), [1, 2, 3, 4])) == "7 ~0 ~1 ~0"
 }
 
-test "a whole that isn't in whole steps is refused, since some of it would be lost" {
+test "a bill goes into cents that add up to it at the nearest cent" {
+  bill = figures("meter", ["310", "287", "263"]).priced(flat_price("0.2873"))
+  expect bill.amount() == exactly("247.078")
+  expect shown(by_month(bill, [1, 2, 3], "0.01")) == "~89.06 ~82.46 ~75.56"
+  expect shown(by_month(bill.during(month(1)), [1], "0.01")) == "~89.06"
+}
+
+test "so does a bill for one figure, even if a piece then misses its nearest cent" {
+  bill = Flow<People>(Amount(1234), months(1, 3), "meter").priced(flat_price("0.2137"))
+  expect bill.amount() == exactly("263.7058")
+  expect shown(bill.split_in_steps([bill.span], exactly("0.01"))) == "~263.71"
+  expect shown(by_month(bill, [1, 2, 3], "0.01")) == "~90.84 ~82.04 ~90.83"
+}
+
+test "a whole that's halfway between two steps goes to the even one" {
+  (total, pieces) = each(("10.5", "~3 ~3 ~4"), ("-10.5", "~-3 ~-3 ~-4"), ("11.5", "~4 ~4 ~4"))
+  expect shown(by_month(Flow(exactly(total), months(1, 3), "hires"), [1, 2, 3])) == pieces
+}
+
+test "zeros outside the pieces don't stop them from adding up to the whole" {
   flow = each(plan(), plan().during(months(1, 12)).with_zeros_for(["hires"]))
-  expect by_month(flow, [1, 2, 3], "12") fails :not_whole_steps(total, step)
-    and (total, step) == (Amount(50), Amount(12))
+  expect shown(by_month(flow, [1, 2, 3], "12")) == "~24 ~12 ~12"
 }
 
 test "pieces of just part of a flow go to their nearest steps" {
