@@ -1,15 +1,14 @@
 # Notes
 
 ## Open questions
-1. Is it right that adding up comes before nearness, in a split in steps? Rounding each piece to its nearest step would make 100 hires in three equal spans 33, 33 and 33, which breaks rule 5. So I get 34, 33 and 33. And if the whole isn't a whole number of steps, as with 10.5 in steps of 1, no pieces can keep both rule 5 and rule 12, so a split of all of it is refused.
-2. Should spans that cover only part of a flow add up to that part? For now each goes to its nearest step, since rule 5 speaks of the whole. So 10 hires in February, in a flow for the year, give 2 for each of its four weeks. Splitting `flow.during(february)` gives 3, 3, 2 and 2.
+1. Should spans that cover only part of a flow add up to that part? For now each goes to its nearest step, since rule 5 speaks of the whole. So 10 hires in February, in a flow for the year, give 2 for each of its four weeks. Splitting `flow.during(february)` gives 3, 3, 2 and 2.
 
 ## Rules that must always hold
 1. An opening level plus the flows of the following span equals the closing level exactly, or I'm told the difference.
 2. No sum counts the same source and time twice, even by way of a value that was derived from it. A source has one figure for any time, so two are taken to be the same: a figure that's mixed with its revision, with a copy of the other sign, or with itself rounded or at another price, can be counted twice unnoticed.
 3. A flow that was divided by assuming an even pace is marked as estimated, and so is all that's made from it.
 4. A missing figure is never passed off as a zero. I'm told which source is missing, and when.
-5. Nothing is lost to rounding or overflow. The pieces of a flow add up to the whole.
+5. Nothing is lost to rounding or overflow. The pieces of a flow add up to the whole. In a split in steps alone, they add up to the whole at its nearest step, with a tie to the even one, and that comes before each piece's own nearness.
 6. I can't add levels from different moments, rates from different spans, or values of different kinds.
 7. Once a source has carried a level, its missing figure is never taken for a zero, unless I've said that it has ended. A change between levels is a figure for all of their sources, even one that was missing on the way to its closing level.
 8. No total of levels holds the same source and time twice, whatever has ended or cancelled.
@@ -44,7 +43,7 @@
 - A split in steps gives each piece its nearest step, and a tie the even one. If pieces that make up the whole flow then wouldn't add up to it, as few as possible go to the step on their other side: those that are nearest to it, and among equals the earliest in time.
 - Spans make up the whole flow if they follow one another from its start to its end. They may skip, or overlap in, time in which it has only gaps or zeros.
 - If overlapping spans make up the whole in several ways, each way adds up, and longer spans are rounded first, so quarters come before their months. If spans cross so that this leaves no answer, the running totals are rounded instead, and more pieces may miss their nearest step.
-- A split in steps is refused first for its step, then for the gaps of all of its pieces, in the order of their spans, and then for its whole.
+- A split in steps is refused first for its step, and then for the gaps of all of its pieces, in the order of their spans.
 - What rounding added belongs to no source, and holds nothing. It makes an estimate of every part of its piece, even one that was a known zero. If the piece has a time with nothing but zeros from `with_zeros_for`, those of its first source with a figure then hold idle time, with the sign of that source's first figure.
 - `Amount.read` takes a whole number, a decimal or a fraction such as 100/3, with no spaces, separators or exponent.
 - A tariff's source is needed at all times, so a charge that starts late or ends early needs a price of zero for the rest.

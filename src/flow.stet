@@ -292,20 +292,10 @@ spec fn are_chosen_from(chosen: [Figure], figures: [Figure]) -> Bool {
 // a piece has gaps, or whole steps can't add up to that whole.
 pub fn Flow.split_in_steps(self, spans: [Span], step: Amount) -> List<Flow<Unit>> fails Refusal {
   spec exact = @split(spans)
-  claim if succeeds {
-    step.value().top > 0 and every piece in exact { piece.is_complete() }
-  }
-
+  claim succeeds == (step.value().top > 0 and every piece in exact { piece.is_complete() })
   claim if succeeds {
     result.size == spans.size
       and every at, piece in result { piece.is_rounded_from(exact[at], step.value()) }
-  }
-
-  // Nothing else is refused, unless the flow's own total isn't a whole number of steps.
-  claim if step.value().top > 0
-      and (every piece in exact { piece.is_complete() })
-      and is_in_steps(amount_of(@figures), step.value()) {
-    succeeds
   }
 
   if not step.is_positive() { fail :step_not_positive(step) }

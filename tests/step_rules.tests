@@ -65,15 +65,12 @@ fn totals_of(flow: Flow<People>, spans: [Span], amounts: [Int]) -> Set<Int> {
   totals[busy.size]
 }
 
-// Returns the pieces in sixths, or none if the split is refused.
-fn checked_split(flow: Flow<People>, spans: [Span], halves: Int) -> List<Int>? {
-  (step, whole) = (3 * halves, sixths_in(flow))
+// Returns the pieces in sixths.
+fn checked_split(flow: Flow<People>, spans: [Span], halves: Int) -> List<Int> {
+  step = 3 * halves
+  whole = nearest(sixths_in(flow), step)
   exact = flow.split(spans)
-  pieces = flow.split_in_steps(spans, Amount(halves).scaled(1, 2)) catch refusal {
-    expect refusal is :not_whole_steps(_, _) and whole % step != 0
-    return none
-  }
-
+  pieces = flow.split_in_steps(spans, Amount(halves).scaled(1, 2))
   expect pieces.size == spans.size
   for at, piece in pieces {
     moved = sixths_in(piece) - sixths_in(exact[at])
@@ -87,27 +84,29 @@ fn checked_split(flow: Flow<People>, spans: [Span], halves: Int) -> List<Int>? {
   amounts
 }
 
-test "every way to make up the whole adds up to it" (
+test "every way to make up the whole adds up to it, at its nearest step" (
   entries: [Entry; length],
+  is_uneven: Bool,
   ways: [Cuts; 4],
   halves: Step,
 ) {
-  (flow, spans) = (flow_of(entries, is_uneven: false), ways.flat_map(cuts => spans_of(cuts)))
-  amounts = checked_split(flow, spans, halves) else panic("the whole is in whole steps")
+  (flow, spans) = (flow_of(entries, is_uneven), ways.flat_map(cuts => spans_of(cuts)))
+  amounts = checked_split(flow, spans, halves)
   expect checked_split(flow.negated(), spans, halves) == amounts.map(amount => -amount)
   expect checked_split(flow, spans.reversed(), halves) == amounts.reversed()
 }
 
 test "as few pieces as possible miss their nearest step" (
   entries: [Entry; length],
+  is_uneven: Bool,
   cuts: Cuts,
   halves: Step,
 ) {
-  (flow, spans, step) = (flow_of(entries, is_uneven: false), spans_of(cuts), 3 * halves)
-  amounts = checked_split(flow, spans, halves) else panic("the whole is in whole steps")
+  (flow, spans, step) = (flow_of(entries, is_uneven), spans_of(cuts), 3 * halves)
+  amounts = checked_split(flow, spans, halves)
   plain = flow.split(spans).map(piece => nearest(sixths_in(piece), step))
   misses = List.filled_by(spans.size, at => amounts[at] != plain[at]).count(is_miss => is_miss)
-  expect misses == (plain.sum() - sixths_in(flow)).abs() / step
+  expect misses == (plain.sum() - nearest(sixths_in(flow), step)).abs() / step
 }
 
 test "each piece is at its nearest step, unless that would lose some of the whole" (
@@ -120,7 +119,7 @@ test "each piece is at its nearest step, unless that would lose some of the whol
   spans = bounds.map(((a, b)) => days(min(a, b), max(a, b) + 1))
   plain = flow.split(spans).map(piece => nearest(sixths_in(piece), 3 * halves))
   amounts = checked_split(flow, spans, halves)
-  if totals_of(flow, spans, plain).all(total => total == sixths_in(flow)) {
+  if totals_of(flow, spans, plain).all(total => total == nearest(sixths_in(flow), 3 * halves)) {
     expect amounts == plain
   }
 }
