@@ -58,18 +58,18 @@ fn main() {
   plan = Flow<People>(Amount(50), months[0].extended_to(months[2]), "hires")
 
   for piece in plan.split_in_steps(months, Amount(1)) { Console.print("{piece}") }
-  _ = plan.split_in_steps(months, Amount(12)) catch refusal { Console.print("{refusal}") }
+  Console.print("{plan.split_in_steps(months, Amount(12)).map(piece => piece.known_amount())}")
 }
 ```
 ```text
 17 during 2026-01-01..2026-02-01 from hires (estimated)
 16 during 2026-02-01..2026-03-01 from hires (estimated)
 17 during 2026-03-01..2026-04-01 from hires (estimated)
-whole steps of 12 can't add up to 50
+[24, 12, 12]
 ```
 
 - **Each piece's total goes to its nearest step,** and a tie to the even one. A piece that moved is an estimate, and any other is just what `split` gives.
-- **Pieces that make up the whole flow still add up to it.** Where the nearest steps wouldn't, the pieces that are nearest to their other step take that one, so 100 in three equal spans is 34, 33 and 33. If the flow's total isn't a whole number of steps, no pieces can add up to it, and the split is refused. Spans may overlap, and then each way of making up the whole adds up, such as a year's quarters and its months.
+- **Pieces that make up the whole flow add up to its total at the nearest step,** with a tie to the even one. So a bill of 247.078 goes into cents that come to 247.08. Where the nearest steps wouldn't, the pieces that are nearest to their other step take that one, so 100 in three equal spans is 34, 33 and 33. Spans may overlap, and then each way of making up the whole adds up, such as a year's quarters and its months.
 - **Spans that leave out some of the flow are each rounded alone,** and so are those of separate calls. To have February's weeks add up to February, split `flow.during(february)`.
 - **A piece is an ordinary flow,** which holds what the exact piece does. If you price or divide it, what rounding added is spread evenly over its span. It's like a revision of the exact piece, so don't carry one level by each and then combine them.
 
@@ -143,7 +143,7 @@ Every value has `sources`, `is_estimated()`, and either `at` or `span`. A call t
 | `flow.gaps()`, `has_gaps()`, `known_amount()` | Which sources are missing and when, and the total of the rest | |
 | `flow.with_zeros_for(sources)` | The flow, given that nothing flowed in those sources' gaps | |
 | `flow.during(span)`, `split(spans)` | The flow in other spans. Cutting a figure makes an estimate, and uncovered time is a gap | |
-| `flow.split_in_steps(spans, step)` | The pieces of `split`, each in whole steps | a step that isn't positive, pieces with gaps, or a split of a whole flow whose total isn't in whole steps |
+| `flow.split_in_steps(spans, step)` | The pieces of `split`, each in whole steps | a step that isn't positive, or pieces with gaps |
 | `flow.negated()`, `rate.negated()` | An inflow as an outflow | |
 | `Level(amount, moment, source)` | A level | |
 | `Level.sum(levels)`, `plus` | Their total | different moments, a shared stock, or a source and time that the total would hold twice |
@@ -186,7 +186,7 @@ A level's history grows each time that a source which carries it stops or starts
 - **Tariffs.** A tariff has exactly the prices that it was given and their sources, from the first start to the last end, and its gaps are exactly the times there for which a source has no price. It's refused just when there are no prices, or two for one source and time.
 - **Pricing.** A flow, a rate or a level is refused just when a source lacks a price that it needs, so a missing price is never taken for zero. A priced flow or rate keeps its span, sources and gaps. Each part of it is the original's amount for that time, at an even pace, times the exact sum of the prices then. A part is an estimate just when its figure or one of those prices was, or it was cut from a figure of unknown pace. A priced level is exactly its amount times the sum of the prices that it takes, and is an estimate just when it or one of them is. It holds the whole of its stocks until its moment, and so all that its revaluations do, and keeps all else.
 - **Revaluation.** The priced opening level, plus the priced flow, plus the revaluation, is exactly the amount of the priced closing level. The revaluation is zero if the opening level's price holds throughout, and is an estimate just when one of those three is. It's one figure of unknown pace from the level's stocks, and is refused just when carrying or pricing is.
-- **Steps.** Each piece from `split_in_steps` is a whole number of steps, and less than one step from the amount of `split`'s piece. If that piece was in whole steps, it's that very piece. Otherwise it's that piece plus what rounding added, and is an estimate. The split is refused if the step isn't positive or a piece has gaps, and for nothing else if the flow's total is in whole steps. Which of its two steps a piece gets is only tested, and so is that the pieces add up.
+- **Steps.** Each piece from `split_in_steps` is a whole number of steps, and less than one step from the amount of `split`'s piece. If that piece was in whole steps, it's that very piece. Otherwise it's that piece plus what rounding added, and is an estimate. The split is refused just when the step isn't positive or a piece has gaps. Which of its two steps a piece gets is only tested, and so is that the pieces add up.
 - **Amounts.** Adding, subtracting, scaling and comparing amounts is exact. `during` and `split` give exactly each figure's part at an even pace, and nothing else.
 
 These proofs share three limits:
@@ -196,7 +196,7 @@ These proofs share three limits:
 
 ## What's only tested
 - That the pieces of a flow add up to the whole, and that `during` and `split` give equal values. They're compared with a day-by-day model, in tests/model.tests.
-- That the pieces of a split in steps add up to the whole in each way that they make it up, that they miss their nearest steps only for that, and that a total which isn't in whole steps is refused just when the spans make it up, in tests/step_rules.tests. Chains of calls test what's later made from a rounded piece.
+- That the pieces of a split in steps add up to the whole at its nearest step in each way that they make it up, and that they miss their own nearest steps only for that, in tests/step_rules.tests. Chains of calls test what's later made from a rounded piece.
 - That flows give the same amount whether they're priced before or after adding or dividing them, and which gaps or sources a refusal to price names, in tests/price_rules.tests. That an equal price which follows divides no figure is only tested too.
 - The amounts of rates and averages, the shorthands `plus` and `minus`, and the cases above. tests/chains.tests draws chains of calls through flows, levels, rates, tariffs and reconciliations, and compares each answer, and whether it's refused, with a plain version. It also checks that no chain makes one hire into more, if nothing in it is priced or rounded and each figure is for one day.
 - Comparing levels and rates, the reason that a refusal gives, calendar spans, reading, rounding and printing, and that `==` compares amounts by value.

@@ -288,8 +288,8 @@ spec fn are_chosen_from(chosen: [Figure], figures: [Figure]) -> Bool {
 
 // Like `split`, but each piece is a whole number of steps, such as people or cents, and is an
 // estimate if that moved it. It gets its nearest step, or the even one for a tie, except that
-// pieces which make up the whole flow always add up to it. It's refused if the step isn't positive,
-// a piece has gaps, or whole steps can't add up to that whole.
+// pieces which make up the whole flow always add up to its total at the nearest step. It's refused
+// if the step isn't positive, or a piece has gaps.
 pub fn Flow.split_in_steps(self, spans: [Span], step: Amount) -> List<Flow<Unit>> fails Refusal {
   spec exact = @split(spans)
   claim succeeds == (step.value().top > 0 and every piece in exact { piece.is_complete() })
@@ -316,16 +316,12 @@ fn Flow.in_steps(self, step: Amount) -> Steps {
 }
 
 // Says for each piece whether it has to miss its nearest step, so that none of the flow is lost.
-fn Flow.moves_to_add_up(self, spans: [Span], amounts: [Steps], step: Amount) -> List<Bool>
-    fails Refusal {
+fn Flow.moves_to_add_up(self, spans: [Span], amounts: [Steps], step: Amount) -> List<Bool> {
   proved require step.value().top > 0
-  claim if is_in_steps(amount_of(@figures), step.value()) { succeeds }
 
   links = links_of(spans, @figures)
   if links.is_empty() { return List.filled(amounts.size, false) }
-  whole = @in_steps(step)
-  if whole.side() != 0 { fail :not_whole_steps(@known_amount(), step) }
-  moves_for(amounts, links, whole.nearest)
+  moves_for(amounts, links, @in_steps(step))
 }
 
 // What rounding adds is a figure of its own, so the others keep their times and what they hold.

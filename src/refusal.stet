@@ -14,7 +14,6 @@ pub type Refusal =
   | different_sources(List<Text>)  // These are in one value and not in another.
   | out_of_order(Moment, Moment)   // The opening moment, and a closing one that isn't after it.
   | step_not_positive(Amount)
-  | not_whole_steps(Amount, Amount)  // A flow's total, and a step whose pieces can't add up to it.
 
 Refusal is Shown {
   fn text(self) -> LogLine {
@@ -35,7 +34,6 @@ Refusal is Shown {
         "the level at {moment_text(closing)} isn't later than the one at {moment_text(opening)}"
       }
       :step_not_positive(step) => "a step has to be positive, and {step} isn't"
-      :not_whole_steps(total, step) => "whole steps of {step} can't add up to {total}"
     }
   }
 }

@@ -1,4 +1,5 @@
-// Rounds the pieces of a flow so that each chain of them still adds up to the whole.
+// Rounds the pieces of a flow so that each chain of them still adds up to the whole, at its
+// nearest step.
 import big { Integer }
 import ./amount { Amount }
 import ./apportion { pieces_to_move }
@@ -9,12 +10,12 @@ import ./steps { Steps }
 type Totals = Map<Moment, Integer>
 
 // Says for each piece whether a chain needs it at the step on its other side, and not its nearest.
-// There has to be a chain, and the exact amounts of each have to add up to `whole` steps.
-internal fn moves_for(amounts: [Steps], links: [Link], whole: Integer) -> List<Bool> {
+// There has to be a chain, and the exact amounts of each have to add up to `whole`.
+internal fn moves_for(amounts: [Steps], links: [Link], whole: Steps) -> List<Bool> {
   (start, end) = (links[0].span.start, links[links.size - 1].span.end)
-  ends = Totals.of_pairs([(start, Integer.from_int(0)), (end, whole)])
+  ends = Totals.of_pairs([(start, Integer.from_int(0)), (end, whole.nearest)])
   moves_between(amounts, links, ends)
-    else moves_between(amounts, links, running_totals(amounts, links))
+    else moves_between(amounts, links, running_totals(amounts, links, whole))
     else panic("rounding the running totals one way moves no piece by a whole step")
 }
 
@@ -54,15 +55,17 @@ fn run_from(first: Link, links: [Link], totals: Totals) -> List<Link> {
   run
 }
 
-// This suits any spans, but takes more pieces from their nearest step. Which way it rounds goes by
-// a sign, so that a negated flow gets the same pieces negated.
-fn running_totals(amounts: [Steps], links: [Link]) -> Totals {
+// This suits any spans, but takes more pieces from their nearest step. It rounds the way that takes
+// the whole to its own. If both do, it goes by a sign, so that a negated flow gets the same pieces
+// negated.
+fn running_totals(amounts: [Steps], links: [Link], whole: Steps) -> Totals {
   var exact = Map.of_pairs([(links[0].span.start, Amount(0))])
   for link in links {
     exact[link.span.end] = exact[link.span.start].plus(amounts[link.piece].exact())
   }
 
   rises = exact.values().first_where(total => not total.is_zero())?.is_positive() == true
-  rounding = if rises { Round.floor } else { :ceiling }
+  rounds_down = if whole.side() == 0 { rises } else { whole.side() > 0 }
+  rounding = if rounds_down { Round.floor } else { :ceiling }
   Totals.of_pairs(exact.map((at, total) => (at, total.rounded_units(0, rounding))))
 }

@@ -1,10 +1,10 @@
 import ./helpers { days, flow_of }
 
 // Rounds the pieces of a total that builds up evenly over some days.
-fn counts_of(total: Int, length: Int, bounds: [(Int, Int)]) -> List<Int> {
+fn counts_of(total: Int, length: Int, bounds: [(Int, Int)], step: Int = 1) -> List<Int> {
   flow = flow_of(total, 0, length, "a")
   spans = bounds.map(((start, end)) => days(start, end))
-  flow.split_in_steps(spans, Amount(1))
+  flow.split_in_steps(spans, Amount(step))
     .map(piece => piece.amount().numerator.to_int() else panic("it's small"))
 }
 
@@ -30,4 +30,13 @@ test "spans that cross still add up both ways" {
   // These two leave 0 for the first day, so that the 0.75 from day 1 to day 4 would have to be 2.
   expect counts_of(2 * sign, 8, bounds.list() + [(1, 5), (5, 8)])
     == [0, 1, 0, 1, 0, 1, 1, 1].map(count => count * sign)
+}
+
+test "they add up to the whole at its nearest step, on whichever side that is" {
+  bounds = [(0, 2), (2, 4), (4, 6), (6, 8), (0, 1), (1, 4), (1, 5), (5, 8)]
+  (total, sign) = (each(19, 21), each(1, -1))
+  counts = counts_of(total * sign, 8, bounds, step: 10)
+  for way in [[0, 1, 2, 3].list(), [4, 5, 2, 3].list(), [4, 6, 7].list()] {
+    expect way.sum(piece => counts[piece]) == 20 * sign
+  }
 }

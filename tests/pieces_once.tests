@@ -102,7 +102,7 @@ fn Step.apply(self, flow: Flow<People>, stock: Str) -> Flow<People> {
   match self {
     :cut(a, b) => part_of(flow, a, b)
     :negate => flow.negated()
-    :round => flow.split_in_steps([part_of(flow, 0, 6).span], Amount(1))[0] catch _ { flow }
+    :round => flow.split_in_steps([part_of(flow, 0, 6).span], Amount(1))[0]
     :price => flow.priced(Tariff.of([
       Price<People, People>(Amount(2), days(0, 3), "fee"),
       Price<People, People>(Amount(3), days(3, day_count), "fee"),

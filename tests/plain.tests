@@ -156,17 +156,13 @@ pub fn PlainFlow.during(self, start: Int, end: Int) -> PlainFlow {
   PlainFlow { ..self, start, end, entries: @entries.filter_map(entry => entry.during(start, end)) }
 }
 
-// The one piece of a split in steps of 2. If it has all of the flow, it can't be rounded.
+// The one piece of a split in steps of 2.
 pub fn PlainFlow.in_pairs(self, start: Int, end: Int) -> PlainFlow? {
   piece = @during(start, end)
   if piece.has_gaps() { return none }
   pairs = Amount.read(piece.amount().scaled(1, 2).to_fixed(0)) else panic("it's a number")
   amount = pairs.scaled(2, 1).minus(piece.amount())
   if amount.is_zero() { return piece }
-  if @entries.all(entry => entry.amount.is_zero() or (start <= entry.start and entry.end <= end)) {
-    return none
-  }
-
   added = Entry {
     start,
     end,

@@ -45,5 +45,3 @@ expect "{Refusal.no_price_at(["duty", "oil"], day(1))}"
   == `a level at 1970-01-02 has no price from "duty, oil"`
 
 expect "{Refusal.step_not_positive(Amount(-1))}" == "a step has to be positive, and -1 isn't"
-
-expect "{Refusal.not_whole_steps(Amount(50), Amount(12))}" == "whole steps of 12 can't add up to 50"
