@@ -148,3 +148,27 @@ test "a piece may be more steps than an Int holds" {
   expect shown(flow.split_in_steps([days(0, 1), days(1, 3)], exactly("0.1")))
     == "~33333333333333333333.3 ~66666666666666666666.7"
 }
+
+fn by_day(flow: Flow<People>) -> List<Flow<People>> {
+  start = flow.span.start
+  spans = List.filled_by(flow.span.length() / 24h, n => {
+    Span { start: start + 24h * n, end: start + 24h * (n + 1) }
+  })
+
+  pieces = flow.split_in_steps(spans, Amount(1))
+  expect flow.split_in_steps(spans.reversed(), Amount(1)) == pieces.reversed()
+  pieces
+}
+
+test "equal pieces that have to miss their nearest step are spread evenly" {
+  (total, counts) = each((4, [1, 0, 1, 0, 0, 1, 0, 1, 0, 0]), (7, [0, 1, 1, 0, 1, 1, 0, 1, 1, 1]))
+  flow = flow_of(total, 0, 10, "hires")
+  expect by_day(flow).map(piece => piece.amount()) == counts.map(count => Amount(count))
+  expect by_day(flow.negated()).map(piece => piece.amount()) == counts.map(count => Amount(-count))
+}
+
+test "a year's hires fall in all of its months" {
+  year = Flow.sum(by_day(Flow(Amount(100), months(1, 12), "hires")))
+  expect shown(year.split(List.filled_by(12, n => month(n + 1))))
+    == "~9 ~8 ~8 ~8 ~9 ~8 ~9 ~8 ~8 ~9 ~8 ~8"
+}
