@@ -40,7 +40,7 @@
 - Pieces of a divided flow are still estimates after they've been put back together.
 - Zeros from `with_zeros_for` are facts and not estimates, so a sum of flows refuses a later figure for that source and time. They hold nothing, so they may fill a gap that a change reaches back into, and never clash in a total of levels unless a change or rounding has spread an amount over them.
 - Amounts may be negative, and a piece of a flow may be a fraction of a person or a cent. Pieces that the caller rounds one by one, or gets from separate splits in steps, may not add up.
-- A split in steps gives each piece its nearest step, and a tie the even one. If pieces that make up the whole flow then wouldn't add up to it, as few as possible go to the step on their other side: those that are nearest to it, and among equals the earliest in time.
+- A split in steps gives each piece its nearest step, and a tie the even one. If pieces that make up the whole flow then wouldn't add up to it, as few as possible go to the step on their other side: those that are nearest to it. If only k of n equally near pieces must go, they're those at 0, n/k, 2n/k and so on, each rounded down, counting the n from 0 in time order.
 - Spans make up the whole flow if they follow one another from its start to its end. They may skip, or overlap in, time in which it has only gaps or zeros.
 - If overlapping spans make up the whole in several ways, each way adds up, and longer spans are rounded first, so quarters come before their months. If spans cross so that this leaves no answer, the running totals are rounded instead, and more pieces may miss their nearest step.
 - A split in steps is refused first for its step, and then for the gaps of all of its pieces, in the order of their spans.

@@ -50,3 +50,17 @@ test "no other way to reach the total is nearer" (drawn: [Sixths; 5], total: Tot
   expect ways.has(counts) and ways.all(way => distance(sixths, counts) <= distance(sixths, way))
   expect shared_out(sixths.map(n => -n), -total) == counts.map(count => -count)
 }
+
+type Twelfths = Int where 0 <= it <= 2
+
+test "those that go, of equal pieces among others, are evenly spread" (
+  drawn: [Twelfths; 12],
+  total: Total,
+) {
+  counts = to_total(drawn.map(n => Amount(n).scaled(1, 12)), total.abs()) else return
+  for size in 1..=2 {
+    equals = List.filled_by(drawn.size, at => Int(at)).filter(at => drawn[at] == size)
+    gone = equals.filter(at => counts[at] == 1)
+    expect gone == List.filled_by(gone.size, n => equals[n * equals.size / gone.size])
+  }
+}

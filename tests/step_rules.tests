@@ -123,3 +123,19 @@ test "each piece is at its nearest step, unless that would lose some of the whol
     expect amounts == plain
   }
 }
+
+type DayCount = Int where 1 <= it <= 40
+
+test "no run of days gets a whole step more or less than its part of an even flow" (
+  total: i8,
+  count: DayCount,
+) {
+  flow = Flow<People>(Amount(total), days(0, count), "hires")
+  pieces = flow.split_in_steps(List.filled_by(count, n => days(n, n + 1)), Amount(1))
+  amounts = pieces.map(piece => sixths_in(piece) / 6)
+  for start in 0..count {
+    for end in start..=count {
+      expect (amounts[start..end].sum() * count - total * (end - start)).abs() < count
+    }
+  }
+}
