@@ -1,7 +1,7 @@
 # Notes
 
 ## Open questions
-1. Should spans that cover only part of a flow add up to that part? For now each goes to its nearest step, since rule 5 speaks of the whole. So 10 hires in February, in a flow for the year, give 2 for each of its four weeks. Splitting `flow.during(february)` gives 3, 3, 2 and 2.
+1. Should spans that cover only part of a flow add up to that part? For now each goes to its nearest step, since rule 5 speaks of the whole. So 10 hires in February, in a flow for the year, give 2 for each of its four weeks. Splitting `flow.during(february)` gives 3, 2, 3 and 2.
 
 ## Rules that must always hold
 1. An opening level plus the flows of the following span equals the closing level exactly, or I'm told the difference.

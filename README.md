@@ -69,7 +69,7 @@ fn main() {
 ```
 
 - **Each piece's total goes to its nearest step,** and a tie to the even one. A piece that moved is an estimate, and any other is just what `split` gives.
-- **Pieces that make up the whole flow add up to its total at the nearest step,** with a tie to the even one. So a bill of 247.078 goes into cents that come to 247.08. Where the nearest steps wouldn't, the pieces that are nearest to their other step take that one, so 100 in three equal spans is 34, 33 and 33. Spans may overlap, and then each way of making up the whole adds up, such as a year's quarters and its months.
+- **Pieces that make up the whole flow add up to its total at the nearest step,** with a tie to the even one. So a bill of 247.078 goes into cents that come to 247.08. Where the nearest steps wouldn't, the pieces that are nearest to their other step take that one, so 100 in three equal spans is 34, 33 and 33. If only some of several equal pieces have to, they're spread evenly through time, so 4 in ten days is 1, 0, 1, 0, 0, 1, 0, 1, 0 and 0. Spans may overlap, and then each way of making up the whole adds up, such as a year's quarters and its months.
 - **Spans that leave out some of the flow are each rounded alone,** and so are those of separate calls. To have February's weeks add up to February, split `flow.during(february)`.
 - **A piece is an ordinary flow,** which holds what the exact piece does. If you price or divide it, what rounding added is spread evenly over its span. It's like a revision of the exact piece, so don't carry one level by each and then combine them.
 

@@ -3,8 +3,8 @@ import big { Integer }
 import ./steps { Steps }
 
 // Returns those of the pieces that have to go to the step on their other side to reach the total.
-// Those that are nearest to it go first, and among equals the first that's listed. Returns none if
-// that can't reach the total.
+// Those that are nearest to it go first. If only some of several equals have to, they're spread
+// evenly through the list, starting with the first. Returns none if that can't reach the total.
 internal fn pieces_to_move(amounts: [Steps], pieces: [Int], total: Integer) -> List<Int>? {
   var shortfall = total
   for piece in pieces { shortfall = shortfall.sub(amounts[piece].nearest) }
@@ -17,6 +17,13 @@ internal fn pieces_to_move(amounts: [Steps], pieces: [Int], total: Integer) -> L
   // The first sort is only for speed, and leaves the exact one almost nothing to do.
   movable.sort_by(piece => -amounts[piece].rough_distance())
   movable.sort_with((a, b) => amounts[a].is_further_than(amounts[b]))
-  movable.truncate(needed)
-  movable
+  last = amounts[movable[needed - 1]]
+  nearer = movable[..movable.partition_point(piece => amounts[piece].is_further_than(last))]
+  equals =
+    movable[nearer.size..movable.partition_point(piece => not last.is_further_than(amounts[piece]))]
+  nearer + spread_over(equals, needed - nearer.size)
+}
+
+fn spread_over(pieces: [Int], count: Size) -> List<Int> {
+  List.filled_by(count, n => pieces[n * pieces.size / count])
 }

@@ -25,18 +25,23 @@ test "longer spans are rounded first, and their parts add up to them" {
 test "spans that cross still add up both ways" {
   bounds = [(0, 2), (2, 4), (4, 6), (6, 8), (0, 1), (1, 4)]
   sign = each(1, -1)
-  expect counts_of(2 * sign, 8, bounds) == [1, 1, 0, 0, 1, 1].map(count => count * sign)
-
-  // These two leave 0 for the first day, so that the 0.75 from day 1 to day 4 would have to be 2.
+  expect counts_of(2 * sign, 8, bounds) == [1, 0, 1, 0, 0, 1].map(count => count * sign)
   expect counts_of(2 * sign, 8, bounds.list() + [(1, 5), (5, 8)])
-    == [0, 1, 0, 1, 0, 1, 1, 1].map(count => count * sign)
+    == [1, 0, 1, 0, 0, 1, 1, 1].map(count => count * sign)
+}
+
+// For a total of 4, rounding the longer of these first would leave 2 for the 1 from day 5 to day 7.
+const tangled = [(0, 6), (6, 7), (7, 8), (0, 5), (5, 8), (5, 7)]
+
+test "so do spans that leave one another no answer" {
+  sign = each(1, -1)
+  expect counts_of(4 * sign, 8, tangled) == [3, 0, 1, 2, 2, 1].map(count => count * sign)
 }
 
 test "they add up to the whole at its nearest step, on whichever side that is" {
-  bounds = [(0, 2), (2, 4), (4, 6), (6, 8), (0, 1), (1, 4), (1, 5), (5, 8)]
-  (total, sign) = (each(19, 21), each(1, -1))
-  counts = counts_of(total * sign, 8, bounds, step: 10)
-  for way in [[0, 1, 2, 3].list(), [4, 5, 2, 3].list(), [4, 6, 7].list()] {
-    expect way.sum(piece => counts[piece]) == 20 * sign
+  (total, sign) = (each(39, 41), each(1, -1))
+  counts = counts_of(total * sign, 8, tangled, step: 10)
+  for way in [[0, 1, 2].list(), [3, 4].list(), [3, 5, 2].list()] {
+    expect way.sum(piece => counts[piece]) == 40 * sign
   }
 }

@@ -140,7 +140,7 @@ test "pieces of just part of a flow go to their nearest steps" {
   start = month(2).start
   weeks = List.filled_by(4, n => Span { start: start + 168h * n, end: start + 168h * (n + 1) })
   expect shown(flow.split_in_steps(weeks, Amount(1))) == "~2 ~2 ~2 ~2"
-  expect shown(flow.during(month(2)).split_in_steps(weeks, Amount(1))) == "~3 ~3 ~2 ~2"
+  expect shown(flow.during(month(2)).split_in_steps(weeks, Amount(1))) == "~3 ~2 ~3 ~2"
 }
 
 test "a piece may be more steps than an Int holds" {
