@@ -1,7 +1,7 @@
 // Checks that amounts with many unlike denominators are totalled in seconds, as they are when
 // readings are timed by a clock.
 import random
-import stockflow { Amount, Flow, Price, Span, Tariff }
+import stockflow { Amount, AverageLevel, Flow, Level, Price, Rate, Reconciliation, Span, Tariff }
 import tasks
 
 const hours = 10 * 365 * 24
@@ -67,8 +67,46 @@ fn total_many_meters(edit rng: random.Rng) {
   confirm("a month in steps", "{rounded}" == january.to_fixed(0))
 }
 
+// Each call that adds up many amounts is given ones with random denominators.
+fn total_in_every_way(edit rng: random.Rng) {
+  amounts = List.filled_by(30_000, _ => Amount(1).scaled(1, 1 + rng.below(Int.max_value())))
+  (total, hour) = (in_pairs(amounts), Span { start: Moment.epoch(), end: Moment.epoch() + 1h })
+  flows = List.filled_by(amounts.size, n => Flow<KWh>(amounts[n], hour, "meter {n}"))
+  levels = List.filled_by(amounts.size, n => Level<KWh>(amounts[n], hour.start, "battery {n}"))
+  (opening, closing) = (battery(Amount(0), 0), battery(total, 1))
+
+  // It's empty at every other hour, so each amount counts for one hour of its average.
+  series = List.filled_by(2 * amounts.size + 1, n => {
+    battery(if n % 2 == 0 { Amount(0) } else { amounts[n / 2] }, n)
+  })
+
+  confirm_total("amounts", total, () => Amount.sum(amounts))
+  confirm_total("levels", total, () => Level.sum(levels).amount())
+  confirm_total("a carried level", total, () => opening.after(Flow.sum(flows)).amount())
+  confirm_total(
+    "a reconciliation",
+    total,
+    () => Reconciliation.of(opening, flows, closing).explained,
+  )
+  confirm_total("a rate", total, () => Rate.from_flow(Flow.sum(flows)).per(1h))
+  confirm_total(
+    "an average",
+    total,
+    () => AverageLevel.of(series).amount().scaled(series.size - 1, 1),
+  )
+}
+
+fn battery(amount: Amount, hour: Int) -> Level<KWh> {
+  Level(amount, Moment.epoch() + 1h * hour, "battery")
+}
+
+fn confirm_total<E: Copy>(job: Str, total: Amount, work: fn() -> Amount fails E) fails Failed | E {
+  confirm(job, in_time(job, () => work()) == total)
+}
+
 fn main() {
   var rng = random.new(1)
+  total_in_every_way(edit rng)
   total_a_bill(edit rng)
   total_many_meters(edit rng)
 }
