@@ -88,14 +88,13 @@ pub fn Amount.minus(self, other: Amount) -> Amount {
 pub fn Amount.sum(amounts: [Amount]) -> Amount {
   claim are_equal(result.value(), exact_sum(amounts))
 
-  var total = Amount(0)
-  for at, amount in amounts {
-    invariant are_equal(total.value(), exact_sum(amounts[..at]))
+  if amounts.size <= 1 { return amounts.first() else Amount(0) }
 
-    total = total.plus(amount)
-  }
-
-  total
+  // Unlike denominators make a running total longer with each amount. Adding halves keeps all but
+  // a few of the sums short.
+  half = amounts.size / 2
+  proof sums_join(amounts[..half], amounts[half..])
+  Amount.sum(amounts[..half]).plus(Amount.sum(amounts[half..]))
 }
 
 // Returns this amount times part / whole.
