@@ -87,6 +87,7 @@ pub fn Amount.minus(self, other: Amount) -> Amount {
 
 pub fn Amount.sum(amounts: [Amount]) -> Amount {
   claim are_equal(result.value(), exact_sum(amounts))
+  decreases amounts.size
 
   if amounts.size <= 1 { return amounts.first() else Amount(0) }
 

@@ -140,10 +140,26 @@ internal fn Figure.anchored_to(self, anchor: Anchor) -> Figure {
 }
 
 // Whether it's the same figure, except that one which wasn't reported may now hold idle time.
-internal spec fn Figure.has_figure_of(self, other: Figure) -> Bool {
+spec fn Figure.has_figure_of(self, other: Figure) -> Bool {
   identical(self, other)
     or (other.origin is not :reported
       and identical(self, Figure { ..other, origin: :idle, is_negated: @is_negated }))
+}
+
+internal spec fn are_same_figures(a: [Figure], b: [Figure]) -> Bool {
+  opaque
+
+  a.size == b.size and every at, figure in a { figure.has_figure_of(b[at]) }
+}
+
+internal proof fn same_figures_count_alike(a: [Figure], b: [Figure]) {
+  require a.size == b.size and every at, figure in a {
+    figure.span == b[at].span and figure.sources == b[at].sources
+  }
+
+  claim count_alike(a, b)
+
+  if a.size > 0 { same_figures_count_alike(a[..a.size - 1], b[..b.size - 1]) }
 }
 
 internal fn Figure.add_to(self, edit tally: Tally) {

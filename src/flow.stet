@@ -1,8 +1,9 @@
 // Amounts that accumulate over a span, such as hires, sales or rainfall.
 import ./amount { Amount, exact_sum }
 import ./figure {
-  Basis, Figure, amount_of, are_parts_of, are_plainly_apart, arranged, count_alike, counts_no_more,
-  counts_nothing_twice, figures_during, is_among, is_in_time_order, parts_are_of_all, share_in,
+  Basis, Figure, amount_of, are_parts_of, are_plainly_apart, are_same_figures, arranged,
+  count_alike, counts_no_more, counts_nothing_twice, figures_during, is_among, is_in_time_order,
+  parts_are_of_all, same_figures_count_alike, share_in,
 }
 import ./fraction { Fraction, added, are_equal, is_within_one, is_worth, opposite, sums_regroup }
 import ./gap { Gap, gaps_in, gaps_of, is_counted, is_reported }
@@ -331,9 +332,7 @@ fn Flow.round(edit self, steps: Steps, step: Amount, to_other_side: Bool) {
 
   amount = steps.rounding(step, to_other_side)
   if amount.is_zero() { return }
-  if @anchor_for_idle_time() is some(anchor) {
-    @figures = @figures.map(figure => figure.anchored_to(anchor))
-  }
+  @hold_idle_time()
 
   // allow(slow-guard): there are no sources to check.
   @figures.insert(0, Figure {
@@ -346,7 +345,17 @@ fn Flow.round(edit self, steps: Steps, step: Amount, to_other_side: Bool) {
 }
 
 // What rounding adds holds nothing, so it relies on the figures beside it to stop a part from being
-// counted twice. Returns none if they hold something at every moment, or else never do.
+// counted twice. If there's a time for which they hold nothing, one source's zeros now do.
+fn Flow.hold_idle_time(edit self) {
+  claim @span == old @span and @sources == old @sources
+  claim are_same_figures(@figures, old @figures)
+
+  anchor = @anchor_for_idle_time() else return
+  figures = @figures.map(figure => figure.anchored_to(anchor))
+  proof same_figures_count_alike(figures, @figures)
+  @figures = figures
+}
+
 fn Flow.anchor_for_idle_time(self) -> Anchor? {
   if @figures.all(figure => figure.origin is :reported) { return none }
   anchor = try @figures.filter_map(figure => figure.anchor()).min_by(anchor => anchor.source[..])
@@ -461,8 +470,8 @@ spec fn Flow.is_rounded_from(self, exact: Flow<Unit>, step: Fraction) -> Bool {
   @span == exact.span
     and @sources == exact.sources
     and @is_estimated()
-    and @figures.size == exact.figures.size + 1
-    and (every at, figure in exact.figures { @figures[at + 1].has_figure_of(figure) })
+    and @figures.size > 0
+    and are_same_figures(@figures[1..], exact.figures)
     and @figures[0].span == @span
     and @figures[0].basis == :estimated
     and @figures[0].sources.is_empty()

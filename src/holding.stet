@@ -40,6 +40,7 @@ internal spec fn plain_share(spot: Spot, share: Int) -> Fraction {
 
 // How much a piece holds at a spot, given what its whole change does.
 internal spec fn piece_share(held: Fraction, spot: Spot, piece: Span, whole: Span) -> Fraction {
+  if piece == whole { return held }
   if spot.view == :even {
     return times(held, piece.length().micros(), whole.length().micros())
   }
@@ -72,6 +73,7 @@ internal fn Holding.plus_or_zero(self, other: Holding) -> Holding {
   proved require every spot: Spot { @at(spot).top >= 0 }
   claim every spot: Spot { is_sum_or_zero(@at(spot), other.at(spot), result.at(spot)) }
 
+  proof views_are_its_shares(self)
   @combined(other, (mine, theirs) => mine.plus_or_zero(theirs))
 }
 
@@ -126,6 +128,7 @@ internal fn Holding.with_reading(self, at: Moment) -> Holding {
 internal fn Holding.is_nothing(self) -> Bool {
   claim result == every spot: Spot { spot.view != :even or @at(spot).top == 0 }
 
+  proof views_are_its_shares(self)
   @even.is_nothing()
 }
 
@@ -153,6 +156,7 @@ internal fn Holding.is_last_subtracted(self) -> Bool? {
 internal fn Holding.excess(self) -> Span? {
   claim (result is none) == every spot: Spot { is_within_one(@at(spot)) }
 
+  proof views_are_its_shares(self)
   @even.excess() else @by_own_time().excess() else @idle.excess()
 }
 
@@ -195,4 +199,18 @@ fn difference(held: Shares, taken: Shares, start: Moment) -> Shares {
   // A history that both have would cancel, so there's no need to go through it.
   if held.agrees_until(taken, start) { return held.since(start).minus(taken.since(start)) }
   held.minus(taken)
+}
+
+proof fn views_are_its_shares(holding: Holding) {
+  claim every moment: Moment {
+    holding.even.at(moment) == holding.at(Spot { view: :even, moment })
+  }
+
+  claim every moment: Moment {
+    holding.by_own_time().at(moment) == holding.at(Spot { view: :own_time, moment })
+  }
+
+  claim every moment: Moment {
+    holding.idle.at(moment) == holding.at(Spot { view: :idle, moment })
+  }
 }
