@@ -38,6 +38,7 @@ demo/main.stet is a longer program, which `stet build demo/main.stet -o tmp/demo
 
 - **A source names one stream of figures,** such as "Berlin hires", and has at most one figure for any time, so don't mix a figure with its revision, or with a copy of the other sign. Add up a day's transactions before you record the day. Names are compared exactly, and the package can't know that "Germany hires" includes "Berlin hires".
 - **A level remembers the flows that carried it.** If you carry January's headcount to March, the change from February's reading to that level has January's hires in it, and can't be added to them.
+- **No piece can be in a total twice, however it was made.** Two levels that were each carried by January's piece of a change can't be added, and nor can they if their pieces overlap. The pieces still carry one level in turn, and cancel with their negations.
 - **A level awaits every source of the flows that carried it,** and a reading awaits none. If Paris carried it through January, `after` refuses a February without Paris, and a reconciliation has a gap for it. Add a figure for Paris, even a zero, or say that it has closed, with `level.with_ended(["Paris"])`.
 - **A source that first appears in a later flow is taken to be new,** since the level can't know otherwise. If Paris first reports in February, nobody misses its January. To have that noticed, sum your flows first: each piece of `Flow.sum(flows).split(months)` knows of every source.
 - **A change between levels is a figure for all of their sources,** so a level that it carries awaits them all, even its own stock. It's only as complete as its closing level: if that was carried from a new reading without Paris, the change still counts as Paris's figure.
@@ -70,10 +71,11 @@ fn main() {
 
 - **Each piece's total goes to its nearest step,** and a tie to the even one. A piece that moved is an estimate, and any other is just what `split` gives.
 - **Pieces that make up the whole flow add up to its total at the nearest step,** with a tie to the even one. So a bill of 247.078 goes into cents that come to 247.08. Where the nearest steps wouldn't, the pieces that are nearest to their other step take that one, so 100 in three equal spans is 34, 33 and 33. If only some of several equal pieces have to, they're spread evenly through time, so 4 in ten days is 1, 0, 1, 0, 0, 1, 0, 1, 0 and 0. Spans may overlap, and then each way of making up the whole adds up, such as a year's quarters and its months.
-- **Spans that leave out some of the flow are each rounded alone,** and so are those of separate calls. To have February's weeks add up to February, split `flow.during(february)`.
-- **A piece is an ordinary flow,** which holds what the exact piece does. If you price or divide it, what rounding added is spread evenly over its span. It's like a revision of the exact piece, so don't carry one level by each and then combine them.
+- **Spans that leave out some of the flow are each rounded alone,** and so are those of separate calls. To have February's weeks add up to February, split `flow.during(february)`. Leaving out one span can lose or invent a lot: 5 hires for the year give 0 for each month from January to November, and 7 give 1 for each.
+- **Where spans overlap, the longest from each moment is rounded first.** So if a flow starts in the last days of a month, its weeks are rounded before its months, which may then miss their nearest steps. To put the months first, split by them, and then split each month's piece.
+- **A piece is an ordinary flow,** which holds what the exact piece does. If you price or divide it, what rounding added is spread evenly over its span, which can make a part negative. It's like a revision of the exact piece, so don't carry one level by each and then combine them.
 
-Its time grows as `split`'s does, and is three to six times as long: about 0.4 s for 200,000 pieces.
+It takes about 0.4 s for 200,000 pieces, which is three to six times as long as `split`. It also has to total the flow and each piece, which takes seconds if many figures were cut at odd times: 3.5 s for the months of 100,000 meters, and 11 s for the days, weeks and months together of a ten-year hourly bill that's timed in microseconds.
 
 ## Prices
 A `Price` is so much of one unit for each of another. Prices combine into a `Tariff`, which turns a flow, a rate or a level into an ordinary one in the new unit.
@@ -124,11 +126,12 @@ fn main() {
 2026-02-01..2026-03-01: expected 360, found 360, balanced
 ```
 
-- **A priced value keeps its time and sources,** and its gaps, stocks, awaited sources and all that it holds. The tariff's sources aren't added, so one tariff can price many meters.
+- **A priced value keeps its time and sources,** and its gaps, stocks, awaited sources and the flows that it holds. The tariff's sources aren't added, so one tariff can price many meters.
 - **Each part of a flow or rate gets the price of its own time,** and later pieces keep it. A figure in which the total price changes is divided at an even pace, which makes an estimate unless its pace is known. An equal price that follows is no change. Estimates stay estimates, and an estimated price makes one of just its own time.
 - **A level takes the price that held just before its moment,** so January closes and February opens at one value. At the tariff's first moment it takes the first price.
-- **A revaluation is one figure of unknown pace, from the level's stocks.** So it can't be added to the change between the priced levels, which already has it, or to any other flow from those stocks for that time.
+- **A revaluation is one figure of unknown pace, from the level's stocks.** So it can't be added to the change between the priced levels, which already has it, or to any other flow from those stocks for that time. That includes a second revaluation, so a stock that's priced in euros and then in dollars can't be reconciled by the two gains.
 - **A level that you price has every revaluation until then in it,** whether it was read or carried. So it can't be added to a level that one of those has carried.
+- **Pricing makes a part for each figure and price.** A yearly figure for each of 1,000 meters, at 8,760 hourly prices, takes seconds and over 2 GB.
 - **There are no tiers, and no first-in-first-out costs.** A price depends only on time, and all of a level is valued at one price, whatever was paid for it.
 - **One figure at two prices is like a figure and its revision.** The two can't be added, but they're taken to be the same where they meet by way of levels, and their difference can then be counted twice unnoticed. So keep to one tariff for a source, and carry a priced level by its revaluation as well as by the priced flow.
 
@@ -168,40 +171,43 @@ Every value has `sources`, `is_estimated()`, and either `at` or `span`. A call t
 | `Reconciliation.of(opening, flows, closing)` | Whether the flows explain the change | the wrong order, or a flow counted twice, among the flows or with the opening level |
 | `Reconciliation.of_each(levels, flows)` | The same, from each level to the next | those, or fewer than two levels |
 
-To record a guess of your own, pass `is_estimated: true` to `Flow`, `Level`, `Rate` or `Price`. A sum only knows of the time from its first figure to its last, so use `total.during(year)` to learn that December is missing.
+To record a guess of your own, pass `is_estimated: true` to `Flow`, `Level`, `Rate` or `Price`. A sum only knows of the time from its first figure to its last, so use `total.during(year)` to learn that December is missing. A piece of a total may be added to another figure for the rest of its time, as an estimate, which can come to more than the total.
 
-A reconciliation's `verdict()` is `:balanced`, `:unexplained(difference)`, or `:unconfirmed` if the amounts agree but there are estimates, gaps or levels of different stocks. Its `is_estimated()`, `flow.gaps()` and `unmatched_stocks()` say which. Those can be the cause of an `:unexplained` difference too.
+A reconciliation's `verdict()` is `:balanced`, `:unexplained(difference)`, or `:unconfirmed` if the amounts agree but there are estimates, gaps or levels of different stocks. Its `is_estimated()`, `flow.gaps()` and `unmatched_stocks()` say which. Those can be the cause of an `:unexplained` difference too. Give it only the flows for its own time: one from another time adds nothing, but its sources show as gaps, even if they've ended. With no flows, its `flow` has no sources and so no gaps. That passes for an exact zero at any time, even as a rate outside its span, so don't use it as a figure.
 
 A level's history grows each time that a source which carries it stops or starts, as at a gap that `with_zeros_for` filled. A change takes time and memory in proportion to the history that its levels don't share, and each piece of it takes as much time again to add, whether you or a change of price divided it. That's seconds for a few thousand pieces over as many stops and starts. Adding levels that share such a source goes through its history too. Recording the zeros as ordinary flows avoids it.
+
+Exact amounts can get long. A bill for ten years of hours that are timed in microseconds has 440,000 digits above the line, and takes 1.5 s each time that it's totalled. A balance that's carried by exact daily interest takes 10 s for ten years and minutes for thirty, so round each day's interest.
 
 ## What's proved
 - **Opening plus flow.** `after` gives exactly the opening level plus the flow, and `change_to` exactly the difference of its levels.
 - **Reconciliations.** One from `of` or `of_each` compares the levels that it was given with just the part of the flows that's between them. That part has the right mark, and just the flows' sources and those that the opening level awaits. A difference is reported, exactly, just when the opening level plus that part's known amount isn't the closing level. The verdict is never "balanced" with a gap, an estimate or levels of different stocks.
-- **Nothing is counted twice.** No flow has two figures for the same source and time. No level, sum of flows or reconciliation's expected level holds more than the whole of a source's figure for any time, even by way of a level. `after`, `with_ended`, `change_to`, `negated` and sums pass on exactly what their values hold, less what cancels. That doesn't rule out every double count: see the limits below. That a flow still holds nothing twice once it's been divided, rounded, priced, filled with zeros or made into a rate is only tested.
+- **Nothing is counted twice.** No flow has two figures for the same source and time. No level, sum of flows or reconciliation's expected level holds more than the whole of a source's figure for any time, even by way of a level. That's so whether a piece of a change is counted as a share of the whole change or as all of it for its own time, and no such value holds idle time twice either (see NOTES.md). `after`, `with_ended`, `change_to`, `negated` and sums pass on exactly what their values hold, less what cancels. That doesn't rule out every double count: see the limits below. That a flow still holds nothing twice once it's been divided, rounded, priced, filled with zeros or made into a rate is only tested.
 - **Refusals.** `after`, `change_to`, `Level.sum`, `AverageLevel.of` and `Rate.from_flow` are refused just for the reasons in the table above, or for having no values. So are a sum of flows and a reconciliation, unless they involve a change to or from a level that was carried forward. For those, and for a rate's other calls, it's only tested that nothing is refused needlessly. Rates with different spans are never added.
 - **Sources.** A sum of flows has exactly their figures and sources, from the first start to the last end. `Level.sum` and `after` give exactly the right sources and stocks, each listed once, and `change_to` and `AverageLevel.of` exactly their levels' sources.
 - **Estimates.** `during` and `split` give an estimate just when they cut a figure whose pace isn't known, or keep one that was already estimated. The pace is never taken as known for a figure from `Flow` or `change_to`, even once it's been negated or made into a rate. Sums, `negated`, `after`, `change_to`, and a rate's `from_flow`, `to_flow`, `during` and `average` all keep the mark.
 - **Gaps.** A flow's gaps are exactly the times in its span for which one of its sources has no figure, where a change between levels is a figure for all of their sources. `amount`, `after` and `Rate.from_flow` refuse a flow that has any, and no rate has one. `with_zeros_for` adds only zeros, and closes all of the given sources' gaps and no others.
 - **Awaited sources.** `after` only succeeds, and a reconciliation is only balanced, if its flow has a figure for each awaited source at every moment. A reading awaits nothing, and `after` adds just its flow's sources. `with_ended` drops just those that it's given, and changes nothing else. A total awaits just what its levels do, less any source that two of them shared and of which it holds nothing. The list is always sorted. Which gaps a refusal lists is only tested.
 - **Tariffs.** A tariff has exactly the prices that it was given and their sources, from the first start to the last end, and its gaps are exactly the times there for which a source has no price. It's refused just when there are no prices, or two for one source and time.
-- **Pricing.** A flow, a rate or a level is refused just when a source lacks a price that it needs, so a missing price is never taken for zero. A priced flow or rate keeps its span, sources and gaps. Each part of it is the original's amount for that time, at an even pace, times the exact sum of the prices then. A part is an estimate just when its figure or one of those prices was, or it was cut from a figure of unknown pace. A priced level is exactly its amount times the sum of the prices that it takes, and is an estimate just when it or one of them is. It holds the whole of its stocks until its moment, and so all that its revaluations do, and keeps all else.
+- **Pricing.** A flow, a rate or a level is refused just when a source lacks a price that it needs, so a missing price is never taken for zero. A priced flow or rate keeps its span, sources and gaps. Each part of it is the original's amount for that time, at an even pace, times the exact sum of the prices then. A part is an estimate just when its figure or one of those prices was, or it was cut from a figure of unknown pace. A priced level is exactly its amount times the sum of the prices that it takes, and is an estimate just when it or one of them is. It holds the whole of its stocks until its moment, which a revaluation for any earlier time would take beyond the whole, and keeps all else.
 - **Revaluation.** The priced opening level, plus the priced flow, plus the revaluation, is exactly the amount of the priced closing level. The revaluation is zero if the opening level's price holds throughout, and is an estimate just when one of those three is. It's one figure of unknown pace from the level's stocks, and is refused just when carrying or pricing is.
-- **Steps.** Each piece from `split_in_steps` is a whole number of steps, and less than one step from the amount of `split`'s piece. If that piece was in whole steps, it's that very piece. Otherwise it's that piece plus what rounding added, and is an estimate. The split is refused just when the step isn't positive or a piece has gaps. Which of its two steps a piece gets is only tested, and so is that the pieces add up.
+- **Steps.** Each piece from `split_in_steps` is a whole number of steps, and less than one step from the amount of `split`'s piece. If that piece was in whole steps, it's that very piece. Otherwise it has that piece's amounts plus what rounding added, and is an estimate. The split is refused just when the step isn't positive or a piece has gaps. Which of its two steps a piece gets is only tested, and so is that the pieces add up.
 - **Amounts.** Adding, subtracting, scaling and comparing amounts is exact. `during` and `split` give exactly each figure's part at an even pace, and nothing else.
 
 These proofs share three limits:
-- **Two figures for one source and time are taken to be the same.** If a figure meets its revision, or a copy that's rounded, of the other sign or at another price, by way of levels, something can be counted twice unnoticed.
-- **A piece of a change can be counted twice,** if the change is to or from a level that was carried forward. January's piece of a quarter's change holds only about a third of the quarter's figures. So two levels that were each carried by that same piece can be added, with no refusal.
-- **What rounding added has no source, so the rules on double counting don't see it.** Where it's spread over zeros from `with_zeros_for`, two levels that were each carried by that part can be added too. And it's only tested that it's neither lost nor repeated when a rounded piece is divided, priced or reconciled.
+- **Two figures for one source and time are taken to be the same.** If a figure meets its revision, or a copy that's rounded, of the other sign or at another price, by way of levels, something can be counted twice unnoticed. A revaluation and its stock's own change are two such figures.
+- **It's only tested that every piece with an amount holds something in full,** which is what stops it from being in a total twice. That includes finding the idle time, where a change or rounding has spread an amount over zeros from `with_zeros_for`. Idle time goes by a source's name and sign, so two different amounts that are spread over the same zeros may be refused as one.
+- **What rounding added has no source, so the rules on double counting only see the figures beside it.** It's only tested that it's neither lost nor repeated when a rounded piece is divided, priced or reconciled.
 
 ## What's only tested
 - That the pieces of a flow add up to the whole, and that `during` and `split` give equal values. They're compared with a day-by-day model, in tests/model.tests.
-- That the pieces of a split in steps add up to the whole at its nearest step in each way that they make it up, and that they miss their own nearest steps only for that, in tests/step_rules.tests. Chains of calls test what's later made from a rounded piece.
+- That the pieces of a split in steps add up to the whole at its nearest step in each way that they make it up, and that they miss their own nearest steps only for that, and evenly among equals, in tests/step_rules.tests. Chains of calls test what's later made from a rounded piece.
+- That no flow can be added to itself or to a part of it by way of levels, however it was cut, rounded, priced or made into a change, and that its pieces still add up, in tests/pieces_once.tests. tests/revaluing_once.tests adds priced levels to their gains, and to the flows that carried them.
 - That flows give the same amount whether they're priced before or after adding or dividing them, and which gaps or sources a refusal to price names, in tests/price_rules.tests. That an equal price which follows divides no figure is only tested too.
 - The amounts of rates and averages, the shorthands `plus` and `minus`, and the cases above. tests/chains.tests draws chains of calls through flows, levels, rates, tariffs and reconciliations, and compares each answer, and whether it's refused, with a plain version. It also checks that no chain makes one hire into more, if nothing in it is priced or rounded and each figure is for one day.
 - Comparing levels and rates, the reason that a refusal gives, calendar spans, reading, rounding and printing, and that `==` compares amounts by value.
 - That the compiler rejects a mix of kinds or units, in test/misuse.sh.
-- Size: test/large.stet sums and reconciles 219,000 flows, carries a level through 87,600 hours, and adds 87,600 levels whose transfers cancel. test/split.stet splits 200,000 figures by spans in several orders, and in steps by nested and crossing spans. test/prices.stet prices 87,600 hours by hourly prices, at once and hour by hour, and values and revalues a level at each.
+- Size: test/large.stet sums and reconciles 219,000 flows, carries a level through 87,600 hours, and adds 87,600 levels whose transfers cancel. test/split.stet splits 200,000 figures by spans in several orders, and in steps by nested and crossing spans. test/prices.stet prices 87,600 hours by hourly prices, at once and hour by hour, and values and revalues a level at each. test/totals.stet totals that bill in microseconds, 100,000 meters that were read at odd times, and unlike fractions in each call that adds many.
 
 ## What's checked at run time
 That a fraction's common divisor leaves no remainder, and that a figure names no source twice, is checked on every call. The proofs cover calls that return, and don't rule out a panic. It's a panic to give a rate a `per` or `Amount.scaled` a `whole` that isn't positive, to ask for a month or a year that doesn't exist, or to write a `Span { start, end }` that doesn't run forward.

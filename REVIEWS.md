@@ -1,4 +1,5 @@
 # Reviews
+Bugs 1, 2, 3, 5 and 6 have since been fixed, and so have the bills that couldn't be split into cents and the bunched ties. README.md gives the rest as limits.
 
 ## 2027-01-08, after the split in steps (1a935c8)
 I read all of src/, and called the package from throwaway programs. I tried the gaps that README.md and NOTES.md name, one value brought into a sum by two routes, odd texts and the limits of `Amount`, the years 1 and 9999, weeks with months, a level carried through a million hours, and many meters. I also split 20,000 drawn flows in steps, by up to five crossing ways, with zeros, ties and negative figures, and then split, priced and revalued the pieces. All of those added up, and nothing panicked.
