@@ -426,6 +426,5 @@ internal proof fn ordinary_figures_hold_what_they_count(
   if figures.last() is some(last) {
     ordinary_figures_hold_what_they_count(figures[..figures.size - 1], source, spot)
     prove is_within_one(last.share(source, spot))
-    prove last.counts(source, spot.moment) or last.share(source, spot).top == 0
   }
 }

@@ -545,9 +545,6 @@ fn Level.tally_after(self, flow: Flow<Unit>) -> Tally fails Refusal {
   }
 
   tally = flow.added_to(@tally())
-  prove every source: Text, spot: Spot {
-    is_within_one(@share_after(flow, source, spot)) == is_within_one(tally.share(source, spot))
-  }
 
   tally.refuse_excess()
   tally

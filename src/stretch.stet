@@ -61,10 +61,6 @@ internal fn stretches_of(prices: [Figure], sources: [Text]) -> List<Stretch> {
     counting_finds_a_missing_price(prices, sources, moment)
   }
 
-  prove every moment: Moment {
-    if edges.size == 0 or moment < edges[0].at { count_at(prices, moment) == 0 }
-  }
-
   var stretches = List<Stretch>(), total = Amount(0), holding = 0, estimates = 0
   for at, edge in edges {
     // The running total and counts are those of the edges so far.

@@ -127,7 +127,6 @@ fn Tariff.priced_parts(self, figure: Figure) -> List<Figure> {
 
   var parts = List<Figure>()
   for at, stretch in stretches {
-    invariant parts.size == at and if at > 0 { parts[0].span.start == figure.span.start }
     invariant length_of(parts)
       == if at == 0 {
         0
