@@ -207,7 +207,7 @@ These proofs share three limits:
 - The amounts of rates and averages, the shorthands `plus` and `minus`, and the cases above. tests/chains.tests draws chains of calls through flows, levels, rates, tariffs and reconciliations, and compares each answer, and whether it's refused, with a plain version. It also checks that no chain makes one hire into more, if nothing in it is priced or rounded and each figure is for one day.
 - Comparing levels and rates, the reason that a refusal gives, calendar spans, reading, rounding and printing, and that `==` compares amounts by value.
 - That the compiler rejects a mix of kinds or units, in test/misuse.sh.
-- Size: test/large.stet sums and reconciles 219,000 flows, carries a level through 87,600 hours, and adds 87,600 levels whose transfers cancel. test/split.stet splits 200,000 figures by spans in several orders, and in steps by nested and crossing spans. test/prices.stet prices 87,600 hours by hourly prices, at once and hour by hour, and values and revalues a level at each. test/totals.stet totals that bill in microseconds, 100,000 meters that were read at odd times, and unlike fractions in each call that adds many.
+- Size: test/large.stet sums and reconciles 219,000 flows, carries a level through 87,600 hours, and adds 87,600 levels whose transfers cancel. test/split.stet splits 200,000 figures by spans in several orders, and in steps by nested and crossing spans. test/prices.stet prices 87,600 hours by hourly prices, at once and hour by hour, and values and revalues a level at each. test/totals.sh totals such a bill timed in microseconds, 100,000 meters that were read at odd times, and unlike fractions in each call that adds many.
 
 ## What's checked at run time
 That a fraction's common divisor leaves no remainder, and that a figure names no source twice, is checked on every call. The proofs cover calls that return, and don't rule out a panic. It's a panic to give a rate a `per` or `Amount.scaled` a `whole` that isn't positive, to ask for a month or a year that doesn't exist, or to write a `Span { start, end }` that doesn't run forward.
