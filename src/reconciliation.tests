@@ -1,5 +1,5 @@
 import ./gap { Gap }
-import ./helpers { People, day, days, flow_of, level_of }
+import ./helpers { People, day, days, flow_of, level_of, month, reading }
 
 fn from_ten_to(closing: Int, flows: [Flow<People>]) -> Reconciliation<People> {
   Reconciliation.of(level_of(10, 0, "staff"), flows, level_of(closing, 6, "staff"))
@@ -23,6 +23,12 @@ expect from_ten_to(7, []).verdict() == :unexplained(Amount(-3))
 test "a reconciliation of no flows has a flow of zero, with no gap" {
   check = Reconciliation.of(level_of(100, 0, "staff"), [], level_of(100, 31, "staff"))
   expect check.verdict() == :balanced and check.flow.amount() == Amount(0)
+}
+
+test "the flow of a reconciliation with no sources passes for a zero at any time" {
+  check = Reconciliation.of(reading(100, 2, "staff"), [], reading(120, 3, "staff"))
+  expect check.verdict() == :unexplained(Amount(20))
+  expect "{check.flow.during(month(7))}" == "0 during 2026-07-01..2026-08-01 from no source"
 }
 
 test "flows from other times are left out" {

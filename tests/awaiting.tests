@@ -76,6 +76,17 @@ test "a reconciliation doesn't miss a source that has ended" {
   expect check.verdict() == :balanced
 }
 
+test "a flow from another time shows as a gap in a reconciliation, even if its source has ended" {
+  january = [monthly(5, 1, "Berlin"), monthly(3, 1, "Paris")].list()
+  february = [monthly(4, 2, "Berlin")].list()
+  opening = reading(100, 1, "staff").after(Flow.sum(january)).with_ended(["Paris"])
+  closing = reading(112, 3, "staff")
+  expect Reconciliation.of(opening, february, closing).verdict() == :balanced
+
+  check = Reconciliation.of(opening, january + february, closing)
+  expect check.verdict() == :unconfirmed and check.flow.gaps() == [gap("Paris", 2)]
+}
+
 test "a reconciliation of no flows misses every awaited source" {
   check = Reconciliation.of(the_107(), [], reading(107, 3, "staff"))
   expect check.verdict() == :unconfirmed

@@ -56,6 +56,18 @@ test "nor if it's a part of what rounding added, for a time that only had zeros"
   expect total_of_two(part, part) fails :counted_twice_at("eggs", _)
 }
 
+test "two different amounts that are spread over the same zeros are taken for one" {
+  by_march = monthly(90, 3, "hires").during(months(1, 3)).with_zeros_for(["hires"])
+  by_february = monthly(59, 2, "hires").during(months(1, 2)).with_zeros_for(["hires"])
+  staff = change_by(by_march).during(month(1))
+  interns = change_by(by_february, "interns").during(month(1))
+  expect [staff, interns].all(piece => piece.amount() == Amount(31) and piece.is_estimated())
+  expect total_of_two(staff, interns) fails :counted_twice_at("hires", at) and at == month(2).start
+
+  total = each(total_of_two(staff, interns.negated()), total_of_two(staff.negated(), interns))
+  expect total.amount() == Amount(0) and total.is_estimated()
+}
+
 test "a change's pieces carry a level in turn, and then it holds just what the change does" {
   var level = reading(0, 1, "A")
   for piece in change_by(hires()).split([month(1), month(2), month(3)]) {

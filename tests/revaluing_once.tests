@@ -40,6 +40,12 @@ test "a level that was carried without its gain can" {
   expect total.amount() == Amount(360) and not total.is_estimated()
 }
 
+test "a level that has a gain in it can be added to that gain's negation" {
+  total = carried_then_priced().plus(reserve_after(gain().negated()))
+  expect total.amount() == Amount(260) and not total.is_estimated()
+  expect total.awaited == ["deliveries", "tank"]
+}
+
 test "the change from a level that has a gain in it can be added to that gain" {
   value = each(carried_then_priced(), priced_then_carried())
   closing = Level<Liters>(Amount(110), month(4).start, "tank").priced(oil())

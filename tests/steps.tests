@@ -81,6 +81,13 @@ test "what rounding added is spread evenly, and the figures keep their own times
   expect piece.priced(tariff).amount() == Amount(1107)
 }
 
+test "a part of a piece that was rounded down can be negative" {
+  eggs = Flow<People>(Amount(0), months(1, 2), "eggs").plus(monthly(17, 3, "eggs"))
+  piece = eggs.split_in_steps([eggs.span], Amount(12))[0]
+  expect piece.amount() == Amount(12)
+  expect shown(piece.split([month(1), month(2), month(3)])) == "~-31/18 ~-14/9 ~275/18"
+}
+
 test "no part of a steady flow passes for exact once it's been rounded" {
   flow = Rate<People>(Amount(1), 24h, days(0, 6), "hires").to_flow()
   piece = flow.split_in_steps([days(0, 5)], Amount(3))[0]
@@ -141,6 +148,29 @@ test "pieces of just part of a flow go to their nearest steps" {
   weeks = List.filled_by(4, n => Span { start: start + 168h * n, end: start + 168h * (n + 1) })
   expect shown(flow.split_in_steps(weeks, Amount(1))) == "~2 ~2 ~2 ~2"
   expect shown(flow.during(month(2)).split_in_steps(weeks, Amount(1))) == "~3 ~2 ~3 ~2"
+}
+
+test "leaving out one span can lose all of a flow" {
+  year = Flow<People>(Amount(5), months(1, 12), "hires")
+  numbers = List.filled_by(12, n => n + 1)
+  expect shown(by_month(year, numbers)) == "~1 ~0 ~1 ~0 ~1 ~0 ~0 ~1 ~0 ~1 ~0 ~0"
+  expect shown(by_month(year, numbers[..11])) == "~0 ~0 ~0 ~0 ~0 ~0 ~0 ~0 ~0 ~0 ~0"
+}
+
+test "weeks are rounded before months, if the first week outlasts the first month" {
+  (start, end) = (month(4).start - 48h, month(6).end)
+  flow = Flow<People>(Amount(12), Span { start, end }, "hires")
+  calendar = [Span { start, end: month(3).end }, month(4), month(5), month(6)].list()
+  expect shown(flow.split_in_steps(calendar, Amount(1))) == "~0 ~4 ~4 ~4"
+
+  // The tenth starts on 1 June, and the last is just two days.
+  weeks = List.filled_by(14, n => {
+    Span { start: start + 168h * n, end: min(end, start + 168h * (n + 1)) }
+  })
+
+  pieces = flow.split_in_steps(calendar + weeks, Amount(1))
+  expect shown(pieces[..4]) == "~1 ~4 ~4 ~3"
+  expect shown(pieces[4..]) == "~1 ~1 ~1 ~1 ~1 ~1 ~1 ~1 ~1 ~0 ~1 ~1 ~1 ~0"
 }
 
 test "a piece may be more steps than an Int holds" {
