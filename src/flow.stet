@@ -6,7 +6,7 @@ import ./figure {
   parts_are_of_all, same_figures_count_alike, share_in,
 }
 import ./fraction { Fraction, added, are_equal, is_within_one, is_worth, opposite, sums_regroup }
-import ./gap { Gap, gaps_in, gaps_of, is_counted, is_reported }
+import ./gap { Gap, gaps_in, is_counted, is_reported }
 import ./holding { Spot }
 import ./link { links_of }
 import ./refusal { Refusal }
@@ -360,7 +360,7 @@ fn Flow.anchor_for_idle_time(self) -> Anchor? {
   if @figures.all(figure => figure.origin is :reported) { return none }
   anchor = try @figures.filter_map(figure => figure.anchor()).min_by(anchor => anchor.source[..])
   held = @figures.filter(figure => figure.anchor() is not none).map(figure => figure.span)
-  if gaps_of(anchor.source, held, @span).is_empty() { none } else { anchor }
+  if @span.uncovered_by(held).is_empty() { none } else { anchor }
 }
 
 // The same flow in the tariff's unit, with each part at the price of its own time. A figure in

@@ -1,6 +1,6 @@
 // The times for which a source has no figure.
 import ./figure { Figure }
-import ./span { Span }
+import ./span { Span, is_in_any }
 
 pub data Gap { source: Text, span: Span }
 
@@ -28,10 +28,6 @@ internal fn gaps_in(figures: [Figure], span: Span, sources: [Text]) -> List<Gap>
 
 internal spec fn is_counted(figures: [Figure], source: Text, moment: Moment) -> Bool {
   any figure in figures { figure.counts(source, moment) }
-}
-
-spec fn is_in_any(spans: [Span], moment: Moment) -> Bool {
-  any span in spans { span.has(moment) }
 }
 
 internal type SpansBySource = Map<Text, List<Span>>
@@ -88,25 +84,5 @@ internal fn gaps_of(source: Text, covered: [Span], whole: Span) -> List<Gap> {
       == (name == source and whole.has(moment) and not is_in_any(covered, moment))
   }
 
-  spans = covered.sorted_by(span => span.start)
-  var gaps = List<Gap>(), reached = whole.start
-  for at, span in spans {
-    invariant whole.start <= reached and every done in spans[..at] { done.end <= reached }
-    invariant every name: Text, moment: Moment {
-      is_reported(gaps, name, moment)
-        == (name == source
-          and whole.has(moment)
-          and moment < reached
-          and not is_in_any(spans, moment))
-    }
-
-    if Span.between(reached, min(span.start, whole.end)) is some(missing) {
-      gaps.push(Gap { source, span: missing })
-    }
-
-    reached = max(reached, span.end)
-  }
-
-  if Span.between(reached, whole.end) is some(missing) { gaps.push(Gap { source, span: missing }) }
-  gaps
+  whole.uncovered_by(covered).map(span => Gap { source, span })
 }

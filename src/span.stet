@@ -67,6 +67,33 @@ internal fn overlapping<T>(items: [T], span: Span, span_of: pure fn(T) -> Span) 
   later[..later.partition_point(item => span_of(item).start < span.end)]
 }
 
+// Returns the parts of this span that none of the others covers, in time order.
+internal fn Span.uncovered_by(self, covered: [Span]) -> List<Span> {
+  claim every moment: Moment {
+    is_in_any(result, moment) == (@has(moment) and not is_in_any(covered, moment))
+  }
+
+  spans = covered.sorted_by(span => span.start)
+  var uncovered = List<Span>(), reached = @start
+  for at, span in spans {
+    invariant @start <= reached and every done in spans[..at] { done.end <= reached }
+    invariant every moment: Moment {
+      is_in_any(uncovered, moment)
+        == (@has(moment) and moment < reached and not is_in_any(spans, moment))
+    }
+
+    if Span.between(reached, min(span.start, @end)) is some(part) { uncovered.push(part) }
+    reached = max(reached, span.end)
+  }
+
+  if Span.between(reached, @end) is some(part) { uncovered.push(part) }
+  uncovered
+}
+
+internal spec fn is_in_any(spans: [Span], moment: Moment) -> Bool {
+  any span in spans { span.has(moment) }
+}
+
 // Writes midnight in UTC as just its date.
 internal fn moment_text(moment: Moment) -> Text { "{moment}".trim_suffix("T00:00:00.000Z") }
 

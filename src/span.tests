@@ -18,5 +18,12 @@ test "spans that only touch don't overlap" {
   expect days(0, 2).has(day(0)) and not days(0, 2).has(day(2))
 }
 
+test "what other spans leave uncovered is in time order, however they lie" {
+  others = [days(6, 7), days(-2, 1), days(3, 5), days(4, 6), days(11, 12)]
+  expect days(0, 9).uncovered_by(others) == [days(1, 3), days(7, 9)]
+  expect days(3, 7).uncovered_by(others).is_empty()
+  expect days(3, 7).uncovered_by([]) == [days(3, 7)]
+}
+
 expect days(5, 6).extended_to(days(0, 1)) == days(0, 6)
 expect days(0, 2).contains(days(0, 2)) and not days(0, 2).contains(days(1, 3))

@@ -2,7 +2,6 @@
 // the value's own time, since a level holds every flow that it was carried by.
 import ./amount { Amount }
 import ./fraction { Fraction, added, is_within_one, is_worth, opposite, whole_number }
-import ./gap { gaps_of }
 import ./holding { Holding, Spot, is_revalued, plain_share }
 import ./refusal { Refusal }
 import ./shares { Shares }
@@ -134,12 +133,12 @@ internal fn Tally.anchor(self) -> Anchor? {
 internal fn Tally.with_idle_time(self, span: Span, anchor: Anchor) -> Tally? {
   var held = List<Span>()
   for _, holding in @by_source { held.append(holding.times_held(span.start)) }
-  gaps = gaps_of(anchor.source, held, span)
-  if gaps.is_empty() { return none }
+  idle_times = span.uncovered_by(held)
+  if idle_times.is_empty() { return none }
 
   var tally = self
-  for gap in gaps {
-    shares = Shares.during(gap.span, Amount(if anchor.is_negated { -1 } else { 1 }))
+  for time in idle_times {
+    shares = Shares.during(time, Amount(if anchor.is_negated { -1 } else { 1 }))
     tally.add(anchor.source, Holding.of_idle_time(shares))
   }
 
