@@ -5,11 +5,12 @@ import ./fraction {
   Fraction, added, are_equal, is_within_one, is_worth, opposite, times, whole_number,
 }
 import ./holding { Holding, Spot, piece_share, plain_share }
+import ./idle { tally_with_idle_time }
 import ./refusal { Refusal }
 import ./shares { Shares }
 import ./sources { are_in_order }
 import ./span { Span }
-import ./tally { Anchor, Tally }
+import ./tally { Tally }
 
 // What's known about a figure's amount.
 internal type Basis =
@@ -26,7 +27,7 @@ internal fn Basis.at_even_pace(self) -> Basis {
 internal type Origin =
   | reported    // It's a flow, a rate, or the change between two readings.
   | filled_gap  // It's a zero, so there's nothing in it to count twice.
-  | idle        // It was such a zero, until rounding spread an amount over its time.
+  | idle        // It was such a zero, until rounding spread an amount over it (see idle.stet).
   | rounding    // It's what rounding added to a piece, and has no sources.
   | change(Frozen<LevelChange>)
 
@@ -36,7 +37,7 @@ internal type LevelChange {
   internal readonly span: Span,
   internal readonly tally: Tally,
   reaches_outside: Bool,
-  divided: Tally?,  // What its pieces are cut from, if it has idle time.
+  with_idle_time: Tally?,  // The same tally plus its idle time, if it has any (see idle.stet).
 }
   claim @tally.holds_nothing_twice()
   claim @reaches_outside or every source: Text, spot: Spot {
@@ -47,14 +48,14 @@ internal fn LevelChange.new(span: Span, take tally: Tally) -> LevelChange {
   proved require tally.holds_nothing_twice()
 
   reaches_outside = not tally.is_within(span)
-  divided = if tally.anchor() is some(anchor) { tally.with_idle_time(span, anchor) } else { none }
-  LevelChange { span, tally, reaches_outside, divided }
+  with_idle_time = tally_with_idle_time(tally, span)
+  LevelChange { span, tally, reaches_outside, with_idle_time }
 }
 
-// A piece has some of the amount even where the change holds nothing, so it holds that idle time.
-// The whole change doesn't, so that it still cancels with the flows that it came from.
+// Only a piece holds idle time, so that the whole change still cancels with the flows that it came
+// from.
 fn LevelChange.tally_for(self, piece: Span) -> read Tally {
-  if piece != @span and @divided is some(tally) { tally } else { @tally }
+  if piece != @span and @with_idle_time is some(tally) { tally } else { @tally }
 }
 
 internal data Figure {
@@ -119,47 +120,13 @@ internal fn Figure.holding_of(self, source: Text) -> Holding {
   }
 }
 
-// Returns none if it holds nothing. Otherwise each part of it holds something too.
-internal fn Figure.anchor(self) -> Anchor? {
+// Zeros from `with_zeros_for` hold nothing, and nor does a change that's made of them alone.
+internal fn Figure.holds_nothing(self) -> Bool {
   match @origin {
-    :reported | :idle => Anchor { source: try @sources.first(), is_negated: @is_negated }
-    :filled_gap | :rounding => none
-    :change(whole) => {
-      anchor = try whole.tally.anchor()
-      Anchor { ..anchor, is_negated: anchor.is_negated != @is_negated }
-    }
+    :reported | :idle => false
+    :filled_gap | :rounding => true
+    :change(whole) => whole.tally_for(@span).is_nothing()
   }
-}
-
-// The same, but holding its time as idle if it's the anchor's figure and would hold nothing.
-internal fn Figure.anchored_to(self, anchor: Anchor) -> Figure {
-  claim result.has_figure_of(self)
-
-  if not @sources.has(anchor.source) or @anchor() is not none { return self }
-  Figure { ..self, origin: :idle, is_negated: anchor.is_negated }
-}
-
-// Whether it's the same figure, except that one which wasn't reported may now hold idle time.
-spec fn Figure.has_figure_of(self, other: Figure) -> Bool {
-  identical(self, other)
-    or (other.origin is not :reported
-      and identical(self, Figure { ..other, origin: :idle, is_negated: @is_negated }))
-}
-
-internal spec fn are_same_figures(a: [Figure], b: [Figure]) -> Bool {
-  opaque
-
-  a.size == b.size and every at, figure in a { figure.has_figure_of(b[at]) }
-}
-
-internal proof fn same_figures_count_alike(a: [Figure], b: [Figure]) {
-  require a.size == b.size and every at, figure in a {
-    figure.span == b[at].span and figure.sources == b[at].sources
-  }
-
-  claim count_alike(a, b)
-
-  if a.size > 0 { same_figures_count_alike(a[..a.size - 1], b[..b.size - 1]) }
 }
 
 internal fn Figure.add_to(self, edit tally: Tally) {

@@ -1,13 +1,13 @@
 // Amounts that accumulate over a span, such as hires, sales or rainfall.
 import ./amount { Amount, exact_sum }
 import ./figure {
-  Basis, Figure, amount_of, are_parts_of, are_plainly_apart, are_same_figures, arranged,
-  count_alike, counts_no_more, counts_nothing_twice, figures_during, is_among, is_in_time_order,
-  parts_are_of_all, same_figures_count_alike, share_in,
+  Basis, Figure, amount_of, are_parts_of, are_plainly_apart, arranged, count_alike, counts_no_more,
+  counts_nothing_twice, figures_during, is_among, is_in_time_order, parts_are_of_all, share_in,
 }
 import ./fraction { Fraction, added, are_equal, is_within_one, is_worth, opposite, sums_regroup }
 import ./gap { Gap, gaps_in, is_counted, is_reported }
 import ./holding { Spot }
+import ./idle { are_same_figures, hold_idle_time }
 import ./link { links_of }
 import ./refusal { Refusal }
 import ./rounding { moves_for }
@@ -15,7 +15,7 @@ import ./runs { refuse_held_twice }
 import ./sources { are_in_order, distinct_sources, have_same_names }
 import ./span { Span, positions_by_start }
 import ./steps { Steps, is_in_steps, rounds }
-import ./tally { Anchor, Tally }
+import ./tally { Tally }
 import ./tariff { Tariff }
 import ./wording { origin_text }
 
@@ -114,13 +114,13 @@ pub fn Flow.with_zeros_for(self, sources: [Str]) -> Flow<Unit> {
       or (figure.amount.is_zero() and every name in figure.sources { sources.has(name) })
   }
 
-  idle = Set.of(sources)
+  named = Set.of(sources)
   gaps = @gaps()
   prove every gap in gaps { @sources.has(gap.source) and @span.contains(gap.span) } by {
     prove is_reported(gaps, gap.source, gap.span.start)
   }
 
-  zeros = gaps.filter(gap => idle.has(gap.source)).map(gap => {
+  zeros = gaps.filter(gap => named.has(gap.source)).map(gap => {
     Figure {
       amount: Amount(0),
       span: gap.span,
@@ -332,7 +332,7 @@ fn Flow.round(edit self, steps: Steps, step: Amount, to_other_side: Bool) {
 
   amount = steps.rounding(step, to_other_side)
   if amount.is_zero() { return }
-  @hold_idle_time()
+  hold_idle_time(edit @figures, @span)
 
   // allow(slow-guard): there are no sources to check.
   @figures.insert(0, Figure {
@@ -342,25 +342,6 @@ fn Flow.round(edit self, steps: Steps, step: Amount, to_other_side: Bool) {
     basis: :estimated,
     origin: :rounding,
   })
-}
-
-// What rounding adds holds nothing, so it relies on the figures beside it to stop a part from being
-// counted twice. If there's a time for which they hold nothing, one source's zeros now do.
-fn Flow.hold_idle_time(edit self) {
-  claim @span == old @span and @sources == old @sources
-  claim are_same_figures(@figures, old @figures)
-
-  anchor = @anchor_for_idle_time() else return
-  figures = @figures.map(figure => figure.anchored_to(anchor))
-  proof same_figures_count_alike(figures, @figures)
-  @figures = figures
-}
-
-fn Flow.anchor_for_idle_time(self) -> Anchor? {
-  if @figures.all(figure => figure.origin is :reported) { return none }
-  anchor = try @figures.filter_map(figure => figure.anchor()).min_by(anchor => anchor.source[..])
-  held = @figures.filter(figure => figure.anchor() is not none).map(figure => figure.span)
-  if @span.uncovered_by(held).is_empty() { none } else { anchor }
 }
 
 // The same flow in the tariff's unit, with each part at the price of its own time. A figure in

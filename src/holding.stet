@@ -12,7 +12,7 @@ internal type View =
   // figures. The first piece also takes what's from before the change.
   | own_time
   // An amount that's been spread over a time with no figures to stand for holds that time here.
-  // Real figures never do, so it only clashes with another such amount.
+  // idle.stet says why.
   | idle
 
 internal spec data Spot { view: View, moment: Moment }
@@ -21,6 +21,14 @@ internal type Holding {
   even: Shares = Shares.nothing(),
   own_time: Shares? = none,  // It's none if it's the same as `even`, as it is without any pieces.
   idle: Shares = Shares.nothing(),
+}
+
+internal fn Holding.in_view(self, view: View) -> Shares {
+  match view {
+    :even => @even
+    :own_time => @by_own_time()
+    :idle => @idle
+  }
 }
 
 internal spec fn Holding.at(self, spot: Spot) -> Fraction {
@@ -124,8 +132,13 @@ internal fn Holding.with_reading(self, at: Moment) -> Holding {
   }.simplified()
 }
 
-// Whether none of the source's figures is in the amount, on balance.
 internal fn Holding.is_nothing(self) -> Bool {
+  @even.is_nothing() and @by_own_time().is_nothing() and @idle.is_nothing()
+}
+
+// Whether none of the source's figures is in the amount, on balance. Only the even view says that.
+// Two pieces of opposite signs may net to zero there, and still each hold their own time.
+internal fn Holding.nets_to_zero(self) -> Bool {
   claim result == every spot: Spot { spot.view != :even or @at(spot).top == 0 }
 
   proof views_are_its_shares(self)
@@ -138,18 +151,6 @@ internal fn Holding.is_within(self, span: Span) -> Bool {
   }
 
   @even.is_within(span) and @by_own_time().is_within(span) and @idle.is_within(span)
-}
-
-// Returns the times that a piece would hold something for. It leaves out those that end by `start`.
-internal fn Holding.times_held(self, start: Moment) -> List<Span> {
-  @by_own_time().times_held(start) + @idle.times_held(start)
-}
-
-// Whether the latest of what it holds was subtracted. Returns none if it holds nothing at all.
-internal fn Holding.is_last_subtracted(self) -> Bool? {
-  @by_own_time().is_last_subtracted()
-    else @idle.is_last_subtracted()
-    else @even.is_last_subtracted()
 }
 
 // Returns a time for which the source is counted more than once.

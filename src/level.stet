@@ -465,7 +465,7 @@ fn cancelled_sources<Unit>(levels: [Level<Unit>], joint: Tally?, at: Moment) -> 
     invariant every name: Text {
       if shared.has(name) and not _rest.has(name) {
         not shared_stocks.has(name)
-          and cancelled.has(name) == holds_none(levels, name)
+          and cancelled.has(name) == nets_to_zero(levels, name)
           and every spot: Spot { is_within_one(joint_share(levels, name, spot)) }
       } else {
         not cancelled.has(name)
@@ -479,7 +479,7 @@ fn cancelled_sources<Unit>(levels: [Level<Unit>], joint: Tally?, at: Moment) -> 
     }
 
     if holding.excess() is not none { fail :counted_twice_at(source, at) }
-    if holding.is_nothing() { cancelled.add(source) }
+    if holding.nets_to_zero() { cancelled.add(source) }
   }
 
   cancelled
@@ -525,10 +525,10 @@ internal spec fn can_be_joined<Unit>(levels: [Level<Unit>]) -> Bool {
 
 // Whether two of the levels have a source, and together they hold nothing of it.
 internal spec fn cancels<Unit>(levels: [Level<Unit>], source: Text) -> Bool {
-  levels.count(level => level.sources.has(source)) >= 2 and holds_none(levels, source)
+  levels.count(level => level.sources.has(source)) >= 2 and nets_to_zero(levels, source)
 }
 
-spec fn holds_none<Unit>(levels: [Level<Unit>], source: Text) -> Bool {
+spec fn nets_to_zero<Unit>(levels: [Level<Unit>], source: Text) -> Bool {
   every spot: Spot {
     spot.view != :even or joint_share(levels, source, spot).top == 0
   }

@@ -3,8 +3,8 @@
 import ./figure { Figure }
 import ./span { Span }
 
-// A piece that's in a chain, by its position among the spans. Where a chain skips idle time, the
-// span is moved to meet the next.
+// A piece that's in a chain, by its position among the spans. Where a chain skips a time with only
+// gaps or zeros, the span is moved to meet the next.
 internal data Link { piece: Int, span: Span }
 
 // Returns the links by start, and the longest first. There are none if the spans make no chain.
@@ -39,7 +39,7 @@ fn in_chains(links: [Link], start: Moment, end: Moment) -> List<Link> {
   kept.reversed()
 }
 
-// Returns the times in which some figure isn't zero, in order and apart. The rest is idle.
+// Returns the times in which some figure isn't zero, in order and apart.
 fn busy_times(figures: [Figure]) -> List<Span> {
   var busy = List<Span>()
   for figure in figures {

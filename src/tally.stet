@@ -1,13 +1,12 @@
 // What an amount is made of: its share of each source, for each moment. That can reach back before
 // the value's own time, since a level holds every flow that it was carried by.
-import ./amount { Amount }
 import ./fraction { Fraction, added, is_within_one, is_worth, opposite, whole_number }
 import ./holding { Holding, Spot, is_revalued, plain_share }
 import ./refusal { Refusal }
 import ./shares { Shares }
 import ./span { Span }
 
-internal type Tally { by_source: Map<Text, Holding> = Map() }
+internal type Tally { internal readonly by_source: Map<Text, Holding> = Map() }
 
 internal spec fn Tally.share(self, source: Text, spot: Spot) -> Fraction {
   if @by_source.get(source) is some(holding) { holding.at(spot) } else { whole_number(0) }
@@ -116,34 +115,7 @@ internal fn Tally.is_within(self, span: Span) -> Bool {
   @by_source.all((_, holding) => holding.is_within(span))
 }
 
-// The source under whose name an amount's idle time is held, and its sign. They come from what the
-// amount does hold, so that the two ends of a transfer cancel there too.
-internal data Anchor { source: Text, is_negated: Bool }
-
-// It's the first source by name of which anything is held.
-internal fn Tally.anchor(self) -> Anchor? {
-  @by_source
-    .filter_map((source, holding) => holding.is_last_subtracted()
-      .map(is_negated => Anchor { source, is_negated }))
-    .min_by(anchor => anchor.source[..])
-}
-
-// The same, but also holding each time in the span for which it holds nothing, as idle time.
-// Returns none if there's no such time.
-internal fn Tally.with_idle_time(self, span: Span, anchor: Anchor) -> Tally? {
-  var held = List<Span>()
-  for _, holding in @by_source { held.append(holding.times_held(span.start)) }
-  idle_times = span.uncovered_by(held)
-  if idle_times.is_empty() { return none }
-
-  var tally = self
-  for time in idle_times {
-    shares = Shares.during(time, Amount(if anchor.is_negated { -1 } else { 1 }))
-    tally.add(anchor.source, Holding.of_idle_time(shares))
-  }
-
-  tally
-}
+internal fn Tally.is_nothing(self) -> Bool { @by_source.all((_, holding) => holding.is_nothing()) }
 
 internal fn Tally.refuse_excess(self) fails Refusal {
   claim succeeds == @holds_nothing_twice()

@@ -10,14 +10,14 @@ type Sixths = Int where -9 <= it <= 20
 type Step = Int where 1 <= it <= 4
 
 // A day's figure. It's often zero, so that spans can skip it.
-data Entry { sixths: Sixths, is_idle: Bool, is_guess: Bool }
+data Entry { sixths: Sixths, is_zero: Bool, is_guess: Bool }
 
 // One way to cut all of the days into spans. It says which days start one.
 type Cuts = [Bool; length]
 
 // The last day makes the total a whole number of any step, unless it's to be uneven.
 fn flow_of(entries: [Entry; length], is_uneven: Bool) -> Flow<People> {
-  var sixths = entries.map(entry => if entry.is_idle { 0 } else { Int(entry.sixths) })
+  var sixths = entries.map(entry => if entry.is_zero { 0 } else { Int(entry.sixths) })
   if not is_uneven { sixths[length - 1] -= sixths.sum() % 36 }
   Flow.sum(List.filled_by(length, n => {
     Flow<People>(Amount(sixths[n]).scaled(1, 6), days(n, n + 1), "hires", entries[n].is_guess)

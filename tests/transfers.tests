@@ -85,9 +85,9 @@ test "a refusal names a source that clashes, and not one that cancels" {
 }
 
 test "a source that's only had zeros filled in is awaited, unless two levels shared it" {
-  idle = monthly(1, 2, "fees").during(month(1)).with_zeros_for(["fees"])
-  expect checking().after(idle).plus(reading(500, 2, "savings")).awaited == ["fees"]
-  expect checking().after(idle).plus(savings().after(idle)).awaited.is_empty()
+  zeros = monthly(1, 2, "fees").during(month(1)).with_zeros_for(["fees"])
+  expect checking().after(zeros).plus(reading(500, 2, "savings")).awaited == ["fees"]
+  expect checking().after(zeros).plus(savings().after(zeros)).awaited.is_empty()
 }
 
 test "a total that holds just what its stocks' readings would is the same as theirs" {
