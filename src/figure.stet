@@ -122,6 +122,10 @@ internal fn Figure.holding_of(self, source: Text) -> Holding {
 
 // Zeros from `with_zeros_for` hold nothing, and nor does a change that's made of them alone.
 internal fn Figure.holds_nothing(self) -> Bool {
+  claim if result {
+    every source: Text, spot: Spot { @share(source, spot).top == 0 }
+  }
+
   match @origin {
     :reported | :idle => false
     :filled_gap | :rounding => true

@@ -133,6 +133,9 @@ internal fn Holding.with_reading(self, at: Moment) -> Holding {
 }
 
 internal fn Holding.is_nothing(self) -> Bool {
+  claim result == every spot: Spot { @at(spot).top == 0 }
+
+  proof views_are_its_shares(self)
   @even.is_nothing() and @by_own_time().is_nothing() and @idle.is_nothing()
 }
 

@@ -12,7 +12,7 @@
 // - A piece is rounded, since what that adds is spread over all of its span. See `hold_idle_time`.
 import ./amount { Amount }
 import ./figure { Figure, count_alike }
-import ./holding { Holding }
+import ./holding { Holding, Spot }
 import ./shares { Shares }
 import ./span { Span }
 import ./tally { Tally }
@@ -102,6 +102,7 @@ internal spec fn are_same_figures(a: [Figure], b: [Figure]) -> Bool {
 spec fn has_figure_of(figure: Figure, other: Figure) -> Bool {
   identical(figure, other)
     or (other.origin is not :reported
+      and (every source: Text, spot: Spot { other.share(source, spot).top == 0 })
       and identical(figure, Figure { ..other, origin: :idle, is_negated: figure.is_negated }))
 }
 

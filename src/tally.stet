@@ -115,7 +115,13 @@ internal fn Tally.is_within(self, span: Span) -> Bool {
   @by_source.all((_, holding) => holding.is_within(span))
 }
 
-internal fn Tally.is_nothing(self) -> Bool { @by_source.all((_, holding) => holding.is_nothing()) }
+internal fn Tally.is_nothing(self) -> Bool {
+  claim if result {
+    every source: Text, spot: Spot { @share(source, spot).top == 0 }
+  }
+
+  @by_source.all((_, holding) => holding.is_nothing())
+}
 
 internal fn Tally.refuse_excess(self) fails Refusal {
   claim succeeds == @holds_nothing_twice()
