@@ -8,7 +8,7 @@ import ./fraction {
   is_within_one, is_worth, multiplied, opposite, whole_number, only_zero_adds_nothing,
   products_add_up, worth_is_transitive,
 }
-import ./holding { Spot, is_revalued, plain_share }
+import ./holding { Holding, Spot, is_revalued, plain_share }
 import ./refusal { Refusal }
 import ./sources {
   are_in_order, distinct_sources, have_same_names, names_in_order_are_distinct,
@@ -82,13 +82,8 @@ fn Level.tally(self) -> Tally {
   @carried?.value else Tally.of_readings(@stocks, @at)
 }
 
-// A level only keeps its tally if it holds something other than its stocks' readings would.
-fn unless_readings(
-  take tally: Tally,
-  sources: [Text],
-  stocks: [Text],
-  at: Moment,
-) -> Frozen<Tally>? {
+// Returns none if it's just what the stocks' readings would hold, which makes the level a reading.
+fn tally_to_keep(take tally: Tally, sources: [Text], stocks: [Text], at: Moment) -> Frozen<Tally>? {
   claim if result is some(kept) { identical(kept.value, old tally) }
   claim if result is none {
     sources == stocks and every source: Text, spot: Spot {

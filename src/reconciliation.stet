@@ -196,7 +196,7 @@ fn compared<Unit>(
 
   claim if (old opening).holds_only_its_past() and not (old flow).has_blends() { succeeds }
 
-  opening.refuse_held_twice(flow)
+  opening.refuse_flow_already_held(flow)
   explained = flow.known_amount()
   expected = opening.amount().plus(explained)
   Reconciliation { opening, flow, closing, explained, expected }

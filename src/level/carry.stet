@@ -39,7 +39,7 @@ pub fn Level.after(self, flow: Flow<Unit>) -> Level<Unit> fails Refusal {
     awaited: awaiting.sources,
     quantity,
     is_estimate: @is_estimate or flow.is_estimated(),
-    carried: unless_readings(tally, sources, @stocks, flow.span.end),
+    carried: tally_to_keep(tally, sources, @stocks, flow.span.end),
   }
 }
 
@@ -72,7 +72,8 @@ fn Level.tally_after(self, flow: Flow<Unit>) -> Tally fails Refusal {
   tally
 }
 
-internal fn Level.refuse_held_twice(self, flow: Flow<Unit>) fails Refusal {
+// Makes the check for a double count that `after` does, for a flow that may have gaps.
+internal fn Level.refuse_flow_already_held(self, flow: Flow<Unit>) fails Refusal {
   proved require flow.span.start == @at
   claim succeeds == @can_take(flow)
   claim if @holds_only_its_past() and not flow.has_blends() { succeeds }

@@ -43,7 +43,9 @@ pub fn Level.sum(levels: [Level<Unit>]) -> Level<Unit> fails Refusal {
   }
 
   joint = joint_tally(levels)
-  cancelled = cancelled_sources(levels, joint, at)
+  shared = shared_sources(levels)
+  refuse_double_count(levels, shared, joint, at)
+  cancelled = cancelled_sources(levels, shared, joint)
   sources = distinct_sources(levels.flat_map(level => level.sources))
   stocks = joint_stocks(levels)
   proof readings_add_up_to_a_reading(levels, at, sources, stocks)
@@ -54,7 +56,7 @@ pub fn Level.sum(levels: [Level<Unit>]) -> Level<Unit> fails Refusal {
     awaited: joint_awaited(levels, cancelled),
     quantity: Amount.sum(levels.map(level => level.quantity)),
     is_estimate: levels.any(level => level.is_estimate),
-    carried: if joint is some(tally) { unless_readings(tally, sources, stocks, at) } else { none },
+    carried: if joint is some(tally) { tally_to_keep(tally, sources, stocks, at) } else { none },
   }
 }
 
@@ -92,43 +94,61 @@ fn joint_tally<Unit>(levels: [Level<Unit>]) -> Tally? {
   tally
 }
 
-// Goes through the sources that levels share, and returns those of which they hold nothing in all.
-// It's refused at the first that's a stock of two of them, or that they'd hold twice.
-fn cancelled_sources<Unit>(levels: [Level<Unit>], joint: Tally?, at: Moment) -> Set<Text>
-    fails Refusal {
-  proved require if joint is some(tally) { is_joint(tally, levels) }
-  claim succeeds == can_be_joined(levels)
-  claim if succeeds {
-    every source: Text { result.has(source) == cancels(levels, source) }
-  }
+fn shared_sources<Unit>(levels: [Level<Unit>]) -> Set<Text> {
+  claim are_shared(result, levels)
 
   proof shared_names_repeat(levels)
-  shared = repeated(levels.flat_map(level => level.sources))
-  if shared.is_empty() { return Set() }
+  repeated(levels.flat_map(level => level.sources))
+}
+
+// Refuses the sum at the first shared source that's a stock of two of the levels, or that they'd
+// hold twice.
+fn refuse_double_count<Unit>(levels: [Level<Unit>], shared: Set<Text>, joint: Tally?, at: Moment)
+    fails Refusal {
+  proved require are_shared(shared, levels) and if joint is some(tally) { is_joint(tally, levels) }
+  claim succeeds == can_be_joined(levels)
+
+  proof shared_names_repeat(levels)
+  if shared.is_empty() { return }
   shared_stocks = repeated(levels.flat_map(level => level.stocks))
-  var cancelled = Set<Text>()
   for source in shared {
     invariant every name: Text {
       if shared.has(name) and not _rest.has(name) {
         not shared_stocks.has(name)
-          and cancelled.has(name) == nets_to_zero(levels, name)
           and every spot: Spot { is_within_one(joint_share(levels, name, spot)) }
-      } else {
-        not cancelled.has(name)
       }
     }
 
     if shared_stocks.has(source) { fail :counted_twice_at(source, at) }
-    holding = joint?.holding_of(source) else panic("readings can only share a stock")
-    prove every spot: Spot {
-      is_worth(joint_share(levels, source, spot), holding.at(spot))
+    holding = joint_holding(levels, joint, source)
+    if holding.excess() is not none { fail :counted_twice_at(source, at) }
+  }
+}
+
+// Returns the shared sources of which the levels hold nothing in all, such as a transfer.
+fn cancelled_sources<Unit>(levels: [Level<Unit>], shared: Set<Text>, joint: Tally?) -> Set<Text> {
+  proved require are_shared(shared, levels) and if joint is some(tally) { is_joint(tally, levels) }
+  claim every source: Text { result.has(source) == cancels(levels, source) }
+
+  var cancelled = Set<Text>()
+  for source in shared {
+    invariant every name: Text {
+      cancelled.has(name)
+        == (shared.has(name) and not _rest.has(name) and nets_to_zero(levels, name))
     }
 
-    if holding.excess() is not none { fail :counted_twice_at(source, at) }
-    if holding.nets_to_zero() { cancelled.add(source) }
+    if joint_holding(levels, joint, source).nets_to_zero() { cancelled.add(source) }
   }
 
   cancelled
+}
+
+// What the levels hold together of a source that they share, and that isn't a stock of two of them.
+fn joint_holding<Unit>(levels: [Level<Unit>], joint: Tally?, source: Text) -> Holding {
+  proved require if joint is some(tally) { is_joint(tally, levels) }
+  claim every spot: Spot { is_worth(joint_share(levels, source, spot), result.at(spot)) }
+
+  joint?.holding_of(source) else panic("readings can only share a stock")
 }
 
 fn joint_stocks<Unit>(levels: [Level<Unit>]) -> List<Text> {
@@ -146,6 +166,12 @@ fn joint_awaited<Unit>(levels: [Level<Unit>], cancelled: Set<Text>) -> List<Text
   }
 
   distinct_sources(levels.flat_map(level => level.awaited).filter(name => not cancelled.has(name)))
+}
+
+spec fn are_shared<Unit>(names: Set<Text>, levels: [Level<Unit>]) -> Bool {
+  every name: Text {
+    names.has(name) == (levels.count(level => level.sources.has(name)) >= 2)
+  }
 }
 
 spec fn is_joint<Unit>(tally: Tally, levels: [Level<Unit>]) -> Bool {

@@ -48,7 +48,7 @@ pub fn Level.priced<Unit, Money>(self, tariff: Tariff<Money, Unit>) -> Level<Mon
     quantity,
     is_estimate: @is_estimate or stretch.is_estimated,
     carried: if @carried is some(tally) {
-      unless_readings(tally.with_readings(@stocks, @at), @sources, @stocks, @at)
+      tally_to_keep(tally.with_readings(@stocks, @at), @sources, @stocks, @at)
     } else {
       none
     },
