@@ -2,11 +2,11 @@
 // three adds up to what it was.
 import big { Integer }
 import ./fraction {
-  Fraction, added, additions_reorder, are_equal, is_at_most, is_within_one, multiplied,
+  Fraction, added, additions_reorder, are_equal, is_at_most, is_within_one, multiplied, times,
 }
 
 // It's kept in lowest terms, so that == compares values.
-pub type Amount { internal readonly numerator: Integer, internal readonly denominator: Integer }
+pub type Amount { numerator: Integer, denominator: Integer }
   claim @denominator.value() > 0
 
 Amount is Equal
@@ -114,6 +114,25 @@ internal fn Amount.times(self, other: Amount) -> Amount {
 }
 
 internal fn Amount.is_positive(self) -> Bool { @numerator.sign() > 0 }
+
+internal fn Amount.is_negative(self) -> Bool { @numerator.negative }
+
+// Returns the top and the bottom of this amount divided by another. They aren't reduced, since that
+// takes much longer than dividing does.
+internal fn Amount.ratio_to(self, other: Amount) -> (Integer, Integer) {
+  claim result.0.value() == @value().top * other.value().bottom
+  claim result.1.value() == other.value().top * @value().bottom
+
+  (@numerator.mul(other.denominator), other.numerator.mul(@denominator))
+}
+
+// Like `scaled`, for a part and a whole of any size.
+internal fn Amount.scaled_by_ratio(self, part: Integer, whole: Integer) -> Amount {
+  proved require whole.value() > 0
+  claim are_equal(result.value(), times(@value(), part.value(), whole.value()))
+
+  reduced(part.mul(@numerator), whole.mul(@denominator))
+}
 
 internal fn reduced(top: Integer, bottom: Integer) -> Amount {
   proved require bottom.value() > 0

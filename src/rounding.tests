@@ -5,7 +5,7 @@ fn counts_of(total: Int, length: Int, bounds: [(Int, Int)], step: Int = 1) -> Li
   flow = flow_of(total, 0, length, "a")
   spans = bounds.map(((start, end)) => days(start, end))
   flow.split_in_steps(spans, Amount(step))
-    .map(piece => piece.amount().numerator.to_int() else panic("it's small"))
+    .map(piece => "{piece.amount()}".to_int() else panic("it's a whole number"))
 }
 
 test "the earliest of equal pieces makes up the whole, in any order of spans" {

@@ -287,7 +287,7 @@ fn Shares.then(self, start: Moment, take share: Amount) -> Shares {
   earlier = @steps_before(start)
   if share == earlier.last_share() { return earlier }
   has_excess = share.is_beyond_one() or earlier.has_excess()
-  has_negative = share.numerator.negative or earlier.has_negative()
+  has_negative = share.is_negative() or earlier.has_negative()
   Shares { last: Frozen.of(Step { start, share, earlier, has_excess, has_negative }) }
 }
 

@@ -16,8 +16,7 @@ internal fn Steps.new(amount: Amount, step: Amount) -> Steps {
     if is_worth(amount.value(), exact) { result.measures(exact, step.value()) }
   }
 
-  top = amount.numerator.mul(step.denominator)
-  per = step.numerator.mul(amount.denominator)
+  (top, per) = amount.ratio_to(step)
   nearest = top.div_rounded(per, :half_even) else panic("a step isn't zero")
   rest = top.sub(nearest.mul(per))
   spec measured = times(step.value(), top.value(), per.value())
@@ -59,7 +58,7 @@ internal fn Steps.rounding(self, step: Amount, to_other_side: Bool) -> Amount {
   shift = if to_other_side { @side() } else { 0 }
   gain = @per.mul_int(shift).sub(@rest)
   prove -@per.value() < gain.value() < @per.value()
-  rounding = reduced(gain.mul(step.numerator), @per.mul(step.denominator))
+  rounding = step.scaled_by_ratio(gain, @per)
   prove is_worth(times(step.value(), gain.value(), @per.value()), rounding.value())
   prove every exact: Fraction {
     if @measures(exact, step.value()) { rounds(rounding.value(), exact, step.value()) }
