@@ -8,16 +8,18 @@ import ./fraction { Fraction, added, are_equal, is_within_one, is_worth, opposit
 import ./gap { Gap, gaps_in, is_counted, is_reported }
 import ./holding { Spot }
 import ./idle { are_same_figures, hold_idle_time }
-import ./link { links_of }
 import ./refusal { Refusal }
-import ./rounding { moves_for }
 import ./runs { refuse_held_twice }
 import ./sources { are_in_order, distinct_sources, have_same_names }
 import ./span { Span, positions_by_start }
-import ./steps { Steps, is_in_steps, rounds }
+import ./split_in_steps/balance_chains { moves_for }
+import ./split_in_steps/find_chains { links_of }
+import ./split_in_steps/step_count { Steps, is_in_steps, rounds }
 import ./tally { Tally }
 import ./tariff { Tariff }
 import ./wording { origin_text }
+
+part split_in_steps/pieces
 
 // Unit is any type of the caller's. It only keeps people from being added to dollars.
 pub type Flow<Unit> {
@@ -287,63 +289,6 @@ spec fn are_chosen_from(chosen: [Figure], figures: [Figure]) -> Bool {
     and every figure in chosen { is_among(figure, figures) }
 }
 
-// Like `split`, but each piece is a whole number of steps, such as people or cents, and is an
-// estimate if that moved it. It gets its nearest step, or the even one for a tie, except that
-// pieces which make up the whole flow always add up to its total at the nearest step. It's refused
-// if the step isn't positive, or a piece has gaps.
-pub fn Flow.split_in_steps(self, spans: [Span], step: Amount) -> List<Flow<Unit>> fails Refusal {
-  spec exact = @split(spans)
-  claim succeeds == (step.value().top > 0 and every piece in exact { piece.is_complete() })
-  claim if succeeds {
-    result.size == spans.size
-      and every at, piece in result { piece.is_rounded_from(exact[at], step.value()) }
-  }
-
-  if not step.is_positive() { fail :step_not_positive(step) }
-  var pieces = @split(spans)
-  if pieces.any(piece => piece.has_gaps()) { fail :gaps(pieces.flat_map(piece => piece.gaps())) }
-
-  amounts = pieces.map(piece => piece.in_steps(step))
-  is_moved = @moves_to_add_up(spans, amounts, step)
-  for at, steps in amounts { pieces[at].round(steps, step, is_moved[at]) }
-  pieces
-}
-
-fn Flow.in_steps(self, step: Amount) -> Steps {
-  proved require step.value().top > 0
-  claim result.measures(amount_of(@figures), step.value())
-
-  Steps(@known_amount(), step)
-}
-
-// Says for each piece whether it has to miss its nearest step, so that none of the flow is lost.
-fn Flow.moves_to_add_up(self, spans: [Span], amounts: [Steps], step: Amount) -> List<Bool> {
-  proved require step.value().top > 0
-
-  links = links_of(spans, @figures)
-  if links.is_empty() { return List.filled(amounts.size, false) }
-  moves_for(amounts, links, @in_steps(step))
-}
-
-// What rounding adds is a figure of its own, so the others keep their times and what they hold.
-fn Flow.round(edit self, steps: Steps, step: Amount, to_other_side: Bool) {
-  proved require step.value().top > 0 and steps.measures(amount_of(@figures), step.value())
-  claim @is_rounded_from(old self, step.value())
-
-  amount = steps.rounding(step, to_other_side)
-  if amount.is_zero() { return }
-  hold_idle_time(edit @figures, @span)
-
-  // allow(slow-guard): there are no sources to check.
-  @figures.insert(0, Figure {
-    amount,
-    span: @span,
-    sources: [],
-    basis: :estimated,
-    origin: :rounding,
-  })
-}
-
 // The same flow in the tariff's unit, with each part at the price of its own time. A figure in
 // which the total price changes is divided at an even pace, as by `during`. It's refused if any of
 // the tariff's sources lacks a price anywhere in the span.
@@ -440,23 +385,6 @@ internal fn Flow.refuse_gaps(self) fails Refusal {
   claim succeeds == @is_complete()
 
   if @has_gaps() { fail :gaps(@gaps()) }
-}
-
-// Whether it's the exact piece, or else that with a rounding as an estimated figure of its own.
-spec fn Flow.is_rounded_from(self, exact: Flow<Unit>, step: Fraction) -> Bool {
-  opaque
-
-  amount = amount_of(exact.figures)
-  if is_in_steps(amount, step) { return identical(self, exact) }
-  @span == exact.span
-    and @sources == exact.sources
-    and @is_estimated()
-    and @figures.size > 0
-    and are_same_figures(@figures[1..], exact.figures)
-    and @figures[0].span == @span
-    and @figures[0].basis == :estimated
-    and @figures[0].sources.is_empty()
-    and rounds(@figures[0].amount.value(), amount, step)
 }
 
 internal spec fn Flow.lacks(self, source: Text, moment: Moment) -> Bool {

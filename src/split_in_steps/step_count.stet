@@ -1,16 +1,16 @@
 // An amount that's been measured in steps. It takes one division, and is left unreduced, since
 // reducing fractions would take most of a split's time.
 import big { Integer }
-import ./amount { Amount, reduced }
-import ./fraction { Fraction, added, is_at_most, is_worth, opposite, times, worth_is_transitive }
+import /src/amount { Amount, reduced }
+import /src/fraction { Fraction, added, is_at_most, is_worth, opposite, times, worth_is_transitive }
 
 // It's `nearest` steps, plus `rest` / `per` of one.
-internal type Steps { internal readonly nearest: Integer, rest: Integer, per: Integer }
+pub type Steps { internal readonly nearest: Integer, rest: Integer, per: Integer }
   claim @per.value() > 0 and -@per.value() <= 2 * @rest.value() <= @per.value()
   claim -@per.value() < 2 * @rest.value() < @per.value() or @nearest.value() % 2 == 0
 
 // A tie goes to the even number of steps.
-internal fn Steps.new(amount: Amount, step: Amount) -> Steps {
+pub fn Steps.new(amount: Amount, step: Amount) -> Steps {
   proved require step.value().top > 0
   claim every exact: Fraction {
     if is_worth(amount.value(), exact) { result.measures(exact, step.value()) }
@@ -48,7 +48,7 @@ internal fn Steps.is_further_than(self, other: Steps) -> Bool {
 internal fn Steps.exact(self) -> Amount { reduced(@nearest.mul(@per).add(@rest), @per) }
 
 // What takes the amount to its nearest step, or else to the one on its other side.
-internal fn Steps.rounding(self, step: Amount, to_other_side: Bool) -> Amount {
+pub fn Steps.rounding(self, step: Amount, to_other_side: Bool) -> Amount {
   proved require step.value().top > 0
   claim result.is_zero() == (@side() == 0)
   claim every exact: Fraction {
@@ -69,7 +69,7 @@ internal fn Steps.rounding(self, step: Amount, to_other_side: Bool) -> Amount {
   rounding
 }
 
-internal spec fn Steps.measures(self, amount: Fraction, step: Fraction) -> Bool {
+pub spec fn Steps.measures(self, amount: Fraction, step: Fraction) -> Bool {
   opaque
 
   is_worth(times(step, @nearest.value() * @per.value() + @rest.value(), @per.value()), amount)
@@ -78,7 +78,7 @@ internal spec fn Steps.measures(self, amount: Fraction, step: Fraction) -> Bool 
 
 // Whether adding it takes an amount to a whole number of steps, by less than one. So it's zero if
 // the amount was one already.
-internal spec fn rounds(rounding: Fraction, exact: Fraction, step: Fraction) -> Bool {
+pub spec fn rounds(rounding: Fraction, exact: Fraction, step: Fraction) -> Bool {
   opaque
 
   is_in_steps(added(rounding, exact), step)
@@ -86,7 +86,7 @@ internal spec fn rounds(rounding: Fraction, exact: Fraction, step: Fraction) -> 
     and not is_at_most(step, opposite(rounding))
 }
 
-internal spec fn is_in_steps(amount: Fraction, step: Fraction) -> Bool {
+pub spec fn is_in_steps(amount: Fraction, step: Fraction) -> Bool {
   one = amount.bottom * step.top
   one > 0 and (amount.top * step.bottom) % one == 0
 }

@@ -1,6 +1,6 @@
 // Rounds amounts to whole steps that have a given total, by the method of largest remainders.
 import big { Integer }
-import ./steps { Steps }
+import ./step_count { Steps }
 
 // Returns those of the pieces that have to go to the step on their other side to reach the total.
 // Those that are nearest to it go first. If only some of several equals have to, they're spread

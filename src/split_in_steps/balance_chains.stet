@@ -1,17 +1,17 @@
 // Rounds the pieces of a flow so that each chain of them still adds up to the whole, at its
 // nearest step.
 import big { Integer }
-import ./amount { Amount }
-import ./apportion { pieces_to_move }
-import ./link { Link }
-import ./steps { Steps }
+import /src/amount { Amount }
+import ./largest_remainders { pieces_to_move }
+import ./find_chains { Link }
+import ./step_count { Steps }
 
 // The number of steps from the flow's start up to each moment at which that's been settled.
 type Totals = Map<Moment, Integer>
 
 // Says for each piece whether a chain needs it at the step on its other side, and not its nearest.
 // There has to be a chain, and the exact amounts of each have to add up to `whole`.
-internal fn moves_for(amounts: [Steps], links: [Link], whole: Steps) -> List<Bool> {
+pub fn moves_for(amounts: [Steps], links: [Link], whole: Steps) -> List<Bool> {
   (start, end) = (links[0].span.start, links[links.size - 1].span.end)
   ends = Totals.of_pairs([(start, Integer.from_int(0)), (end, whole.nearest)])
   moves_between(amounts, links, ends)

@@ -1,5 +1,5 @@
-import ./amount { Amount }
-import ./helpers { exactly }
+import /src/amount { Amount }
+import /src/helpers { exactly }
 
 type Sixths = Int where -15 <= it <= 15
 type Total = Int where -8 <= it <= 8

@@ -1,4 +1,4 @@
-import ./helpers { days, flow_of }
+import /src/helpers { days, flow_of }
 
 // Rounds the pieces of a total that builds up evenly over some days.
 fn counts_of(total: Int, length: Int, bounds: [(Int, Int)], step: Int = 1) -> List<Int> {

@@ -1,5 +1,5 @@
-import ./flow { Flow }
-import ./helpers { People, days, flow_of }
+import /src/flow { Flow }
+import /src/helpers { People, days, flow_of }
 
 fn linked(flow: Flow<People>, bounds: [(Int, Int)]) -> List<Int> {
   links_of(bounds.map(((start, end)) => days(start, end)), flow.figures).map(link => link.piece)

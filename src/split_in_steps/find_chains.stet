@@ -1,14 +1,14 @@
 // Finds the pieces that make up the whole of a flow. A chain of them runs end to end from its start
 // to its end, and there may be several if the spans overlap, as with quarters and their months.
-import ./figure { Figure }
-import ./span { Span }
+import /src/figure { Figure }
+import /src/span { Span }
 
 // A piece that's in a chain, by its position among the spans. Where a chain skips a time with only
 // gaps or zeros, the span is moved to meet the next.
 internal data Link { piece: Int, span: Span }
 
 // Returns the links by start, and the longest first. There are none if the spans make no chain.
-internal fn links_of(spans: [Span], figures: [Figure]) -> List<Link> {
+pub fn links_of(spans: [Span], figures: [Figure]) -> List<Link> {
   busy = busy_times(figures)
   (some(first), some(last)) = (busy.first(), busy.last()) else return []
   var links = List<Link>()
