@@ -12,9 +12,9 @@ import ./refusal { Refusal }
 import ./runs { refuse_held_twice }
 import ./sources { are_in_order, distinct_sources, have_same_names }
 import ./span { Span, positions_by_start }
-import ./split_in_steps/balance_chains { moves_for }
-import ./split_in_steps/find_chains { links_of }
-import ./split_in_steps/step_count { Steps, is_in_steps, rounds }
+import ./split_in_steps/balance_chains { balance_chains }
+import ./split_in_steps/find_chains { find_chains }
+import ./split_in_steps/step_count { StepCount, is_in_steps, rounds }
 import ./tally { Tally }
 import ./tariff { Tariff }
 import ./wording { origin_text }

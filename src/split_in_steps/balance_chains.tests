@@ -8,7 +8,7 @@ fn counts_of(total: Int, length: Int, bounds: [(Int, Int)], step: Int = 1) -> Li
     .map(piece => "{piece.amount()}".to_int() else panic("it's a whole number"))
 }
 
-test "the earliest of equal pieces makes up the whole, in any order of spans" {
+test "which of several equal pieces moves goes by their times, and not by the order of the spans" {
   expect counts_of(100, 3, [(0, 1), (1, 2), (2, 3)]) == [34, 33, 33]
   expect counts_of(100, 3, [(2, 3), (0, 1), (1, 2)]) == [33, 34, 33]
 }

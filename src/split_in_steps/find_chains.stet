@@ -8,7 +8,7 @@ import /src/span { Span }
 internal data Link { piece: Int, span: Span }
 
 // Returns the links by start, and the longest first. There are none if the spans make no chain.
-pub fn links_of(spans: [Span], figures: [Figure]) -> List<Link> {
+pub fn find_chains(spans: [Span], figures: [Figure]) -> List<Link> {
   busy = busy_times(figures)
   (some(first), some(last)) = (busy.first(), busy.last()) else return []
   var links = List<Link>()

@@ -2,7 +2,7 @@ import /src/flow { Flow }
 import /src/helpers { People, days, flow_of }
 
 fn linked(flow: Flow<People>, bounds: [(Int, Int)]) -> List<Int> {
-  links_of(bounds.map(((start, end)) => days(start, end)), flow.figures).map(link => link.piece)
+  find_chains(bounds.map(((start, end)) => days(start, end)), flow.figures).map(link => link.piece)
 }
 
 fn six_days() -> Flow<People> { flow_of(1, 0, 6, "a") }

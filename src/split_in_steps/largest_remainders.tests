@@ -5,9 +5,9 @@ type Sixths = Int where -15 <= it <= 15
 type Total = Int where -8 <= it <= 8
 
 fn to_total(exact: [Amount], total: Int) -> List<Int>? {
-  amounts = exact.map(amount => Steps(amount, Amount(1)))
+  amounts = exact.map(amount => StepCount(amount, Amount(1)))
   pieces = List.filled_by(amounts.size, at => Int(at))
-  moved = try pieces_to_move(amounts, pieces, Integer.from_int(total))
+  moved = try largest_remainders(amounts, pieces, Integer.from_int(total))
   pieces.map(piece => {
     nearest = amounts[piece].nearest.to_int() else panic("it's small")
     if moved.has(piece) { nearest + amounts[piece].side() } else { nearest }

@@ -2,7 +2,7 @@
 // 1. measures each in steps, which gives its nearest one (step_count.stet);
 // 2. finds the chains of pieces that make up the whole flow (find_chains.stet);
 // 3. chooses the pieces that have to miss their nearest step for each chain to add up
-//    (balance_chains.stet), a part of a chain at a time (largest_remainders.stet);
+//    (balance_chains.stet), a leg at a time (largest_remainders.stet);
 // 4. adds to each piece what takes it to its step.
 part of flow
 
@@ -22,34 +22,34 @@ pub fn Flow.split_in_steps(self, spans: [Span], step: Amount) -> List<Flow<Unit>
   var pieces = @split(spans)
   if pieces.any(piece => piece.has_gaps()) { fail :gaps(pieces.flat_map(piece => piece.gaps())) }
 
-  amounts = pieces.map(piece => piece.in_steps(step))
-  is_moved = @moves_to_add_up(spans, amounts, step)
-  for at, steps in amounts { pieces[at].round(steps, step, is_moved[at]) }
+  counts = pieces.map(piece => piece.step_count(step))
+  is_moved = @which_must_move(spans, counts, step)
+  for at, count in counts { pieces[at].round(count, step, is_moved[at]) }
   pieces
 }
 
-fn Flow.in_steps(self, step: Amount) -> Steps {
+fn Flow.step_count(self, step: Amount) -> StepCount {
   proved require step.value().top > 0
   claim result.measures(amount_of(@figures), step.value())
 
-  Steps(@known_amount(), step)
+  StepCount(@known_amount(), step)
 }
 
 // Says for each piece whether it has to miss its nearest step, so that none of the flow is lost.
-fn Flow.moves_to_add_up(self, spans: [Span], amounts: [Steps], step: Amount) -> List<Bool> {
+fn Flow.which_must_move(self, spans: [Span], counts: [StepCount], step: Amount) -> List<Bool> {
   proved require step.value().top > 0
 
-  links = links_of(spans, @figures)
-  if links.is_empty() { return List.filled(amounts.size, false) }
-  moves_for(amounts, links, @in_steps(step))
+  links = find_chains(spans, @figures)
+  if links.is_empty() { return List.filled(counts.size, false) }
+  balance_chains(counts, links, @step_count(step))
 }
 
 // What rounding adds is a figure of its own, so the others keep their times and what they hold.
-fn Flow.round(edit self, steps: Steps, step: Amount, to_other_side: Bool) {
-  proved require step.value().top > 0 and steps.measures(amount_of(@figures), step.value())
+fn Flow.round(edit self, count: StepCount, step: Amount, to_other_side: Bool) {
+  proved require step.value().top > 0 and count.measures(amount_of(@figures), step.value())
   claim @is_rounded_from(old self, step.value())
 
-  amount = steps.rounding(step, to_other_side)
+  amount = count.rounding(step, to_other_side)
   if amount.is_zero() { return }
   hold_idle_time(edit @figures, @span)
 

@@ -5,12 +5,12 @@ import /src/amount { Amount, reduced }
 import /src/fraction { Fraction, added, is_at_most, is_worth, opposite, times, worth_is_transitive }
 
 // It's `nearest` steps, plus `rest` / `per` of one.
-pub type Steps { internal readonly nearest: Integer, rest: Integer, per: Integer }
+pub type StepCount { internal readonly nearest: Integer, rest: Integer, per: Integer }
   claim @per.value() > 0 and -@per.value() <= 2 * @rest.value() <= @per.value()
   claim -@per.value() < 2 * @rest.value() < @per.value() or @nearest.value() % 2 == 0
 
 // A tie goes to the even number of steps.
-pub fn Steps.new(amount: Amount, step: Amount) -> Steps {
+pub fn StepCount.new(amount: Amount, step: Amount) -> StepCount {
   proved require step.value().top > 0
   claim every exact: Fraction {
     if is_worth(amount.value(), exact) { result.measures(exact, step.value()) }
@@ -21,7 +21,7 @@ pub fn Steps.new(amount: Amount, step: Amount) -> Steps {
   rest = top.sub(nearest.mul(per))
   spec measured = times(step.value(), top.value(), per.value())
   prove is_worth(measured, amount.value())
-  steps = Steps { nearest, rest, per }
+  steps = StepCount { nearest, rest, per }
   prove every exact: Fraction {
     if is_worth(amount.value(), exact) { steps.measures(exact, step.value()) }
   } by {
@@ -32,23 +32,23 @@ pub fn Steps.new(amount: Amount, step: Amount) -> Steps {
 }
 
 // Returns -1, 0 or 1, as the amount is below, at or above its nearest step.
-internal fn Steps.side(self) -> Int { @rest.sign() }
+internal fn StepCount.side(self) -> Int { @rest.sign() }
 
 // How far it is from its nearest step, in steps, as the nearest float.
-internal fn Steps.rough_distance(self) -> F64 {
+internal fn StepCount.rough_distance(self) -> F64 {
   (@rest.divide_to_float(@per) else panic("it's at most a half")).abs()
 }
 
 // Whether it's further from its nearest step than the other is from its own.
-internal fn Steps.is_further_than(self, other: Steps) -> Bool {
+internal fn StepCount.is_further_than(self, other: StepCount) -> Bool {
   if @per == other.per { return @rest.magnitude.compare(other.rest.magnitude) > 0 }
   @rest.magnitude.mul(other.per.magnitude).compare(other.rest.magnitude.mul(@per.magnitude)) > 0
 }
 
-internal fn Steps.exact(self) -> Amount { reduced(@nearest.mul(@per).add(@rest), @per) }
+internal fn StepCount.exact(self) -> Amount { reduced(@nearest.mul(@per).add(@rest), @per) }
 
 // What takes the amount to its nearest step, or else to the one on its other side.
-pub fn Steps.rounding(self, step: Amount, to_other_side: Bool) -> Amount {
+pub fn StepCount.rounding(self, step: Amount, to_other_side: Bool) -> Amount {
   proved require step.value().top > 0
   claim result.is_zero() == (@side() == 0)
   claim every exact: Fraction {
@@ -69,7 +69,7 @@ pub fn Steps.rounding(self, step: Amount, to_other_side: Bool) -> Amount {
   rounding
 }
 
-pub spec fn Steps.measures(self, amount: Fraction, step: Fraction) -> Bool {
+pub spec fn StepCount.measures(self, amount: Fraction, step: Fraction) -> Bool {
   opaque
 
   is_worth(times(step, @nearest.value() * @per.value() + @rest.value(), @per.value()), amount)
@@ -92,7 +92,7 @@ pub spec fn is_in_steps(amount: Fraction, step: Fraction) -> Bool {
 }
 
 proof fn whole_steps_leave_no_rest(
-  steps: Steps,
+  steps: StepCount,
   measured: Fraction,
   exact: Fraction,
   step: Fraction,
@@ -112,7 +112,7 @@ proof fn whole_steps_leave_no_rest(
 }
 
 proof fn a_gain_rounds(
-  steps: Steps,
+  steps: StepCount,
   shift: Int,
   gain: Int,
   rounding: Fraction,
