@@ -126,8 +126,12 @@ internal fn Holding.with_reading(self, at: Moment) -> Holding {
   reading = Shares.all_until(at)
   own_time = @by_own_time()
   Holding {
-    even: @even.since(at, before: reading),
-    own_time: if own_time.has_negative() { own_time } else { own_time.since(at, before: reading) },
+    even: Shares.spliced(reading, at, @even),
+    own_time: if own_time.has_negative() {
+      own_time
+    } else {
+      Shares.spliced(reading, at, own_time)
+    },
     idle: @idle,
   }.simplified()
 }

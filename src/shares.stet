@@ -7,25 +7,26 @@ import ./span { Span }
 // A Moment's arithmetic stops at the ends of its range.
 const earliest_moment = Moment.epoch() - Duration.from_ms(Int.max_value())
 
-// The steps run from the latest to the earliest, and the share is zero before them all. They're
+// The segments run from the latest to the earliest, and the share is zero before them all. They're
 // linked, so that a level can be carried forward without copying its history.
-internal type Shares { last: Frozen<Step>? = none }
+internal type Shares { last: Frozen<Segment>? = none }
 
-type Step {
+// A share lasts from its start until the next segment's.
+type Segment {
   start: Moment,
   share: Amount,
   earlier: Shares,
   has_excess: Bool,    // Whether this share or an earlier one is beyond 1 or -1.
   has_negative: Bool,  // Whether this share or an earlier one is below zero.
 }
-  claim if @earlier.last is some(step) { step.start < @start }
+  claim if @earlier.last is some(segment) { segment.start < @start }
   claim @has_excess == (not is_within_one(@share.value()) or @earlier.has_excess())
 
 internal spec fn Shares.at(self, moment: Moment) -> Fraction {
   claim result.bottom > 0
 
-  step = @last else return whole_number(0)
-  if step.start <= moment { step.share.value() } else { step.earlier.at(moment) }
+  segment = @last else return whole_number(0)
+  if segment.start <= moment { segment.share.value() } else { segment.earlier.at(moment) }
 }
 
 internal fn Shares.nothing() -> Shares { Shares {} }
@@ -52,7 +53,7 @@ internal fn Shares.plus(self, other: Shares) -> Shares {
     is_worth(added(@at(moment), other.at(moment)), result.at(moment))
   }
 
-  // This keeps the other's steps, so that a sum of levels doesn't go through their histories.
+  // This keeps the other's segments, so that a sum of levels doesn't go through their histories.
   if @last is none { return other }
   @combined(other, :add)
 }
@@ -89,24 +90,32 @@ internal fn Shares.scaled(self, part: Int, whole: Int) -> Shares {
   Shares.nothing().combined(self, :scale_other(part, whole))
 }
 
-// These shares from a moment on, and the others before it.
-internal fn Shares.since(self, start: Moment, before: Shares = Shares.nothing()) -> Shares {
+// One history until a moment, and another from then on.
+internal fn Shares.spliced(before: Shares, start: Moment, after: Shares) -> Shares {
   claim every moment: Moment {
-    result.at(moment) == if moment < start { before.at(moment) } else { @at(moment) }
+    result.at(moment) == if moment < start { before.at(moment) } else { after.at(moment) }
   }
 
-  var rest = self, changes = List<Change>()
-  while rest.last is some(step) and start < step.start {
-    invariant every change in changes { start < change.start }
+  var rest = after, updates = List<Update>()
+  while rest.last is some(segment) and start < segment.start {
+    invariant every update in updates { start < update.start }
     invariant every moment: Moment {
-      @at(moment) == (changed_at(changes, moment) else rest.at(moment))
+      after.at(moment) == (updated_at(updates, moment) else rest.at(moment))
     }
 
-    changes.push(Change { start: step.start, share: step.share })
-    rest = step.earlier
+    updates.push(Update { start: segment.start, share: segment.share })
+    rest = segment.earlier
   }
 
-  before.then(start, rest.last_share()).followed_by(changes)
+  before.then(start, rest.last_share()).followed_by(updates)
+}
+
+internal fn Shares.since(self, start: Moment) -> Shares {
+  claim every moment: Moment {
+    result.at(moment) == if moment < start { whole_number(0) } else { @at(moment) }
+  }
+
+  Shares.spliced(Shares.nothing(), start, self)
 }
 
 internal fn Shares.until(self, end: Moment) -> Shares {
@@ -117,27 +126,27 @@ internal fn Shares.until(self, end: Moment) -> Shares {
   @then(end, Amount(0))
 }
 
-// It takes no time if one of the two was made from the other, since they share their steps.
+// It takes no time if one of the two was made from the other, since they share their segments.
 internal fn Shares.agrees_until(self, other: Shares, end: Moment) -> Bool {
   claim if result {
     every moment: Moment { end <= moment or @at(moment) == other.at(moment) }
   }
 
-  @steps_before(end) == other.steps_before(end)
+  @segments_before(end) == other.segments_before(end)
 }
 
 internal fn Shares.is_nothing(self) -> Bool {
   claim result == every moment: Moment { @at(moment).top == 0 }
 
   var rest = self
-  while rest.last is some(step) {
+  while rest.last is some(segment) {
     invariant every moment: Moment { @at(moment).top == 0 or @at(moment) == rest.at(moment) }
     invariant if rest.last is some(next) {
       every moment: Moment { next.start < moment or @at(moment) == rest.at(moment) }
     }
 
-    if not step.share.is_zero() { return false }
-    rest = step.earlier
+    if not segment.share.is_zero() { return false }
+    rest = segment.earlier
   }
 
   true
@@ -148,7 +157,7 @@ internal fn Shares.is_within(self, span: Span) -> Bool {
     every moment: Moment { span.has(moment) or @at(moment).top == 0 }
   }
 
-  @steps_before(span.start).last is none and @since(span.end).last is none
+  @segments_before(span.start).last is none and @since(span.end).last is none
 }
 
 internal fn Shares.has_negative(self) -> Bool { @last?.has_negative else false }
@@ -156,9 +165,14 @@ internal fn Shares.has_negative(self) -> Bool { @last?.has_negative else false }
 // Returns the times for which the share isn't zero, apart from those that end by `start`.
 internal fn Shares.times_held(self, start: Moment) -> List<Span> {
   var spans = List<Span>(), rest = self
-  while rest.last is some(step) and start < step.start and step.earlier.last is some(earlier) {
-    if not earlier.share.is_zero() { spans.push(Span { start: earlier.start, end: step.start }) }
-    rest = step.earlier
+  while rest.last is some(segment)
+      and start < segment.start
+      and segment.earlier.last is some(earlier) {
+    if not earlier.share.is_zero() {
+      spans.push(Span { start: earlier.start, end: segment.start })
+    }
+
+    rest = segment.earlier
   }
 
   spans
@@ -166,7 +180,7 @@ internal fn Shares.times_held(self, start: Moment) -> List<Span> {
 
 // Whether the latest share that isn't zero is negative. Returns none if they're all zero.
 internal fn Shares.is_last_subtracted(self) -> Bool? {
-  // The last step only takes the share back to zero.
+  // The last segment only takes the share back to zero.
   not (try (try @last).earlier.last).share.is_positive()
 }
 
@@ -180,15 +194,15 @@ internal fn Shares.excess(self) -> Span? {
   proof flag_covers_every_moment(self)
   if not @has_excess() { return none }
 
-  var step = @last else panic("an excess is in a step")
+  var segment = @last else panic("an excess is in a segment")
   loop {
     invariant every moment: Moment {
-      step.start <= moment or step.earlier.at(moment) == @at(moment)
+      segment.start <= moment or segment.earlier.at(moment) == @at(moment)
     }
 
-    earlier = step.earlier.last else panic("the last step's share is zero")
-    if earlier.share.is_beyond_one() { return Span { start: earlier.start, end: step.start } }
-    step = earlier
+    earlier = segment.earlier.last else panic("the last segment's share is zero")
+    if earlier.share.is_beyond_one() { return Span { start: earlier.start, end: segment.start } }
+    segment = earlier
   }
 }
 
@@ -221,18 +235,18 @@ internal spec fn is_sum_or_zero(a: Fraction, b: Fraction, answer: Fraction) -> B
   if added(a, b).top < 0 { answer.top == 0 } else { is_worth(added(a, b), answer) }
 }
 
-// A list of these runs from the latest to the earliest.
-data Change { start: Moment, share: Amount }
+// A share that's to be set from a moment on. A list of these runs from the latest to the earliest.
+data Update { start: Moment, share: Amount }
 
-spec fn changed_at(changes: [Change], moment: Moment) -> Fraction? {
-  claim (result is none) == every change in changes { moment < change.start }
+spec fn updated_at(updates: [Update], moment: Moment) -> Fraction? {
+  claim (result is none) == every update in updates { moment < update.start }
 
-  earliest = try changes.last()
-  if changed_at(changes[..changes.size - 1], moment) is some(share) { return share }
+  earliest = try updates.last()
+  if updated_at(updates[..updates.size - 1], moment) is some(share) { return share }
   if earliest.start <= moment { earliest.share.value() } else { none }
 }
 
-// Combines the two shares at each moment. Before the other's first step, these are kept as they
+// Combines the two shares at each moment. Before the other's first segment, these are kept as they
 // are.
 fn Shares.combined(self, other: Shares, operation: Operation) -> Shares {
   claim every moment: Moment {
@@ -240,63 +254,63 @@ fn Shares.combined(self, other: Shares, operation: Operation) -> Shares {
       or (other.at(moment) == whole_number(0) and result.at(moment) == @at(moment))
   }
 
-  var mine = self, theirs = other, changes = List<Change>()
-  while theirs.last is some(step) {
+  var mine = self, theirs = other, updates = List<Update>()
+  while theirs.last is some(segment) {
     invariant every moment: Moment {
-      if changed_at(changes, moment) is some(share) {
+      if updated_at(updates, moment) is some(share) {
         operation.gives(@at(moment), other.at(moment), share)
       } else {
         mine.at(moment) == @at(moment) and theirs.at(moment) == other.at(moment)
       }
     }
 
-    start = max(step.start, mine.last?.start else step.start)
-    changes.push(Change { start, share: operation.apply(mine.last_share(), step.share) })
-    mine = mine.steps_before(start)
-    theirs = theirs.steps_before(start)
+    start = max(segment.start, mine.last?.start else segment.start)
+    updates.push(Update { start, share: operation.apply(mine.last_share(), segment.share) })
+    mine = mine.segments_before(start)
+    theirs = theirs.segments_before(start)
   }
 
-  mine.followed_by(changes)
+  mine.followed_by(updates)
 }
 
-fn Shares.followed_by(self, changes: [Change]) -> Shares {
+fn Shares.followed_by(self, updates: [Update]) -> Shares {
   claim every moment: Moment {
-    result.at(moment) == (changed_at(changes, moment) else @at(moment))
+    result.at(moment) == (updated_at(updates, moment) else @at(moment))
   }
 
   var shares = self
-  for at, change in reverse changes {
+  for at, update in reverse updates {
     invariant every moment: Moment {
-      (changed_at(changes[..at], moment) else shares.at(moment))
-        == (changed_at(changes, moment) else @at(moment))
+      (updated_at(updates[..at], moment) else shares.at(moment))
+        == (updated_at(updates, moment) else @at(moment))
     }
 
-    shares = shares.then(change.start, change.share)
+    shares = shares.then(update.start, update.share)
   }
 
   shares
 }
 
-// Sets the share from a moment on. A step that would change nothing is left out, so that equal
-// shares have equal steps.
+// Sets the share from a moment on. A segment that would change nothing is left out, so that equal
+// shares have equal segments.
 fn Shares.then(self, start: Moment, take share: Amount) -> Shares {
   claim every moment: Moment {
     result.at(moment) == if start <= moment { (old share).value() } else { @at(moment) }
   }
 
-  earlier = @steps_before(start)
+  earlier = @segments_before(start)
   if share == earlier.last_share() { return earlier }
   has_excess = share.is_beyond_one() or earlier.has_excess()
   has_negative = share.is_negative() or earlier.has_negative()
-  Shares { last: Frozen.of(Step { start, share, earlier, has_excess, has_negative }) }
+  Shares { last: Frozen.of(Segment { start, share, earlier, has_excess, has_negative }) }
 }
 
-fn Shares.steps_before(self, end: Moment) -> Shares {
-  claim if result.last is some(step) { step.start < end }
+fn Shares.segments_before(self, end: Moment) -> Shares {
+  claim if result.last is some(segment) { segment.start < end }
   claim every moment: Moment { end <= moment or result.at(moment) == @at(moment) }
 
   var rest = self
-  while rest.last is some(step) and end <= step.start { rest = step.earlier }
+  while rest.last is some(segment) and end <= segment.start { rest = segment.earlier }
   rest
 }
 
@@ -307,5 +321,5 @@ fn Shares.has_excess(self) -> Bool { @last?.has_excess else false }
 proof fn flag_covers_every_moment(shares: Shares) {
   claim shares.has_excess() or every moment: Moment { is_within_one(shares.at(moment)) }
 
-  if shares.last is some(step) { flag_covers_every_moment(step.earlier) }
+  if shares.last is some(segment) { flag_covers_every_moment(segment.earlier) }
 }

@@ -26,6 +26,7 @@ test "shares are worked out for each day by itself" (a: Daily, b: Daily, cut: Da
   expect left.scaled(-6, 2) == by_day(at => -3 * a[at])
   expect left.then(day(cut), Amount(0)) == by_day(at => if at < cut { a[at] } else { 0 })
   expect left.since(day(cut)) == by_day(at => if at < cut { 0 } else { a[at] })
+  expect Shares.spliced(left, day(cut), right) == by_day(at => if at < cut { a[at] } else { b[at] })
   expect left.agrees_until(right, day(cut)) == (a[..cut] == b[..cut])
 }
 
