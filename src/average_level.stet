@@ -4,7 +4,7 @@ import ./level { Level, are_a_series }
 import ./refusal { Refusal }
 import ./sources { distinct_sources, have_same_names, refuse_different_sources }
 import ./span { Span }
-import ./wording { origin_text }
+import ./wording { sources_and_caveats }
 
 // It isn't a Level, since it belongs to no moment, and so it can't open or close a span.
 pub type AverageLevel<Unit> {
@@ -24,17 +24,17 @@ pub fn AverageLevel.of(levels: [Level<Unit>]) -> AverageLevel<Unit> fails Refusa
     result.span.start == levels[0].at and result.span.end == levels[levels.size - 1].at
   }
 
-  steps = Level.spans_between(levels)
+  intervals = Level.spans_between(levels)
   for level in levels { refuse_different_sources(levels[0].stocks, level.stocks) }
 
-  span = steps[0].extended_to(steps[steps.size - 1])
-  shares = List.filled_by(steps.size, at => {
+  span = intervals[0].extended_to(intervals[intervals.size - 1])
+  weighted = List.filled_by(intervals.size, at => {
     midpoint = levels[at].amount().plus(levels[at + 1].amount()).scaled(1, 2)
-    midpoint.scaled(steps[at].length().micros(), span.length().micros())
+    midpoint.scaled(intervals[at].length().micros(), span.length().micros())
   })
 
   sources = distinct_sources(levels.flat_map(level => level.sources))
-  AverageLevel { span, sources, mean: Amount.sum(shares) }
+  AverageLevel { span, sources, mean: Amount.sum(weighted) }
 }
 
 pub fn AverageLevel.amount(self) -> Amount { @mean }
@@ -44,6 +44,6 @@ pub fn AverageLevel.is_estimated(self) -> Bool { true }
 
 pub AverageLevel<Unit> is Shown {
   fn text(self) -> Text {
-    "{@mean} on average during {@span} {origin_text(@sources, @is_estimated())}"
+    "{@mean} on average during {@span} {sources_and_caveats(@sources, @is_estimated())}"
   }
 }

@@ -72,7 +72,7 @@ internal fn Figure.negated(self) -> Figure {
 }
 
 // Whether it's from a change to or from a level that was carried forward.
-internal spec fn Figure.is_blend(self) -> Bool { @origin is :change(_) }
+internal spec fn Figure.is_level_change(self) -> Bool { @origin is :change(_) }
 
 // Whether it holds anything from outside its span. A piece of a change holds a little of all of it.
 internal fn Figure.reaches_outside(self) -> Bool {

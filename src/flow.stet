@@ -17,7 +17,7 @@ import ./split_in_steps/find_chains { find_chains }
 import ./split_in_steps/step_count { StepCount, is_in_steps, rounds }
 import ./tally { Tally }
 import ./tariff { Tariff }
-import ./wording { origin_text }
+import ./wording { sources_and_caveats }
 
 part split_in_steps/pieces
 
@@ -269,7 +269,7 @@ internal spec fn Flow.has_piece(self, piece: Flow<Unit>, span: Span) -> Bool {
   piece.span == span
     and piece.sources == @sources
     and are_parts_of(piece.figures, @figures, span)
-    and (@has_blends() or not piece.has_blends())
+    and (@has_level_changes() or not piece.has_level_changes())
     and piece.is_estimated() == @figures.any(figure => figure.is_guessed_in(span))
 }
 
@@ -316,7 +316,7 @@ pub fn Flow.priced<Unit, Money>(self, tariff: Tariff<Money, Unit>) -> Flow<Money
 
 pub Flow<Unit> is Shown {
   fn text(self) -> Text {
-    "{@known_amount()} during {@span} {origin_text(@sources, @is_estimated(), @has_gaps())}"
+    "{@known_amount()} during {@span} {sources_and_caveats(@sources, @is_estimated(), @has_gaps())}"
   }
 }
 
@@ -402,7 +402,9 @@ internal spec fn Flow.has_figures_for(self, sources: [Text]) -> Bool {
   }
 }
 
-internal spec fn Flow.has_blends(self) -> Bool { @figures.any(figure => figure.is_blend()) }
+internal spec fn Flow.has_level_changes(self) -> Bool {
+  @figures.any(figure => figure.is_level_change())
+}
 
 internal spec fn Flow.has_steady_figures(self) -> Bool {
   @figures.any(figure => figure.basis == :steady)

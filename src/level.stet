@@ -17,7 +17,7 @@ import ./sources {
 import ./span { Span, moment_text }
 import ./tally { Tally }
 import ./tariff { Tariff, a_span_closes_at_its_own_price }
-import ./wording { origin_text }
+import ./wording { sources_and_caveats }
 
 part level/carry, level/change, level/sum, level/value
 
@@ -70,7 +70,7 @@ pub fn Level.compare(self, other: Level<Unit>) -> Int { @quantity.compare(other.
 
 pub Level<Unit> is Shown {
   fn text(self) -> Text {
-    "{@quantity} at {moment_text(@at)} {origin_text(@sources, @is_estimate)}"
+    "{@quantity} at {moment_text(@at)} {sources_and_caveats(@sources, @is_estimate)}"
   }
 }
 

@@ -5,7 +5,7 @@ import ./fraction { Fraction, added, whole_number }
 import ./gap { is_counted }
 import ./sources { are_in_order, names_in_order_are_distinct }
 import ./span { Span }
-import ./wording { origin_text }
+import ./wording { sources_and_caveats }
 
 // It's so much of Unit for each Per. It's kept as a figure, so that prices and flows go by one set
 // of rules for double counting and gaps. That figure's amount holds at every moment of its span, so
@@ -39,7 +39,7 @@ pub fn Price.is_estimated(self) -> Bool { @figure.basis == :estimated }
 
 pub Price<Unit, Per> is Shown {
   fn text(self) -> Text {
-    "{@amount()} each during {@span} {origin_text(@sources, @is_estimated())}"
+    "{@amount()} each during {@span} {sources_and_caveats(@sources, @is_estimated())}"
   }
 }
 

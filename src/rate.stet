@@ -6,7 +6,7 @@ import ./refusal { Refusal }
 import ./sources { refuse_different_sources }
 import ./span { Span }
 import ./tariff { Tariff }
-import ./wording { origin_text }
+import ./wording { sources_and_caveats }
 
 // A rate is kept as the flow that it adds up to, so that both go by one set of rules for double
 // counting and estimates, and an average is weighted by time.
@@ -127,7 +127,7 @@ pub fn Rate.priced<Unit, Money>(self, tariff: Tariff<Money, Unit>) -> Rate<Money
 
 pub Rate<Unit> is Shown {
   fn text(self) -> Text {
-    "{@per(24h)} a day during {@span} {origin_text(@sources, @is_estimated())}"
+    "{@per(24h)} a day during {@span} {sources_and_caveats(@sources, @is_estimated())}"
   }
 }
 

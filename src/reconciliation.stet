@@ -40,7 +40,8 @@ pub fn Reconciliation.of(
 ) -> Reconciliation<Unit> fails Refusal {
   spec given = flows.flat_map(flow => flow.figures)
   spec is_valid = opening.at < closing.at and counts_nothing_twice(given)
-  spec is_ordinary = not flows.any(flow => flow.has_blends()) and opening.holds_only_its_past()
+  spec is_ordinary =
+    not flows.any(flow => flow.has_level_changes()) and opening.holds_only_its_past()
   claim is_valid or fails
   claim if is_valid and is_ordinary { succeeds }
   claim if succeeds { result.opening == opening and result.closing == closing }
@@ -61,7 +62,7 @@ pub fn Reconciliation.of_each(
 ) -> List<Reconciliation<Unit>> fails Refusal {
   spec given = flows.flat_map(flow => flow.figures)
   spec is_valid = are_a_series(levels) and counts_nothing_twice(given)
-  spec is_ordinary = not flows.any(flow => flow.has_blends())
+  spec is_ordinary = not flows.any(flow => flow.has_level_changes())
     and every level in levels { level.holds_only_its_past() }
   claim is_valid or fails
   claim if is_valid and is_ordinary { succeeds }
@@ -86,9 +87,9 @@ pub fn Reconciliation.of_each(
         and identical(check.closing, levels[done + 1])
     }
 
-    step = compared(levels[at], piece.awaiting(levels[at].awaited), levels[at + 1])
-    prove step.is_drawn_from(flows)
-    checks.push(step)
+    latest = compared(levels[at], piece.awaiting(levels[at].awaited), levels[at + 1])
+    prove latest.is_drawn_from(flows)
+    checks.push(latest)
   }
 
   checks
@@ -176,7 +177,9 @@ fn net_flow<Unit>(flows: [Flow<Unit>], span: Span) -> Flow<Unit> fails Refusal {
     have_same_names(result.sources, flows.flat_map(flow => flow.sources))
   }
 
-  claim if succeeds { result.has_blends() == flows.any(flow => flow.has_blends()) }
+  claim if succeeds {
+    result.has_level_changes() == flows.any(flow => flow.has_level_changes())
+  }
 
   if flows.is_empty() { Flow.empty(span) } else { Flow.sum(flows) }
 }
@@ -194,7 +197,7 @@ fn compared<Unit>(
       and identical(result.closing, old closing)
   }
 
-  claim if (old opening).holds_only_its_past() and not (old flow).has_blends() { succeeds }
+  claim if (old opening).holds_only_its_past() and not (old flow).has_level_changes() { succeeds }
 
   opening.refuse_flow_already_held(flow)
   explained = flow.known_amount()

@@ -61,12 +61,12 @@ internal fn stretches_of(prices: [Figure], sources: [Text]) -> List<Stretch> {
     counting_finds_a_missing_price(prices, sources, moment)
   }
 
-  var stretches = List<Stretch>(), total = Amount(0), holding = 0, estimates = 0
+  var stretches = List<Stretch>(), total = Amount(0), price_count = 0, estimate_count = 0
   for at, edge in edges {
     // The running total and counts are those of the edges so far.
     invariant is_worth(running_total(edges[..at]).total, total.value())
-    invariant holding == running_total(edges[..at]).prices
-      and estimates == running_total(edges[..at]).estimates
+    invariant price_count == running_total(edges[..at]).prices
+      and estimate_count == running_total(edges[..at]).estimates
     invariant are_apart(stretches) and are_right(stretches, prices, sources)
     invariant if at < edges.size {
       every done in stretches { done.span.end <= edges[at].at }
@@ -82,8 +82,8 @@ internal fn stretches_of(prices: [Figure], sources: [Text]) -> List<Stretch> {
     prove edges[..at + 1] == edges[..at] + [edge]
     spec before = total
     total = total.plus(edge.amount)
-    holding += edge.prices
-    estimates += edge.estimates
+    price_count += edge.prices
+    estimate_count += edge.estimates
     proof equals_add_alike(
       running_total(edges[..at]).total,
       before.value(),
@@ -100,8 +100,8 @@ internal fn stretches_of(prices: [Figure], sources: [Text]) -> List<Stretch> {
     }
 
     // No source has two prices at once, so counting them tells whether each has one.
-    if holding == sources.size {
-      stretch = Stretch { span, price: total, is_estimated: estimates > 0 }
+    if price_count == sources.size {
+      stretch = Stretch { span, price: total, is_estimated: estimate_count > 0 }
       prove every moment: Moment {
         if span.has(moment) { stretch.is_right_at(prices, sources, moment) }
       } by {

@@ -15,7 +15,7 @@ import ./span { Span, overlapping }
 import ./stretch {
   Stretch, are_apart, are_right, cover, is_in_a_stretch, stretches_during, stretches_of,
 }
-import ./wording { origin_text }
+import ./wording { sources_and_caveats }
 
 // It gives so much of Unit for each Per, at any time for which all of its sources have a price.
 pub type Tariff<Unit, Per> {
@@ -70,7 +70,7 @@ pub fn Tariff.is_estimated(self) -> Bool { @prices.any(price => price.basis == :
 
 pub Tariff<Unit, Per> is Shown {
   fn text(self) -> Text {
-    "prices during {@span} {origin_text(@sources, @is_estimated(), @has_gaps())}"
+    "prices during {@span} {sources_and_caveats(@sources, @is_estimated(), @has_gaps())}"
   }
 }
 

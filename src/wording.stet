@@ -1,7 +1,11 @@
 // The parts that the texts of all values share.
 
 // Ends a value's text with its sources, and any reason not to take it at face value.
-internal fn origin_text(sources: [Text], is_estimated: Bool, has_gaps: Bool = false) -> Text {
+internal fn sources_and_caveats(
+  sources: [Text],
+  is_estimated: Bool,
+  has_gaps: Bool = false,
+) -> Text {
   names = if sources.is_empty() { "no source" } else { sources.join(", ") }
   "from {names}{caveats(is_estimated, has_gaps)}"
 }

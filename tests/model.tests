@@ -79,7 +79,7 @@ fn expect_alike(flow: Flow<People>, model: Model) {
   expect missing_days == model.missing().map(cell => "{cell.source} {cell.day}")
 }
 
-type Step =
+type Action =
   | add(Source, Days, i8)
   | add_guess(Source, Days, i8)
   | keep(Days)
@@ -111,8 +111,8 @@ fn Pair.plus(self, other: Pair) -> Pair {
   Pair { flow: @flow.plus(other.flow), model }
 }
 
-fn Pair.after(self, step: Step) -> Pair {
-  match step {
+fn Pair.after(self, action: Action) -> Pair {
+  match action {
     :add(source, when, amount) => @plus(Pair(source, when, amount, is_guess: false))
     :add_guess(source, when, amount) => @plus(Pair(source, when, amount, is_guess: true))
     :keep(when) => @during(when)
@@ -134,10 +134,10 @@ fn Pair.after(self, step: Step) -> Pair {
   }
 }
 
-test "flows agree with the model after any steps" (first: Days, steps: List<Step>) {
+test "flows agree with the model after any actions" (first: Days, actions: List<Action>) {
   var pair = Pair(:a, first, 7, is_guess: false)
-  for step in steps {
-    pair = pair.after(step)
+  for action in actions {
+    pair = pair.after(action)
     expect_alike(pair.flow, pair.model)
   }
 }

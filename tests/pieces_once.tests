@@ -96,10 +96,10 @@ const day_count = 8
 
 type Day = Int where 0 <= it < day_count
 type Posting = zero_filled | added | subtracted
-type Step = cut(Day, Day) | negate | round | price | as_rate | as_change | catch_up(Day)
+type Action = cut(Day, Day) | negate | round | price | as_rate | as_change | catch_up(Day)
 
 // A second source is only there at times, so that some days have nothing but zeros.
-data Recipe { postings: [Posting; day_count], fee_on: Day?, steps: [Step; 5] }
+data Recipe { postings: [Posting; day_count], fee_on: Day?, actions: [Action; 5] }
 
 fn each_day(span: Span) -> List<Span> {
   List.filled_by(day_count, n => days(n, n + 1)).filter(one => span.contains(one))
@@ -110,7 +110,7 @@ fn part_of(flow: Flow<People>, a: Day, b: Day) -> Flow<People> {
   flow.during(spans[a % spans.size].extended_to(spans[b % spans.size]))
 }
 
-fn Step.apply(self, flow: Flow<People>, stock: Str) -> Flow<People> {
+fn Action.apply(self, flow: Flow<People>, stock: Str) -> Flow<People> {
   match self {
     :cut(a, b) => part_of(flow, a, b)
     :negate => flow.negated()
@@ -141,7 +141,7 @@ fn Recipe.flow(self) -> Flow<People> {
   }
 
   var flow = Flow.sum(figures).during(days(0, day_count)).with_zeros_for(["fees", "hires"])
-  for at, step in @steps { flow = step.apply(flow, "stock {at}") }
+  for at, action in @actions { flow = action.apply(flow, "stock {at}") }
   flow
 }
 

@@ -53,7 +53,6 @@ fn union(a: [Text], b: [Text]) -> List<Text> { (a + b.filter(name => not a.has(n
 
 pub type Pace = unknown | steady | guessed
 
-// A blend is a change to or from a level that isn't a reading.
 data Entry {
   start: Int,
   end: Int,
@@ -62,7 +61,7 @@ data Entry {
   pace: Pace,
   holdings: Holdings,
   anchor: Anchor?,
-  is_blend: Bool = false,
+  is_level_change: Bool = false,  // It's a change to or from a level that isn't a reading.
 }
 
 fn Entry.covers(self, source: Text, day: Int) -> Bool {
@@ -77,14 +76,14 @@ fn Entry.during(self, from: Int, to: Int) -> Entry? {
 
   var holdings = Holdings()
   for key, share in @holdings {
-    if @is_blend and key.2 == :even {
+    if @is_level_change and key.2 == :even {
       holdings[key] = share.scaled(kept, length)
     } else if start <= max(key.1, @start) < end {
       holdings[key] = share
     }
   }
 
-  if @is_blend and @anchor is some((source, share)) {
+  if @is_level_change and @anchor is some((source, share)) {
     for day in start..end {
       is_idle = not @holdings.any((key, _) => key.1 == day and key.2 != :even)
       if is_idle { holdings[(source, day, :idle)] = share }
@@ -192,7 +191,7 @@ fn PlainFlow.with_idle_days(self) -> List<Entry> {
       for day in entry.start..entry.end { holdings[(name, day, :idle)] = share }
     }
 
-    Entry { ..entry, holdings, anchor: anchor_of(holdings), is_blend: false }
+    Entry { ..entry, holdings, anchor: anchor_of(holdings), is_level_change: false }
   })
 }
 
@@ -326,7 +325,7 @@ pub fn PlainLevel.change_to(self, closing: PlainLevel) -> PlainFlow? {
     pace: if @is_guess or closing.is_guess { :guessed } else { :unknown },
     holdings,
     anchor: anchor_of(holdings),
-    is_blend: not (@is_reading() and closing.is_reading()),
+    is_level_change: not (@is_reading() and closing.is_reading()),
   })
 }
 

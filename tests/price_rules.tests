@@ -104,8 +104,8 @@ test "a missing price is never taken for zero" (charges: [Timeline; 2], start: T
   instant = if level.at == tariff.span.start { ticks(end, end + 1) } else { ticks(end - 1, end) }
   lacking = alike.during(instant).gaps().map(gap => gap.source)
   if lacking.is_empty() {
-    holding = prices.filter(price => price.span.contains(instant))
-    expect level.priced(tariff).amount() == Amount.sum(holding.map(price => price.amount()))
+    current = prices.filter(price => price.span.contains(instant))
+    expect level.priced(tariff).amount() == Amount.sum(current.map(price => price.amount()))
   } else {
     expect level.priced(tariff) fails :no_price_at(names, at)
       and names == lacking

@@ -76,7 +76,7 @@ fn Level.tally_after(self, flow: Flow<Unit>) -> Tally fails Refusal {
 internal fn Level.refuse_flow_already_held(self, flow: Flow<Unit>) fails Refusal {
   proved require flow.span.start == @at
   claim succeeds == @can_take(flow)
-  claim if @holds_only_its_past() and not flow.has_blends() { succeeds }
+  claim if @holds_only_its_past() and not flow.has_level_changes() { succeeds }
 
   proof the_past_and_the_future_are_apart(self, flow)
 
