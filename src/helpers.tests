@@ -1,4 +1,5 @@
 // Short ways to write the values that tests need. Time is in days since 1970.
+import time { Date }
 import ./amount { Amount }
 import ./flow { Flow }
 import ./level { Level }
@@ -9,6 +10,7 @@ import ./tariff { Tariff }
 pub data People {}
 pub data Euros {}
 pub data KWh {}
+pub data Liters {}
 
 pub fn day(number: Int) -> Moment { Moment.epoch() + 24h * number }
 
@@ -35,6 +37,24 @@ pub fn reading(amount: Int, number: Int, source: Str) -> Level<People> {
 
 pub fn months(first: Int, last: Int) -> Span { month(first).extended_to(month(last)) }
 
+pub fn on(day: Int, month: Int) -> Moment { Date { year: 2026, month, day }.start_of_day() }
+
+// A level of 0 that the flow has carried.
+pub fn carried<Unit>(stock: Str, flow: Flow<Unit>) -> Level<Unit> {
+  Level<Unit>(Amount(0), flow.span.start, stock).after(flow)
+}
+
+// The total of two levels, each of which one of the flows has carried.
+pub fn total_of_two(first: Flow<People>, second: Flow<People>) -> Level<People> {
+  carried("A", first).plus(carried("B", second))
+}
+
+// The change of a level that the flow has carried.
+pub fn change_by(flow: Flow<People>, stock: Str = "staff") -> Flow<People> {
+  opening = Level<People>(Amount(100), flow.span.start, stock)
+  opening.change_to(opening.after(flow))
+}
+
 pub fn exactly(number: Str) -> Amount { Amount.read(number) else panic("it's a number") }
 
 pub fn per_kwh(price: Str, span: Span, source: Str, is_guess: Bool = false) -> Price<Euros, KWh> {
@@ -47,4 +67,29 @@ pub fn power_without_february_energy() -> Tariff<Euros, KWh> {
 
 pub fn power(february_energy: Str = "0.26", is_guess: Bool = false) -> Tariff<Euros, KWh> {
   power_without_february_energy().plus(per_kwh(february_energy, month(2), "energy", is_guess))
+}
+
+pub fn per_liter(
+  price: Str,
+  span: Span,
+  source: Str,
+  is_guess: Bool = false,
+) -> Price<Euros, Liters> {
+  Price(exactly(price), span, source, is_guess)
+}
+
+pub fn oil(march_price: Str = "2.5") -> Tariff<Euros, Liters> {
+  Tariff.of([
+    per_liter("2", month(1), "oil"),
+    per_liter("3", month(2), "oil"),
+    per_liter(march_price, month(3), "oil"),
+  ])
+}
+
+pub fn tank(amount: Int, at: Moment, is_guess: Bool = false) -> Level<Liters> {
+  Level(Amount(amount), at, "tank", is_guess)
+}
+
+pub fn liters(amount: Int, span: Span, source: Str) -> Flow<Liters> {
+  Flow(Amount(amount), span, source)
 }

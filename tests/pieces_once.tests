@@ -1,23 +1,10 @@
 // No total holds the same piece of a flow twice, however that piece was made.
 import stockflow { Amount, Flow, Level, Price, Rate, Span, Tariff }
-import /src/helpers { People, day, days, flow_of, month, monthly, months, reading }
+import /src/helpers {
+  People, carried, change_by, day, days, flow_of, month, monthly, months, reading, total_of_two,
+}
 
 fn hires() -> Flow<People> { Flow(Amount(90), months(1, 3), "hires") }
-
-// The change of a level that the flow has carried.
-fn change_by(flow: Flow<People>, stock: Str = "staff") -> Flow<People> {
-  opening = Level<People>(Amount(100), flow.span.start, stock)
-  opening.change_to(opening.after(flow))
-}
-
-// A level of 0 that the flow has carried.
-fn carried(stock: Str, flow: Flow<People>) -> Level<People> {
-  Level<People>(Amount(0), flow.span.start, stock).after(flow)
-}
-
-fn total_of_two(first: Flow<People>, second: Flow<People>) -> Level<People> {
-  carried("A", first).plus(carried("B", second))
-}
 
 fn january() -> Flow<People> { change_by(hires()).during(month(1)) }
 

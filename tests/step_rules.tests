@@ -16,7 +16,7 @@ data Entry { sixths: Sixths, is_zero: Bool, is_guess: Bool }
 type Cuts = [Bool; length]
 
 // The last day makes the total a whole number of any step, unless it's to be uneven.
-fn flow_of(entries: [Entry; length], is_uneven: Bool) -> Flow<People> {
+fn drawn_flow(entries: [Entry; length], is_uneven: Bool) -> Flow<People> {
   var sixths = entries.map(entry => if entry.is_zero { 0 } else { Int(entry.sixths) })
   if not is_uneven { sixths[length - 1] -= sixths.sum() % 36 }
   Flow.sum(List.filled_by(length, n => {
@@ -90,7 +90,7 @@ test "every way to make up the whole adds up to it, at its nearest step" (
   ways: [Cuts; 4],
   halves: Step,
 ) {
-  (flow, spans) = (flow_of(entries, is_uneven), ways.flat_map(cuts => spans_of(cuts)))
+  (flow, spans) = (drawn_flow(entries, is_uneven), ways.flat_map(cuts => spans_of(cuts)))
   amounts = checked_split(flow, spans, halves)
   expect checked_split(flow.negated(), spans, halves) == amounts.map(amount => -amount)
   expect checked_split(flow, spans.reversed(), halves) == amounts.reversed()
@@ -102,7 +102,7 @@ test "as few pieces as possible miss their nearest step" (
   cuts: Cuts,
   halves: Step,
 ) {
-  (flow, spans, step) = (flow_of(entries, is_uneven), spans_of(cuts), 3 * halves)
+  (flow, spans, step) = (drawn_flow(entries, is_uneven), spans_of(cuts), 3 * halves)
   amounts = checked_split(flow, spans, halves)
   plain = flow.split(spans).map(piece => nearest(sixths_in(piece), step))
   misses = List.filled_by(spans.size, at => amounts[at] != plain[at]).count(is_miss => is_miss)
@@ -115,7 +115,7 @@ test "each piece is at its nearest step, unless that would lose some of the whol
   bounds: List<(Day, Day)>,
   halves: Step,
 ) {
-  flow = flow_of(entries, is_uneven)
+  flow = drawn_flow(entries, is_uneven)
   spans = bounds.map(((a, b)) => days(min(a, b), max(a, b) + 1))
   plain = flow.split(spans).map(piece => nearest(sixths_in(piece), 3 * halves))
   amounts = checked_split(flow, spans, halves)

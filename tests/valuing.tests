@@ -1,31 +1,6 @@
 // A level is valued at the price just before its moment, and a revaluation explains the rest.
-import stockflow { Amount, Flow, Gap, Level, Price, Reconciliation, Span, Tariff }
-import time { Date }
-import /src/helpers { Euros, exactly, month, months }
-
-data Liters {}
-
-fn per_liter(price: Str, span: Span, source: Str, is_guess: Bool = false) -> Price<Euros, Liters> {
-  Price(exactly(price), span, source, is_guess)
-}
-
-fn oil() -> Tariff<Euros, Liters> {
-  Tariff.of([
-    per_liter("2", month(1), "oil"),
-    per_liter("3", month(2), "oil"),
-    per_liter("2.5", month(3), "oil"),
-  ])
-}
-
-fn on(day: Int, month: Int) -> Moment { Date { year: 2026, month, day }.start_of_day() }
-
-fn tank(amount: Int, at: Moment, is_guess: Bool = false) -> Level<Liters> {
-  Level(Amount(amount), at, "tank", is_guess)
-}
-
-fn liters(amount: Int, span: Span, source: Str) -> Flow<Liters> {
-  Flow(Amount(amount), span, source)
-}
+import stockflow { Amount, Flow, Gap, Level, Reconciliation, Span }
+import /src/helpers { Euros, Liters, liters, month, months, oil, on, per_liter, tank }
 
 fn february() -> Flow<Liters> {
   liters(50, month(2), "deliveries").minus(liters(30, month(2), "use"))
@@ -146,7 +121,7 @@ test "a total's revaluation is from all of its stocks" {
   expect gain.amount() == Amount(110) and gain.sources == ["barrel", "tank"]
 }
 
-// This is the open question in NOTES.md.
+// Both are figures from the tank for February.
 test "a stock's own change and its revaluation add up as amounts, and not as flows" {
   opening = tank(100, on(1, 2))
   change = opening.change_to(tank(120, on(1, 3)))
