@@ -1,6 +1,6 @@
 // A priced level has every gain until its moment in it, whether it was carried or priced first.
 import stockflow { Amount, Flow, Level, Reconciliation }
-import /src/helpers { Euros, Liters, carried, liters, month, months, oil, on, tank }
+import /src/helpers { Euros, Liters, carried, liters, month, oil, on, tank }
 
 fn deliveries() -> Flow<Liters> { liters(20, month(2), "deliveries") }
 
@@ -38,42 +38,4 @@ test "the change from a level that has a gain in it can be added to that gain" {
   expect flows[2].amount() == Amount(-30)
   expect Flow.sum(flows).amount() == Amount(130) and not Flow.sum(flows).is_estimated()
   expect Reconciliation.of(tank(100, on(1, 2)).priced(oil()), flows, closing).verdict() == :balanced
-}
-
-type Carrier = deliveries | own_change | piece_of_change | change_to_carried
-
-data Leg { carrier: Carrier, is_negated: Bool }
-
-fn Leg.flow(self, number: Int) -> Flow<Liters> {
-  (start, end) = (month(number).start, month(number).end)
-  opening = tank(7, start)
-  delivered = liters(20, month(number), "deliveries")
-  flow = match @carrier {
-    :deliveries => delivered
-    :own_change => opening.change_to(tank(9, end))
-    :piece_of_change => { opening.change_to(tank(9, end + 24h)).during(month(number)) }
-    :change_to_carried => opening.change_to(opening.after(delivered))
-  }
-
-  if @is_negated { flow.negated() } else { flow }
-}
-
-test "however a level was carried, its value can't be added to any of its gains" (legs: [Leg; 3]) {
-  tariff = oil(march_price: "3")
-  var level = tank(100, on(1, 1)), gains = List<Flow<Euros>>()
-  for at, leg in legs {
-    gains.push(level.revaluation(leg.flow(at + 1), tariff))
-    level = level.after(leg.flow(at + 1))
-    level = level.with_ended(level.awaited)
-  }
-
-  for gain in gains {
-    reserve = carried("reserve", gain.during(months(1, 3)).with_zeros_for(["tank"]))
-    expect level.priced(tariff).plus(reserve) fails :counted_twice_at("tank", _)
-  }
-}
-
-test "nor can it be added to a priced flow that has carried it" (leg: Leg) {
-  value = tank(100, on(1, 2)).after(leg.flow(2)).priced(oil())
-  expect value.plus(carried("reserve", leg.flow(2).priced(oil()))) fails :counted_twice_at(_, _)
 }

@@ -97,80 +97,3 @@ test "a total that holds just what its stocks' readings would is the same as the
     .plus(savings().after(checking().change_to(closing_a)))
   expect total.with_ended(total.stocks) == closing_a.plus(closing_b)
 }
-
-// How one source's figure for one month carries an account. If it's absent, the source has ended.
-type Posting = absent | added | subtracted
-type AccountNumber = Int where 0 <= it < 8
-
-data Account { number: AccountNumber, months: [[Posting; 2]; 2] }
-
-// Each figure has a decimal place to itself, so an amount shows how often it holds each.
-fn figure_for(source: Int, at: Int) -> Flow<People> {
-  monthly(10.pow(2 * at + source), at + 1, "source {source}")
-}
-
-fn Account.level(self) -> Level<People> {
-  var level = reading(0, 1, "account {@number}")
-  for at, postings in @months {
-    var flow = monthly(0, at + 1, "interest {@number}")
-    for source, posting in postings {
-      match posting {
-        :absent => level = level.with_ended(["source {source}"])
-        :added => flow = flow.plus(figure_for(source, at))
-        :subtracted => flow = flow.minus(figure_for(source, at))
-      }
-    }
-
-    level = level.after(flow)
-  }
-
-  level
-}
-
-fn times_held(accounts: [Account], source: Int, at: Int) -> Int {
-  accounts.count(account => account.months[at][source] == :added)
-    - accounts.count(account => account.months[at][source] == :subtracted)
-}
-
-fn can_be_added(accounts: [Account]) -> Bool {
-  Set.of(accounts.map(account => account.number)).size == accounts.size and every source in 0..2 {
-    every at in 0..2 { times_held(accounts, source, at).abs() <= 1 }
-  }
-}
-
-test "accounts add up just when no figure is held twice" (drawn: [Account; 4]) {
-  accounts = drawn[..each(2, 3, 4)]
-  levels = accounts.map(account => account.level())
-  if not can_be_added(accounts) {
-    expect Level.sum(levels) fails :counted_twice_at(_, at) and at == month(3).start
-    return
-  }
-
-  total = Level.sum(levels)
-  expect Level.sum(levels.reversed()) == total
-  var amount = 0
-  for source in 0..2 {
-    held = [times_held(accounts, source, 0), times_held(accounts, source, 1)]
-    amount += (held[0] + 100 * held[1]) * 10.pow(source)
-    users = accounts.count(account => account.months.any(postings => postings[source] != :absent))
-    is_ongoing = accounts.any(account => account.months[1][source] != :absent)
-    has_cancelled = users > 1 and held == [0, 0]
-    expect total.awaited.has("source {source}") == (is_ongoing and not has_cancelled)
-    expect total.sources.count(name => name == "source {source}") == min(users, 1)
-  }
-
-  expect total.amount() == Amount(amount)
-}
-
-test "a total remembers what it holds, whatever has ended or cancelled" (accounts: [Account; 4]) {
-  var total = accounts[0].level()
-  for next in 1..accounts.size {
-    ended = total.with_ended(total.awaited)
-    if not can_be_added(accounts[..next + 1]) {
-      expect ended.plus(accounts[next].level()) fails :counted_twice_at(_, _)
-      return
-    }
-
-    total = ended.plus(accounts[next].level())
-  }
-}

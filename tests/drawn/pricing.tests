@@ -59,7 +59,7 @@ test "pricing gives one amount, before or after adding and dividing" (
   expect Amount.sum(amounts) == bill.amount()
 }
 
-test "a revaluation closes the books at every step" (
+test "a revaluation closes the books after every flow" (
   charges: [Timeline; 2],
   meter: Timeline,
   opening: i8,
