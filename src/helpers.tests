@@ -39,6 +39,12 @@ pub fn months(first: Int, last: Int) -> Span { month(first).extended_to(month(la
 
 pub fn on(day: Int, month: Int) -> Moment { Date { year: 2026, month, day }.start_of_day() }
 
+pub fn transfer() -> Flow<People> { monthly(200, 1, "transfer") }
+
+pub fn checking() -> Level<People> { reading(1000, 1, "checking") }
+
+pub fn savings() -> Level<People> { reading(500, 1, "savings") }
+
 // A level of 0 that the flow has carried.
 pub fn carried<Unit>(stock: Str, flow: Flow<Unit>) -> Level<Unit> {
   Level<Unit>(Amount(0), flow.span.start, stock).after(flow)
@@ -93,3 +99,10 @@ pub fn tank(amount: Int, at: Moment, is_guess: Bool = false) -> Level<Liters> {
 pub fn liters(amount: Int, span: Span, source: Str) -> Flow<Liters> {
   Flow(Amount(amount), span, source)
 }
+
+// February's deliveries, less its use.
+pub fn net_deliveries() -> Flow<Liters> {
+  liters(50, month(2), "deliveries").minus(liters(30, month(2), "use"))
+}
+
+pub fn the_120() -> Level<Liters> { tank(100, on(1, 2)).after(net_deliveries()) }

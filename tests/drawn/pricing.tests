@@ -1,6 +1,6 @@
 // The rules that pricing must always keep, on drawn tariffs and flows. Time is in microseconds, so
 // that a moment's difference shows.
-import stockflow { Amount, Flow, Gap, Level, Price, Rate, Reconciliation, Span, Tariff }
+import stockflow { Amount, Flow, Level, Price, Rate, Reconciliation, Span, Tariff }
 import /src/helpers { Euros, KWh }
 
 const length = 8

@@ -1,6 +1,6 @@
 // Once a source has carried a level, its missing figure mustn't be taken for a zero.
 import stockflow { Amount, Flow, Gap, Level, Reconciliation, Span, Verdict }
-import /src/helpers { People, month, monthly, reading }
+import /src/helpers { People, checking, month, monthly, reading, savings, transfer }
 
 fn the_107() -> Level<People> {
   reading(100, 1, "staff").after(monthly(3, 1, "Berlin").plus(monthly(4, 1, "Paris")))
@@ -108,4 +108,32 @@ test "a change is a figure for all of its levels' sources" {
   // A reading awaits nothing, so nobody misses Paris on the way to this closing level.
   closing = reading(107, 2, "staff").after(monthly(5, 2, "Berlin"))
   expect the_107().after(the_107().change_to(closing)).amount() == Amount(112)
+}
+
+test "a transfer that has cancelled is listed once, and isn't awaited" {
+  from = checking().after(monthly(300, 1, "salary").minus(transfer()))
+  to = savings().after(transfer())
+  total = from.plus(to)
+  expect to.plus(from) == total
+  expect total.amount() == Amount(1800) and not total.is_estimated()
+  expect total.sources == ["checking", "salary", "savings", "transfer"]
+  expect total.awaited == ["salary"]
+  expect total.after(monthly(300, 2, "salary")).amount() == Amount(2100)
+  expect checking().plus(savings()).change_to(total).amount() == Amount(300)
+}
+
+test "a transfer that has only partly cancelled is still awaited" {
+  from = checking().after(transfer().negated()).after(monthly(50, 2, "transfer").negated())
+  to = savings().after(transfer()).with_ended(["transfer"]).after(monthly(1, 2, "interest"))
+  expect from.amount() == Amount(750) and to.amount() == Amount(701)
+
+  total = from.plus(to)
+  expect total.amount() == Amount(1451) and not total.is_estimated()
+  expect total.awaited == ["interest", "transfer"]
+}
+
+test "a source that's only had zeros filled in is awaited, unless two levels shared it" {
+  zeros = monthly(1, 2, "fees").during(month(1)).with_zeros_for(["fees"])
+  expect checking().after(zeros).plus(reading(500, 2, "savings")).awaited == ["fees"]
+  expect checking().after(zeros).plus(savings().after(zeros)).awaited.is_empty()
 }

@@ -1,5 +1,5 @@
 // A split in steps gives ordinary flows in whole people or cents, which still add up to the whole.
-import stockflow { Amount, Flow, Gap, Level, Price, Rate, Span, Tariff }
+import stockflow { Amount, Flow, Gap, Price, Rate, Span, Tariff }
 import /src/helpers { Euros, People, days, exactly, flow_of, month, monthly, months, reading }
 
 fn plan() -> Flow<People> { Flow(Amount(50), months(1, 3), "hires") }

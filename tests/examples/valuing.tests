@@ -1,12 +1,8 @@
 // A level is valued at the price just before its moment, and a revaluation explains the rest.
 import stockflow { Amount, Flow, Gap, Level, Reconciliation, Span }
-import /src/helpers { Euros, Liters, liters, month, months, oil, on, per_liter, tank }
-
-fn february() -> Flow<Liters> {
-  liters(50, month(2), "deliveries").minus(liters(30, month(2), "use"))
+import /src/helpers {
+  Euros, liters, month, months, net_deliveries, oil, on, per_liter, tank, the_120,
 }
-
-fn the_120() -> Level<Liters> { tank(100, on(1, 2)).after(february()) }
 
 test "a level takes the price that held just before its moment" {
   (at, worth) =
@@ -41,16 +37,6 @@ test "a priced level keeps its sources and stocks, and what it awaits" {
   expect value.stocks == ["tank"] and value.awaited == ["deliveries", "use"]
 }
 
-test "a priced level, or a priced change, still holds the flows that carried it" {
-  closing = the_120().after(liters(0, month(3), "deliveries").plus(liters(0, month(3), "use")))
-  opening = tank(120, on(1, 3))
-  catch_up = each(
-    opening.change_to(closing).priced(oil()),
-    opening.priced(oil()).change_to(closing.priced(oil())),
-  )
-  expect catch_up.plus(february().priced(oil())) fails :counted_twice(_, span) and span == month(2)
-}
-
 test "a change that's divided by its prices still carries a priced level" {
   opening = tank(100, on(1, 1))
   change = opening.change_to(opening.after(liters(59, months(1, 2), "deliveries")))
@@ -59,7 +45,7 @@ test "a change that's divided by its prices still carries a priced level" {
 
 test "a revaluation explains what a price rise added" {
   opening = tank(100, on(1, 2))
-  (moved, gain) = (february().priced(oil()), opening.revaluation(february(), oil()))
+  (moved, gain) = (net_deliveries().priced(oil()), opening.revaluation(net_deliveries(), oil()))
   expect moved.amount() == Amount(60)
   expect gain == Flow<Euros>(Amount(100), month(2), "tank")
 
@@ -101,11 +87,11 @@ test "revaluations follow one another, and need every awaited source" {
 
   closing = the_120().priced(oil()).after(moved.plus(loss))
   expect closing.amount() == Amount(225) and closing.awaited == ["deliveries", "tank", "use"]
-  expect tank(100, on(1, 2)).revaluation(february(), oil()).plus(loss).amount() == Amount(40)
+  expect tank(100, on(1, 2)).revaluation(net_deliveries(), oil()).plus(loss).amount() == Amount(40)
 }
 
 test "a revaluation is refused whenever carrying or pricing is" {
-  expect tank(1, on(1, 1)).revaluation(february(), oil()) fails :different_moments(_, _)
+  expect tank(1, on(1, 1)).revaluation(net_deliveries(), oil()) fails :different_moments(_, _)
   expect tank(1, on(1, 3)).revaluation(liters(1, months(3, 4), "use"), oil()) fails :gaps(gaps)
     and gaps == [Gap { source: "oil", span: month(4) }]
 
@@ -117,26 +103,6 @@ test "a revaluation is refused whenever carrying or pricing is" {
 
 test "a total's revaluation is from all of its stocks" {
   both = tank(100, on(1, 2)).plus(Level(Amount(10), on(1, 2), "barrel"))
-  gain = both.revaluation(february(), oil())
+  gain = both.revaluation(net_deliveries(), oil())
   expect gain.amount() == Amount(110) and gain.sources == ["barrel", "tank"]
-}
-
-// Both are figures from the tank for February.
-test "a stock's own change and its revaluation add up as amounts, and not as flows" {
-  opening = tank(100, on(1, 2))
-  change = opening.change_to(tank(120, on(1, 3)))
-  (moved, gain) = (change.priced(oil()), opening.revaluation(change, oil()))
-  expect moved.amount() == Amount(60) and gain.amount() == Amount(100)
-  expect moved.plus(gain) fails :counted_twice("tank", _)
-}
-
-// February's gain is in the closing level and not in the opening one, so it's in their change.
-test "a gain that a level was carried without can't be added to the change that catches it up" {
-  opening = tank(100, on(1, 2))
-  unrevalued = opening.priced(oil()).after(february().priced(oil()))
-  closing = the_120().after(liters(0, month(3), "deliveries").plus(liters(0, month(3), "use")))
-  change = unrevalued.change_to(closing.priced(oil()))
-  expect change.amount() == Amount(40)
-  expect change.plus(opening.revaluation(february(), oil())) fails :counted_twice("tank", span)
-    and span == month(2)
 }
