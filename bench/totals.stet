@@ -2,27 +2,16 @@
 // readings are timed by a clock.
 import random
 import stockflow { Amount, AverageLevel, Flow, Level, Price, Rate, Reconciliation, Span, Tariff }
-import tasks
+import /test/support/jobs { Failed, confirm, hour, in_time }
 
 const hours = 10 * 365 * 24
 const meters = 100_000
 
 // Each job takes a few seconds at most. Adding the amounts one by one took up to a minute.
-const limits = tasks.Limits { cpu: :total(10s) }
+const limit = 10s
 
 data Euros {}
 data KWh {}
-data Failed { job: Text, reason: Text }
-
-fn in_time<T: Owned + Copy, E: Copy>(job: Str, work: fn() -> T fails E) -> T fails Failed | E {
-  tasks.isolated(limits: limits, () => work()) catch tasks.StopReport(_) {
-    fail Failed { job, reason: "it took too long" }
-  }
-}
-
-fn confirm(job: Str, holds: Bool) {
-  if not holds { fail Failed { job, reason: "its answer is wrong" } }
-}
 
 // Adds neighbors until one amount is left, without `Amount.sum`.
 fn in_pairs(take amounts: List<Amount>) -> Amount {
@@ -41,11 +30,10 @@ fn total_a_bill(edit rng: random.Rng) {
   })
 
   tariff = Tariff.of(List.filled_by(hours + 1, n => {
-    hour = Span { start: Moment.epoch() + 1h * n, end: Moment.epoch() + 1h * (n + 1) }
-    Price<Euros, KWh>(Amount(rng.below(10_000)).scaled(1, 10_000), hour, "spot")
+    Price<Euros, KWh>(Amount(rng.below(10_000)).scaled(1, 10_000), hour(n), "spot")
   }))
 
-  bill = in_time("a bill", () => Flow.sum(flows).priced(tariff).amount())
+  bill = in_time("a bill", limit, () => Flow.sum(flows).priced(tariff).amount())
   confirm("a bill", bill == in_pairs(flows.map(flow => flow.priced(tariff).amount())))
 }
 
@@ -59,20 +47,20 @@ fn total_many_meters(edit rng: random.Rng) {
   })
 
   total = Flow.sum(flows)
-  january = in_time("a month", () => total.split(months)[0].amount())
+  january = in_time("a month", limit, () => total.split(months)[0].amount())
   confirm("a month", january == in_pairs(flows.map(flow => flow.during(months[0]).amount())))
 
-  pieces = in_time("months in steps", () => total.split_in_steps(months, Amount(1)))
-  rounded = in_time("a month in steps", () => pieces[0].amount())
+  pieces = in_time("months in steps", limit, () => total.split_in_steps(months, Amount(1)))
+  rounded = in_time("a month in steps", limit, () => pieces[0].amount())
   confirm("a month in steps", "{rounded}" == january.to_fixed(0))
 }
 
 // Each call that adds up many amounts is given ones with random denominators.
 fn total_in_every_way(edit rng: random.Rng) {
   amounts = List.filled_by(30_000, _ => Amount(1).scaled(1, 1 + rng.below(Int.max_value())))
-  (total, hour) = (in_pairs(amounts), Span { start: Moment.epoch(), end: Moment.epoch() + 1h })
-  flows = List.filled_by(amounts.size, n => Flow<KWh>(amounts[n], hour, "meter {n}"))
-  levels = List.filled_by(amounts.size, n => Level<KWh>(amounts[n], hour.start, "battery {n}"))
+  total = in_pairs(amounts)
+  flows = List.filled_by(amounts.size, n => Flow<KWh>(amounts[n], hour(0), "meter {n}"))
+  levels = List.filled_by(amounts.size, n => Level<KWh>(amounts[n], hour(0).start, "battery {n}"))
   (opening, closing) = (battery(Amount(0), 0), battery(total, 1))
 
   // It's empty at every other hour, so each amount counts for one hour of its average.
@@ -96,12 +84,10 @@ fn total_in_every_way(edit rng: random.Rng) {
   )
 }
 
-fn battery(amount: Amount, hour: Int) -> Level<KWh> {
-  Level(amount, Moment.epoch() + 1h * hour, "battery")
-}
+fn battery(amount: Amount, at: Int) -> Level<KWh> { Level(amount, hour(at).start, "battery") }
 
 fn confirm_total<E: Copy>(job: Str, total: Amount, work: fn() -> Amount fails E) fails Failed | E {
-  confirm(job, in_time(job, () => work()) == total)
+  confirm(job, in_time(job, limit, () => work()) == total)
 }
 
 fn main() {

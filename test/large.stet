@@ -1,39 +1,31 @@
 // Runs a year of hourly readings from many meters through each calculation. Any that took quadratic
 // time would keep this from finishing.
 import stockflow { Amount, AverageLevel, Flow, Level, Rate, Reconciliation, Span }
+import ./support/jobs { confirm, hour }
 
 const meters = 25
 const hours = 365 * 24
 
 data Liters {}
-data WrongAnswer { what: Text }
-
-fn hour(number: Int) -> Span {
-  Span { start: Moment.epoch() + 1h * number, end: Moment.epoch() + 1h * (number + 1) }
-}
-
-fn confirm(what: Str, holds: Bool) {
-  if not holds { fail WrongAnswer { what } }
-}
 
 // Two meters take turns, so the level's history grows with every hour, and mustn't be copied.
 fn carry_hour_by_hour() {
-  steps = 10 * hours
+  count = 10 * hours
   var levels: List<Level<Liters>> = [Level(Amount(0), hour(0).start, "tank")]
-  for n in 0..steps {
+  for n in 0..count {
     opening = levels[n].with_ended(["meter {(n + 1) % 2}"])
     levels.push(opening.after(Flow(Amount(2), hour(n), "meter {n % 2}")))
   }
 
-  changes = List.filled_by(steps, n => levels[n].change_to(levels[n + 1]))
-  confirm("changes", Flow.sum(changes).known_amount() == Amount(2 * steps))
+  changes = List.filled_by(count, n => levels[n].change_to(levels[n + 1]))
+  confirm("changes", Flow.sum(changes).known_amount() == Amount(2 * count))
 
   // Adding a level to another at each hour mustn't go through its history either.
   totals = levels.map(level => Level<Liters>(Amount(1), level.at, "barrel").plus(level))
-  confirm("totals", totals[steps].amount() == Amount(2 * steps + 1))
+  confirm("totals", totals[count].amount() == Amount(2 * count + 1))
 
   // The change to this reading reaches back over all of that history.
-  last = levels[steps].change_to(Level(Amount(7), hour(steps).end, "tank"))
+  last = levels[count].change_to(Level(Amount(7), hour(count).end, "tank"))
   confirm("reaching back", Flow.sum(changes + [last]).known_amount() == Amount(7))
 }
 

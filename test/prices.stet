@@ -1,23 +1,16 @@
 // Checks that ten years of hours are priced in seconds, whether at once or hour by hour.
-import stockflow { Amount, Flow, Level, Price, Rate, Reconciliation, Span, Tariff }
-import tasks
+import stockflow { Amount, Flow, Level, Price, Rate, Reconciliation, Tariff }
+import ./support/jobs { Failed, confirm, hour, hours_from, in_time }
 
 const hours = 10 * 365 * 24
 
 // Each job takes about a second. Going through the tariff for each hour would take minutes.
-const limits = tasks.Limits { cpu: :total(15s) }
+const limit = 15s
 
 data Euros {}
 data KWh {}
-data Failed { job: Text, reason: Text }
 
 type Power = Tariff<Euros, KWh>
-
-fn hours_from(start: Int, end: Int) -> Span {
-  Span { start: Moment.epoch() + 1h * start, end: Moment.epoch() + 1h * end }
-}
-
-fn hour(number: Int) -> Span { hours_from(number, number + 1) }
 
 fn cents(count: Int) -> Amount { Amount(count).scaled(1, 100) }
 
@@ -36,14 +29,10 @@ fn power(charges: Int) -> Power {
   Tariff.of(fixed + List.filled_by(hours, n => spot_price(hours - 1 - n)))
 }
 
-fn confirm<E: Copy>(job: Str, expected: Amount, work: fn() -> Amount fails E) fails Failed | E {
-  found = tasks.isolated(limits: limits, () => work()) catch tasks.StopReport(_) {
-    fail Failed { job, reason: "it took too long" }
-  }
-
-  if found != expected {
-    fail Failed { job, reason: "it gave {found}, and not {expected}" }
-  }
+fn confirm_amount<E: Copy>(job: Str, expected: Amount, work: fn() -> Amount fails E)
+    fails Failed | E {
+  found = in_time(job, limit, () => work())
+  confirm(job, found == expected, "it gave {found}, and not {expected}")
 }
 
 // Two meters take turns, so the level's history grows with every hour, and mustn't be copied.
@@ -83,13 +72,17 @@ fn main() {
   heater = Rate<KWh>(Amount(2), 1h, hours_from(0, hours), "heater")
   closing = cents(2 * hours * (spot_cents(hours - 1) + charges))
 
-  confirm("at once", bill, () => Flow.sum(flows).priced(tariff).known_amount())
-  confirm("hour by hour", bill, () => Amount.sum(flows.map(flow => flow.priced(tariff).amount())))
-  confirm("one figure", bill, () => heater.priced(tariff).to_flow().amount())
-  confirm("books", Amount(hours), () => count_balanced_hours(flows, tariff))
-  confirm("one revaluation", closing.minus(bill), () => {
+  confirm_amount("at once", bill, () => Flow.sum(flows).priced(tariff).known_amount())
+  confirm_amount(
+    "hour by hour",
+    bill,
+    () => Amount.sum(flows.map(flow => flow.priced(tariff).amount())),
+  )
+  confirm_amount("one figure", bill, () => heater.priced(tariff).to_flow().amount())
+  confirm_amount("books", Amount(hours), () => count_balanced_hours(flows, tariff))
+  confirm_amount("one revaluation", closing.minus(bill), () => {
     Level<KWh>(Amount(0), hour(0).start, "battery").revaluation(heater.to_flow(), tariff).amount()
   })
 
-  confirm("refusals", Amount(hours), () => count_refusals(flows))
+  confirm_amount("refusals", Amount(hours), () => count_refusals(flows))
 }

@@ -2,19 +2,14 @@
 // any order of spans.
 import random
 import stockflow { Amount, Flow, Span }
-import tasks
+import ./support/jobs { Failed, confirm, hours_from, in_time }
 
 const hours = 200_000
 
 // A split takes under a second. Going through the figures for each span would take minutes.
-const limits = tasks.Limits { cpu: :total(15s) }
+const limit = 15s
 
 data Liters {}
-data Failed { order: Text, reason: Text }
-
-fn hours_from(start: Int, end: Int) -> Span {
-  Span { start: Moment.epoch() + 1h * start, end: Moment.epoch() + 1h * end }
-}
 
 // Hours and days, with a few long spans among them, all in a random order.
 fn drawn_spans(edit rng: random.Rng) -> List<Span> {
@@ -28,29 +23,20 @@ fn drawn_spans(edit rng: random.Rng) -> List<Span> {
   spans
 }
 
-fn confirm_split(order: Str, flow: Flow<Liters>, spans: [Span]) {
-  pieces = tasks.isolated(limits: limits, () => flow.split(spans)) catch tasks.StopReport(_) {
-    fail Failed { order, reason: "it took too long" }
-  }
-
+fn confirm_split(job: Str, flow: Flow<Liters>, spans: [Span]) {
+  pieces = in_time(job, limit, () => flow.split(spans))
   for at, span in spans {
-    if pieces[at].span != span or pieces[at].known_amount() != Amount(span.length() / 1h) {
-      fail Failed { order, reason: "the piece for {span} is wrong" }
-    }
+    is_right = pieces[at].span == span and pieces[at].known_amount() == Amount(span.length() / 1h)
+    if not is_right { fail Failed { job, reason: "the piece for {span} is wrong" } }
   }
 }
 
 // The spans go through the whole flow this many times, so their pieces add up to as many wholes.
 fn confirm_steps(order: Str, flow: Flow<Liters>, spans: [Span], times: Int) {
-  pieces = tasks.isolated(limits: limits, () => {
-    flow.split_in_steps(spans, Amount(1))
-  }) catch tasks.StopReport(_) {
-    fail Failed { order, reason: "it took too long in steps" }
-  }
-
-  if Amount.sum(pieces.map(piece => piece.amount())) != flow.amount().scaled(times, 1) {
-    fail Failed { order, reason: "its steps don't add up" }
-  }
+  job = "{order}, in steps"
+  pieces = in_time(job, limit, () => flow.split_in_steps(spans, Amount(1)))
+  total = Amount.sum(pieces.map(piece => piece.amount()))
+  confirm(job, total == flow.amount().scaled(times, 1), "its pieces don't add up")
 }
 
 // Spans of this many hours, which make up all of them. The first is shorter if there's an offset.
