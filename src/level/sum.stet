@@ -43,10 +43,12 @@ pub fn Level.sum(levels: [Level<Unit>]) -> Level<Unit> fails Refusal {
   }
 
   joint = joint_tally(levels)
-  shared = shared_sources(levels)
+  names = levels.flat_map(level => level.sources)
+  proof shared_names_repeat(levels)
+  shared = repeated(names)
   refuse_double_count(levels, shared, joint, at)
   cancelled = cancelled_sources(levels, shared, joint)
-  sources = distinct_sources(levels.flat_map(level => level.sources))
+  sources = distinct_sources(names)
   stocks = joint_stocks(levels)
   proof readings_add_up_to_a_reading(levels, at, sources, stocks)
   Level {
@@ -92,13 +94,6 @@ fn joint_tally<Unit>(levels: [Level<Unit>]) -> Tally? {
   }
 
   tally
-}
-
-fn shared_sources<Unit>(levels: [Level<Unit>]) -> Set<Text> {
-  claim are_shared(result, levels)
-
-  proof shared_names_repeat(levels)
-  repeated(levels.flat_map(level => level.sources))
 }
 
 // Refuses the sum at the first shared source that's a stock of two of the levels, or that they'd
