@@ -118,6 +118,8 @@ fn Tariff.priced_parts(self, figure: Figure) -> List<Figure> {
   stretches = stretches_during(@stretches, figure.span)
   prove is_in_a_stretch(stretches, figure.span.start)
     and is_in_a_stretch(stretches, figure.span.end - 1us)
+
+  // So the stretches reach from one end of the figure to the other.
   prove stretches.size > 0
     and stretches[0].span.start <= figure.span.start
     and figure.span.end <= stretches[stretches.size - 1].span.end
