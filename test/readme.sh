@@ -1,19 +1,18 @@
 #!/bin/sh
-# Checks that each example in README.md prints just what's shown below it.
+# Checks that each example in README.md, copied unchanged into a separate project, prints just
+# what's shown below it.
 set -eu
-folder=tmp/readme
-mkdir -p "$folder"
-trap 'rm -rf "$folder"' EXIT
+. test/support/project.sh
 
-# Inside the package, it's imported by its bare name.
-awk -v folder="$folder" '
-  /^```stet$/ { count++; file = folder "/example" count ".stet"; next }
-  /^```text$/ { file = folder "/example" count ".txt"; next }
+mkdir -p tmp/examples
+awk '
+  /^```stet$/ { count++; file = "tmp/examples/" count ".program"; next }
+  /^```text$/ { file = "tmp/examples/" count ".shown"; next }
   /^```$/ { file = ""; next }
-  file { sub("import local/", "import "); print > file }
-' README.md
+  file { print > file }
+' "$package/README.md"
 
-for program in "$folder"/*.stet; do
-  stet run "$program" > "$folder/printed"
-  diff "${program%.stet}.txt" "$folder/printed"
+for program in tmp/examples/*.program; do
+  cp "$program" src/main.stet
+  expect_output < "${program%.program}.shown"
 done
