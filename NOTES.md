@@ -9,6 +9,7 @@
 6. I can't add levels from different moments, rates from different spans, or values of different kinds.
 7. The priced opening level, plus the priced flow, plus the revaluation, is exactly the priced closing level. If the opening level's price holds throughout, the revaluation is zero.
 8. With one tariff, I get the same amount whether I price flows before or after adding or dividing them. A piece that I've had rounded is priced by its rounded amount.
+9. I can add the package to a project of my own as README.md says, and import all that it offers. Each of README.md's examples, copied there unchanged, prints just what's shown.
 
 ## Other rules
 These are the ones that neither SPEC.md nor README.md gives.

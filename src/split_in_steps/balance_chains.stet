@@ -1,7 +1,7 @@
 // Rounds the pieces of a flow so that each chain of them still adds up to the whole, at its
 // nearest step.
 import big { Integer }
-import /src/amount { Amount }
+import ../amount { Amount }
 import ./find_chains { Link }
 import ./largest_remainders { largest_remainders }
 import ./step_count { StepCount }

@@ -1,7 +1,7 @@
 // Finds the pieces that make up the whole of a flow. A chain of them runs end to end from its start
 // to its end, and there may be several if the spans overlap, as with quarters and their months.
-import /src/figure { Figure }
-import /src/span { Span }
+import ../figure { Figure }
+import ../span { Span }
 
 // A piece that's in a chain, by its position among the spans. Where a chain skips a time with only
 // gaps or zeros, the span is moved to meet the next.

@@ -1,8 +1,8 @@
 // An amount that's been measured in steps. It takes one division, and is left unreduced, since
 // reducing fractions would take most of a split's time.
 import big { Integer }
-import /src/amount { Amount, reduced }
-import /src/fraction { Fraction, added, is_at_most, is_worth, opposite, times, worth_is_transitive }
+import ../amount { Amount, reduced }
+import ../fraction { Fraction, added, is_at_most, is_worth, opposite, times, worth_is_transitive }
 
 // It's `nearest` steps, plus `rest` / `per` of one.
 pub type StepCount { internal readonly nearest: Integer, rest: Integer, per: Integer }
