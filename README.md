@@ -197,7 +197,7 @@ That a fraction's common divisor leaves no remainder, and that a figure names no
 - It's only tested that the other calls refuse nothing needlessly, and which reason, gaps or sources a refusal gives.
 - The amounts of rates and averages, `plus` and `minus`, comparing levels and rates, calendar spans, `==`, and reading, rounding and printing amounts are only tested too.
 
-The tests include drawn chains of calls, whose every answer is compared with a plain version's. The scripts in test/ add the package to a separate project and run this page's examples there, unchanged. They also check that the compiler rejects a mix of kinds or units, and try inputs of around 100,000 to 200,000 figures.
+The tests include drawn chains of calls, whose every answer is compared with a plain version's. The scripts in test/ add the package to a separate project and run this page's examples there, unchanged. A release there mustn't have to prove the package's claims again. Other scripts check that the compiler rejects a mix of kinds or units, and try inputs of around 100,000 to 200,000 figures.
 
 ## Limits
 Most programs never meet these. NOTES.md has the finer rules.

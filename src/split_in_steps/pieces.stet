@@ -29,7 +29,7 @@ pub fn Flow.split_in_steps(self, spans: [Span], step: Amount) -> List<Flow<Unit>
 }
 
 fn Flow.step_count(self, step: Amount) -> StepCount {
-  proved require step.value().top > 0
+  require step.is_positive()
   claim result.measures(amount_of(@figures), step.value())
 
   StepCount(@known_amount(), step)
@@ -37,7 +37,7 @@ fn Flow.step_count(self, step: Amount) -> StepCount {
 
 // Says for each piece whether it has to miss its nearest step, so that none of the flow is lost.
 fn Flow.which_must_move(self, spans: [Span], counts: [StepCount], step: Amount) -> List<Bool> {
-  proved require step.value().top > 0
+  require step.is_positive()
 
   links = find_chains(spans, @figures)
   if links.is_empty() { return List.filled(counts.size, false) }
@@ -46,7 +46,8 @@ fn Flow.which_must_move(self, spans: [Span], counts: [StepCount], step: Amount) 
 
 // What rounding adds is a figure of its own, so the others keep their times and what they hold.
 fn Flow.round(edit self, count: StepCount, step: Amount, to_other_side: Bool) {
-  proved require step.value().top > 0 and count.measures(amount_of(@figures), step.value())
+  require step.is_positive()
+  proved require count.measures(amount_of(@figures), step.value())
   claim @is_rounded_from(old self, step.value())
 
   amount = count.rounding(step, to_other_side)

@@ -11,7 +11,7 @@ pub type StepCount { internal readonly nearest: Integer, rest: Integer, per: Int
 
 // A tie goes to the even number of steps.
 pub fn StepCount.new(amount: Amount, step: Amount) -> StepCount {
-  proved require step.value().top > 0
+  require step.is_positive()
   claim every exact: Fraction {
     if is_worth(amount.value(), exact) { result.measures(exact, step.value()) }
   }
@@ -49,7 +49,7 @@ internal fn StepCount.exact(self) -> Amount { reduced(@nearest.mul(@per).add(@re
 
 // What takes the amount to its nearest step, or else to the one on its other side.
 pub fn StepCount.rounding(self, step: Amount, to_other_side: Bool) -> Amount {
-  proved require step.value().top > 0
+  require step.is_positive()
   claim result.is_zero() == (@side() == 0)
   claim every exact: Fraction {
     if @measures(exact, step.value()) { rounds(result.value(), exact, step.value()) }
