@@ -28,8 +28,11 @@ pub fn Flow.split_in_steps(self, spans: [Span], step: Amount) -> List<Flow<Unit>
   pieces
 }
 
+// These helpers ask twice for a positive step. The plain `require` spares StepCount a guard, and
+// the proved one rejects a caller that might pass any other.
 fn Flow.step_count(self, step: Amount) -> StepCount {
   require step.is_positive()
+  proved require step.value().top > 0
   claim result.measures(amount_of(@figures), step.value())
 
   StepCount(@known_amount(), step)
@@ -38,6 +41,7 @@ fn Flow.step_count(self, step: Amount) -> StepCount {
 // Says for each piece whether it has to miss its nearest step, so that none of the flow is lost.
 fn Flow.which_must_move(self, spans: [Span], counts: [StepCount], step: Amount) -> List<Bool> {
   require step.is_positive()
+  proved require step.value().top > 0
 
   links = find_chains(spans, @figures)
   if links.is_empty() { return List.filled(counts.size, false) }
@@ -47,7 +51,7 @@ fn Flow.which_must_move(self, spans: [Span], counts: [StepCount], step: Amount) 
 // What rounding adds is a figure of its own, so the others keep their times and what they hold.
 fn Flow.round(edit self, count: StepCount, step: Amount, to_other_side: Bool) {
   require step.is_positive()
-  proved require count.measures(amount_of(@figures), step.value())
+  proved require step.value().top > 0 and count.measures(amount_of(@figures), step.value())
   claim @is_rounded_from(old self, step.value())
 
   amount = count.rounding(step, to_other_side)
